@@ -1,0 +1,29 @@
+// How small a file may be, given the sizes of the recent ones.
+
+pub type Percent = Int where 0 <= it <= 100
+
+pub data SizeRule { min_bytes: Size, min_percent: Percent }
+
+// A week of daily files, so that one odd day doesn't move the median.
+const recent_count = 7
+
+// Returns the fewest bytes that a file may have. `accepted` has the sizes of the feed's earlier
+// good deliveries, oldest first.
+pub fn SizeRule.minimum(self, accepted: [Size]) -> Size {
+  // With a minimum of one byte, an empty file never passes, whatever came before it.
+  claim result >= @min_bytes
+
+  // A file that's as large as all the earlier ones is never too small for their sake.
+  claim result == @min_bytes or any size in accepted { result <= size }
+
+  usual = median(accepted.last_items(recent_count)) else return @min_bytes
+  max(@min_bytes, (usual * @min_percent).ceil_div(100))
+}
+
+// Of two middle sizes it returns the lower, so that one huge file can't condemn the next.
+fn median(sizes: [Size]) -> Size? {
+  claim (result is none) == sizes.is_empty()
+  claim if result is some(middle) { sizes.has(middle) }
+
+  if sizes.is_empty() { none } else { sizes.sorted()[(sizes.size - 1) / 2] }
+}
