@@ -1,0 +1,181 @@
+// What became of one delivery, and the rule that decides it.
+import time { Date }
+
+pub data Delivery { feed: Text, date: Date }
+
+// Tells a file from all others, whatever its name and times. Disks reuse inode numbers, so this
+// adds the file's time of birth, or its size on a disk that doesn't record that.
+pub type FileId = born(inode: Int, nanos: Int) | sized(inode: Int, size: Int)
+
+// `date` is the one in the file's name, and `at` is when the file was complete.
+pub data Arrival { name: Text, date: Date, id: FileId, size: Size, at: Moment }
+
+// A file in the folder whose name matches.
+pub type Sighting =
+  | finished(Arrival)
+  | settling(Arrival)  // closed, but so recently that its writer may come back
+  | open(name: Text)   // some program has it open for writing
+  | used(name: Text, by: Delivery)
+  | unreadable(reason: Text)
+
+// What a direct check of the folder found for one delivery.
+pub type Evidence = listed(List<Sighting>) | failed(reason: Text)
+
+// `now` is read before the check begins, so the evidence is at least that fresh.
+pub data Case { date: Date, deadline: Moment, min_size: Size, now: Moment, evidence: Evidence }
+
+pub type Verdict =
+  | waiting
+  | on_time(Arrival)
+  | late(Arrival)
+  | too_small(Arrival, min_size: Size)
+  | missing(since: Moment, Absence)
+  | unchecked(reason: Text)  // The deadline has passed, but the folder or the file can't be read.
+
+pub type Absence = no_file | unfinished(name: Text) | used(name: Text, by: Delivery)
+
+pub fn Verdict.file(self) -> Arrival? {
+  match self {
+    :on_time(file) | :late(file) | :too_small(file, _) => file
+    :waiting | :missing(_, _) | :unchecked(_) => none
+  }
+}
+
+pub fn Verdict.is_satisfied(self) -> Bool { self is :on_time(_) | :late(_) }
+
+pub fn decide(was: Verdict, case: Case) -> Verdict {
+  // A good delivery is final, whatever happens to its file later.
+  claim if was is :on_time(_) | :late(_) { result == was }
+
+  // A delivery only takes a finished file that has its date in the name.
+  claim if result != was and result.file() is some(file) {
+    file.date == case.date and has_finished(case, file)
+  }
+
+  // It's good if and only if there's such a file that's large enough.
+  claim if was is not (:on_time(_) | :late(_)) {
+    (result is :on_time(_) | :late(_)) == has_good_file(case)
+  }
+
+  claim if result != was {
+    match result {
+      :on_time(file) => file.size >= case.min_size and file.at <= case.deadline
+      :late(file) => file.size >= case.min_size and file.at > case.deadline
+      :too_small(file, _) => file.size < case.min_size
+      :waiting => case.now <= case.deadline
+      :missing(_, _) | :unchecked(_) => case.now > case.deadline
+    }
+  }
+
+  // It's only declared missing by a listing that has no finished file for it.
+  claim if result != was and result is :missing(_, _) {
+    case.evidence is :listed(sightings) and every sighting in sightings {
+      not (sighting is :finished(file) and file.date == case.date)
+    }
+  }
+
+  // After the deadline, it only goes on waiting for a file that came in time to settle.
+  claim if case.now > case.deadline and result is :waiting {
+    case.evidence is :listed(sightings)
+      and any sighting in sightings { sighting is :settling(file) and file.at <= case.deadline }
+  }
+
+  if was.is_satisfied() { return was }
+  if case.evidence is :listed(sightings) and best_file(sightings, case) is some(file) {
+    return judge_file(was, file, case)
+  }
+
+  // Taking a bad file away doesn't undo its delivery.
+  if was is :too_small(_, _) { return was }
+  if case.now <= case.deadline { return :waiting }
+  match case.evidence {
+    :listed(sightings) => judge_absence(was, sightings, case)
+    :failed(reason) => unchecked(was, reason)
+  }
+}
+
+spec fn has_finished(case: Case, file: Arrival) -> Bool {
+  case.evidence is :listed(sightings) and any sighting in sightings {
+    sighting is :finished(seen) and seen == Arrival { ..file, at: seen.at }
+  }
+}
+
+spec fn has_good_file(case: Case) -> Bool {
+  case.evidence is :listed(sightings) and any sighting in sightings {
+    sighting is :finished(file) and file.date == case.date and file.size >= case.min_size
+  }
+}
+
+// Returns the first finished file that's large enough, or else the largest.
+fn best_file(sightings: [Sighting], case: Case) -> Arrival? {
+  claim is_best(result, sightings, case)
+
+  var best: Arrival? = none
+  for at, sighting in sightings {
+    invariant is_best(best, sightings[..at], case)
+
+    :finished(file) = sighting else continue
+    if file.date != case.date { continue }
+    if best is some(rival) and not is_better(file, rival, case.min_size) { continue }
+    best = file
+  }
+
+  best
+}
+
+spec fn is_best(best: Arrival?, sightings: [Sighting], case: Case) -> Bool {
+  (best is none or any sighting in sightings {
+    sighting is :finished(file) and file.date == case.date and best == file
+  })
+    and every sighting in sightings {
+      if sighting is :finished(file) and file.date == case.date {
+        best is some(chosen) and chosen.size >= min(file.size, case.min_size)
+      }
+    }
+}
+
+fn is_better(file: Arrival, rival: Arrival, min_size: Size) -> Bool {
+  if rival.size < min_size {
+    file.size > rival.size
+  } else {
+    file.size >= min_size and file.at < rival.at
+  }
+}
+
+fn judge_file(was: Verdict, file: Arrival, case: Case) -> Verdict {
+  if file.size < case.min_size {
+    is_unchanged = was is :too_small(known, _) and known.id == file.id and known.size == file.size
+    return if is_unchanged { was } else { :too_small(file, case.min_size) }
+  }
+
+  // The file's own time can be older than a check that didn't find it, as when its whole folder is
+  // moved into place. Then it has only just become available.
+  is_backdated = was is :missing(since, _) and file.at <= min(since, case.deadline)
+  arrival = if is_backdated { Arrival { ..file, at: case.now } } else { file }
+  if arrival.at <= case.deadline { :on_time(arrival) } else { :late(arrival) }
+}
+
+fn judge_absence(was: Verdict, sightings: [Sighting], case: Case) -> Verdict {
+  // A file that came just in time gets the few seconds that it needs to settle.
+  if sightings.any(sighting => sighting is :settling(file) and file.at <= case.deadline) {
+    return was
+  }
+
+  var absence = Absence.no_file
+  for sighting in sightings {
+    match sighting {
+      :unreadable(reason) => return unchecked(was, reason)
+      :open(name) => absence = :unfinished(name)
+      :settling(file) => absence = :unfinished(file.name)
+      :used(name, owner) => absence = :used(name, owner)
+      :finished(_) => {}  // It's for another date.
+    }
+  }
+
+  :missing(if was is :missing(since, _) { since } else { case.now }, absence)
+}
+
+// A delivery that was found to be missing stays so while its folder can't be read.
+fn unchecked(was: Verdict, reason: Str) -> Verdict {
+  if was is :missing(_, _) { was } else { :unchecked(reason) }
+}
