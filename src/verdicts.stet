@@ -34,6 +34,27 @@ pub type Verdict =
 
 pub type Absence = no_file | unfinished(name: Text) | used(name: Text, by: Delivery)
 
+// A verdict without its details.
+pub table State | label: Str {
+  waiting | "waiting"
+  on_time | "on time"
+  late | "LATE"
+  too_small | "TOO SMALL"
+  missing | "MISSING"
+  unchecked | "UNCHECKED"
+}
+
+pub fn Verdict.state(self) -> State {
+  match self {
+    :waiting => :waiting
+    :on_time(_) => :on_time
+    :late(_) => :late
+    :too_small(_, _) => :too_small
+    :missing(_, _) => :missing
+    :unchecked(_) => :unchecked
+  }
+}
+
 pub fn Verdict.file(self) -> Arrival? {
   match self {
     :on_time(file) | :late(file) | :too_small(file, _) => file

@@ -1,0 +1,81 @@
+// All that the watcher remembers: each delivery's verdict, and the delivery that each file went to.
+import ./verdicts { Case, Delivery, Evidence, FileId, Sighting, State, Verdict }
+
+pub data Entry { deadline: Moment, verdict: Verdict }
+
+// Says that a delivery has changed its state. Notices are numbered from 1.
+pub data Notice { number: Int, at: Moment, delivery: Delivery, was: State, entry: Entry }
+
+pub type Ledger {
+  pub readonly entries: Map<Delivery, Entry> = Map(),
+  owners: Map<FileId, Delivery> = Map(),
+  pub readonly outbox: List<Notice> = [],  // the notices that may not have been written yet
+  pub readonly notice_count: Int = 0,
+}
+  // A delivery's file is named for its date, and belongs to it alone.
+  claim every delivery, entry in @entries {
+    if entry.verdict.file() is some(file) {
+      file.date == delivery.date and @owners.get(file.id) == delivery
+    }
+  }
+
+pub proof fn no_file_counts_twice(ledger: Ledger, first: Delivery, second: Delivery) {
+  claim if ledger.verdict(first).file() is some(a) and ledger.verdict(second).file() is some(b) {
+    a.id != b.id or first == second
+  }
+}
+
+pub fn Ledger.new() -> Ledger { Ledger {} }
+
+pub fn Ledger.verdict(self, delivery: Delivery) -> Verdict {
+  if @entries.get(delivery) is some(entry) { entry.verdict } else { :waiting }
+}
+
+// Judges the feed's delivery for the date of the case. This is the only way to change a verdict.
+pub fn Ledger.judge(edit self, feed: Str, case: Case) {
+  spec judged = Delivery { feed, date: case.date }
+  claim every other: Delivery {
+    other == judged or @entries.get(other) == (old @entries).get(other)
+  }
+
+  // A change of state gives exactly one notice, and nothing else gives any.
+  claim if @verdict(judged).state() == (old self).verdict(judged).state() {
+    @outbox == old @outbox and @notice_count == old @notice_count
+  } else {
+    @notice_count == old @notice_count + 1
+      and @outbox.size == old @outbox.size + 1
+      and @outbox[..@outbox.size - 1] == old @outbox
+      and @outbox.last() is some(notice)
+      and notice.number == @notice_count
+      and notice.delivery == judged
+      and notice.entry.verdict == @verdict(judged)
+  }
+
+  delivery = Delivery { feed, date: case.date }
+  was = @verdict(delivery)
+  verdict = verdicts.decide(was, Case { ..case, evidence: @mark_used(case.evidence, delivery) })
+  entry = Entry { deadline: case.deadline, verdict }
+  if verdict.file() is some(file) { @owners[file.id] = delivery }
+  @entries[delivery] = entry
+  if verdict.state() != was.state() {
+    @notice_count += 1
+    @outbox.push(Notice { number: @notice_count, at: case.now, delivery, was: was.state(), entry })
+  }
+}
+
+// Call this once the notices have been written.
+pub fn Ledger.clear_outbox(edit self) { @outbox.clear() }
+
+// Marks the files that have gone to other deliveries, so that they don't count for this one.
+fn Ledger.mark_used(self, evidence: Evidence, delivery: Delivery) -> Evidence {
+  :listed(sightings) = evidence else return evidence
+  :listed(sightings.map(sighting => @mark_if_used(sighting, delivery)))
+}
+
+fn Ledger.mark_if_used(self, sighting: Sighting, delivery: Delivery) -> Sighting {
+  if sighting is :finished(file) and @owners.get(file.id) is some(owner) and owner != delivery {
+    return :used(file.name, owner)
+  }
+
+  sighting
+}

@@ -1,0 +1,55 @@
+import ./helpers { at, march }
+import ./verdicts { Arrival }
+
+// Judges the delivery for a day at 07:00, after its deadline. The folder has one file for that day,
+// which came at 05:00, or none.
+fn Ledger.see(edit self, feed: Str, day: Int, id: FileId?, size: Size = 90) -> Verdict {
+  var sightings = List<Sighting>()
+  if id is some(known) {
+    sightings.push(:finished(Arrival {
+      name: "f",
+      date: march(day),
+      id: known,
+      size,
+      at: at(day, "05:00"),
+    }))
+  }
+
+  @judge(feed, Case {
+    date: march(day),
+    deadline: at(day, "06:30"),
+    min_size: 50,
+    now: at(day, "07:00"),
+    evidence: :listed(sightings),
+  })
+
+  @verdict(Delivery { feed, date: march(day) })
+}
+
+test "a file that has counted once doesn't count for another day or another feed" {
+  var ledger = Ledger.new()
+  _ = ledger.see("a", 1, :born(7, 100), size: each(0, 90))
+  (feed, day) = each(("a", 2), ("b", 1))
+  expect ledger.see(feed, day, :born(7, 100))
+    == :missing(at(day, "07:00"), :used("f", Delivery { feed: "a", date: march(1) }))
+}
+
+test "a new file counts even if it has an old one's inode" {
+  var ledger = Ledger.new()
+  expect ledger.see("a", 1, :born(7, 100)) is :on_time(_)
+  expect ledger.see("a", 2, :born(7, 200)) is :on_time(_)
+}
+
+test "a small file can grow into its own delivery" {
+  var ledger = Ledger.new()
+  expect ledger.see("a", 1, :born(7, 100), size: 0) is :too_small(_, _)
+  expect ledger.see("a", 1, :born(7, 100)) is :on_time(_)
+}
+
+test "each change of state gives one notice" {
+  var ledger = Ledger.new()
+  for _ in 0..2 { _ = ledger.see("a", 1, none) }
+  for _ in 0..2 { _ = ledger.see("a", 1, :born(7, 100)) }
+  expect ledger.outbox.map(notice => (notice.number, notice.was, notice.entry.verdict.state()))
+    == [(1, State.waiting, State.missing), (2, State.missing, State.late)]
+}
