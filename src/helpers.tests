@@ -1,7 +1,10 @@
 // Helpers that several modules' tests share.
 import time { Date, TimeOfDay }
 import zone { Zone }
+import ./calendar { Feed }
+import ./pattern { Pattern }
 import ./schedule { Schedule }
+import ./sizes { SizeRule }
 
 // Returns a day in March 2027, which begins on a Monday. The simulated clock starts at 09:00 UTC on
 // the 1st.
@@ -21,5 +24,17 @@ pub fn weekday_schedule() -> Schedule {
     due_on: :same_day,
     grace: 30m,
     zone: Frozen.of(Zone.new_utc()),
+  }
+}
+
+// Files such as in/orders_20270301.csv, on the weekday schedule.
+pub fn orders_feed() -> Feed {
+  Feed {
+    name: "orders",
+    folder: "in",
+    pattern: Pattern.read(`orders_{YYYYMMDD}*.csv`) else panic("not a pattern"),
+    schedule: weekday_schedule(),
+    sizes: SizeRule { min_bytes: 1, min_percent: 50 },
+    settle: 5s,
   }
 }

@@ -1,4 +1,5 @@
 // All that the watcher remembers: each delivery's verdict, and the delivery that each file went to.
+import time { Date }
 import ./verdicts { Case, Delivery, Evidence, FileId, Sighting, State, Verdict }
 
 pub data Entry { deadline: Moment, verdict: Verdict }
@@ -6,9 +7,14 @@ pub data Entry { deadline: Moment, verdict: Verdict }
 // Says that a delivery has changed its state. Notices are numbered from 1.
 pub data Notice { number: Int, at: Moment, delivery: Delivery, was: State, entry: Entry }
 
+// The dates from `from` up to, but not including, `until`.
+pub data Span { from: Date, until: Date }
+
 pub type Ledger {
   pub readonly entries: Map<Delivery, Entry> = Map(),
   owners: Map<FileId, Delivery> = Map(),
+  // For each feed, the past dates whose deliveries have all been entered.
+  entered: Map<Text, Span> = Map(),
   pub readonly outbox: List<Notice> = [],  // the notices that may not have been written yet
   pub readonly notice_count: Int = 0,
 }
@@ -30,6 +36,15 @@ pub fn Ledger.new() -> Ledger { Ledger {} }
 pub fn Ledger.verdict(self, delivery: Delivery) -> Verdict {
   if @entries.get(delivery) is some(entry) { entry.verdict } else { :waiting }
 }
+
+// Whether this date has gone by with no delivery expected. Such a date stays free if the calendar is
+// edited, or adding Saturdays would make every past Saturday missing.
+pub fn Ledger.was_day_off(self, delivery: Delivery) -> Bool {
+  span = @entered.get(delivery.feed) else return false
+  span.from <= delivery.date < span.until and not @entries.has(delivery)
+}
+
+pub fn Ledger.set_entered(edit self, feed: Str, span: Span) { @entered[feed] = span }
 
 // Judges the feed's delivery for the date of the case. This is the only way to change a verdict.
 pub fn Ledger.judge(edit self, feed: Str, case: Case) {

@@ -1,0 +1,112 @@
+import ./helpers { at, march, orders_feed }
+import ./verdicts { Arrival, State }
+
+fn file(day: Int, size: Size, arrived: Moment) -> Arrival {
+  Arrival { name: "f{day}", date: march(day), id: :born(day, 0), size, at: arrived }
+}
+
+fn check_with(files: [Arrival], now: Moment) -> Check {
+  var by_date = Map<Date, List<Sighting>>()
+  for each_file in files {
+    by_date.get_or_insert(each_file.date, []).push(:finished(each_file))
+  }
+
+  Check { began: now, outcome: :listed(by_date) }
+}
+
+// Judges the feed, and returns each delivery's day and state.
+fn judge(edit book: Ledger, feed: Feed, files: [Arrival], now: Moment) -> Text {
+  judge_feed(edit book, feed, check_with(files, now))
+  deliveries(book, feed, now)
+    .map(delivery => "{delivery.date.day} {book.verdict(delivery).state().name}")
+    .join(", ")
+}
+
+test "every deadline since the last check is judged" {
+  var book = Ledger.new()
+  expect judge(edit book, orders_feed(), [], at(1, "05:00")) == "1 waiting, 2 waiting"
+  files = [file(1, 100, at(1, "06:00")), file(2, 100, at(7, "12:00")), file(4, 49, at(4, "06:00"))]
+  expect judge(edit book, orders_feed(), files, at(8, "06:00"))
+    == "1 on_time, 2 late, 3 missing, 4 too_small, 5 missing, 8 waiting, 9 waiting"
+  expect open_dates(book, orders_feed(), at(8, "06:00")) == Set.of([3, 4, 5, 8, 9].map(march))
+}
+
+test "small files never become the usual size" {
+  var book = Ledger.new()
+  files = [1, 2, 3, 4, 5].map(day => file(day, if day == 1 { 100 } else { 9 }, at(day, "06:00")))
+  expect judge(edit book, orders_feed(), files, at(5, "07:00"))
+    == "1 on_time, 2 too_small, 3 too_small, 4 too_small, 5 too_small, 8 waiting"
+
+  // Moving the first date forward starts afresh.
+  var feed = orders_feed()
+  feed.schedule.from = march(4)
+  expect judge(edit book, feed, files, at(5, "08:00")) == "4 on_time, 5 on_time, 8 waiting"
+}
+
+test "a file may come a working day early, and no earlier" {
+  var book = Ledger.new()
+  files = [file(2, 100, at(1, "05:00")), file(3, 100, at(1, "05:00"))]
+  expect judge(edit book, orders_feed(), files, at(1, "06:00")) == "1 waiting, 2 on_time"
+  expect book.entries.size == 2
+}
+
+test "new working days count from the last check on, and a new holiday counts for any date" {
+  var book = Ledger.new(), feed = orders_feed()
+  feed.schedule.days = [:mon]
+  expect judge(edit book, feed, [], at(9, "05:00")) == "1 missing, 8 missing, 15 waiting"
+  feed.schedule.days = [:mon, :tue]
+  feed.schedule.holidays.add(march(1))
+  expect judge(edit book, feed, [], at(9, "07:00")) == "8 missing, 9 missing, 15 waiting"
+}
+
+test "a clock that ran ahead doesn't use up the notices of later days" {
+  var book = Ledger.new()
+  _ = judge(edit book, orders_feed(), [], at(20, "12:00"))
+  expect judge(edit book, orders_feed(), [], at(1, "05:00")) == "1 waiting, 2 waiting"
+  book.clear_outbox()
+  _ = judge(edit book, orders_feed(), [], at(1, "07:00"))
+  expect book.outbox.map(notice => notice.entry.verdict.state()) == [State.missing]
+}
+
+// A file for one of the first ten days, which arrives at some hour of the first two weeks.
+data Upload { day: Int where 1 <= it <= 10, hour: Int where 0 <= it < 336, is_empty: Bool }
+
+fn Upload.moment(self) -> Moment { at(1, "00:00") + 1h * @hour }
+
+// What the spec says of a day, given all the files that have come.
+fn model_state(day: Int, uploads: [Upload], now: Moment) -> State {
+  came = uploads.filter(upload => upload.day == day and upload.moment() <= now)
+  deadline = at(day, "06:30")
+  if came.any(upload => not upload.is_empty and upload.moment() <= deadline) { return :on_time }
+  if came.any(upload => not upload.is_empty) { return :late }
+  if not came.is_empty() { return :too_small }
+  if now > deadline { :missing } else { :waiting }
+}
+
+test "however seldom it checks, the verdicts match a simple model" (
+  uploads: List<Upload>,
+  gaps: List<u8>,
+) {
+  var book = Ledger.new(), now = at(1, "00:00")
+  for gap in gaps.first_items(6) {
+    now += 1h * (Int(gap) % 100)
+    var files = List<Arrival>()
+    for number, upload in uploads {
+      if upload.moment() > now { continue }
+      size: Size = if upload.is_empty { 0 } else { 100 }
+      files.push(Arrival { ..file(upload.day, size, upload.moment()), id: :born(number, 0) })
+    }
+
+    judge_feed(edit book, orders_feed(), check_with(files, now))
+    for day in [1, 2, 3, 4, 5, 8, 9, 10, 11, 12] {
+      if at(day, "00:00") > now { break }
+      delivery = Delivery { feed: "orders", date: march(day) }
+      state = model_state(day, uploads, now)
+      expect book.verdict(delivery).state() == state
+      notice = book.outbox.last_where(each_notice => each_notice.delivery == delivery)
+      expect (notice.map(last => last.entry.verdict.state()) else State.waiting) == state
+    }
+
+    expect not book.entries.any((delivery, _) => delivery.date.weekday() > 5)
+  }
+}
