@@ -1,0 +1,118 @@
+// Checks a folder directly, and tells which of its files are finished.
+import file_details
+import io
+import system { FileTime }
+import time { Date }
+import unix
+import ./calendar { Feed }
+import ./judging { Check }
+import ./verdicts { Arrival, FileId, Sighting }
+
+// The names in a folder. Feeds that share the folder share one listing.
+pub type Listing { pub readonly began: Moment, contents: Contents }
+
+type Contents = listed(io.Folder, names: List<Text>) | failed(reason: Text)
+
+pub fn list(path: Path) -> Listing {
+  // The time is read before the folder is, so a listing is never older than it says.
+  claim before io.Folder.list_names(_, _) { Clock.now returned _ }
+  claim Clock.now.calls.size == 1 and Clock.now returned result.began
+  claim if result.contents is :listed(_, names) { io.Folder.list_names returned names }
+
+  began = Clock.now()
+  contents: Contents = {
+    folder = io.Folder.open_to_read(path)
+    names = folder.list_names()
+    Contents.listed(folder, names)
+  } catch e {
+    Contents.failed(e.unquoted())
+  }
+
+  Listing { began, contents }
+}
+
+// Follows one feed's files from check to check.
+pub type Scanner { seen: Map<Text, Seen> = Map() }
+
+// `quiet_since` is none while the file is open for writing.
+data Seen { changed: FileTime, quiet_since: Moment? }
+
+pub fn Scanner.new() -> Scanner { Scanner {} }
+
+// Looks at the files in the listing that are named for one of these dates.
+pub fn Scanner.check(edit self, listing: Listing, feed: Feed, dates: Set<Date>) -> Check {
+  claim result.began == listing.began
+  claim (result.outcome is :listed(_)) == (listing.contents is :listed(_, _))
+
+  match listing.contents {
+    :failed(reason) => Check { began: listing.began, outcome: :failed(reason) }
+    :listed(folder, names) => {
+      earlier = replace(edit @seen, Map())
+      var by_date = Map<Date, List<Sighting>>()
+      for name in names {
+        date = feed.pattern.date_in(name) else continue
+        if not dates.has(date) { continue }
+        file = inspect(folder, name) catch e {
+          by_date.get_or_insert(date, []).push(:unreadable(e.unquoted()))
+          continue
+        }
+
+        if file is some(found) {
+          seen = found.seen_after(earlier.get(name))
+          @seen[name] = seen
+          by_date.get_or_insert(date, []).push(found.sighting(name, date, seen, feed.settle))
+        }
+      }
+
+      Check { began: listing.began, outcome: :listed(by_date) }
+    }
+  }
+}
+
+data FileFacts { id: FileId, size: Size, changed: FileTime, has_writer: Bool, read_at: Moment }
+
+// Returns none if the name has gone, or isn't a regular file.
+fn inspect(folder: io.Folder, name: Str) -> FileFacts? {
+  if folder.stat(name)?.kind != :file { return none }
+
+  // This is asked first, or the size could be from before a writer's last bytes. Where the system
+  // can't tell, only the settling time shows that a file is finished.
+  has_writer = folder.is_open_for_writing(name) == true
+  file = folder.open(name) catch io.Error { reason: :missing, .. } { return none }
+  metadata = file_details.metadata_of(file)
+  id: FileId = match birth_time(file) {
+    some(nanos) => :born(metadata.inode, nanos)
+    none => :sized(metadata.inode, metadata.size)
+  }
+
+  size = Size.of(metadata.size) else fail file.error(:too_large)
+  FileFacts { id, size, changed: metadata.changed, has_writer, read_at: Clock.now() }
+}
+
+fn birth_time(file: io.File) -> Int? {
+  match FileInfo.id_of(file.handle) {
+    :ok(identity) => identity.created
+    :unsupported => none
+    :failed(reason) => fail file.error(reason)
+  }
+}
+
+// A file is complete at its last change of status (ctime). Unlike its time of modification, that
+// can't be set back by `cp -p` or rsync, and a move into the folder updates it.
+fn FileFacts.seen_after(self, earlier: Seen?) -> Seen {
+  quiet_since: Moment? = if @has_writer {
+    none
+  } else if earlier is some(last) and last.changed == @changed {
+    last.quiet_since else @read_at  // Closing a file doesn't change its times.
+  } else {
+    min(@changed.moment(), @read_at)  // A file server's clock may be ahead of ours.
+  }
+
+  Seen { changed: @changed, quiet_since }
+}
+
+fn FileFacts.sighting(self, name: Str, date: Date, seen: Seen, settle: Duration) -> Sighting {
+  at = seen.quiet_since else return :open(name)
+  arrival = Arrival { name, date, id: @id, size: @size, at }
+  if @read_at - at >= settle { :finished(arrival) } else { :settling(arrival) }
+}

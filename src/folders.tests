@@ -1,0 +1,80 @@
+import system { FakeDisk }
+import tasks
+import ./helpers { at, march, orders_feed }
+
+with Fs, Disk, FileInfo, FileControl = FakeDisk.new()
+
+const path: Path = "in/orders_20270301.csv"
+
+// Returns what a check finds for March 1.
+fn Scanner.look(edit self) -> List<Sighting> {
+  check = @check(list("in"), orders_feed(), Set.of([march(1)]))
+  :listed(by_date) = check.outcome else panic("the folder can't be listed")
+  expect by_date.all((date, _) => date == march(1))
+  by_date.get(march(1)) else []
+}
+
+fn write(to: Path, text: Str) {
+  io.make_folders("in")
+  io.save(to, text)
+}
+
+test "a file is finished once it has been left alone for the settling time" {
+  var scanner = Scanner.new()
+  write(path, "abc")
+  _ = tasks.sleep(4s)
+  expect scanner.look() is [:settling(_)]
+  write(path, "abcd")
+  _ = tasks.sleep(4s)
+  expect scanner.look() is [:settling(_)]
+  _ = tasks.sleep(1s)
+  expect scanner.look() is [:finished(file)]
+    and file.size == 4
+    and file.at.seconds() == at(1, "09:00:04").seconds()
+}
+
+test "a file that's open for writing is complete only when it's closed" {
+  var scanner = Scanner.new()
+  write(path, "abc")
+  writer = io.open_to_write(path)
+  _ = tasks.sleep(1h)
+  expect scanner.look() == [:open("orders_20270301.csv")]
+  writer.close()
+  expect scanner.look() is [:settling(file)] and file.at >= at(1, "10:00")
+}
+
+test "a time of modification that was set back doesn't make a file early" {
+  var scanner = Scanner.new()
+  write(path, "abc")
+  file_details.set_times(path, FileTime.from_seconds(0), FileTime.from_seconds(0))
+  _ = tasks.sleep(1h)
+  expect scanner.look() is [:finished(file)] and at(1, "09:00") <= file.at < at(1, "09:01")
+}
+
+test "a file whose time is in the future settles all the same" {
+  var scanner = Scanner.new()
+  Fs.time += 86_400_000_000_000
+  write(path, "abc")
+  expect scanner.look() is [:settling(_)]
+  _ = tasks.sleep(5s)
+  expect scanner.look() is [:finished(file)] and file.at < at(1, "09:01")
+}
+
+test "other names, other dates, folders, links and pipes are passed over" {
+  var scanner = Scanner.new()
+  write("in/notes", "abc")
+  write("in/orders_20270302.csv", "abc")
+  io.make_folders("in/orders_20270301_folder.csv")
+  file_details.make_symlink("notes", "in/orders_20270301_link.csv")
+  file_details.make_pipe("in/orders_20270301_pipe.csv", 0o600)
+  expect scanner.look() == []
+}
+
+test "a folder or a file that can't be read is reported, and not taken as absent" {
+  var scanner = Scanner.new()
+  expect scanner.check(list("in"), orders_feed(), Set()).outcome
+    == :failed("in: no such file or folder")
+  write(path, "abc")
+  file_details.chmod(path, 0)
+  expect scanner.look() is [:unreadable(_)]
+}
