@@ -1,4 +1,5 @@
 // All that the watcher remembers: each delivery's verdict, and the delivery that each file went to.
+import bytes { Bytes }
 import time { Date }
 import ./verdicts { Case, Delivery, Evidence, FileId, Sighting, State, Verdict }
 
@@ -17,6 +18,7 @@ pub type Ledger {
   entered: Map<Text, Span> = Map(),
   pub readonly outbox: List<Notice> = [],  // the notices that may not have been written yet
   pub readonly notice_count: Int = 0,
+  pub readonly revision: Int = 0,  // goes up with every change, to tell when a save is needed
 }
   // A delivery's file is named for its date, and belongs to it alone.
   claim every delivery, entry in @entries {
@@ -24,6 +26,8 @@ pub type Ledger {
       file.date == delivery.date and @owners.get(file.id) == delivery
     }
   }
+
+pub Ledger is Bytes { is_saved = true }
 
 pub proof fn no_file_counts_twice(ledger: Ledger, first: Delivery, second: Delivery) {
   claim if ledger.verdict(first).file() is some(a) and ledger.verdict(second).file() is some(b) {
@@ -37,14 +41,17 @@ pub fn Ledger.verdict(self, delivery: Delivery) -> Verdict {
   if @entries.get(delivery) is some(entry) { entry.verdict } else { :waiting }
 }
 
-// Whether this date has gone by with no delivery expected. Such a date stays free if the calendar is
-// edited, or adding Saturdays would make every past Saturday missing.
+// Whether this date has gone by with no delivery expected. Such a date stays free if the calendar
+// is edited, or adding Saturdays would make every past Saturday missing.
 pub fn Ledger.was_day_off(self, delivery: Delivery) -> Bool {
   span = @entered.get(delivery.feed) else return false
   span.from <= delivery.date < span.until and not @entries.has(delivery)
 }
 
-pub fn Ledger.set_entered(edit self, feed: Str, span: Span) { @entered[feed] = span }
+pub fn Ledger.set_entered(edit self, feed: Str, span: Span) {
+  if @entered.get(feed) != span { @revision += 1 }
+  @entered[feed] = span
+}
 
 // Judges the feed's delivery for the date of the case. This is the only way to change a verdict.
 pub fn Ledger.judge(edit self, feed: Str, case: Case) {
@@ -71,6 +78,7 @@ pub fn Ledger.judge(edit self, feed: Str, case: Case) {
   verdict = verdicts.decide(was, Case { ..case, evidence: @mark_used(case.evidence, delivery) })
   entry = Entry { deadline: case.deadline, verdict }
   if verdict.file() is some(file) { @owners[file.id] = delivery }
+  if @entries.get(delivery) != entry { @revision += 1 }
   @entries[delivery] = entry
   if verdict.state() != was.state() {
     @notice_count += 1
@@ -79,7 +87,10 @@ pub fn Ledger.judge(edit self, feed: Str, case: Case) {
 }
 
 // Call this once the notices have been written.
-pub fn Ledger.clear_outbox(edit self) { @outbox.clear() }
+pub fn Ledger.clear_outbox(edit self) {
+  @outbox.clear()
+  @revision += 1
+}
 
 // Marks the files that have gone to other deliveries, so that they don't count for this one.
 fn Ledger.mark_used(self, evidence: Evidence, delivery: Delivery) -> Evidence {

@@ -1,13 +1,18 @@
-// nevercame check CALENDAR
+// nevercame CALENDAR STATE
 import cli
 import io
 import settings
 import ./calendar { Calendar, CalendarFile }
+import ./store { DamagedLedger, InUse }
+import ./watcher { Watcher }
 
 // Reports which expected files are on time, late, too small or missing.
-data Options { calendar: cli.File }
+data Options {
+  calendar: cli.File,  // the JSON file that lists the expected deliveries
+  state: cli.File,     // the folder for board.txt, notices.log and the ledger
+}
 
-Options is cli.Cli { calendar as "CALENDAR" }
+Options is cli.Cli { calendar as "CALENDAR", state as "STATE" }
 
 fn load_calendar() -> Calendar {
   Calendar.of(settings.load(() => {
@@ -15,13 +20,27 @@ fn load_calendar() -> Calendar {
   }))
 }
 
-fn main() -> u8 {
-  _ = cli.read<Options>("nevercame") catch e { return cli.report(e) }
-  expected = load_calendar() catch e { return io.report(2, "nevercame: {e}") }
-  for feed in expected.feeds {
-    first = feed.schedule.from
-    Console.print("{feed.name}: {feed.pattern} by {feed.schedule.deadline(first)}")
-  }
+fn check_once(edit watcher: Watcher) -> u8 {
+  board = watcher.run_round().board
+  io.write_stdout(board.text)
+  if board.needs_attention { 1 } else { 0 }
+}
 
-  0
+fn run(options: Options) -> u8 {
+  var watcher = Watcher.open(load_calendar(), options.state.path())
+  check_once(edit watcher)
+}
+
+fn main() -> u8 {
+  options = cli.read<Options>("nevercame") catch e { return cli.report(e) }
+  state = options.state.path().display()
+  run(options) catch e {
+    match e {
+      cli.Error(mistake) => cli.report(mistake)
+      settings.Invalid(mistake) => io.report(2, "nevercame: {mistake}")
+      InUse(_) => io.report(3, "nevercame: another nevercame is using {state}")
+      DamagedLedger(_) => io.report(3, "nevercame: the ledger in {state} is damaged")
+      io.Error(failure) => io.report(3, "nevercame: {failure}")
+    }
+  }
 }

@@ -1,5 +1,12 @@
-// These tests run the real main on a simulated machine.
-import server/scenarios { CommandResult, run_command }
+// These tests run the real main on a simulated machine. Its clock starts at 09:00 UTC on Monday,
+// March 1, 2027.
+import file_details
+import io
+import tasks
+import server/scenarios {
+  CommandResult, main_host, power_loss, read_file, read_file_bytes, remove_file, run_command, wait,
+  write_file,
+}
 
 // A calendar with one feed, whose optional fields are added to the required ones.
 fn calendar_with(fields: Str = "") -> Text {
@@ -13,9 +20,156 @@ fn with_calendar(text: Str, scene: fn()) {
   scenarios.run(main, autostart: false, files: [("calendar.json", text), ("in/README", "")], scene)
 }
 
-test "a calendar is read" with scenarios {
+fn check() -> CommandResult { run_command("calendar.json state") }
+
+fn deliver(day: Int, size: Size = 100) {
+  write_file("in/orders_202703{day.zero_pad(2)}.csv", "x".repeat(size))
+}
+
+// Returns each notice's number, day and change, as in "#1 03-01 waiting -> on time".
+fn notices() -> List<Text> {
+  (read_file("state/notices.log") else "").lines().map(line => {
+    (change, _) = line[26..].cut_text(": ")
+    change.replace("orders 2027-", "")
+  })
+}
+
+test "a check prints the board, and exits with 1 if anything needs attention" with scenarios {
   with_calendar(calendar_with(`"grace": "1h30m", "due_on": "next_day"`), () => {
-    expect run_command("calendar.json").stdout.contains("by 2027-03-02T11:30:00")
+    board = """
+      Checked 2027-03-01 09:00:00 UTC
+      Nothing needs attention
+
+      FEED    DATE        STATE    DETAILS
+      orders  2027-03-01  waiting  expected by Tue 2 Mar 11:30:00
+      orders  2027-03-02  waiting  expected by Wed 3 Mar 11:30:00
+
+      """
+    expect check() == CommandResult { stdout: board }
+    expect read_file("state/board.txt") == board
+    wait(27h)
+    expect check().exit_code == 1
+  })
+}
+
+test "the deadlines that pass between two runs are all judged, once" with scenarios {
+  with_calendar(calendar_with(), () => {
+    _ = check()
+    deliver(1)
+    wait(72h)
+    deliver(2)
+    deliver(4)  // This is a holiday.
+    deliver(5, size: 49)
+    wait(48h)
+    for _ in 0..2 {
+      expect check().exit_code == 1
+      expect notices() == [
+        "#1 03-01 waiting -> on time",
+        "#2 03-02 waiting -> LATE",
+        "#3 03-03 waiting -> MISSING",
+        "#4 03-05 waiting -> TOO SMALL",
+      ]
+    }
+  })
+}
+
+test "a feed can work on holidays, and skip dates of its own" with scenarios {
+  with_calendar(
+    calendar_with(`"works_holidays": true, "skip": ["2027-03-01"], "days": ["mon", "thu"]`),
+    () => {
+      wait(120h)
+      _ = check()
+      expect notices() == ["#1 03-04 waiting -> MISSING"]
+    },
+  )
+}
+
+test "yesterday's file doesn't satisfy today's, if it's touched, renamed or linked" with scenarios {
+  with_calendar(calendar_with(), () => {
+    deliver(1)
+    wait(1m)
+    _ = check()
+    wait(24h)
+    main_host().run_function(() => match each("touch", "rename", "link") {
+      "touch" => deliver(1)
+      "rename" => io.rename("in/orders_20270301.csv", "in/orders_20270302.csv")
+      else => file_details.make_hard_link("in/orders_20270301.csv", "in/orders_20270302.csv")
+    })
+
+    wait(2h)
+    _ = check()
+    expect notices() == ["#1 03-01 waiting -> on time", "#2 03-02 waiting -> MISSING"]
+  })
+}
+
+test "a delivery is unchecked, and not missing, until its folder can be read" with scenarios {
+  with_calendar(calendar_with().replace(`"in"`, `"mount"`), () => {
+    wait(2h)
+    expect check().stdout.contains("Can't check orders: mount: no such file or folder")
+    write_file("mount/README", "")
+    _ = check()
+    expect notices() == ["#1 03-01 waiting -> UNCHECKED", "#2 03-01 UNCHECKED -> MISSING"]
+  })
+}
+
+test "whatever fails, each change gets exactly one notice" with scenarios {
+  with_calendar(calendar_with(), () => {
+    deliver(1)
+    wait(1m)
+    _ = check()
+    wait(50h)
+
+    // A jump of the date looks just like time passing, and rightly changes the verdicts.
+    troubled = simulate(except: [:clock_jump], () => check())
+    expect check().exit_code == 1
+    power_loss()
+    expect check().exit_code == 1
+    changes: List<Text> = if troubled.stdout.contains("Can't check orders") {
+      [
+        "#2 03-02 waiting -> UNCHECKED",
+        "#3 03-03 waiting -> UNCHECKED",
+        "#4 03-02 UNCHECKED -> MISSING",
+        "#5 03-03 UNCHECKED -> MISSING",
+      ]
+    } else {
+      ["#2 03-02 waiting -> MISSING", "#3 03-03 waiting -> MISSING"]
+    }
+
+    expect notices() == ["#1 03-01 waiting -> on time"] + changes
+  })
+}
+
+test "two runs at once don't repeat a notice" with scenarios {
+  with_calendar(calendar_with(), () => {
+    wait(2h)
+    outcomes = simulate(only: [], () => tasks.map_index(2, _ => check()))
+    expect outcomes.any(outcome => outcome.exit_code == 1)
+    expect outcomes.all(outcome => outcome.exit_code == 1 or outcome.stderr.contains("is using"))
+    expect notices() == ["#1 03-01 waiting -> MISSING"]
+  })
+}
+
+test "the log can be rotated, and nothing is said again" with scenarios {
+  with_calendar(calendar_with(), () => {
+    wait(2h)
+    _ = check()
+    remove_file("state/notices.log")
+    wait(24h)
+    _ = check()
+    expect notices() == ["#2 03-02 waiting -> MISSING"]
+  })
+}
+
+test "a ledger that was cut short is refused, and left as it is" (kept: u16) with scenarios {
+  with_calendar(calendar_with(), () => {
+    wait(2h)
+    _ = check()
+    saved = read_file_bytes("state/ledger") else panic("no ledger")
+    damaged = saved[..each(0, Int(kept) % saved.size)]
+    write_file("state/ledger", damaged)
+    expect check()
+      == CommandResult { exit_code: 3, stderr: "nevercame: the ledger in state is damaged\n" }
+    expect read_file_bytes("state/ledger") == copy damaged
   })
 }
 
@@ -37,7 +191,7 @@ test "a mistake in the calendar is refused, and named" with scenarios {
   )
 
   with_calendar(calendar_with().replace(right, wrong), () => {
-    outcome = run_command("calendar.json")
+    outcome = check()
     expect outcome.exit_code == 2
     expect outcome.stderr.contains(message)
   })

@@ -21,7 +21,8 @@ pub fn board(calendar: Calendar, book: Ledger, problems: [FolderProblem], now: M
   for feed in calendar.feeds {
     deliveries = judging.deliveries(book, feed, now)
     for position, delivery in deliveries {
-      entry = book.entries.get(delivery) else panic("a board follows a check at the same time")
+      // If the clock was set back past midnight during the checks, the last date has no entry yet.
+      entry = book.entries.get(delivery) else continue
       state = entry.verdict.state()
       if state.needs_attention { troubles.increment(state) }
       if state.needs_attention or position >= deliveries.size - recent_rows {

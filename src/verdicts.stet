@@ -35,13 +35,13 @@ pub type Verdict =
 pub type Absence = no_file | unfinished(name: Text) | used(name: Text, by: Delivery)
 
 // A verdict without its details.
-pub table State | label: Str | needs_attention: Bool {
-  waiting | "waiting" | false
-  on_time | "on time" | false
-  late | "LATE" | false
-  too_small | "TOO SMALL" | true
-  missing | "MISSING" | true
-  unchecked | "UNCHECKED" | true
+pub table State | label: Str  | needs_attention: Bool {
+  waiting       | "waiting"   | false
+  on_time       | "on time"   | false
+  late          | "LATE"      | false
+  too_small     | "TOO SMALL" | true
+  missing       | "MISSING"   | true
+  unchecked     | "UNCHECKED" | true
 }
 
 pub fn Verdict.state(self) -> State {

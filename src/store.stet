@@ -1,0 +1,68 @@
+// The watcher's own folder, which has the ledger, the notices and the board.
+import bytes
+import io
+import zone { Zone }
+import ./ledger { Ledger }
+import ./reports
+
+// `saved_revision` is that of the ledger that's known to be safely on disk.
+pub type Store { folder: Path, lock: io.Lock, saved_revision: Int? = none }
+
+pub data InUse {}
+pub data DamagedLedger {}
+
+pub fn Store.open(folder: Path) -> Store {
+  io.make_folders(folder)
+  lock = io.lock("{folder}/lock", 0s) catch io.Error { reason: :busy, .. } { fail InUse {} }
+  Store { folder, lock }
+}
+
+pub fn Store.load(self) -> Ledger {
+  saved = io.read("{@folder}/ledger") catch io.Error { reason: :missing, .. } {
+    return Ledger.new()
+  }
+
+  bytes.try_decode<Ledger>(saved) else fail DamagedLedger {}
+}
+
+// Saves the ledger and writes its notices, and returns their lines. The notices are saved with the
+// verdicts that caused them, so after a failure or a crash the next call finishes the job.
+pub fn Store.commit(edit self, edit book: Ledger, local_zone: Zone) -> List<Text> {
+  // A notice is only written once its verdict is safe, and only forgotten once it's written.
+  claim before write_notices(_, _) { Store.save returned _ }
+  claim before Ledger.clear_outbox(_) { write_notices returned _ }
+
+  @save(book)
+  if book.outbox.is_empty() { return [] }
+  lines = book.outbox.map(notice => reports.notice_line(notice, local_zone))
+  write_notices("{@folder}/notices.log", lines)
+  book.clear_outbox()
+  @save(book)
+  lines
+}
+
+// The board is made again by every check, so it needn't outlast a power cut.
+pub fn Store.show(self, board: Str) { io.save("{@folder}/board.txt", board, durable: false) }
+
+fn Store.save(edit self, book: Ledger) {
+  if @saved_revision == book.revision { return }
+  io.save("{@folder}/ledger", bytes.encode(book))
+  @saved_revision = book.revision
+}
+
+// An interrupted call may have written some of the lines, and part of another. Each line has its
+// own number, so those that are there can be recognized.
+fn write_notices(path: Path, lines: [Text]) {
+  var log = io.open_appender(path)
+  written = log.file.read_all()
+  end = if written.find_last('\n') is some(newline) { newline + 1 } else { 0 }
+  log.cut_to(end)
+
+  var unwritten = Set.of(lines)
+  for line in written[..end].split('\n') {
+    if line.utf8() is some(text) { unwritten.swap_remove(text) }
+  }
+
+  log.add(lines.filter(line => unwritten.has(line)).map(line => "{line}\n").join(""))
+  log.sync()
+}
