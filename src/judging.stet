@@ -48,6 +48,22 @@ pub fn judge_feed(edit book: Ledger, feed: Feed, check: Check) {
   book.set_entered(feed.name, Span { from: feed.schedule.from, until: today })
 }
 
+// Returns the next moment at which a verdict could change with no change to the folder, because a
+// deadline has passed or a file has settled.
+pub fn next_change(book: Ledger, feed: Feed, check: Check) -> Moment? {
+  var moments = List<Moment>()
+  for date in open_dates(book, feed, check.began) {
+    deadline = feed.schedule.deadline(date)
+    if deadline >= check.began { moments.push(deadline + 1ms) }
+    :listed(sightings) = check.evidence_for(date) else continue
+    for sighting in sightings {
+      if sighting is :settling(file) { moments.push(file.at + feed.settle) }
+    }
+  }
+
+  moments.min()
+}
+
 fn Check.evidence_for(self, date: Date) -> Evidence {
   match @outcome {
     :listed(by_date) => :listed(by_date.get(date) else [])

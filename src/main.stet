@@ -1,7 +1,8 @@
-// nevercame CALENDAR STATE
+// nevercame [--once] [--poll DURATION] CALENDAR STATE
 import cli
 import io
 import settings
+import sockets
 import ./calendar { Calendar, CalendarFile }
 import ./store { DamagedLedger, InUse }
 import ./watcher { Watcher }
@@ -10,9 +11,18 @@ import ./watcher { Watcher }
 data Options {
   calendar: cli.File,  // the JSON file that lists the expected deliveries
   state: cli.File,     // the folder for board.txt, notices.log and the ledger
+  once: Bool,          // check once, print the board and exit
+  poll: Poll = 30s,    // the longest time between two checks of the folders
 }
 
-Options is cli.Cli { calendar as "CALENDAR", state as "STATE" }
+type Poll = Duration where it > 0s, "must be more than 0s"
+
+// How long a round has to finish after a signal. One that's killed is finished by the next run.
+const stop_grace = 10s
+
+Options is cli.Cli {
+  calendar as "CALENDAR", state as "STATE", poll as "--poll DURATION"
+}
 
 fn load_calendar() -> Calendar {
   Calendar.of(settings.load(() => {
@@ -28,7 +38,11 @@ fn check_once(edit watcher: Watcher) -> u8 {
 
 fn run(options: Options) -> u8 {
   var watcher = Watcher.open(load_calendar(), options.state.path())
-  check_once(edit watcher)
+  if options.once { return check_once(edit watcher) }
+  (_, received) =
+    sockets.until_signal([:int, :term, :hup], stop_grace, () => watcher.watch(options.poll))
+  if received is some(signal) { Signals.exit_with_signal(signal) }
+  0
 }
 
 fn main() -> u8 {

@@ -4,8 +4,8 @@ import file_details
 import io
 import tasks
 import server/scenarios {
-  CommandResult, main_host, power_loss, read_file, read_file_bytes, remove_file, run_command, wait,
-  write_file,
+  CommandResult, HostProcess, set_disk_fault, start_command, main_host, power_loss, read_file,
+  read_file_bytes, remove_file, run_command, wait, write_file,
 }
 
 // A calendar with one feed, whose optional fields are added to the required ones.
@@ -20,7 +20,7 @@ fn with_calendar(text: Str, scene: fn()) {
   scenarios.run(main, autostart: false, files: [("calendar.json", text), ("in/README", "")], scene)
 }
 
-fn check() -> CommandResult { run_command("calendar.json state") }
+fn check() -> CommandResult { run_command("--once calendar.json state") }
 
 fn deliver(day: Int, size: Size = 100) {
   write_file("in/orders_202703{day.zero_pad(2)}.csv", "x".repeat(size))
@@ -194,5 +194,89 @@ test "a mistake in the calendar is refused, and named" with scenarios {
     outcome = check()
     expect outcome.exit_code == 2
     expect outcome.stderr.contains(message)
+  })
+}
+
+// The long poll leaves it to events and timers to wake the watcher.
+fn watch(poll: Str = "24h") -> HostProcess {
+  watcher = start_command("--poll {poll} calendar.json state")
+  wait(1s)
+  watcher
+}
+
+test "a running watcher reports each change as it happens" with scenarios {
+  with_calendar(calendar_with(), () => {
+    watcher = watch()
+    wait(59m + 58s)
+    expect notices() == []
+    wait(2s)
+    expect notices() == ["#1 03-01 waiting -> MISSING"]
+
+    deliver(1, size: 0)
+    wait(4s)
+    expect notices().size == 1
+    wait(2s)
+    deliver(1)
+    wait(6s)
+    expect notices()[1..] == ["#2 03-01 MISSING -> TOO SMALL", "#3 03-01 TOO SMALL -> LATE"]
+    expect watcher.stdout() == read_file("state/notices.log")
+    expect (read_file("state/board.txt") else "").contains("2027-03-01  LATE")
+
+    watcher.signal(:term)
+    expect watcher.wait_for_exit(1s) == 143 and watcher.stderr() == ""
+  })
+}
+
+test "a file that comes just before the deadline is on time, with no false alarm" with scenarios {
+  with_calendar(calendar_with(), () => {
+    _ = watch()
+    wait(59m + 57s)
+    deliver(1)
+    wait(10s)
+    expect notices() == ["#1 03-01 waiting -> on time"]
+  })
+}
+
+test "a file that gave no event is found by the check at its deadline" with scenarios {
+  with_calendar(calendar_with(), () => {
+    _ = watch()
+    main_host().edit_disk(disk => disk.files["in/orders_20270301.csv"] = copy "abc".bytes)
+    wait(59m)
+    expect notices() == []
+    wait(2m)
+    expect notices() == ["#1 03-01 waiting -> on time"]
+  })
+}
+
+test "a folder that's replaced is watched again" with scenarios {
+  with_calendar(calendar_with(), () => {
+    _ = watch("1m")
+    main_host().run_function(() => io.remove_tree("in"))
+    wait(1s)
+    write_file("in/README", "")
+    wait(61s)
+    deliver(1)
+    wait(6s)
+    expect notices() == ["#1 03-01 waiting -> on time"]
+  })
+}
+
+test "a watcher outlasts a full disk, and then writes what it owes" with scenarios {
+  with_calendar(calendar_with(), () => {
+    watcher = watch("5m")
+    set_disk_fault(:full)
+    wait(70m)
+    expect notices() == [] and watcher.stderr().contains("can't save, and will try again")
+    set_disk_fault(:ok)
+    wait(6m)
+    expect notices() == ["#1 03-01 waiting -> MISSING"]
+  })
+}
+
+test "a second copy is refused while a watcher runs" with scenarios {
+  with_calendar(calendar_with(), () => {
+    _ = watch()
+    expect check()
+      == CommandResult { exit_code: 3, stderr: "nevercame: another nevercame is using state\n" }
   })
 }
