@@ -1,5 +1,83 @@
 #!/bin/sh
-# Tests the built program, $PROGRAM. It runs in an empty folder.
+# Runs the built program, $PROGRAM, against the real kernel: inotify, open files, reused inodes, hard
+# links and signals. It starts in an empty folder.
 set -eu
 
-"$PROGRAM" --help | grep -q usage
+watcher=
+trap '[ -z "$watcher" ] || kill -9 "$watcher"' EXIT
+
+day() { date -u -d "$today - $1 days" +%F; }
+today=$(date -u +%F)
+
+# The long poll leaves it to events to wake the watcher.
+start() {
+  "$PROGRAM" --poll 1h calendar.json state >> printed &
+  watcher=$!
+}
+
+stop() {
+  kill "-$1" "$watcher"
+  code=0
+  wait "$watcher" 2> /dev/null || code=$?
+  watcher=
+  [ "$code" = "$2" ] || { echo "expected exit code $2, but got $code"; exit 1; }
+}
+
+await() {
+  for _ in $(seq 300); do
+    if grep -qs -- "$2" "state/$1"; then return; fi
+    sleep 0.1
+  done
+  echo "expected '$2' in $1, but got:"
+  cat "state/$1"
+  exit 1
+}
+
+mkdir in
+cat > calendar.json <<END
+{"zone": "UTC", "feeds": [{
+  "name": "orders", "folder": "in", "pattern": "{YYYY-MM-DD}*.csv", "from": "$(day 6)",
+  "days": ["mon", "tue", "wed", "thu", "fri", "sat", "sun"], "due": "00:00", "settle": "500ms"
+}]}
+END
+
+start
+await notices.log "$(day 1) waiting -> MISSING"
+
+# A file that's still open isn't finished, however long it has been quiet.
+exec 3> "in/$(day 6).csv"
+printf 'first' >&3
+await board.txt "$(day 6).csv is still being written"
+sleep 1.5
+printf 'later' >&3
+exec 3>&-
+await notices.log "$(day 6) MISSING -> LATE: $(day 6).csv, 10 bytes"
+
+# The same file under a new name is no new delivery.
+ln "in/$(day 6).csv" "in/$(day 5).csv"
+await board.txt "$(day 5).csv is the file that came for orders $(day 6)"
+rm "in/$(day 5).csv"
+mv "in/$(day 6).csv" "in/$(day 4).csv"
+touch "in/$(day 4).csv"
+await board.txt "$(day 4).csv is the file that came for orders $(day 6)"
+
+# A new file is one, though it may get the inode that has just been freed.
+rm "in/$(day 4).csv"
+printf 'eleven more' > "in/$(day 3).csv"
+await notices.log "$(day 3) MISSING -> LATE"
+
+# A name may have any bytes in it.
+printf 'tiny' > "in/$(day 2)$(printf '\n\377').csv"
+await notices.log "$(day 2) MISSING -> TOO SMALL: .*4 bytes, expected at least 5"
+stop TERM 143
+cmp printed state/notices.log
+
+# A restart finds what came meanwhile, and says nothing twice.
+start
+stop KILL 137
+printf 'ten bytes!' > "in/$(day 1).csv"
+start
+await notices.log "$(day 1) MISSING -> LATE"
+stop TERM 143
+[ "$(grep -c 'LATE' state/notices.log)" = 3 ]
+[ "$(cut -d ' ' -f 2 state/notices.log)" = "$(seq -f '#%g' "$(wc -l < state/notices.log)")" ]
