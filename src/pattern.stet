@@ -2,8 +2,11 @@
 import glob
 import time { Date }
 
-// The parts outside the braces are wildcard patterns, with * and ?.
-pub type Pattern { before: Text, layout: Text, after: Text }
+// The parts outside the braces are wildcard patterns, with * and ?. `prefix` is the plain text that
+// `before` starts with, which quickly rules out other feeds' files in a shared folder.
+pub type Pattern { before: Text, layout: Text, after: Text, prefix: Text }
+
+const special = ascii_set("*?\\")
 
 // Programs give a file one of these endings until it's complete.
 const temporary_endings: [Str] = [".tmp", ".part", ".partial", ".filepart", ".crdownload", "~"]
@@ -19,7 +22,8 @@ pub Pattern is FromText {
     if text.count("\{") != 1 or text.count("}") != 1 or text.contains("/") { return none }
     (before, some(rest)) = text.cut('{') else return none
     (layout, some(after)) = rest.cut('}') else return none
-    if is_layout(layout) { Pattern { before, layout, after } } else { none }
+    prefix = before[..before.find_in(special) else before.size]
+    if is_layout(layout) { Pattern { before, layout, after, prefix } } else { none }
   }
 }
 
@@ -37,7 +41,8 @@ fn has_field(layout: Str, field: Str) -> Bool {
 
 // Returns the date in a name that matches. If wildcards allow several, it's the leftmost.
 pub fn Pattern.date_in(self, name: Str) -> Date? {
-  for start in 0..=name.size - @layout.size {
+  if not name.starts_with(@prefix) { return none }
+  for start in @prefix.size..=name.size - @layout.size {
     end = start + @layout.size
     date = read_date(@layout, name.bytes[start..end]) else continue
     if glob.matches_wildcard(@before, name.bytes[..start])

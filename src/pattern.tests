@@ -9,6 +9,7 @@ test "the date is read in any layout" {
   expect date_in(`orders_{YYYY-MM-DD}.csv`, "orders_2027-03-01.csv") == "2027-03-01"
   expect date_in(`{DD.MM.YY}`, "01.03.27") == "2027-03-01"
   expect date_in(`*_{MMDDYYYY}_??.gz`, "büro_03012027_é1.gz") == "2027-03-01"
+  expect date_in(`a\*b?{YYMMDD}`, "a*bc270301") == "2027-03-01"
 }
 
 test "the whole name has to match, with a date that exists" {
