@@ -60,7 +60,8 @@ pub fn Scanner.check(edit self, listing: Listing, feed: Feed, dates: Set<Date>) 
         if file is some(found) {
           seen = found.seen_after(earlier.get(name))
           @seen[name] = seen
-          by_date.get_or_insert(date, []).push(found.sighting(name, date, seen, feed.settle))
+          sighting = found.sighting(name, date, seen, listing.began - feed.settle)
+          by_date.get_or_insert(date, []).push(sighting)
         }
       }
 
@@ -103,7 +104,8 @@ fn FileFacts.seen_after(self, earlier: Seen?) -> Seen {
   quiet_since: Moment? = if @has_writer {
     none
   } else if earlier is some(last) and last.changed == @changed {
-    last.quiet_since else @read_at  // Closing a file doesn't change its times.
+    // Closing a file doesn't change its times, and our clock may have been set back.
+    min(last.quiet_since else @read_at, @read_at)
   } else {
     min(@changed.moment(), @read_at)  // A file server's clock may be ahead of ours.
   }
@@ -111,8 +113,10 @@ fn FileFacts.seen_after(self, earlier: Seen?) -> Seen {
   Seen { changed: @changed, quiet_since }
 }
 
-fn FileFacts.sighting(self, name: Str, date: Date, seen: Seen, settle: Duration) -> Sighting {
+// `cutoff` comes from the listing's time, so that feeds which share a file agree that it has
+// settled.
+fn FileFacts.sighting(self, name: Str, date: Date, seen: Seen, cutoff: Moment) -> Sighting {
   at = seen.quiet_since else return :open(name)
   arrival = Arrival { name, date, id: @id, size: @size, at }
-  if @read_at - at >= settle { :finished(arrival) } else { :settling(arrival) }
+  if at <= cutoff { :finished(arrival) } else { :settling(arrival) }
 }

@@ -78,3 +78,12 @@ test "a folder or a file that can't be read is reported, and not taken as absent
   file_details.chmod(path, 0)
   expect scanner.look() is [:unreadable(_)]
 }
+
+test "a file settles by the time of the listing, however long the check takes" {
+  var scanner = Scanner.new()
+  write(path, "abc")
+  listing = list("in")
+  _ = tasks.sleep(1m)
+  check = scanner.check(listing, orders_feed(), Set.of([march(1)]))
+  expect check.outcome is :listed(by_date) and by_date[march(1)] is [:settling(_)]
+}

@@ -4,8 +4,8 @@ import file_details
 import io
 import tasks
 import server/scenarios {
-  CommandResult, HostProcess, set_disk_fault, start_command, main_host, power_loss, read_file,
-  read_file_bytes, remove_file, run_command, wait, write_file,
+  CommandResult, HostProcess, move_clock, set_disk_fault, start_command, main_host, power_loss,
+  read_file, read_file_bytes, remove_file, run_command, wait, write_file,
 }
 
 // A calendar with one feed, whose optional fields are added to the required ones.
@@ -278,5 +278,34 @@ test "a second copy is refused while a watcher runs" with scenarios {
     _ = watch()
     expect check()
       == CommandResult { exit_code: 3, stderr: "nevercame: another nevercame is using state\n" }
+  })
+}
+
+test "a file settles even if the clock is set back meanwhile" with scenarios {
+  with_calendar(calendar_with(), () => {
+    _ = watch()
+    deliver(1)
+    wait(1s)
+    move_clock(-2h)
+    wait(15s)
+    expect notices() == ["#1 03-01 waiting -> on time"]
+  })
+}
+
+test "a file that matches two feeds goes to the first, and the next file to the other"
+    with scenarios {
+  second = `}, {"name": "more", "folder": "in", "pattern": "*{YYYYMMDD}*", "from": "2027-03-01",`
+    + `"due": "10:00"}]}`
+  with_calendar(calendar_with().replace("}]}", second), () => {
+    _ = watch()
+    deliver(1)
+    wait(2h)
+    write_file("in/orders_20270301_b.csv", "abc")
+    wait(6s)
+    expect notices() == [
+      "#1 03-01 waiting -> on time",
+      "#2 more 2027-03-01 waiting -> MISSING",
+      "#3 more 2027-03-01 MISSING -> LATE",
+    ]
   })
 }
