@@ -39,8 +39,15 @@ data Seen { changed: FileTime, quiet_since: Moment? }
 
 pub fn Scanner.new() -> Scanner { Scanner {} }
 
-// Looks at the files in the listing that are named for one of these dates.
-pub fn Scanner.check(edit self, listing: Listing, feed: Feed, dates: Set<Date>) -> Check {
+// Looks at the files in the listing that are named for one of these dates. `unclosed` has the
+// names that the system has reported a write to, and no close.
+pub fn Scanner.check(
+  edit self,
+  listing: Listing,
+  feed: Feed,
+  dates: Set<Date>,
+  unclosed: Set<Text>,
+) -> Check {
   claim result.began == listing.began
   claim (result.outcome is :listed(_)) == (listing.contents is :listed(_, _))
 
@@ -52,7 +59,7 @@ pub fn Scanner.check(edit self, listing: Listing, feed: Feed, dates: Set<Date>) 
       for name in names {
         date = feed.pattern.date_in(name) else continue
         if not dates.has(date) { continue }
-        file = inspect(folder, name) catch e {
+        file = inspect(folder, name, unclosed.has(name)) catch e {
           by_date.get_or_insert(date, []).push(:unreadable(e.unquoted()))
           continue
         }
@@ -73,12 +80,12 @@ pub fn Scanner.check(edit self, listing: Listing, feed: Feed, dates: Set<Date>) 
 data FileFacts { id: FileId, size: Size, changed: FileTime, has_writer: Bool, read_at: Moment }
 
 // Returns none if the name has gone, or isn't a regular file.
-fn inspect(folder: io.Folder, name: Str) -> FileFacts? {
+fn inspect(folder: io.Folder, name: Str, is_unclosed: Bool) -> FileFacts? {
   if folder.stat(name)?.kind != :file { return none }
 
-  // This is asked first, or the size could be from before a writer's last bytes. Where the system
-  // can't tell, only the settling time shows that a file is finished.
-  has_writer = folder.is_open_for_writing(name) == true
+  // This is asked first, or the size could be from before a writer's last bytes. The system won't
+  // say for another user's file, and then its events are all there is to go by.
+  has_writer = folder.is_open_for_writing(name) else is_unclosed
   file = folder.open(name) catch io.Error { reason: :missing, .. } { return none }
   metadata = file_details.metadata_of(file)
   id: FileId = match birth_time(file) {

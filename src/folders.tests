@@ -8,7 +8,7 @@ const path: Path = "in/orders_20270301.csv"
 
 // Returns what a check finds for March 1.
 fn Scanner.look(edit self) -> List<Sighting> {
-  check = @check(list("in"), orders_feed(), Set.of([march(1)]))
+  check = @check(list("in"), orders_feed(), Set.of([march(1)]), Set())
   :listed(by_date) = check.outcome else panic("the folder can't be listed")
   expect by_date.all((date, _) => date == march(1))
   by_date.get(march(1)) else []
@@ -72,7 +72,7 @@ test "other names, other dates, folders, links and pipes are passed over" {
 
 test "a folder or a file that can't be read is reported, and not taken as absent" {
   var scanner = Scanner.new()
-  expect scanner.check(list("in"), orders_feed(), Set()).outcome
+  expect scanner.check(list("in"), orders_feed(), Set(), Set()).outcome
     == :failed("in: no such file or folder")
   write(path, "abc")
   file_details.chmod(path, 0)
@@ -84,6 +84,6 @@ test "a file settles by the time of the listing, however long the check takes" {
   write(path, "abc")
   listing = list("in")
   _ = tasks.sleep(1m)
-  check = scanner.check(listing, orders_feed(), Set.of([march(1)]))
+  check = scanner.check(listing, orders_feed(), Set.of([march(1)]), Set())
   expect check.outcome is :listed(by_date) and by_date[march(1)] is [:settling(_)]
 }

@@ -9,7 +9,11 @@ import ./calendar { Feed }
 const batch_pause = 50ms
 
 // `watcher` is none if the system has none to give.
-pub type Hints { watcher: unix.Watcher?, ids: Set<Int> = Set() }
+pub type Hints {
+  watcher: unix.Watcher?,
+  ids: Map<Text, Int> = Map(),            // each folder's watch, by its path
+  unclosed: Map<Int, Set<Text>> = Map(),  // for each watch, the names written to and not yet closed
+}
 
 pub fn Hints.open() -> Hints {
   match Watch.open() {
@@ -25,21 +29,35 @@ pub fn Hints.open() -> Hints {
 // mounted. One that can't be watched is still polled.
 pub fn Hints.follow(edit self, feeds: [Feed]) {
   watcher = @watcher else return
-  var ids = Set<Int>()
+  var ids = Map<Text, Int>()
   for feed in feeds {
-    if Watch.add(watcher, feed.folder) is :ok(id) { ids.add(id) }
+    if Watch.add(watcher, feed.folder) is :ok(id) { ids[feed.folder.display()] = id }
   }
 
-  // This fails for a folder that was removed, whose watch has gone already.
-  for id in @ids.difference(ids) { _ = Watch.remove(watcher, id) }
+  for id in Set.of(@ids.values()).difference(Set.of(ids.values())) {
+    _ = Watch.remove(watcher, id)  // This fails if the folder was removed, and its watch with it.
+    @unclosed.swap_remove(id)
+  }
+
   @ids = ids
 }
 
+// Returns the names in this folder that were written to, and haven't been closed since.
+pub fn Hints.unclosed_in(self, folder: Path) -> Set<Text> {
+  id = @ids.get(folder.display()) else return Set()
+  @unclosed.get(id) else Set()
+}
+
 // Returns when there's a reason to check the folders, or when the time is up.
-pub fn Hints.wait(self, feeds: [Feed], timeout: Duration) {
+pub fn Hints.wait(edit self, feeds: [Feed], timeout: Duration) {
   tasks.limit_waits(timeout, () => {
-    while @watcher is some(watcher) and Watch.read(watcher) is :ok(changes) {
-      if changes.any(change => is_of_interest(change, feeds)) { return }
+    while @read() is some(changes) {
+      var should_check = false
+      for change in changes {
+        if @note(change, feeds) { should_check = true }
+      }
+
+      if should_check { return }
       _ = tasks.sleep(batch_pause)
     }
 
@@ -47,13 +65,34 @@ pub fn Hints.wait(self, feeds: [Feed], timeout: Duration) {
   })
 }
 
-fn is_of_interest(change: unix.Change, feeds: [Feed]) -> Bool {
+fn Hints.read(self) -> List<unix.Change>? {
+  watcher = try @watcher
+  if Watch.read(watcher) is :ok(changes) { changes } else { none }
+}
+
+// Returns whether the change is a reason to check the folders.
+fn Hints.note(edit self, change: unix.Change, feeds: [Feed]) -> Bool {
+  name = system.decode_file_name(change.name)
+  is_wanted = feeds.any(feed => feed.pattern.date_in(name) is not none)
+  edit unclosed = @unclosed.get_or_insert(change.id, Set())
   match change.kind {
-    :events_lost | :watch_ended | :unreadable => true
-    :written | :removed | :moved_away => false
-    :created | :closed_after_write | :moved_here | :metadata_changed => {
-      name = system.decode_file_name(change.name)
-      feeds.any(feed => feed.pattern.date_in(name) is not none)
+    :events_lost => {
+      @unclosed.clear()  // A close may be among them.
+      true
     }
+    :watch_ended | :unreadable => true
+    :written => {
+      if is_wanted { unclosed.add(name) }
+      false
+    }
+    :removed | :moved_away => {
+      unclosed.swap_remove(name)
+      false
+    }
+    :closed_after_write | :moved_here => {
+      unclosed.swap_remove(name)
+      is_wanted
+    }
+    :created | :metadata_changed => is_wanted
   }
 }

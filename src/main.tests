@@ -309,3 +309,24 @@ test "a file that matches two feeds goes to the first, and the next file to the 
     ]
   })
 }
+
+test "another user's upload that stalls isn't taken for a finished file" with scenarios {
+  with_calendar(calendar_with(), () => {
+    _ = watch("1m")
+    path: Path = "in/orders_20270301.csv"
+    main_host().run_function(() => {
+      upload = io.open_to_write(path)
+      file_details.chown(path, 2000, 2000)
+      main_host().edit_disk(disk => disk.user = 1000)
+      expect io.is_open_for_writing(path) is none
+      upload.add("first")
+      wait(10m)
+      expect notices() == []
+      upload.add("later")
+    })
+
+    wait(6s)
+    expect notices() == ["#1 03-01 waiting -> on time"]
+    expect (read_file("state/board.txt") else "").contains("10 bytes")
+  })
+}
