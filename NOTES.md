@@ -16,3 +16,30 @@
 4. Nothing is called missing until its folder has been listed, after the deadline.
 5. A file that's still being written, or is too small, never passes as a good delivery.
 6. Every change of state gives one notice. A crash neither loses nor repeats it.
+
+## Other rules
+- Only regular files directly in the folder count. Symbolic links and subfolders don't.
+- A wildcard doesn't match a leading dot, or a name ending in .tmp, .part, .partial, .filepart,
+  .crdownload or ~. If it allows several dates in a name, the leftmost is taken. `YY` means 20YY.
+- A file is finished when no program has it open for writing and it has settled. Linux can't say
+  whether another user's file is open, unless the watcher is root, so then it goes by the writes and
+  closes that it has seen while running. For another machine's writes, only `settle` is left.
+- A file that's taken away before it has settled, or while the watcher is stopped, doesn't count.
+- A file came at its last change of status (ctime), which `cp -p` and rsync can't set back. So an
+  on-time file that's touched after its deadline, before the watcher has seen it, is late.
+- A file that appears after its delivery was found missing is late, whatever its own time says.
+- A copy of a file is another file. On a disk that records no time of birth, a file with an earlier
+  delivery's inode and size is taken to be that same file, and one with another size to be new.
+- A file that was too small stays with its delivery, and can't count for another.
+- Of several files for one delivery, the first that's large enough counts, or else the largest.
+- A file that matches several feeds goes to the first in the calendar that still needs it.
+- A file whose date isn't expected is ignored. One that's dated after the next working day is left
+  alone until the working day before its date.
+- A due time that the clocks skip or repeat is taken at its later reading.
+- New working days count from the day of the last check. A new holiday takes any date off the board,
+  with no notice.
+- A missing delivery waits again if its deadline is moved later or the clock is set back. It stays
+  missing if its folder can no longer be read.
+- If a running watcher can't save, it says so and tries again at its next check. A damaged ledger stops
+  it from starting, and is never replaced.
+- After a crash, notices.log has each notice once, but standard output may miss or repeat some.
