@@ -77,9 +77,10 @@ move `from` forward, and its sizes start afresh. NOTES.md has the finer rules.
 - The ledger never gives one file to two deliveries, and a delivery's file always has that delivery's
   date. Reading the date from a name, and telling files apart by inode and time of birth, are only
   tested.
-- Given what a check found, an open delivery becomes good exactly when there's a finished file of its
-  date that reaches the minimum size. It's on time if that came by the deadline, and otherwise late.
-  Telling whether and when a file was finished is only tested.
+- Given what a check found, an open delivery becomes good exactly when it has a finished file of its
+  date that reaches the minimum size, and a file that no delivery has had is never turned away. Unless
+  it was found missing before, it's on time exactly when such a file came by the deadline. Telling
+  whether and when a file was finished is only tested.
 - A delivery is only declared missing after its deadline, by a listing that succeeded and had no
   finished file for it. The time of a listing is read before the folder is. Carrying the listing's
   files and time to each delivery is only tested.

@@ -60,6 +60,23 @@ pub fn Ledger.judge(edit self, feed: Str, case: Case) {
     other == judged or @entries.get(other) == (old @entries).get(other)
   }
 
+  // A good delivery keeps its file for good, so that file can never go to another.
+  claim if (old self).verdict(judged).is_satisfied() {
+    @verdict(judged) == (old self).verdict(judged)
+  }
+
+  // A good file that no delivery has had is never turned away.
+  claim if case.evidence is :listed(sightings) {
+    every sighting in sightings {
+      if sighting is :finished(file)
+          and file.date == case.date
+          and file.size >= case.min_size
+          and not (old @owners).has(file.id) {
+        @verdict(judged).is_satisfied()
+      }
+    }
+  }
+
   // A change of state gives exactly one notice, and nothing else gives any.
   claim if @verdict(judged).state() == (old self).verdict(judged).state() {
     @outbox == old @outbox and @notice_count == old @notice_count

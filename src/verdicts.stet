@@ -88,6 +88,11 @@ pub fn decide(was: Verdict, case: Case) -> Verdict {
     }
   }
 
+  // Unless it was found missing meanwhile, it's on time exactly when a good file came in time.
+  claim if was is :waiting | :unchecked(_) | :too_small(_, _) {
+    (result is :on_time(_)) == has_timely_file(case)
+  }
+
   // It's only declared missing by a listing that has no finished file for it.
   claim if result != was and result is :missing(_, _) {
     case.evidence is :listed(sightings) and every sighting in sightings {
@@ -127,6 +132,15 @@ spec fn has_good_file(case: Case) -> Bool {
   }
 }
 
+spec fn has_timely_file(case: Case) -> Bool {
+  case.evidence is :listed(sightings) and any sighting in sightings {
+    sighting is :finished(file)
+      and file.date == case.date
+      and file.size >= case.min_size
+      and file.at <= case.deadline
+  }
+}
+
 // Returns the first finished file that's large enough, or else the largest.
 fn best_file(sightings: [Sighting], case: Case) -> Arrival? {
   claim is_best(result, sightings, case)
@@ -150,7 +164,9 @@ spec fn is_best(best: Arrival?, sightings: [Sighting], case: Case) -> Bool {
   })
     and every sighting in sightings {
       if sighting is :finished(file) and file.date == case.date {
-        best is some(chosen) and chosen.size >= min(file.size, case.min_size)
+        best is some(chosen)
+          and chosen.size >= min(file.size, case.min_size)
+          and (file.size < case.min_size or chosen.at <= file.at)
       }
     }
 }
