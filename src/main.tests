@@ -84,6 +84,51 @@ test "a feed can work on holidays, and skip dates of its own" with scenarios {
   )
 }
 
+test "the calendar sets how small a file may be" with scenarios {
+  // The day before, a file of 1,000 bytes came.
+  (fields, minimum) = each(
+    ("", 500),
+    (`"min_percent": 90`, 900),
+    (`"min_percent": 10`, 100),
+    (`"min_percent": 0`, 1),
+    (`"min_bytes": 700`, 700),
+    (`"min_bytes": 30, "min_percent": 1`, 30),
+  )
+
+  with_calendar(calendar_with(fields), () => {
+    deliver(1, size: 1000)
+    deliver(2, size: minimum - 1)
+    wait(1m)
+    _ = check()
+    deliver(2, size: minimum)
+    wait(1m)
+    _ = check()
+    expect notices() == [
+      "#1 03-01 waiting -> on time",
+      "#2 03-02 waiting -> TOO SMALL",
+      "#3 03-02 TOO SMALL -> on time",
+    ]
+  })
+}
+
+test "the calendar sets how long a file takes to settle" with scenarios {
+  with_calendar(calendar_with(`"settle": "10m"`), () => {
+    deliver(1)
+    wait(9m + 59s)
+    _ = check()
+    expect notices() == []
+    wait(2s)
+    _ = check()
+    expect notices() == ["#1 03-01 waiting -> on time"]
+  })
+}
+
+test "deadlines and the board are in the calendar's zone" with scenarios {
+  with_calendar(calendar_with().replace("UTC", "Asia/Tokyo"), () => {
+    expect check().stdout.starts_with("Checked 2027-03-01 18:00:00 JST\n1 MISSING\n")
+  })
+}
+
 test "yesterday's file doesn't satisfy today's, if it's touched, renamed or linked" with scenarios {
   with_calendar(calendar_with(), () => {
     deliver(1)
