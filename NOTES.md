@@ -23,7 +23,8 @@
   .crdownload or ~. If it allows several dates in a name, the leftmost is taken. `YY` means 20YY.
 - A file is finished when no program has it open for writing and it has settled. Linux can't say
   whether another user's file is open, unless the watcher is root, so then it goes by the writes and
-  closes that it has seen while running. For another machine's writes, only `settle` is left.
+  closes that it has seen while running, and takes a rename or lost events for a close. For another
+  machine's writes, only `settle` is left.
 - A file that's taken away before it has settled, or while the watcher is stopped, doesn't count.
 - A file came at its last change of status (ctime), which `cp -p` and rsync can't set back. So an
   on-time file that's touched after its deadline, before the watcher has seen it, is late.

@@ -2,6 +2,7 @@
 // March 1, 2027.
 import file_details
 import io
+import system
 import tasks
 import server/scenarios {
   CommandResult, HostProcess, move_clock, set_disk_fault, start_command, main_host, power_loss,
@@ -277,6 +278,31 @@ test "a file that comes just before the deadline is on time, with no false alarm
     _ = watch()
     wait(59m + 57s)
     deliver(1)
+    wait(10s)
+    expect notices() == ["#1 03-01 waiting -> on time"]
+  })
+}
+
+test "a file that's renamed into place wakes the watcher" with scenarios {
+  with_calendar(calendar_with(), () => {
+    _ = watch()
+    upload = each("in/orders_20270301.csv.part", "staging/orders_20270301.csv")
+    write_file(upload, "abc")
+    wait(1m)
+    expect notices() == []
+    main_host().run_function(() => io.rename(system.any_path(upload), "in/orders_20270301.csv"))
+    wait(6s)
+    expect notices() == ["#1 03-01 waiting -> on time"]
+  })
+}
+
+test "a folder that can't be watched is polled" with scenarios {
+  with_calendar(calendar_with(), () => {
+    main_host().edit_disk(disk => disk.max_watches = 0)
+    _ = watch("1m")
+    deliver(1)
+    wait(50s)
+    expect notices() == []
     wait(10s)
     expect notices() == ["#1 03-01 waiting -> on time"]
   })

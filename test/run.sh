@@ -66,6 +66,12 @@ rm "in/$(day 4).csv"
 printf 'eleven more' > "in/$(day 3).csv"
 await notices.log "$(day 3) MISSING -> LATE"
 
+# Most uploads end with a rename. The pause leaves no other event to wake the watcher.
+printf 'ten bytes!' > "in/$(day 5).csv.part"
+sleep 1
+mv "in/$(day 5).csv.part" "in/$(day 5).csv"
+await notices.log "$(day 5) MISSING -> LATE"
+
 # A name may have any bytes in it.
 printf 'tiny' > "in/$(day 2)$(printf '\n\377').csv"
 await notices.log "$(day 2) MISSING -> TOO SMALL: .*4 bytes, expected at least 5"
@@ -79,5 +85,5 @@ printf 'ten bytes!' > "in/$(day 1).csv"
 start
 await notices.log "$(day 1) MISSING -> LATE"
 stop TERM 143
-[ "$(grep -c 'LATE' state/notices.log)" = 3 ]
+[ "$(grep -c 'LATE' state/notices.log)" = 4 ]
 [ "$(cut -d ' ' -f 2 state/notices.log)" = "$(seq -f '#%g' "$(wc -l < state/notices.log)")" ]

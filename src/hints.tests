@@ -1,0 +1,53 @@
+import ./helpers { orders_feed }
+import ./pattern { Pattern }
+
+const wanted = "orders_20270301.csv"
+
+// The folders "in" and "other" have the watches 1 and 2.
+fn two_folders() -> Hints {
+  Hints { watcher: none, ids: Map.of_pairs([("in", 1), ("other", 2)]) }
+}
+
+// Returns whether this event in the folder "in" wakes the watcher.
+fn Hints.hear(edit self, kind: unix.ChangeKind, name: Str) -> Bool {
+  pattern = Pattern.read(`refunds_{YYMMDD}`) else panic("not a pattern")
+  feeds = [Feed { ..orders_feed(), name: "refunds", pattern }, orders_feed()]
+  @note(unix.Change { id: 1, kind, name: copy name.bytes }, feeds)
+}
+
+test "whatever can complete some feed's file wakes the watcher, and other files don't" {
+  var hints = two_folders()
+  kind = each(unix.ChangeKind.created, :closed_after_write, :moved_here, :metadata_changed)
+  expect hints.hear(kind, each(wanted, "refunds_270301"))
+  expect not hints.hear(kind, each("notes", "{wanted}.part"))
+}
+
+test "a write or a removal doesn't wake it" {
+  var hints = two_folders()
+  expect not hints.hear(each(unix.ChangeKind.written, :removed, :moved_away), wanted)
+}
+
+test "it wakes if it may have missed something" {
+  var hints = two_folders()
+  expect hints.hear(each(unix.ChangeKind.events_lost, :watch_ended, :unreadable), "")
+}
+
+test "a written file is unclosed until it's closed, or its name is taken away or reused" {
+  var hints = two_folders()
+  _ = hints.hear(:written, wanted)
+  _ = hints.hear(:metadata_changed, wanted)
+  _ = hints.hear(:closed_after_write, "refunds_270301")
+  expect hints.unclosed_in("in").keys() == [wanted]
+  expect hints.unclosed_in("other").is_empty()
+
+  kind = each(unix.ChangeKind.closed_after_write, :removed, :moved_away, :moved_here, :events_lost)
+  _ = hints.hear(kind, wanted)
+  expect hints.unclosed_in("in").is_empty()
+}
+
+test "with no events to be had, it waits for the whole time" {
+  var hints = two_folders()
+  began = Clock.now()
+  hints.wait([orders_feed()], 30s)
+  expect (Clock.now() - began).seconds() == 30
+}
