@@ -13,7 +13,7 @@ pub data Span { from: Date, until: Date }
 
 pub type Ledger {
   pub readonly entries: Map<Delivery, Entry> = Map(),
-  owners: Map<FileId, Delivery> = Map(),
+  pub readonly owners: Map<FileId, Delivery> = Map(),
   // For each feed, the past dates whose deliveries have all been entered.
   entered: Map<Text, Span> = Map(),
   pub readonly outbox: List<Notice> = [],  // the notices that may not have been written yet
@@ -27,12 +27,38 @@ pub type Ledger {
     }
   }
 
+  // What's given is never taken back, whatever methods are added.
+  claim every method { @builds_on(old self) }
+
 pub Ledger is Bytes { is_saved = true }
+
+// Each file still belongs to the delivery that it went to, even if a better one has replaced it
+// there. No delivery has been forgotten, and a good one is as it was.
+pub spec fn Ledger.builds_on(self, earlier: Ledger) -> Bool {
+  (every id, owner in earlier.owners { @owners.get(id) == owner })
+    and every delivery, entry in earlier.entries {
+      @entries.get(delivery) is some(now)
+        and (not entry.verdict.is_satisfied() or now.verdict == entry.verdict)
+    }
+}
 
 pub proof fn no_file_counts_twice(ledger: Ledger, first: Delivery, second: Delivery) {
   claim if ledger.verdict(first).file() is some(a) and ledger.verdict(second).file() is some(b) {
     a.id != b.id or first == second
   }
+}
+
+// Nor does a file count for one delivery now, and for another after any number of changes.
+pub proof fn no_file_counts_again(earlier: Ledger, later: Ledger, first: Delivery, next: Delivery) {
+  require later.builds_on(earlier)
+  claim if earlier.verdict(first).file() is some(a) and later.verdict(next).file() is some(b) {
+    a.id != b.id or first == next
+  }
+}
+
+pub proof fn changes_add_up(first: Ledger, second: Ledger, third: Ledger) {
+  require second.builds_on(first), third.builds_on(second)
+  claim third.builds_on(first)
 }
 
 pub fn Ledger.new() -> Ledger { Ledger {} }

@@ -34,6 +34,14 @@ test "a file that has counted once doesn't count for another day or another feed
     == :missing(at(day, "07:00"), :used("f", Delivery { feed: "a", date: march(1) }))
 }
 
+test "a small file stays with its delivery after another has replaced it" {
+  var ledger = Ledger.new()
+  expect ledger.see("a", 1, :born(7, 100), size: 0) is :too_small(_, _)
+  expect ledger.see("a", 1, :born(8, 100), size: each(1, 90)).file()?.id == :born(8, 100)
+  expect ledger.see("a", 2, :born(7, 100))
+    == :missing(at(2, "07:00"), :used("f", Delivery { feed: "a", date: march(1) }))
+}
+
 test "a new file counts even if it has an old one's inode" {
   var ledger = Ledger.new()
   expect ledger.see("a", 1, :born(7, 100)) is :on_time(_)
