@@ -30,6 +30,9 @@ pub type Ledger {
   // What's given is never taken back, whatever methods are added.
   claim every method { @builds_on(old self) }
 
+  // Every change calls for a save.
+  claim every method { @revision > old @revision or self == old self }
+
 pub Ledger is Bytes { is_saved = true }
 
 // Each file still belongs to the delivery that it went to, even if a better one has replaced it
@@ -75,6 +78,8 @@ pub fn Ledger.was_day_off(self, delivery: Delivery) -> Bool {
 }
 
 pub fn Ledger.set_entered(edit self, feed: Str, span: Span) {
+  claim if (old @entered).get(feed) == span { @revision == old @revision }
+
   if @entered.get(feed) != span { @revision += 1 }
   @entered[feed] = span
 }
@@ -112,9 +117,14 @@ pub fn Ledger.judge(edit self, feed: Str, case: Case) {
       and @outbox[..@outbox.size - 1] == old @outbox
       and @outbox.last() is some(notice)
       and notice.number == @notice_count
+      and notice.at == case.now
       and notice.delivery == judged
-      and notice.entry.verdict == @verdict(judged)
+      and notice.was == (old self).verdict(judged).state()
+      and @entries.get(judged) == notice.entry
   }
+
+  // A check that finds nothing new doesn't call for a save, which rewrites the whole ledger.
+  claim if @entries.get(judged) == (old @entries).get(judged) { @revision == old @revision }
 
   delivery = Delivery { feed, date: case.date }
   was = @verdict(delivery)

@@ -344,6 +344,35 @@ test "a watcher outlasts a full disk, and then writes what it owes" with scenari
   })
 }
 
+test "a restart remembers a file that changed no state" with scenarios {
+  with_calendar(calendar_with(`"min_bytes": 50`), () => {
+    watcher = watch()
+    deliver(1, size: 10)
+    wait(1m)
+    write_file("in/orders_20270301_again.csv", "x".repeat(20))
+    wait(1m)
+    watcher.signal(:kill)
+    power_loss()
+    remove_file("in/orders_20270301.csv")
+    remove_file("in/orders_20270301_again.csv")
+    expect check().stdout.contains("TOO SMALL  orders_20270301_again.csv, 20 bytes")
+    expect notices() == ["#1 03-01 waiting -> TOO SMALL"]
+  })
+}
+
+test "a restart remembers a day off, on which nothing else changed" with scenarios {
+  with_calendar(calendar_with(`"days": ["fri"]`), () => {
+    watcher = watch("1h")
+    wait(24h)
+    watcher.signal(:kill)
+    power_loss()
+    write_file("calendar.json", calendar_with(`"days": ["mon", "tue", "fri"]`))
+    wait(2h)
+    _ = check()
+    expect notices() == ["#1 03-02 waiting -> MISSING"]
+  })
+}
+
 test "a second copy is refused while a watcher runs" with scenarios {
   with_calendar(calendar_with(), () => {
     _ = watch()
