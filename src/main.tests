@@ -158,6 +158,27 @@ test "a delivery is unchecked, and not missing, until its folder can be read" wi
   })
 }
 
+test "a missing delivery doesn't turn on time when its small file is let through" with scenarios {
+  with_calendar(calendar_with(`"min_bytes": 50`), () => {
+    write_file("staging/orders_20270301.csv", "small")
+    wait(2h)
+    _ = check()
+    main_host().run_function(() => {
+      io.remove_tree("in")
+      io.rename("staging", "in")  // The file keeps its time, from before the deadline.
+    })
+
+    _ = check()
+    write_file("calendar.json", calendar_with())
+    _ = check()
+    expect notices() == [
+      "#1 03-01 waiting -> MISSING",
+      "#2 03-01 MISSING -> TOO SMALL",
+      "#3 03-01 TOO SMALL -> LATE",
+    ]
+  })
+}
+
 test "whatever fails, each change gets exactly one notice" with scenarios {
   with_calendar(calendar_with(), () => {
     deliver(1)

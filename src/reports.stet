@@ -66,7 +66,8 @@ fn details(entry: Entry, local_zone: Zone) -> Text {
     :on_time(file) => "{describe(file)}, came {local_time(file.at, local_zone)}"
     :late(file) =>
       "{describe(file)}, came {local_time(file.at, local_zone)}, expected by {deadline}"
-    :too_small(file, min_size) => "{describe(file)}, expected at least {min_size.with_commas()}"
+    :too_small(file, min_size) | :too_small_after_missing(file, min_size, _) =>
+      "{describe(file)}, expected at least {min_size.with_commas()}"
     :missing(_, :no_file) => "expected by {deadline}"
     :missing(_, :unfinished(name)) => "expected by {deadline}, and {name} is still being written"
     :missing(_, :used(name, owner)) =>

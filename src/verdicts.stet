@@ -31,6 +31,7 @@ pub type Verdict =
   | too_small(Arrival, min_size: Size)
   | missing(since: Moment, Absence)
   | unchecked(reason: Text)  // The deadline has passed, but the folder or the file can't be read.
+  | too_small_after_missing(Arrival, min_size: Size, since: Moment)
 
 pub type Absence = no_file | unfinished(name: Text) | used(name: Text, by: Delivery)
 
@@ -49,7 +50,7 @@ pub fn Verdict.state(self) -> State {
     :waiting => :waiting
     :on_time(_) => :on_time
     :late(_) => :late
-    :too_small(_, _) => :too_small
+    :too_small(_, _) | :too_small_after_missing(_, _, _) => :too_small
     :missing(_, _) => :missing
     :unchecked(_) => :unchecked
   }
@@ -57,8 +58,17 @@ pub fn Verdict.state(self) -> State {
 
 pub fn Verdict.file(self) -> Arrival? {
   match self {
-    :on_time(file) | :late(file) | :too_small(file, _) => file
+    :on_time(file) | :late(file) => file
+    :too_small(file, _) | :too_small_after_missing(file, _, _) => file
     :waiting | :missing(_, _) | :unchecked(_) => none
+  }
+}
+
+// Returns when a listing first found that the deadline had passed with no file.
+fn Verdict.missing_since(self) -> Moment? {
+  match self {
+    :missing(since, _) | :too_small_after_missing(_, _, since) => since
+    :waiting | :on_time(_) | :late(_) | :too_small(_, _) | :unchecked(_) => none
   }
 }
 
@@ -82,7 +92,7 @@ pub fn decide(was: Verdict, case: Case) -> Verdict {
     match result {
       :on_time(file) => file.size >= case.min_size and file.at <= case.deadline
       :late(file) => file.size >= case.min_size and file.at > case.deadline
-      :too_small(file, _) => file.size < case.min_size
+      :too_small(file, _) | :too_small_after_missing(file, _, _) => file.size < case.min_size
       :waiting => case.now <= case.deadline
       :missing(_, _) | :unchecked(_) => case.now > case.deadline
     }
@@ -92,6 +102,15 @@ pub fn decide(was: Verdict, case: Case) -> Verdict {
   claim if was is :waiting | :unchecked(_) | :too_small(_, _) {
     (result is :on_time(_)) == has_timely_file(case)
   }
+
+  // Once it was found missing it's never on time, unless its deadline or the clock is moved.
+  claim if was is :missing(since, _) | :too_small_after_missing(_, _, since) {
+    if since > case.deadline and case.now > case.deadline {
+      result is :late(_) or result.missing_since() == since
+    }
+  }
+
+  claim if result is :too_small_after_missing(_, _, since) { was.missing_since() == since }
 
   // It's only declared missing by a listing that has no finished file for it.
   claim if result != was and result is :missing(_, _) {
@@ -112,7 +131,7 @@ pub fn decide(was: Verdict, case: Case) -> Verdict {
   }
 
   // Taking a bad file away doesn't undo its delivery.
-  if was is :too_small(_, _) { return was }
+  if was.state() == :too_small { return was }
   if case.now <= case.deadline { return :waiting }
   match case.evidence {
     :listed(sightings) => judge_absence(was, sightings, case)
@@ -181,13 +200,14 @@ fn is_better(file: Arrival, rival: Arrival, min_size: Size) -> Bool {
 
 fn judge_file(was: Verdict, file: Arrival, case: Case) -> Verdict {
   if file.size < case.min_size {
-    is_unchanged = was is :too_small(known, _) and known.id == file.id and known.size == file.size
-    return if is_unchanged { was } else { :too_small(file, case.min_size) }
+    if was.file() is some(known) and known.id == file.id and known.size == file.size { return was }
+    since = was.missing_since() else return :too_small(file, case.min_size)
+    return :too_small_after_missing(file, case.min_size, since)
   }
 
   // The file's own time can be older than a check that didn't find it, as when its whole folder is
   // moved into place. Then it has only just become available.
-  is_backdated = was is :missing(since, _) and file.at <= min(since, case.deadline)
+  is_backdated = was.missing_since() is some(since) and file.at <= min(since, case.deadline)
   arrival = if is_backdated { Arrival { ..file, at: case.now } } else { file }
   if arrival.at <= case.deadline { :on_time(arrival) } else { :late(arrival) }
 }

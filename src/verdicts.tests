@@ -69,3 +69,22 @@ test "a file that wasn't there at the deadline is late, whatever its own time sa
   expect after(missing_since("06:31"), "09:00", [:finished(file(90, "05:00"))])
     == :late(file(90, "09:00"))
 }
+
+test "a delivery that was found missing is late, even if small files come first" {
+  var verdict = missing_since("06:31")
+  for size in 1..=each(1, 2) {
+    verdict = after(verdict, "08:00", [:finished(file(size, "05:00"))])
+  }
+
+  expect after(verdict, "09:00", [:finished(file(90, "05:10"))]) == :late(file(90, "09:00"))
+}
+
+test "a small file that grows is shown at its new size" {
+  small = after(:waiting, "05:00", [:finished(file(10, "04:00"))])
+  expect after(small, "06:00", [:finished(file(20, "05:30"))]) == :too_small(file(20, "05:30"), 50)
+}
+
+test "a backdated file keeps its own time if that's late already" {
+  expect after(missing_since("08:00"), "09:00", [:finished(file(90, "07:00"))])
+    == :late(file(90, "07:00"))
+}
