@@ -45,6 +45,22 @@ pub spec fn Ledger.builds_on(self, earlier: Ledger) -> Bool {
     }
 }
 
+// Whether the delivery has become missing since then, or has a new reason for being so.
+pub spec fn Ledger.declares_missing(self, earlier: Ledger, delivery: Delivery) -> Bool {
+  @verdict(delivery) is :missing(_, _) and @verdict(delivery) != earlier.verdict(delivery)
+}
+
+// The ledger also rules out a file that has gone to another delivery.
+pub spec fn Ledger.rules_out(
+  self,
+  sighting: Sighting,
+  delivery: Delivery,
+  deadline: Moment,
+) -> Bool {
+  sighting.is_ruled_out(delivery.date, deadline)
+    or (sighting is :finished(file) and @owners.get(file.id) is some(owner) and owner != delivery)
+}
+
 pub proof fn no_file_counts_twice(ledger: Ledger, first: Delivery, second: Delivery) {
   claim if ledger.verdict(first).file() is some(a) and ledger.verdict(second).file() is some(b) {
     a.id != b.id or first == second
@@ -106,6 +122,19 @@ pub fn Ledger.judge(edit self, feed: Str, case: Case) {
         @verdict(judged).is_satisfied()
       }
     }
+  }
+
+  // The delivery is entered, and after its deadline it only waits for a file to settle.
+  claim @entries.get(judged) is some(entry) and entry.deadline == case.deadline
+  claim if @verdict(judged) is :waiting and case.now > case.deadline {
+    case.evidence.has_settling_file(case.deadline)
+  }
+
+  // It's only declared missing after its deadline, by a listing that rules out every file.
+  claim if @declares_missing(old self, judged) {
+    case.now > case.deadline
+      and case.evidence is :listed(sightings)
+      and every sighting in sightings { @rules_out(sighting, judged, case.deadline) }
   }
 
   // A change of state gives exactly one notice, and nothing else gives any.

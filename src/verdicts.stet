@@ -112,17 +112,20 @@ pub fn decide(was: Verdict, case: Case) -> Verdict {
 
   claim if result is :too_small_after_missing(_, _, since) { was.missing_since() == since }
 
-  // It's only declared missing by a listing that has no finished file for it.
-  claim if result != was and result is :missing(_, _) {
-    case.evidence is :listed(sightings) and every sighting in sightings {
-      not (sighting is :finished(file) and file.date == case.date)
-    }
+  // It's only declared missing by a listing that rules out every file, and then it always is,
+  // unless it has had a file.
+  claim if result != was and result is :missing(_, _) { shows_missing(case) }
+  claim if was.file() is none and shows_missing(case) { result is :missing(_, _) }
+  claim if result is :missing(since, _) and was is not :missing(_, _) { since == case.now }
+
+  // It's only unchecked if something couldn't be read.
+  claim if result != was and result is :unchecked(_) and case.evidence is :listed(sightings) {
+    any sighting in sightings { sighting is :unreadable(_) }
   }
 
   // After the deadline, it only goes on waiting for a file that came in time to settle.
   claim if case.now > case.deadline and result is :waiting {
-    case.evidence is :listed(sightings)
-      and any sighting in sightings { sighting is :settling(file) and file.at <= case.deadline }
+    case.evidence.has_settling_file(case.deadline)
   }
 
   if was.is_satisfied() { return was }
@@ -137,6 +140,27 @@ pub fn decide(was: Verdict, case: Case) -> Verdict {
     :listed(sightings) => judge_absence(was, sightings, case)
     :failed(reason) => unchecked(was, reason)
   }
+}
+
+spec fn shows_missing(case: Case) -> Bool {
+  case.now > case.deadline
+    and case.evidence is :listed(sightings)
+    and every sighting in sightings { sighting.is_ruled_out(case.date, case.deadline) }
+}
+
+// Whether it's certain that this isn't a file that the delivery has got.
+pub spec fn Sighting.is_ruled_out(self, date: Date, deadline: Moment) -> Bool {
+  match self {
+    :finished(file) => file.date != date
+    :settling(file) => file.at > deadline
+    :open(_) | :used(_, _) => true
+    :unreadable(_) => false
+  }
+}
+
+pub spec fn Evidence.has_settling_file(self, deadline: Moment) -> Bool {
+  self is :listed(sightings)
+    and any sighting in sightings { sighting is :settling(file) and file.at <= deadline }
 }
 
 spec fn has_finished(case: Case, file: Arrival) -> Bool {
