@@ -9,19 +9,48 @@ pub data Check { began: Moment, outcome: Outcome }
 
 pub type Outcome = listed(Map<Date, List<Sighting>>) | failed(reason: Text)
 
+pub spec fn Check.sightings(self, date: Date) -> [Sighting] {
+  if @outcome is :listed(by_date) and by_date.get(date) is some(found) { found } else { [] }
+}
+
+// Whether a check on `today` has to judge this date. That's each working day from the feed's first
+// to the next one after today, unless it has gone by as a day off.
+pub spec fn is_expected(book: Ledger, feed: Feed, today: Date, date: Date) -> Bool {
+  date >= feed.schedule.from
+    and feed.schedule.works_on(date)
+    and not book.was_day_off(Delivery { feed: feed.name, date })
+    and every between: Date {
+      not (today < between < date and feed.schedule.works_on(between))
+    }
+}
+
 // Returns the feed's deliveries from its first to the next working day's, whose file may come
 // early.
 pub fn deliveries(book: Ledger, feed: Feed, now: Moment) -> List<Delivery> {
+  spec today = feed.schedule.date_at(now)
+  claim every delivery: Delivery {
+    result.has(delivery)
+      == (delivery.feed == feed.name and is_expected(book, feed, today, delivery.date))
+  }
+
   schedule = feed.schedule
   last = schedule.working_day_after(schedule.date_at(now))
-  schedule.from.through(last)
+  dates = schedule.from.through(last)
     .filter(date => schedule.expects(date))
-    .map(date => Delivery { feed: feed.name, date })
-    .filter(delivery => not book.was_day_off(delivery))
+    .filter(date => not book.was_day_off(Delivery { feed: feed.name, date }))
+  prove every date: Date { dates.has(date) == is_expected(book, feed, today, date) }
+  dates.map(date => Delivery { feed: feed.name, date })
 }
 
 // Returns the dates whose files a check has to look at.
 pub fn open_dates(book: Ledger, feed: Feed, now: Moment) -> Set<Date> {
+  spec today = feed.schedule.date_at(now)
+  claim every date: Date {
+    result.has(date)
+      == (is_expected(book, feed, today, date)
+        and not book.verdict(Delivery { feed: feed.name, date }).is_satisfied())
+  }
+
   open = deliveries(book, feed, now).filter(delivery => not book.verdict(delivery).is_satisfied())
   Set.of(open.map(delivery => delivery.date))
 }
@@ -29,8 +58,37 @@ pub fn open_dates(book: Ledger, feed: Feed, now: Moment) -> Set<Date> {
 // Dates are taken in order, so that each file is compared with those before it, even when they're
 // all found at once.
 pub fn judge_feed(edit book: Ledger, feed: Feed, check: Check) {
+  spec today = feed.schedule.date_at(check.began)
+  claim book.builds_on(old book)
+
+  // Every expected date is judged, however long ago the last check was, and nothing else is.
+  claim every date: Date {
+    if is_expected(old book, feed, today, date) { is_judged(book, feed, check, date) }
+  }
+
+  claim every delivery: Delivery {
+    (delivery.feed == feed.name and is_expected(old book, feed, today, delivery.date))
+      or book.entries.get(delivery) == (old book).entries.get(delivery)
+  }
+
+  // A date only becomes a day off once it's past, and only if the feed didn't work on it.
+  claim every delivery: Delivery {
+    if book.was_day_off(delivery) and not (old book).was_day_off(delivery) {
+      delivery.feed == feed.name
+        and delivery.date < today
+        and not feed.schedule.works_on(delivery.date)
+    }
+  }
+
   var accepted = List<Size>()
-  for delivery in deliveries(book, feed, check.began) {
+  expected = deliveries(book, feed, check.began)
+  for at, delivery in expected {
+    invariant book.builds_on(old book) and identical(book.entered, (old book).entered)
+    invariant every done in expected[..at] { is_judged(book, feed, check, done.date) }
+    invariant every other: Delivery {
+      expected.has(other) or book.entries.get(other) == (old book).entries.get(other)
+    }
+
     if not book.verdict(delivery).is_satisfied() {
       book.judge(feed.name, Case {
         date: delivery.date,
@@ -44,8 +102,21 @@ pub fn judge_feed(edit book: Ledger, feed: Feed, check: Check) {
     if book.verdict(delivery) is :on_time(file) | :late(file) { accepted.push(file.size) }
   }
 
-  today = feed.schedule.date_at(check.began)
-  book.set_entered(feed.name, Span { from: feed.schedule.from, until: today })
+  until = feed.schedule.date_at(check.began)
+  book.set_entered(feed.name, Span { from: feed.schedule.from, until })
+}
+
+// Whether the delivery is good, or else is entered with the calendar's deadline, and isn't waiting
+// after that unless a file that came in time has yet to settle.
+pub spec fn is_judged(book: Ledger, feed: Feed, check: Check, date: Date) -> Bool {
+  entry = book.entries.get(Delivery { feed: feed.name, date }) else return false
+  entry.verdict.is_satisfied()
+    or (entry.deadline == feed.schedule.deadline(date)
+      and (entry.verdict is not :waiting
+        or check.began <= entry.deadline
+        or any sighting in check.sightings(date) {
+          sighting is :settling(file) and file.at <= entry.deadline
+        }))
 }
 
 // Returns the next moment at which a verdict could change with no change to the folder, because a

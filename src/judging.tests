@@ -59,6 +59,14 @@ test "new working days count from the last check on, and a new holiday counts fo
   expect judge(edit book, feed, [], at(9, "07:00")) == "8 missing, 9 missing, 15 waiting"
 }
 
+test "dates before the first are judged once it's moved back" {
+  var book = Ledger.new(), feed = orders_feed()
+  feed.schedule.from = march(3)
+  expect judge(edit book, feed, [], at(3, "07:00")) == "3 missing, 4 waiting"
+  expect judge(edit book, orders_feed(), [], at(3, "08:00"))
+    == "1 missing, 2 missing, 3 missing, 4 waiting"
+}
+
 test "a clock that ran ahead doesn't use up the notices of later days" {
   var book = Ledger.new()
   _ = judge(edit book, orders_feed(), [], at(20, "12:00"))

@@ -15,7 +15,7 @@ pub type Ledger {
   pub readonly entries: Map<Delivery, Entry> = Map(),
   pub readonly owners: Map<FileId, Delivery> = Map(),
   // For each feed, the past dates whose deliveries have all been entered.
-  entered: Map<Text, Span> = Map(),
+  pub readonly entered: Map<Text, Span> = Map(),
   pub readonly outbox: List<Notice> = [],  // the notices that may not have been written yet
   pub readonly notice_count: Int = 0,
   pub readonly revision: Int = 0,  // goes up with every change, to tell when a save is needed

@@ -27,7 +27,16 @@ pub data Schedule {
   zone: Frozen<Zone>,
 }
 
-pub fn Schedule.expects(self, date: Date) -> Bool { date >= @from and @is_working_day(date) }
+pub fn Schedule.expects(self, date: Date) -> Bool {
+  claim result == (date >= @from and @works_on(date))
+
+  date >= @from and @is_working_day(date)
+}
+
+// Weekdays are declared from Monday on.
+pub spec fn Schedule.works_on(self, date: Date) -> Bool {
+  not @holidays.has(date) and any day in @days { Int(day) + 1 == date.weekday() }
+}
 
 pub fn Schedule.date_at(self, moment: Moment) -> Date { @zone.to_local(moment).date }
 
@@ -48,8 +57,17 @@ pub fn Schedule.deadline(self, date: Date) -> Moment {
 }
 
 pub fn Schedule.working_day_after(self, date: Date) -> Date {
+  claim result > date and @works_on(result)
+  claim every between: Date { not (date < between < result and @works_on(between)) }
+
   var next = day_after(date)
-  while not @is_working_day(next) { next = day_after(next) }
+  while not @is_working_day(next) {
+    invariant next > date
+    invariant every between: Date { not (date < between < next and @works_on(between)) }
+
+    next = day_after(next)
+  }
+
   next
 }
 
@@ -57,4 +75,8 @@ fn Schedule.is_working_day(self, date: Date) -> Bool {
   @days.any(day => day.number == date.weekday()) and not @holidays.has(date)
 }
 
-fn day_after(date: Date) -> Date { date.plus_days(1) else panic("the calendar ends with 9999") }
+fn day_after(date: Date) -> Date {
+  claim result > date and every between: Date { not (date < between < result) }
+
+  date.plus_days(1) else panic("the calendar ends with 9999")
+}

@@ -38,3 +38,22 @@ test "a due time that the clocks skip or repeat is taken at its later reading" {
   autumn = Date.of(2027, 10, 31) else panic("not a date")
   expect london.deadline(autumn) == autumn.start_of_day() + 90m
 }
+
+test "each weekday stands for its own dates" {
+  day = each(Weekday.all)
+  schedule = Schedule { ..weekday_schedule(), days: [day] }
+  expected = march(1).through(march(7)).filter(date => schedule.expects(date))
+  expect expected.map(date => zone.format("%a", date.start_of_day()).lower_ascii()) == [day.name]
+}
+
+// A check stops at the next working day, so it relies on this to miss no deadline.
+test "no deadline comes before its date, in any zone or season" {
+  schedule = in_zone(
+    each("Pacific/Kiritimati", "Pacific/Pago_Pago", "America/Havana", "America/Santiago"),
+    each("00:00", "23:59"),
+  )
+
+  for date in march(1).through(Date.of(2028, 2, 29) else panic("not a date")) {
+    expect schedule.date_at(schedule.deadline(date)) >= date
+  }
+}
