@@ -80,6 +80,13 @@ pub fn judge_feed(edit book: Ledger, feed: Feed, check: Check) {
     }
   }
 
+  // Each change of verdict rests on what the check found for that delivery's own date.
+  claim every delivery: Delivery {
+    if book.verdict(delivery) != (old book).verdict(delivery) {
+      is_borne_out(book, feed, check, delivery)
+    }
+  }
+
   var accepted = List<Size>()
   expected = deliveries(book, feed, check.began)
   for at, delivery in expected {
@@ -89,7 +96,12 @@ pub fn judge_feed(edit book: Ledger, feed: Feed, check: Check) {
       expected.has(other) or book.entries.get(other) == (old book).entries.get(other)
     }
 
+    invariant every other: Delivery {
+      if book.verdict(other) != (old book).verdict(other) { is_borne_out(book, feed, check, other) }
+    }
+
     if not book.verdict(delivery).is_satisfied() {
+      spec earlier = book
       book.judge(feed.name, Case {
         date: delivery.date,
         deadline: feed.schedule.deadline(delivery.date),
@@ -97,6 +109,18 @@ pub fn judge_feed(edit book: Ledger, feed: Feed, check: Check) {
         now: check.began,
         evidence: check.evidence_for(delivery.date),
       })
+
+      prove every other: Delivery {
+        if other != delivery and is_borne_out(earlier, feed, check, other) {
+          is_borne_out(book, feed, check, other)
+        }
+      }
+
+      prove if book.verdict(delivery) != (old book).verdict(delivery) {
+        is_borne_out(book, feed, check, delivery)
+      } by {
+        cases book.verdict(delivery) == earlier.verdict(delivery)
+      }
     }
 
     if book.verdict(delivery) is :on_time(file) | :late(file) { accepted.push(file.size) }
@@ -117,6 +141,21 @@ pub spec fn is_judged(book: Ledger, feed: Feed, check: Check, date: Date) -> Boo
         or any sighting in check.sightings(date) {
           sighting is :settling(file) and file.at <= entry.deadline
         }))
+}
+
+// Whether the check gives grounds for the delivery's verdict.
+pub spec fn is_borne_out(book: Ledger, feed: Feed, check: Check, delivery: Delivery) -> Bool {
+  entry = book.entries.get(delivery) else return false
+  sightings = check.sightings(delivery.date)
+  match entry.verdict {
+    :missing(_, _) => entry.deadline == feed.schedule.deadline(delivery.date)
+      and check.began > entry.deadline
+      and check.outcome is :listed(_)
+      and every sighting in sightings { book.rules_out(sighting, delivery, entry.deadline) }
+    :on_time(file) | :late(file) => file.size >= feed.sizes.min_bytes
+      and any sighting in sightings { sighting.is_finished(file) }
+    else => true
+  }
 }
 
 // Returns the next moment at which a verdict could change with no change to the folder, because a

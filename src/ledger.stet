@@ -124,6 +124,12 @@ pub fn Ledger.judge(edit self, feed: Str, case: Case) {
     }
   }
 
+  // It only becomes good by a finished file that's large enough.
+  claim if @verdict(judged) != (old self).verdict(judged)
+      and @verdict(judged) is :on_time(file) | :late(file) {
+    file.size >= case.min_size and verdicts.has_finished(case, file)
+  }
+
   // The delivery is entered, and after its deadline it only waits for a file to settle.
   claim @entries.get(judged) is some(entry) and entry.deadline == case.deadline
   claim if @verdict(judged) is :waiting and case.now > case.deadline {

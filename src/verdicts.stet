@@ -163,10 +163,13 @@ pub spec fn Evidence.has_settling_file(self, deadline: Moment) -> Bool {
     and any sighting in sightings { sighting is :settling(file) and file.at <= deadline }
 }
 
-spec fn has_finished(case: Case, file: Arrival) -> Bool {
-  case.evidence is :listed(sightings) and any sighting in sightings {
-    sighting is :finished(seen) and seen == Arrival { ..file, at: seen.at }
-  }
+pub spec fn has_finished(case: Case, file: Arrival) -> Bool {
+  case.evidence is :listed(sightings) and any sighting in sightings { sighting.is_finished(file) }
+}
+
+// A verdict may give its file a later time than the check did.
+pub spec fn Sighting.is_finished(self, file: Arrival) -> Bool {
+  self is :finished(seen) and seen == Arrival { ..file, at: seen.at }
 }
 
 spec fn has_good_file(case: Case) -> Bool {
