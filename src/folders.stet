@@ -13,6 +13,12 @@ pub type Listing { pub readonly began: Moment, contents: Contents }
 
 type Contents = listed(io.Folder, names: List<Text>) | failed(reason: Text)
 
+pub spec fn Listing.is_readable(self) -> Bool { @contents is :listed(_, _) }
+
+pub spec fn Listing.names(self) -> [Text] {
+  if @contents is :listed(_, names) { names } else { [] }
+}
+
 pub fn list(path: Path) -> Listing {
   // The time is read before the folder is, so a listing is never older than it says.
   claim before io.Folder.list_names(_, _) { Clock.now returned _ }
@@ -51,12 +57,40 @@ pub fn Scanner.check(
   claim result.began == listing.began
   claim (result.outcome is :listed(_)) == (listing.contents is :listed(_, _))
 
+  // No file that's named for one of the dates is passed over.
+  claim every name in listing.names() {
+    if feed.pattern.date_in(name) is some(date) and dates.has(date) {
+      was_no_file(name) or any sighting in result.sightings(date) { sighting.may_be_of(name) }
+    }
+  }
+
+  // A finished file is in the listing, under a name that has its date, and has settled.
+  claim every date: Date {
+    every sighting in result.sightings(date) {
+      if sighting is :finished(file) { is_complete(file, date, listing, feed) }
+    }
+  }
+
   match listing.contents {
     :failed(reason) => Check { began: listing.began, outcome: :failed(reason) }
     :listed(folder, names) => {
       earlier = replace(edit @seen, Map())
       var by_date = Map<Date, List<Sighting>>()
-      for name in names {
+      for at, name in names {
+        invariant every done in names[..at] {
+          if feed.pattern.date_in(done) is some(date) and dates.has(date) {
+            was_no_file(done)
+              or (by_date.get(date) is some(found)
+                and any sighting in found { sighting.may_be_of(done) })
+          }
+        }
+
+        invariant every date, found in by_date {
+          every sighting in found {
+            if sighting is :finished(file) { is_complete(file, date, listing, feed) }
+          }
+        }
+
         date = feed.pattern.date_in(name) else continue
         if not dates.has(date) { continue }
         file = inspect(folder, name, unclosed.has(name)) catch e {
@@ -77,10 +111,31 @@ pub fn Scanner.check(
   }
 }
 
+// Whether a look at this name found that it had gone, or wasn't a regular file.
+pub spec fn was_no_file(name: Text) -> Bool {
+  any inspect(_, asked, _) returned none { asked == name }
+}
+
+pub spec fn is_complete(file: Arrival, date: Date, listing: Listing, feed: Feed) -> Bool {
+  listing.names().has(file.name)
+    and feed.pattern.date_in(file.name) == date
+    and file.date == date
+    and file.at <= listing.began - feed.settle
+    and any inspect(_, name, _) returned some(facts) {
+      name == file.name and facts.id == file.id and facts.size == file.size and not facts.has_writer
+    }
+}
+
 data FileFacts { id: FileId, size: Size, changed: FileTime, has_writer: Bool, read_at: Moment }
 
 // Returns none if the name has gone, or isn't a regular file.
 fn inspect(folder: io.Folder, name: Str, is_unclosed: Bool) -> FileFacts? {
+  // No other failure is taken for a file that isn't there.
+  claim if succeeds and result is none {
+    io.Folder.open failed io.Error { reason: :missing, .. }
+      or any io.Folder.stat(_, asked) returned stat { asked == name and stat?.kind != :file }
+  }
+
   if folder.stat(name)?.kind != :file { return none }
 
   // This is asked first, or the size could be from before a writer's last bytes. The system won't

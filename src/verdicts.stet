@@ -167,6 +167,16 @@ pub spec fn has_finished(case: Case, file: Arrival) -> Bool {
   case.evidence is :listed(sightings) and any sighting in sightings { sighting.is_finished(file) }
 }
 
+// What can't be read may be any file.
+pub spec fn Sighting.may_be_of(self, name: Text) -> Bool {
+  match self {
+    :finished(file) | :settling(file) => file.name == name
+    :open(seen) => seen == name
+    :unreadable(_) => true
+    :used(_, _) => false  // Only the ledger can tell that.
+  }
+}
+
 // A verdict may give its file a later time than the check did.
 pub spec fn Sighting.is_finished(self, file: Arrival) -> Bool {
   self is :finished(seen) and seen == Arrival { ..file, at: seen.at }
