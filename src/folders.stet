@@ -9,7 +9,7 @@ import ./judging { Check }
 import ./verdicts { Arrival, FileId, Sighting }
 
 // The names in a folder. Feeds that share the folder share one listing.
-pub type Listing { pub readonly began: Moment, contents: Contents }
+pub type Listing { pub readonly path: Path, pub readonly began: Moment, contents: Contents }
 
 type Contents = listed(io.Folder, names: List<Text>) | failed(reason: Text)
 
@@ -24,6 +24,8 @@ pub fn list(path: Path) -> Listing {
   claim before io.Folder.list_names(_, _) { Clock.now returned _ }
   claim Clock.now.calls.size == 1 and Clock.now returned result.began
   claim if result.contents is :listed(_, names) { io.Folder.list_names returned names }
+  claim before io.Folder.open_to_read(opened) { opened.display() == path.display() }
+  claim result.path.display() == path.display()
 
   began = Clock.now()
   contents: Contents = {
@@ -34,7 +36,7 @@ pub fn list(path: Path) -> Listing {
     Contents.failed(e.unquoted())
   }
 
-  Listing { began, contents }
+  Listing { path, began, contents }
 }
 
 // Follows one feed's files from check to check.
@@ -54,8 +56,9 @@ pub fn Scanner.check(
   dates: Set<Date>,
   unclosed: Set<Text>,
 ) -> Check {
+  proved require listing.path.display() == feed.folder.display()
   claim result.began == listing.began
-  claim (result.outcome is :listed(_)) == (listing.contents is :listed(_, _))
+  claim (result.outcome is :listed(_)) == listing.is_readable()
 
   // No file that's named for one of the dates is passed over.
   claim every name in listing.names() {

@@ -431,6 +431,21 @@ test "a file that matches two feeds goes to the first, and the next file to the 
   })
 }
 
+test "each feed is judged by its own folder, and follows its own files" with scenarios {
+  second = `}, {"name": "more", "folder": "other", "pattern": "*{YYYYMMDD}*",`
+    + `"from": "2027-03-01", "due": "10:00"}]}`
+  with_calendar(calendar_with().replace("}]}", second), () => {
+    write_file("other/README", "")
+    _ = watch()
+
+    // With the disk's clock ahead, a file only settles if it's remembered from check to check.
+    main_host().edit_disk(disk => disk.time += 86_400_000_000_000)
+    write_file("other/orders_20270301.csv", "abc")
+    wait(2h)
+    expect notices() == ["#1 more 2027-03-01 waiting -> on time", "#2 03-01 waiting -> MISSING"]
+  })
+}
+
 test "another user's upload that stalls isn't taken for a finished file" with scenarios {
   with_calendar(calendar_with(), () => {
     _ = watch("1m")

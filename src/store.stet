@@ -31,6 +31,7 @@ pub fn Store.commit(edit self, edit book: Ledger, local_zone: Zone) -> List<Text
   // A notice is only written once its verdict is safe, and only forgotten once it's written.
   claim before write_notices(_, _) { Store.save returned _ }
   claim before Ledger.clear_outbox(_) { write_notices returned _ }
+  claim identical(book.entries, (old book).entries) and identical(book.owners, (old book).owners)
 
   @save(book)
   if book.outbox.is_empty() { return [] }

@@ -1,13 +1,15 @@
 // The watcher works in rounds. Each checks every folder, judges every feed and publishes the
 // result.
 import tasks
-import ./calendar { Calendar }
-import ./folders { Scanner }
+import time { Date }
+import ./calendar { Calendar, Feed }
+import ./folders { Listing, Scanner }
 import ./hints { Hints }
-import ./judging
+import ./judging { Check }
 import ./ledger { Ledger }
 import ./reports { Board, FolderProblem }
 import ./store { Store }
+import ./verdicts { Delivery }
 
 pub type Watcher {
   calendar: Calendar,
@@ -46,15 +48,24 @@ pub fn Watcher.watch(edit self, poll: Duration) {
 }
 
 pub fn Watcher.run_round(edit self) -> Round {
+  claim every feed in (old @calendar).feeds { was_checked(feed) }
+  claim follows_listings(@book, old @book)
+
   began = Clock.now()
   var problems = List<FolderProblem>(), changes = List<Moment>()
-  for _, feeds in @calendar.feeds.group_by(feed => feed.folder.display()) {
+  groups = @calendar.feeds.group_by(feed => feed.folder.display())
+  for _, feeds in groups {
+    invariant follows_listings(@book, old @book)
+    invariant every folder, done in groups {
+      _rest.has(folder) or every feed in done { was_checked(feed) }
+    }
+
     listing = folders.list(feeds[0].folder)
-    for feed in feeds {
-      dates = judging.open_dates(@book, feed, listing.began)
-      edit scanner = @scanners.get_or_insert(feed.name, Scanner.new())
-      check = scanner.check(listing, feed, dates, @hints.unclosed_in(feed.folder))
-      judging.judge_feed(edit @book, feed, check)
+    for at, feed in feeds {
+      invariant follows_listings(@book, old @book)
+      invariant every done in feeds[..at] { was_checked(done) }
+
+      check = @check_feed(feed, listing)
       if judging.next_change(@book, feed, check) is some(moment) { changes.push(moment) }
       if check.outcome is :failed(reason) {
         problems.push(FolderProblem { feed: feed.name, reason })
@@ -66,4 +77,96 @@ pub fn Watcher.run_round(edit self) -> Round {
   board = reports.board(@calendar, @book, problems, began)
   @store.show(board.text)
   Round { board, notices, next_change: changes.min() }
+}
+
+// Judges the feed's deliveries by a listing of its folder.
+fn Watcher.check_feed(edit self, feed: Feed, listing: Listing) -> Check {
+  proved require listing.path.display() == feed.folder.display()
+  spec today = feed.schedule.date_at(listing.began)
+  claim result.began == listing.began and @book.builds_on(old @book)
+  claim every date: Date {
+    if judging.is_expected(old @book, feed, today, date) {
+      judging.is_judged(@book, feed, result, date)
+    }
+  }
+
+  claim every delivery: Delivery {
+    if @book.declares_missing(old @book, delivery) {
+      is_absent(@book, delivery, feed, listing, result)
+    }
+  }
+
+  claim every delivery: Delivery {
+    if @book.verdict(delivery).is_satisfied() and not (old @book).verdict(delivery).is_satisfied() {
+      has_come(@book, delivery, feed, listing, result)
+    }
+  }
+
+  dates = judging.open_dates(@book, feed, listing.began)
+  edit scanner = @scanners.get_or_insert(feed.name, Scanner.new())
+  check = scanner.check(listing, feed, dates, @hints.unclosed_in(feed.folder))
+  judging.judge_feed(edit @book, feed, check)
+  check
+}
+
+spec fn was_checked(feed: Feed) -> Bool {
+  any Watcher.check_feed(_, checked, _) returned _ { identical(checked, feed) }
+}
+
+// Whether each delivery that has become missing or good since then did so by a listing.
+spec fn follows_listings(book: Ledger, earlier: Ledger) -> Bool {
+  book.builds_on(earlier) and every delivery: Delivery {
+    (not book.declares_missing(earlier, delivery)
+        or any Watcher.check_feed(_, feed, listing) returned check {
+          is_absent(book, delivery, feed, listing, check)
+        })
+      and (not book.verdict(delivery).is_satisfied()
+        or earlier.verdict(delivery).is_satisfied()
+        or any Watcher.check_feed(_, feed, listing) returned check {
+          has_come(book, delivery, feed, listing, check)
+        })
+  }
+}
+
+// Whether the feed's own folder was listed after the delivery's deadline, and each name in it that
+// has the delivery's date was looked at and ruled out.
+spec fn is_absent(
+  book: Ledger,
+  delivery: Delivery,
+  feed: Feed,
+  listing: Listing,
+  check: Check,
+) -> Bool {
+  deadline = feed.schedule.deadline(delivery.date)
+  delivery.feed == feed.name
+    and listing.path.display() == feed.folder.display()
+    and listing.is_readable()
+    and listing.began > deadline
+    and every name in listing.names() {
+      if feed.pattern.date_in(name) == delivery.date {
+        folders.was_no_file(name) or any sighting in check.sightings(delivery.date) {
+          sighting.may_be_of(name) and book.rules_out(sighting, delivery, deadline)
+        }
+      }
+    }
+}
+
+// Whether the delivery's file is a complete one in the feed's own folder, with the delivery's date
+// in its name.
+spec fn has_come(
+  book: Ledger,
+  delivery: Delivery,
+  feed: Feed,
+  listing: Listing,
+  check: Check,
+) -> Bool {
+  delivery.feed == feed.name
+    and listing.path.display() == feed.folder.display()
+    and book.verdict(delivery).file() is some(file)
+    and file.size >= feed.sizes.min_bytes
+    and any sighting in check.sightings(delivery.date) {
+      sighting is :finished(seen)
+        and sighting.is_finished(file)
+        and folders.is_complete(seen, delivery.date, listing, feed)
+    }
 }
