@@ -59,7 +59,7 @@ pub fn open_dates(book: Ledger, feed: Feed, now: Moment) -> Set<Date> {
 // all found at once.
 pub fn judge_feed(edit book: Ledger, feed: Feed, check: Check) {
   spec today = feed.schedule.date_at(check.began)
-  claim book.builds_on(old book)
+  claim book.builds_on(old book) and book.counts_changes_since(old book)
 
   // Every expected date is judged, however long ago the last check was, and nothing else is.
   claim every date: Date {
@@ -90,7 +90,8 @@ pub fn judge_feed(edit book: Ledger, feed: Feed, check: Check) {
   var accepted = List<Size>()
   expected = deliveries(book, feed, check.began)
   for at, delivery in expected {
-    invariant book.builds_on(old book) and identical(book.entered, (old book).entered)
+    invariant book.builds_on(old book) and book.counts_changes_since(old book)
+    invariant identical(book.entered, (old book).entered)
     invariant every done in expected[..at] { is_judged(book, feed, check, done.date) }
     invariant every other: Delivery {
       expected.has(other) or book.entries.get(other) == (old book).entries.get(other)

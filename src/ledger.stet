@@ -31,7 +31,7 @@ pub type Ledger {
   claim every method { @builds_on(old self) }
 
   // Every change calls for a save.
-  claim every method { @revision > old @revision or self == old self }
+  claim every method { @counts_changes_since(old self) }
 
 pub Ledger is Bytes { is_saved = true }
 
@@ -43,6 +43,10 @@ pub spec fn Ledger.builds_on(self, earlier: Ledger) -> Bool {
       @entries.get(delivery) is some(now)
         and (not entry.verdict.is_satisfied() or now.verdict == entry.verdict)
     }
+}
+
+pub spec fn Ledger.counts_changes_since(self, earlier: Ledger) -> Bool {
+  @revision > earlier.revision or identical(self, earlier)
 }
 
 // Whether the delivery has become missing since then, or has a new reason for being so.
@@ -96,8 +100,9 @@ pub fn Ledger.was_day_off(self, delivery: Delivery) -> Bool {
 pub fn Ledger.set_entered(edit self, feed: Str, span: Span) {
   claim if (old @entered).get(feed) == span { @revision == old @revision }
 
-  if @entered.get(feed) != span { @revision += 1 }
+  if @entered.get(feed) == span { return }
   @entered[feed] = span
+  @revision += 1
 }
 
 // Judges the feed's delivery for the date of the case. This is the only way to change a verdict.
@@ -165,9 +170,10 @@ pub fn Ledger.judge(edit self, feed: Str, case: Case) {
   was = @verdict(delivery)
   verdict = verdicts.decide(was, Case { ..case, evidence: @mark_used(case.evidence, delivery) })
   entry = Entry { deadline: case.deadline, verdict }
-  if verdict.file() is some(file) { @owners[file.id] = delivery }
-  if @entries.get(delivery) != entry { @revision += 1 }
+  if @entries.get(delivery) == entry { return }
   @entries[delivery] = entry
+  @revision += 1
+  if verdict.file() is some(file) { @owners[file.id] = delivery }
   if verdict.state() != was.state() {
     @notice_count += 1
     @outbox.push(Notice { number: @notice_count, at: case.now, delivery, was: was.state(), entry })

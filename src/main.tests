@@ -227,6 +227,23 @@ test "the log can be rotated, and nothing is said again" with scenarios {
   })
 }
 
+test "a line that a crash cut short is written again, whole" with scenarios {
+  with_calendar(calendar_with(), () => {
+    wait(26h)
+    _ = check()
+    whole = read_file("state/notices.log") else panic("no log")
+
+    // The same again, but it stops with the verdicts saved and the second line half written.
+    main_host().run_function(() => io.remove_tree("state"))
+    write_file("state/notices.log/obstacle", "")
+    expect check().exit_code == 3
+    main_host().run_function(() => io.remove_tree("state/notices.log"))
+    write_file("state/notices.log", whole[..whole.size - 60])
+    _ = check()
+    expect notices() == ["#1 03-01 waiting -> MISSING", "#2 03-02 waiting -> MISSING"]
+  })
+}
+
 test "a ledger that was cut short is refused, and left as it is" (kept: u16) with scenarios {
   with_calendar(calendar_with(), () => {
     wait(2h)
@@ -391,6 +408,15 @@ test "a restart remembers a day off, on which nothing else changed" with scenari
     wait(2h)
     _ = check()
     expect notices() == ["#1 03-02 waiting -> MISSING"]
+  })
+}
+
+test "a check that finds nothing new doesn't rewrite the ledger" with scenarios {
+  with_calendar(calendar_with(), () => {
+    _ = watch("1m")
+    remove_file("state/ledger")
+    wait(10m)
+    expect read_file_bytes("state/ledger") is none
   })
 }
 

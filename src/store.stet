@@ -5,13 +5,30 @@ import zone { Zone }
 import ./ledger { Ledger }
 import ./reports
 
-// `saved_revision` is that of the ledger that's known to be safely on disk.
-pub type Store { folder: Path, lock: io.Lock, saved_revision: Int? = none }
+// `saved` is the ledger that's known to be safely on disk. Only its revision is really kept.
+pub type Store {
+  folder: Path,
+  lock: io.Lock,
+  saved_revision: Int? = none,
+  pub readonly saved: ProofOnly<Ledger?> = proof_only(none),
+}
+  claim @saved_revision == @saved?.revision
+
+// Whether the revision can be trusted to tell if this ledger has been saved.
+pub spec fn Store.can_track(self, book: Ledger) -> Bool {
+  if @saved is some(saved) { book.counts_changes_since(saved) } else { true }
+}
+
+pub spec fn Store.has_saved(self, book: Ledger) -> Bool {
+  @saved is some(saved) and identical(saved, book)
+}
 
 pub data InUse {}
 pub data DamagedLedger {}
 
 pub fn Store.open(folder: Path) -> Store {
+  claim if succeeds { result.saved is none }
+
   io.make_folders(folder)
   lock = io.lock("{folder}/lock", 0s) catch io.Error { reason: :busy, .. } { fail InUse {} }
   Store { folder, lock }
@@ -28,6 +45,10 @@ pub fn Store.load(self) -> Ledger {
 // Saves the ledger and writes its notices, and returns their lines. The notices are saved with the
 // verdicts that caused them, so after a failure or a crash the next call finishes the job.
 pub fn Store.commit(edit self, edit book: Ledger, local_zone: Zone) -> List<Text> {
+  proved require @can_track(book)
+  claim @can_track(book)
+  claim if succeeds { @has_saved(book) and book.outbox.is_empty() }
+
   // A notice is only written once its verdict is safe, and only forgotten once it's written.
   claim before write_notices(_, _) { Store.save returned _ }
   claim before Ledger.clear_outbox(_) { write_notices returned _ }
@@ -46,9 +67,14 @@ pub fn Store.commit(edit self, edit book: Ledger, local_zone: Zone) -> List<Text
 pub fn Store.show(self, board: Str) { io.save("{@folder}/board.txt", board, durable: false) }
 
 fn Store.save(edit self, book: Ledger) {
+  proved require @can_track(book)
+  claim if succeeds { @has_saved(book) } else { identical(@saved, old @saved) }
+  claim identical(@saved, old @saved)
+    or any io.save(_, contents, durable) returned _ { durable and bytes.spells(contents, book) }
+
   if @saved_revision == book.revision { return }
   io.save("{@folder}/ledger", bytes.encode(book))
-  @saved_revision = book.revision
+  (@saved_revision, @saved) = (book.revision, proof_only(book))
 }
 
 // An interrupted call may have written some of the lines, and part of another. Each line has its

@@ -18,6 +18,8 @@ pub type Watcher {
   hints: Hints,
   scanners: Map<Text, Scanner> = Map(),  // by the feed's name
 }
+  claim @store.can_track(@book)
+  claim every method { @book.builds_on(old @book) }
 
 pub data Round { board: Board, notices: List<Text>, next_change: Moment? }
 
@@ -50,6 +52,7 @@ pub fn Watcher.watch(edit self, poll: Duration) {
 pub fn Watcher.run_round(edit self) -> Round {
   claim every feed in (old @calendar).feeds { was_checked(feed) }
   claim follows_listings(@book, old @book)
+  claim if succeeds { @store.has_saved(@book) }
 
   began = Clock.now()
   var problems = List<FolderProblem>(), changes = List<Moment>()
@@ -83,7 +86,7 @@ pub fn Watcher.run_round(edit self) -> Round {
 fn Watcher.check_feed(edit self, feed: Feed, listing: Listing) -> Check {
   proved require listing.path.display() == feed.folder.display()
   spec today = feed.schedule.date_at(listing.began)
-  claim result.began == listing.began and @book.builds_on(old @book)
+  claim result.began == listing.began
   claim every date: Date {
     if judging.is_expected(old @book, feed, today, date) {
       judging.is_judged(@book, feed, result, date)
