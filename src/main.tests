@@ -382,6 +382,19 @@ test "a watcher outlasts a full disk, and then writes what it owes" with scenari
   })
 }
 
+test "a notice is printed even if the board can't be written" with scenarios {
+  with_calendar(calendar_with(), () => {
+    write_file("state/board.txt/obstacle", "")
+    watcher = watch("5m")
+    wait(70m)
+    expect notices() == ["#1 03-01 waiting -> MISSING"]
+    expect watcher.stdout() == read_file("state/notices.log")
+    main_host().run_function(() => io.remove_tree("state/board.txt"))
+    wait(6m)
+    expect watcher.stdout() == read_file("state/notices.log")
+  })
+}
+
 test "a restart remembers a file that changed no state" with scenarios {
   with_calendar(calendar_with(`"min_bytes": 50`), () => {
     watcher = watch()

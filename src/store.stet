@@ -42,9 +42,10 @@ pub fn Store.load(self) -> Ledger {
   bytes.try_decode<Ledger>(saved) else fail DamagedLedger {}
 }
 
-// Saves the ledger and writes its notices, and returns their lines. The notices are saved with the
-// verdicts that caused them, so after a failure or a crash the next call finishes the job.
-pub fn Store.commit(edit self, edit book: Ledger, local_zone: Zone) -> List<Text> {
+// Saves the ledger and writes its notices. Those are saved with the verdicts that caused them, so
+// after a failure or a crash the next call finishes the job. Their lines are added to `written`,
+// even if the call then fails.
+pub fn Store.commit(edit self, edit book: Ledger, local_zone: Zone, edit written: List<Text>) {
   proved require @can_track(book)
   claim @can_track(book)
   claim if succeeds { @has_saved(book) and book.outbox.is_empty() }
@@ -55,12 +56,12 @@ pub fn Store.commit(edit self, edit book: Ledger, local_zone: Zone) -> List<Text
   claim identical(book.entries, (old book).entries) and identical(book.owners, (old book).owners)
 
   @save(book)
-  if book.outbox.is_empty() { return [] }
+  if book.outbox.is_empty() { return }
   lines = book.outbox.map(notice => reports.notice_line(notice, local_zone))
   write_notices("{@folder}/notices.log", lines)
+  written.append(lines)
   book.clear_outbox()
   @save(book)
-  lines
 }
 
 // The board is made again by every check, so it needn't outlast a power cut.

@@ -17,11 +17,12 @@ pub type Watcher {
   book: Ledger,
   hints: Hints,
   scanners: Map<Text, Scanner> = Map(),  // by the feed's name
+  unprinted: List<Text> = [],            // notices that are in the log
 }
   claim @store.can_track(@book)
   claim every method { @book.builds_on(old @book) }
 
-pub data Round { board: Board, notices: List<Text>, next_change: Moment? }
+pub data Round { board: Board, next_change: Moment? }
 
 pub fn Watcher.open(take calendar: Calendar, folder: Path) -> Watcher {
   store = Store.open(folder)
@@ -36,15 +37,14 @@ pub fn Watcher.watch(edit self, poll: Duration) {
     @hints.follow(@calendar.feeds)
 
     // A listing that was cut short by a signal would look like a folder that can't be read.
-    round = tasks.uncanceled(forever, () => @run_round()) catch e {
+    next_change = tasks.uncanceled(forever, () => @run_round().next_change) catch e {
       // A full disk may be just what's stopping the exports, so this is no time to give up.
       Log.line("can't save, and will try again: {e}")
-      @hints.wait(@calendar.feeds, poll)
-      continue
+      none
     }
 
-    for notice in round.notices { Console.print(notice) }
-    pause = if round.next_change is some(moment) { min(poll, moment - Clock.now()) } else { poll }
+    for notice in replace(edit @unprinted, []) { Console.print(notice) }
+    pause = if next_change is some(moment) { min(poll, moment - Clock.now()) } else { poll }
     @hints.wait(@calendar.feeds, pause)
   }
 }
@@ -76,10 +76,10 @@ pub fn Watcher.run_round(edit self) -> Round {
     }
   }
 
-  notices = @store.commit(edit @book, @calendar.zone)
+  @store.commit(edit @book, @calendar.zone, edit @unprinted)
   board = reports.board(@calendar, @book, problems, began)
   @store.show(board.text)
-  Round { board, notices, next_change: changes.min() }
+  Round { board, next_change: changes.min() }
 }
 
 // Judges the feed's deliveries by a listing of its folder.
