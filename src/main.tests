@@ -8,6 +8,7 @@ import server/scenarios {
   CommandResult, HostProcess, move_clock, set_disk_fault, start_command, main_host, power_loss,
   read_file, read_file_bytes, remove_file, run_command, wait, write_file,
 }
+import ./helpers { at }
 
 // A calendar with one feed, whose optional fields are added to the required ones.
 fn calendar_with(fields: Str = "") -> Text {
@@ -503,5 +504,109 @@ test "another user's upload that stalls isn't taken for a finished file" with sc
     wait(6s)
     expect notices() == ["#1 03-01 waiting -> on time"]
     expect (read_file("state/board.txt") else "").contains("10 bytes")
+  })
+}
+
+// What can happen to the files for March 1 to 3, and to the watcher.
+type Day = Int where 1 <= it <= 3
+
+type Step =
+  | upload(Day, Bulk)
+  | touch(Day)
+  | rename(Day, Day)
+  | remove(Day)
+  | sleep
+  | cut_or_restore_power
+
+type Steps = List<Step> where it.size <= 24
+
+table Bulk | bytes: Size {
+  tiny     | 10
+  usual    | 1000
+  huge     | 5000
+}
+
+// Each upload has a size of its own, which is how the model tells files apart.
+data ModelFile { size: Size, came: Moment }
+
+// The rules of README.md and NOTES.md, for one feed with one name for each day.
+data Model {
+  folder: Map<Int, ModelFile> = Map(),
+  day_of_size: Map<Size, Int> = Map(),
+  good_sizes: Map<Int, Size> = Map(),
+  states: List<Text> = ["", "waiting", "waiting", "waiting"],  // by day
+  changes: List<Text> = [],
+}
+
+fn Model.check(edit self, now: Moment) {
+  for day in 1..=3 {
+    is_too_early = day == 3 and now < at(2, "00:00")
+    if is_too_early or @good_sizes.has(day) { continue }
+    deadline = at(day, "10:00")
+    var state = copy @states[day]
+    if @folder.get(day) is some(file) and @day_of_size.get_or_insert(file.size, day) == day {
+      // Of one or two earlier sizes, the median is the smaller.
+      usual = [1, 2].filter_map(other => if other < day { @good_sizes.get(other) } else { none })
+      if file.size * 2 < (usual.min() else 0) {
+        state = "TOO SMALL"
+      } else {
+        state = if file.came <= deadline { "on time" } else { "LATE" }
+        @good_sizes[day] = file.size
+      }
+    } else if state == "waiting" and now > deadline {
+      state = "MISSING"
+    }
+
+    if state != @states[day] { @changes.push("03-0{day} {@states[day]} -> {state}") }
+    @states[day] = state
+  }
+}
+
+fn path_for(day: Day) -> Path { "in/orders_2027030{day}.csv" }
+
+// Takes a step in the folder, and in the model's.
+fn Model.change_folder(edit self, step: Step, number: Size) {
+  match step {
+    :upload(day, bulk) => {
+      deliver(day, bulk.bytes + number)
+      @folder[day] = ModelFile { size: bulk.bytes + number, came: Clock.now() }
+    }
+    :touch(day) => if edit @folder.get(day) is some(file) {
+      deliver(day, file.size)
+      file.came = Clock.now()
+    }
+    :rename(from, to) => if from != to and @folder.swap_remove(from) is some(file) {
+      main_host().run_function(() => io.rename(path_for(from), path_for(to)))
+      @folder[to] = ModelFile { ..file, came: Clock.now() }
+    }
+    :remove(day) => if @folder.swap_remove(day) is not none {
+      main_host().run_function(() => io.remove(path_for(day)))
+    }
+    :sleep | :cut_or_restore_power => {}
+  }
+}
+
+test "through uploads, renames and power cuts, the notices match a simple model" (steps: Steps)
+    with scenarios {
+  set_time_limit(120s)
+  with_calendar(calendar_with(), () => {
+    var model = Model {}, is_running = true
+    _ = watch("1h")
+    for number, step in steps {
+      model.change_folder(step, number)
+      if step is :cut_or_restore_power {
+        if is_running { power_loss() } else { _ = watch("1h") }
+        is_running = not is_running
+      }
+
+      // The steps stay clear of the deadlines, at a few minutes past 01:00, 09:00 or 17:00.
+      wait(if step is :sleep { 8h } else { 1m })
+      if is_running { model.check(Clock.now()) }
+      for day in ["03-01", "03-02", "03-03"] {
+        logged =
+          notices().filter(line => line.contains(day)).map(line => copy (line.cut(' ').1 else ""))
+        expect logged == model.changes.filter(change => change.starts_with(day))
+      }
+    }
   })
 }
