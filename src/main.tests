@@ -1,5 +1,6 @@
 // These tests run the real main on a simulated machine. Its clock starts at 09:00 UTC on Monday,
 // March 1, 2027.
+import bytes
 import file_details
 import io
 import system
@@ -9,6 +10,7 @@ import server/scenarios {
   read_file, read_file_bytes, remove_file, run_command, wait, write_file,
 }
 import ./helpers { at }
+import ./ledger { Ledger }
 
 // A calendar with one feed, whose optional fields are added to the required ones.
 fn calendar_with(fields: Str = "") -> Text {
@@ -180,19 +182,26 @@ test "a missing delivery doesn't turn on time when its small file is let through
   })
 }
 
-test "whatever fails, each change gets exactly one notice" with scenarios {
+// Two deadlines pass, and then `troubled_check` runs.
+fn expect_one_notice_each(troubled_check: fn() -> CommandResult) {
   with_calendar(calendar_with(), () => {
     deliver(1)
     wait(1m)
     _ = check()
     wait(50h)
 
-    // A jump of the date looks just like time passing, and rightly changes the verdicts.
-    troubled = simulate(except: [:clock_jump], () => check())
+    // A run that couldn't list the folder may save that, and then fail before it prints a board.
+    troubled = troubled_check()
+    saved = bytes.try_decode<Ledger>(read_file_bytes("state/ledger") else panic("no ledger"))
+    was_unchecked =
+      (saved else panic("damaged")).entries.any((_, entry) => entry.verdict is :unchecked(_))
+    expect troubled.stdout.is_empty()
+      or troubled.stdout.contains("Can't check orders") == was_unchecked
+
     expect check().exit_code == 1
     power_loss()
     expect check().exit_code == 1
-    changes: List<Text> = if troubled.stdout.contains("Can't check orders") {
+    changes: List<Text> = if was_unchecked {
       [
         "#2 03-02 waiting -> UNCHECKED",
         "#3 03-03 waiting -> UNCHECKED",
@@ -205,6 +214,20 @@ test "whatever fails, each change gets exactly one notice" with scenarios {
 
     expect notices() == ["#1 03-01 waiting -> on time"] + changes
   })
+}
+
+test "whatever fails, each change gets exactly one notice" with scenarios {
+  // A jump of the date looks just like time passing, and rightly changes the verdicts.
+  expect_one_notice_each(() => simulate(except: [:clock_jump], () => check()))
+}
+
+test "each change gets one notice if the folder fails, and then the log" with scenarios {
+  expect_one_notice_each(
+    () => simulate(
+      replay: "error(Fs.list, 1, failed(other)), error(Disk.read_at_yielding, 1, failed(other))",
+      () => check(),
+    )
+  )
 }
 
 test "two runs at once don't repeat a notice" with scenarios {
