@@ -230,6 +230,16 @@ test "each change gets one notice if the folder fails, and then the log" with sc
   )
 }
 
+test "a notice whose sync failed is written again, though it reads back" with scenarios {
+  expect_one_notice_each(
+    () => simulate(
+      replay: "error(Disk.sync_yielding, 4, failed(other)), "
+        + "error(Disk.truncate_and_reopen, 1, failed(other)), late_power_loss(after_failed_sync, 1)",
+      () => check(),
+    )
+  )
+}
+
 test "two runs at once don't repeat a notice" with scenarios {
   with_calendar(calendar_with(), () => {
     wait(2h)
@@ -251,20 +261,24 @@ test "the log can be rotated, and nothing is said again" with scenarios {
   })
 }
 
-test "a line that a crash cut short is written again, whole" with scenarios {
+test "whatever part of the notices a crash left, the log has each one once" with scenarios {
   with_calendar(calendar_with(), () => {
     wait(26h)
     _ = check()
     whole = read_file("state/notices.log") else panic("no log")
 
-    // The same again, but it stops with the verdicts saved and the second line half written.
+    // The same again, but it stops with the verdicts saved and the log partly written.
     main_host().run_function(() => io.remove_tree("state"))
     write_file("state/notices.log/obstacle", "")
     expect check().exit_code == 3
     main_host().run_function(() => io.remove_tree("state/notices.log"))
-    write_file("state/notices.log", whole[..whole.size - 60])
+    older = each("", "A line from before\n")
+    write_file(
+      "state/notices.log",
+      "{older}{whole[..each(0, 9, whole.size / 2, whole.size - 9, whole.size)]}",
+    )
     _ = check()
-    expect notices() == ["#1 03-01 waiting -> MISSING", "#2 03-02 waiting -> MISSING"]
+    expect read_file("state/notices.log") == "{older}{whole}"
   })
 }
 

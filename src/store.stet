@@ -83,14 +83,25 @@ fn Store.save(edit self, book: Ledger) {
 fn write_notices(path: Path, lines: [Text]) {
   var log = io.open_appender(path)
   written = log.file.read_all()
-  end = if written.find_last('\n') is some(newline) { newline + 1 } else { 0 }
-  log.cut_to(end)
+  var unwritten = Set.of(lines), end = last_line_start(written)
 
-  var unwritten = Set.of(lines)
+  // If its sync failed, its lines read back but will never reach the disk. So those at the end are
+  // cut off, and written again.
+  while end > 0 {
+    start = last_line_start(written[..end - 1])
+    if not (written[start..end - 1].utf8() is some(text) and unwritten.has(text)) { break }
+    end = start
+  }
+
+  log.cut_to(end)
   for line in written[..end].split('\n') {
     if line.utf8() is some(text) { unwritten.swap_remove(text) }
   }
 
   log.add(lines.filter(line => unwritten.has(line)).map(line => "{line}\n").join(""))
   log.sync()
+}
+
+fn last_line_start(log: [u8]) -> Size {
+  if log.find_last('\n') is some(newline) { newline + 1 } else { 0 }
 }
