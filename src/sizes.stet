@@ -16,6 +16,16 @@ pub fn SizeRule.minimum(self, accepted: [Size]) -> Size {
   // A file that's as large as all the earlier ones is never too small for their sake.
   claim result == @min_bytes or any size in accepted { result <= size }
 
+  // Otherwise it's the percentage of the last seven sizes' median, rounded up.
+  spec recent = accepted[max(accepted.size - 7, 0)..]
+  claim if accepted.is_empty() {
+    result == @min_bytes
+  } else {
+    any middle in recent {
+      is_median(middle, recent) and result == max(@min_bytes, (middle * @min_percent + 99) / 100)
+    }
+  }
+
   usual = median(accepted.last_items(recent_count)) else return @min_bytes
   max(@min_bytes, (usual * @min_percent).ceil_div(100))
 }
@@ -23,7 +33,19 @@ pub fn SizeRule.minimum(self, accepted: [Size]) -> Size {
 // Of two middle sizes it returns the lower, so that one huge file can't condemn the next.
 fn median(sizes: [Size]) -> Size? {
   claim (result is none) == sizes.is_empty()
-  claim if result is some(middle) { sizes.has(middle) }
+  claim if result is some(middle) { sizes.has(middle) and is_median(middle, sizes) }
 
-  if sizes.is_empty() { none } else { sizes.sorted()[(sizes.size - 1) / 2] }
+  if sizes.is_empty() { return none }
+  sorted = sizes.sorted()
+  half = (sizes.size - 1) / 2
+  prove sorted[half..].count(size => size < sorted[half]) == 0
+  prove sorted[..half + 1].count(size => size <= sorted[half]) == half + 1
+  prove sorted.count(size => size < sorted[half]) <= half
+  prove sorted.count(size => size <= sorted[half]) > half
+  sorted[half]
+}
+
+// Fewer than half of the sizes are below it, and at least half are no larger.
+spec fn is_median(middle: Int, sizes: [Size]) -> Bool {
+  2 * sizes.count(size => size < middle) < sizes.size <= 2 * sizes.count(size => size <= middle)
 }
