@@ -7,6 +7,9 @@
 - **Is a file on time during its grace period?** It is here. "Late" means after the grace period.
 - **Should a run of small files become the new normal?** It doesn't here, since the alarm would then
   go quiet while the export is still broken. Only accepted files count as "recent ones".
+- **Should two spellings of a folder, such as `in` and `./in`, be one folder?** They aren't here.
+  Feeds are checked a folder at a time, so with the feeds `in`, `./in` and `in`, a file that matches
+  the last two goes to the third. That falls short of "the first in the calendar", below.
 
 ## Rules that must always hold
 1. One file never counts for two deliveries, even if it's renamed or linked under another name.

@@ -87,3 +87,31 @@ test "a file settles by the time of the listing, however long the check takes" {
   check = scanner.check(listing, orders_feed(), Set.of([march(1)]), Set())
   expect check.outcome is :listed(by_date) and by_date[march(1)] is [:settling(_)]
 }
+
+// Returns the identity of the one file, on a disk that gives it this time of birth.
+fn id_if_born(created: Int?) -> FileId {
+  var scanner = Scanner.new()
+  _ = tasks.sleep(5s)
+  FileInfo.id_of.answer_next(:ok(unix.FileIdentity { mount: 1, created }))
+  [:finished(file)] = scanner.look() else panic("no finished file")
+  file.id
+}
+
+test "a file is known by its inode and birth, or else by its inode and size" {
+  write(path, "abc")
+  (born, sized) = (id_if_born(100), id_if_born(none))
+  expect id_if_born(200) != born and id_if_born(none) == sized
+
+  io.open_to_write(path).add("more")
+  expect id_if_born(100) == born and id_if_born(none) != sized
+
+  write(path, "abc")  // This replaces it with a new inode.
+  expect id_if_born(100) != born and id_if_born(none) != sized
+}
+
+test "a file that can't be identified is unreadable, and isn't taken for a new one" {
+  var scanner = Scanner.new()
+  write(path, "abc")
+  FileInfo.id_of.answer_next(:failed(:other))
+  expect scanner.look() is [:unreadable(_)]
+}

@@ -349,6 +349,21 @@ test "a running watcher reports each change as it happens" with scenarios {
   })
 }
 
+test "a signal lets the check in progress finish, and raises no false alarm" with scenarios {
+  with_calendar(calendar_with(), () => {
+    watcher = watch()
+    main_host().edit_disk(disk => disk.files["in/orders_20270301.csv"] = copy "abc".bytes)
+    set_disk_fault(:slow(100ms))
+
+    // The deadline starts a check, which the slow disk draws out.
+    wait(at(1, "10:00") - Clock.now() + 50ms + 100ms * each(0..8))
+    watcher.signal(each(:term, :int, :hup))
+    _ = watcher.wait_for_exit(11s)
+    set_disk_fault(:ok)
+    expect notices() == ["#1 03-01 waiting -> on time"]
+  })
+}
+
 test "a file that comes just before the deadline is on time, with no false alarm" with scenarios {
   with_calendar(calendar_with(), () => {
     _ = watch()

@@ -28,6 +28,11 @@ test "a temporary name matches only if the pattern spells it out" {
   expect date_in(`.a{YYYYMMDD}.tmp`, ".a20270301.tmp") == "2027-03-01"
 }
 
+test "no wildcard matches an upload's temporary ending" {
+  ending = each(".tmp", ".part", ".partial", ".filepart", ".crdownload", "~")
+  expect date_in(`a{YYYYMMDD}*`, "a20270301.csv{ending}") == "no match"
+}
+
 test "a pattern needs exactly one whole date, and no folder" {
   text = each(
     "a.csv",

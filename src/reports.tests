@@ -52,6 +52,11 @@ test "a folder that can't be checked needs attention before any deadline" {
   expect shown.needs_attention and shown.text.contains("\nCan't check orders: in: gone\n")
 }
 
+test "a folder's name can't add a line to the board" {
+  shown = board_after([], [FolderProblem { feed: "orders", reason: "a\nb: gone" }], at(1, "05:00"))
+  expect shown.text.contains("\nCan't check orders: a\u{fffd}b: gone\n")
+}
+
 test "a notice is in local time, and a file's name can't add a line to it" {
   notice = Notice {
     number: 3,
