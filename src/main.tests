@@ -261,24 +261,35 @@ test "the log can be rotated, and nothing is said again" with scenarios {
   })
 }
 
+// Leaves two verdicts saved and their notices unwritten, and returns what the log should get.
+fn stop_before_notices() -> Text {
+  wait(26h)
+  _ = check()
+  owed = read_file("state/notices.log") else panic("no log")
+  main_host().run_function(() => io.remove_tree("state"))
+  write_file("state/notices.log/obstacle", "")
+  expect check().exit_code == 3
+  main_host().run_function(() => io.remove_tree("state/notices.log"))
+  owed
+}
+
 test "whatever part of the notices a crash left, the log has each one once" with scenarios {
   with_calendar(calendar_with(), () => {
-    wait(26h)
-    _ = check()
-    whole = read_file("state/notices.log") else panic("no log")
-
-    // The same again, but it stops with the verdicts saved and the log partly written.
-    main_host().run_function(() => io.remove_tree("state"))
-    write_file("state/notices.log/obstacle", "")
-    expect check().exit_code == 3
-    main_host().run_function(() => io.remove_tree("state/notices.log"))
+    owed = stop_before_notices()
     older = each("", "A line from before\n")
-    write_file(
-      "state/notices.log",
-      "{older}{whole[..each(0, 9, whole.size / 2, whole.size - 9, whole.size)]}",
-    )
+    kept = each(0, 9, owed.size / 2, owed.size - 9, owed.size)
+    write_file("state/notices.log", "{older}{owed[..kept]}")
     _ = check()
-    expect read_file("state/notices.log") == "{older}{whole}"
+    expect read_file("state/notices.log") == "{older}{owed}"
+  })
+}
+
+test "a line that someone added to the log after a crash is kept" with scenarios {
+  with_calendar(calendar_with(), () => {
+    log = "{stop_before_notices()}I've phoned them\n"
+    write_file("state/notices.log", log)
+    _ = check()
+    expect read_file("state/notices.log") == log
   })
 }
 
