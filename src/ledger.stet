@@ -84,7 +84,11 @@ pub proof fn changes_add_up(first: Ledger, second: Ledger, third: Ledger) {
   claim third.builds_on(first)
 }
 
-pub fn Ledger.new() -> Ledger { Ledger {} }
+pub fn Ledger.new() -> Ledger {
+  claim every delivery: Delivery { not result.was_day_off(delivery) }
+
+  Ledger {}
+}
 
 pub fn Ledger.verdict(self, delivery: Delivery) -> Verdict {
   if @entries.get(delivery) is some(entry) { entry.verdict } else { :waiting }
@@ -93,6 +97,13 @@ pub fn Ledger.verdict(self, delivery: Delivery) -> Verdict {
 // Whether this date has gone by with no delivery expected. Such a date stays free if the calendar
 // is edited, or adding Saturdays would make every past Saturday missing.
 pub fn Ledger.was_day_off(self, delivery: Delivery) -> Bool {
+  // A date that was ever judged isn't excused, and nor is one that no check has gone past.
+  claim if result {
+    not @entries.has(delivery)
+      and @entered.get(delivery.feed) is some(passed)
+      and passed.from <= delivery.date < passed.until
+  }
+
   span = @entered.get(delivery.feed) else return false
   span.from <= delivery.date < span.until and not @entries.has(delivery)
 }

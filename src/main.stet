@@ -4,8 +4,16 @@ import io
 import settings
 import sockets
 import ./calendar { Calendar, CalendarFile }
+import ./judging
+import ./ledger { Ledger }
 import ./store { DamagedLedger, InUse }
 import ./watcher { Watcher }
+
+// What's proved of a feed's check holds for the whole program, since nothing else gives a verdict
+// or a day off.
+claim never uses Ledger.judge except [judging.judge_feed]
+claim never uses Ledger.set_entered except [judging.judge_feed]
+claim never uses judging.judge_feed except [Watcher.check_feed]
 
 // Reports which expected files are on time, late, too small or missing.
 data Options {
