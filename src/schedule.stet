@@ -61,13 +61,7 @@ pub fn Schedule.working_day_after(self, date: Date) -> Date {
   claim every between: Date { not (date < between < result and @works_on(between)) }
 
   var next = day_after(date)
-  while not @is_working_day(next) {
-    invariant next > date
-    invariant every between: Date { not (date < between < next and @works_on(between)) }
-
-    next = day_after(next)
-  }
-
+  while not @is_working_day(next) { next = day_after(next) }
   next
 }
 

@@ -35,14 +35,7 @@ fn median(sizes: [Size]) -> Size? {
   claim (result is none) == sizes.is_empty()
   claim if result is some(middle) { sizes.has(middle) and is_median(middle, sizes) }
 
-  if sizes.is_empty() { return none }
-  sorted = sizes.sorted()
-  half = (sizes.size - 1) / 2
-  prove sorted[half..].count(size => size < sorted[half]) == 0
-  prove sorted[..half + 1].count(size => size <= sorted[half]) == half + 1
-  prove sorted.count(size => size < sorted[half]) <= half
-  prove sorted.count(size => size <= sorted[half]) > half
-  sorted[half]
+  if sizes.is_empty() { none } else { sizes.sorted()[(sizes.size - 1) / 2] }
 }
 
 // Fewer than half of the sizes are below it, and at least half are no larger.

@@ -203,6 +203,7 @@ fn best_file(sightings: [Sighting], case: Case) -> Arrival? {
 
   var best: Arrival? = none
   for at, sighting in sightings {
+    // `best` is the best of the files so far.
     invariant is_best(best, sightings[..at], case)
 
     :finished(file) = sighting else continue
