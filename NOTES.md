@@ -46,4 +46,5 @@
   missing if its folder can no longer be read.
 - If a running watcher can't save, it says so and tries again at its next check. A damaged ledger stops
   it from starting, and is never replaced.
-- After a crash, notices.log has each notice once, but standard output may miss or repeat some.
+- After a crash, notices.log has each notice once, but standard output may miss or repeat some. The
+  log's last lines may be cut off and written again, which a program that follows it can notice.

@@ -74,23 +74,38 @@ To excuse a missing delivery, add its date to `skip`. If an export has rightly b
 move `from` forward, and its sizes start afresh. NOTES.md has the finer rules.
 
 ## What's proved
-- The ledger never gives one file to two deliveries, and a delivery's file always has that delivery's
-  date. Reading the date from a name, and telling files apart by inode and time of birth, are only
-  tested.
-- Given what a check found, an open delivery becomes good exactly when it has a finished file of its
-  date that reaches the minimum size, and a file that no delivery has had is never turned away. Unless
-  it was found missing before, it's on time exactly when such a file came by the deadline. Telling
-  whether and when a file was finished is only tested.
-- A delivery is only declared missing after its deadline, by a listing that succeeded and had no
-  finished file for it. The time of a listing is read before the folder is. Carrying the listing's
-  files and time to each delivery is only tested.
-- A delivery that's judged after its deadline doesn't stay waiting, unless a file that came in time is
-  still settling. That every expected date gets judged is tested against a model.
-- The minimum size is never below `min_bytes`, and otherwise never above all the earlier good files.
-  The median and the percentage are only tested.
-- Each change of state queues exactly one notice. That it reaches the log exactly once is tested with
-  simulated kills, power cuts and disk failures.
+- **One file, one delivery.** The ledger never gives one file to two deliveries, now or after any
+  later change. That includes a small file that a better one has replaced. A delivery's file always
+  has that delivery's date. Reading the date from a name, and telling files apart by inode and time
+  of birth, are only tested.
+- **Every deadline is judged.** A round of checks takes every feed. It judges each working day from
+  `from` to the next one after today, however long ago the last check was. Only a date that has gone
+  by as a day off is left out, and a check never makes one of a working day. After its deadline a
+  delivery doesn't stay waiting, unless a file that came in time is still settling. Working out
+  deadlines and today's date in a time zone, and waking up for them, are only tested.
+- **Missing means that it looked.** A delivery is only declared missing by a listing of its feed's
+  own folder that began after the deadline and succeeded. Each name there with the delivery's date
+  was looked at, and had gone, wasn't a regular file, was open, was settling and had come late, or
+  was another delivery's file. So a file that can't be read, or came in time and is settling, never
+  leads to MISSING. Telling whether a file is open, and when it came, are only tested.
+- **Good means a finished file.** A delivery only becomes good by a file in that folder that has its
+  date in the name, wasn't found open, has settled and has at least `min_bytes`. Then it stays so.
+- **One verdict, given what the check found and the minimum size.** An open delivery becomes good
+  exactly when it has a finished file of its date that reaches the minimum, and a file that no
+  delivery has had is never turned away. Unless it was found missing before, it's on time exactly
+  when such a file came by the deadline. Once found missing it's never on time, unless its deadline
+  or the clock is moved.
+- **The minimum size** is `min_percent` of the median of the last seven sizes, rounded up, or
+  `min_bytes` if that's more. Gathering the earlier good files' sizes, and passing the minimum on to
+  the verdict, are only tested.
+- **Nothing is left unsaved.** When a round succeeds, the ledger that it ends with is the one that
+  was last saved. The file's name, and reading it back after a restart, are only tested.
+- **One notice for each change.** Each change of state queues exactly one notice, with the old state
+  and the new. That it reaches the log exactly once is tested with simulated kills, power cuts and
+  disk failures.
 
-Working days, time zones, the board and the event loop are only tested. test/run.sh tries the built
+The proofs are about calls that return, and take the system's answers as true. Reading the calendar,
+the board, the wording of notices and the event loop are only tested. One test compares a running
+watcher with a simple model, through uploads, renames and power cuts. test/run.sh tries the built
 program on the real kernel, and test/large.py on a long history. With ten years of 100 feeds still in
 one folder (365,000 files), a check takes about 3 seconds and 200 MB.
