@@ -570,6 +570,24 @@ test "another user's upload that stalls isn't taken for a finished file" with sc
   })
 }
 
+fn wait_until(moment: Moment) { wait(moment - Clock.now()) }
+
+test "a file that's closed in time is on time, though no check comes before the deadline"
+    with scenarios {
+  with_calendar(calendar_with(), () => {
+    main_host().edit_disk(disk => disk.max_watches = 0)
+    _ = watch("30s")
+    main_host().run_function(() => {
+      upload = io.open_to_write("in/orders_20270301.csv")
+      upload.add("abc")
+      wait_until(at(1, "09:59:40"))
+    })
+
+    wait(1m)
+    expect notices() == ["#1 03-01 waiting -> on time"]
+  })
+}
+
 // What can happen to the files for March 1 to 3, and to the watcher.
 type Day = Int where 1 <= it <= 3
 
