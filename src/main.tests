@@ -588,6 +588,35 @@ test "a file that's closed in time is on time, though no check comes before the 
   })
 }
 
+test "an upload is on time exactly if it's closed by the deadline, whenever the checks come"
+    with scenarios {
+  set_time_limit(120s)
+
+  // It begins 60.5 seconds before its deadline.
+  (until_write, until_close) = (each(0s, 28s, 60s, 61s), each(0s, 1s, 32s, 45s))
+  (poll, has_events) = (each("7s", "30s", "45s"), each(true, false))
+  with_calendar(calendar_with(), () => {
+    if not has_events { main_host().edit_disk(disk => disk.max_watches = 0) }
+    wait_until(at(1, "09:58:58.500"))
+    _ = watch(poll)
+    main_host().run_function(() => {
+      upload = io.open_to_write("in/orders_20270301.csv")
+      wait(until_write)
+      upload.add("abc")
+      wait(until_close)
+    })
+
+    expected: List<Text> = if Clock.now() <= at(1, "10:00") {
+      ["#1 03-01 waiting -> on time"]
+    } else {
+      ["#1 03-01 waiting -> MISSING", "#2 03-01 MISSING -> LATE"]
+    }
+
+    wait(1m)
+    expect notices() == expected
+  })
+}
+
 // What can happen to the files for March 1 to 3, and to the watcher.
 type Day = Int where 1 <= it <= 3
 
