@@ -29,8 +29,9 @@
   closes that it has seen while running, and takes a rename or lost events for a close. For another
   machine's writes, only `settle` is left.
 - A file that's taken away before it has settled, or while the watcher is stopped, doesn't count.
-- A file came at its last change of status (ctime), which `cp -p` and rsync can't set back. So an
-  on-time file that's touched after its deadline, before the watcher has seen it, is late.
+- A file came at its last change of status (ctime), which `cp -p` and rsync can't set back, or when
+  this run last found it open, if that's later. So an on-time file that's touched after its deadline,
+  before the watcher has found it finished, is late.
 - A file that appears after its delivery was found missing is late, whatever its own time says.
 - A copy of a file is another file. On a disk that records no time of birth, a file with an earlier
   delivery's inode and size is taken to be that same file, and one with another size to be new.

@@ -42,8 +42,11 @@ pub fn list(path: Path) -> Listing {
 // Follows one feed's files from check to check.
 pub type Scanner { seen: Map<Text, Seen> = Map() }
 
-// `quiet_since` is none while the file is open for writing.
-data Seen { changed: FileTime, quiet_since: Moment? }
+// A close leaves no time on a file, so it's only known to lie between two checks. `came` is the
+// earliest that it can have been, and decides whether the file is late. It settles from
+// `quiet_since`, the latest, which is none while it's open for writing.
+type Seen { changed: FileTime, came: Moment, quiet_since: Moment? }
+  claim if @quiet_since is some(since) { @came <= since }
 
 pub fn Scanner.new() -> Scanner { Scanner {} }
 
@@ -78,7 +81,7 @@ pub fn Scanner.check(
     :failed(reason) => Check { began: listing.began, outcome: :failed(reason) }
     :listed(folder, names) => {
       earlier = replace(edit @seen, Map())
-      var by_date = Map<Date, List<Sighting>>()
+      var by_date = Map<Date, List<Sighting>>(), settle_times = List<Moment>()
       for at, name in names {
         invariant every done in names[..at] {
           if feed.pattern.date_in(done) is some(date) and dates.has(date) {
@@ -102,14 +105,18 @@ pub fn Scanner.check(
         }
 
         if file is some(found) {
-          seen = found.seen_after(earlier.get(name))
+          seen = found.seen_after(earlier.get(name), listing.began)
           @seen[name] = seen
           sighting = found.sighting(name, date, seen, listing.began - feed.settle)
+          if sighting is :settling(_) and seen.quiet_since is some(since) {
+            settle_times.push(since + feed.settle)
+          }
+
           by_date.get_or_insert(date, []).push(sighting)
         }
       }
 
-      Check { began: listing.began, outcome: :listed(by_date) }
+      Check { began: listing.began, outcome: :listed(by_date), next_settled: settle_times.min() }
     }
   }
 }
@@ -165,23 +172,25 @@ fn birth_time(file: io.File) -> Int? {
 
 // A file is complete at its last change of status (ctime). Unlike its time of modification, that
 // can't be set back by `cp -p` or rsync, and a move into the folder updates it.
-fn FileFacts.seen_after(self, earlier: Seen?) -> Seen {
-  quiet_since: Moment? = if @has_writer {
-    none
-  } else if earlier is some(last) and last.changed == @changed {
-    // Closing a file doesn't change its times, and our clock may have been set back.
-    min(last.quiet_since else @read_at, @read_at)
-  } else {
-    min(@changed.moment(), @read_at)  // A file server's clock may be ahead of ours.
+fn FileFacts.seen_after(self, earlier: Seen?, began: Moment) -> Seen {
+  changed_at = min(@changed.moment(), @read_at)  // A file server's clock may be ahead of ours.
+  if @has_writer {
+    return Seen { changed: @changed, came: max(changed_at, began), quiet_since: none }
   }
 
-  Seen { changed: @changed, quiet_since }
+  if earlier is some(last) and last.changed == @changed {
+    // Our clock may have been set back.
+    quiet_since = min(last.quiet_since else @read_at, @read_at)
+    return Seen { changed: @changed, came: min(last.came, quiet_since), quiet_since }
+  }
+
+  Seen { changed: @changed, came: changed_at, quiet_since: changed_at }
 }
 
 // `cutoff` comes from the listing's time, so that feeds which share a file agree that it has
 // settled.
 fn FileFacts.sighting(self, name: Str, date: Date, seen: Seen, cutoff: Moment) -> Sighting {
-  at = seen.quiet_since else return :open(name)
-  arrival = Arrival { name, date, id: @id, size: @size, at }
-  if at <= cutoff { :finished(arrival) } else { :settling(arrival) }
+  quiet_since = seen.quiet_since else return :open(name)
+  arrival = Arrival { name, date, id: @id, size: @size, at: seen.came }
+  if quiet_since <= cutoff { :finished(arrival) } else { :settling(arrival) }
 }

@@ -4,8 +4,9 @@ import ./calendar { Feed }
 import ./ledger { Ledger, Span }
 import ./verdicts { Case, Delivery, Evidence, Sighting }
 
-// A direct check of a feed's folder. `began` is read before the folder is.
-pub data Check { began: Moment, outcome: Outcome }
+// A direct check of a feed's folder. `began` is read before the folder is, and `next_settled` is
+// when the first of its settling files will be finished.
+pub data Check { began: Moment, outcome: Outcome, next_settled: Moment? = none }
 
 pub type Outcome = listed(Map<Date, List<Sighting>>) | failed(reason: Text)
 
@@ -166,12 +167,9 @@ pub fn next_change(book: Ledger, feed: Feed, check: Check) -> Moment? {
   for date in open_dates(book, feed, check.began) {
     deadline = feed.schedule.deadline(date)
     if deadline >= check.began { moments.push(deadline + 1ms) }
-    :listed(sightings) = check.evidence_for(date) else continue
-    for sighting in sightings {
-      if sighting is :settling(file) { moments.push(file.at + feed.settle) }
-    }
   }
 
+  if check.next_settled is some(moment) { moments.push(moment) }
   moments.min()
 }
 
