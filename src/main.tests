@@ -604,6 +604,7 @@ test "an upload is on time exactly if it's closed by the deadline, whenever the 
       wait(until_write)
       upload.add("abc")
       wait(until_close)
+      upload.close()
     })
 
     expected: List<Text> = if Clock.now() <= at(1, "10:00") {
@@ -614,6 +615,30 @@ test "an upload is on time exactly if it's closed by the deadline, whenever the 
 
     wait(1m)
     expect notices() == expected
+  })
+}
+
+test "a file settles from its close, though its last write was long before" with scenarios {
+  with_calendar(calendar_with(), () => {
+    _ = watch("30s")
+    main_host().run_function(() => {
+      upload = io.open_to_write("in/orders_20270301.csv")
+      wait(1s)
+      upload.add("first")
+      wait(6s)
+      upload.close()  // The simulated disk is slow to report the close of a file that's dropped.
+    })
+
+    wait(1s)
+    expect notices() == []
+    main_host().run_function(() => {
+      upload = io.open_to_write("in/orders_20270301.csv")
+      upload.add("later")
+      upload.close()
+    })
+
+    wait(6s)
+    expect (read_file("state/board.txt") else "").contains("on time  orders_20270301.csv, 10 bytes")
   })
 }
 
