@@ -642,6 +642,50 @@ test "a file settles from its close, though its last write was long before" with
   })
 }
 
+// A writer opens the file, adds a byte and closes it, after these pauses in seconds. The first is
+// shorter than the settling time.
+data Visit {
+  until_open: Int where 0 <= it <= 4,
+  until_write: Int where 0 <= it <= 12,
+  until_close: Int where 0 <= it <= 12,
+}
+
+type Visits = List<Visit> where 1 <= it.size <= 4
+
+test "a file that's written in parts only counts whole, the settling time after its last close" (
+  visits: Visits,
+) with scenarios {
+  set_time_limit(120s)
+  path: Path = "in/orders_20270301.csv"
+  with_calendar(calendar_with(), () => {
+    _ = watch(each("7s", "24h"))
+
+    // A file that's there already gives no event when it's opened.
+    if each(false, true) {
+      deliver(1, size: 0)
+      wait(1m)
+    }
+
+    earlier = notices()
+    for visit in visits {
+      wait(1s * visit.until_open)
+      main_host().run_function(() => {
+        upload = io.open_to_write(path)
+        wait(1s * visit.until_write)
+        upload.add("x")
+        wait(1s * visit.until_close)
+        upload.close()
+      })
+    }
+
+    wait(4900ms)
+    expect notices() == earlier
+    wait(200ms)
+    board = read_file("state/board.txt") else panic("no board")
+    expect board.contains("on time  orders_20270301.csv, {visits.size} byte")
+  })
+}
+
 // What can happen to the files for March 1 to 3, and to the watcher.
 type Day = Int where 1 <= it <= 3
 
