@@ -28,6 +28,8 @@
   whether another user's file is open, unless the watcher is root, so then it goes by the writes and
   closes that it has seen while running, and takes a rename or lost events for a close. For another
   machine's writes, only `settle` is left.
+- A file settles from its close if the watcher saw that, or else from its last change. Opening and
+  closing it again with no change doesn't start that anew, unless a check finds it open.
 - A file that's taken away before it has settled, or while the watcher is stopped, doesn't count.
 - A file came at its last change of status (ctime), which `cp -p` and rsync can't set back, or when
   this run last found it open, if that's later. So an on-time file that's touched after its deadline,

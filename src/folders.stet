@@ -5,6 +5,7 @@ import system { FileTime }
 import time { Date }
 import unix
 import ./calendar { Feed }
+import ./hints { Activity }
 import ./judging { Check }
 import ./verdicts { Arrival, FileId, Sighting }
 
@@ -50,14 +51,14 @@ type Seen { changed: FileTime, came: Moment, quiet_since: Moment? }
 
 pub fn Scanner.new() -> Scanner { Scanner {} }
 
-// Looks at the files in the listing that are named for one of these dates. `unclosed` has the
-// names that the system has reported a write to, and no close.
+// Looks at the files in the listing that are named for one of these dates. `activity` has what the
+// system reported before the listing, by name.
 pub fn Scanner.check(
   edit self,
   listing: Listing,
   feed: Feed,
   dates: Set<Date>,
-  unclosed: Set<Text>,
+  activity: Map<Text, Activity>,
 ) -> Check {
   proved require listing.path.display() == feed.folder.display()
   claim result.began == listing.began
@@ -99,13 +100,14 @@ pub fn Scanner.check(
 
         date = feed.pattern.date_in(name) else continue
         if not dates.has(date) { continue }
-        file = inspect(folder, name, unclosed.has(name)) catch e {
+        heard = activity.get(name)
+        file = inspect(folder, name, heard == :writing) catch e {
           by_date.get_or_insert(date, []).push(:unreadable(e.unquoted()))
           continue
         }
 
         if file is some(found) {
-          seen = found.seen_after(earlier.get(name), listing.began)
+          seen = found.seen_after(earlier.get(name), heard, listing.began)
           @seen[name] = seen
           sighting = found.sighting(name, date, seen, listing.began - feed.settle)
           if sighting is :settling(_) and seen.quiet_since is some(since) {
@@ -172,19 +174,28 @@ fn birth_time(file: io.File) -> Int? {
 
 // A file is complete at its last change of status (ctime). Unlike its time of modification, that
 // can't be set back by `cp -p` or rsync, and a move into the folder updates it.
-fn FileFacts.seen_after(self, earlier: Seen?, began: Moment) -> Seen {
+fn FileFacts.seen_after(self, earlier: Seen?, heard: Activity?, began: Moment) -> Seen {
   changed_at = min(@changed.moment(), @read_at)  // A file server's clock may be ahead of ours.
   if @has_writer {
     return Seen { changed: @changed, came: max(changed_at, began), quiet_since: none }
   }
 
+  // Its writer may have held it open for long after the last write.
+  closed_by = if heard == :just_closed {
+    began
+  } else if earlier is some(last) and last.quiet_since is none {
+    @read_at
+  } else {
+    changed_at
+  }
+
   if earlier is some(last) and last.changed == @changed {
     // Our clock may have been set back.
-    quiet_since = min(last.quiet_since else @read_at, @read_at)
+    quiet_since = min(last.quiet_since else closed_by, @read_at)
     return Seen { changed: @changed, came: min(last.came, quiet_since), quiet_since }
   }
 
-  Seen { changed: @changed, came: changed_at, quiet_since: changed_at }
+  Seen { changed: @changed, came: changed_at, quiet_since: max(changed_at, closed_by) }
 }
 
 // `cutoff` comes from the listing's time, so that feeds which share a file agree that it has

@@ -8,7 +8,7 @@ const path: Path = "in/orders_20270301.csv"
 
 // Returns what a check finds for March 1.
 fn Scanner.look(edit self) -> List<Sighting> {
-  check = @check(list("in"), orders_feed(), Set.of([march(1)]), Set())
+  check = @check(list("in"), orders_feed(), Set.of([march(1)]), Map())
   :listed(by_date) = check.outcome else panic("the folder can't be listed")
   expect by_date.all((date, _) => date == march(1))
   by_date.get(march(1)) else []
@@ -43,6 +43,20 @@ test "a file that's open for writing is complete only when it's closed" {
   expect scanner.look() is [:settling(file)] and file.at >= at(1, "10:00")
 }
 
+test "a file that was found open settles from when it's found closed, though no event said so" {
+  var scanner = Scanner.new()
+  write(path, "abc")
+  writer = io.open_to_write(path)
+  expect scanner.look() is [:open(_)]
+  _ = tasks.sleep(1s)
+  writer.add("d")
+  _ = tasks.sleep(1m)
+  writer.close()
+  expect scanner.look() is [:settling(_)]
+  _ = tasks.sleep(5s)
+  expect scanner.look() is [:finished(file)] and file.at < at(1, "09:00:02")
+}
+
 test "a time of modification that was set back doesn't make a file early" {
   var scanner = Scanner.new()
   write(path, "abc")
@@ -72,7 +86,7 @@ test "other names, other dates, folders, links and pipes are passed over" {
 
 test "a folder or a file that can't be read is reported, and not taken as absent" {
   var scanner = Scanner.new()
-  expect scanner.check(list("in"), orders_feed(), Set(), Set()).outcome
+  expect scanner.check(list("in"), orders_feed(), Set(), Map()).outcome
     == :failed("in: no such file or folder")
   write(path, "abc")
   file_details.chmod(path, 0)
@@ -84,7 +98,7 @@ test "a file settles by the time of the listing, however long the check takes" {
   write(path, "abc")
   listing = list("in")
   _ = tasks.sleep(1m)
-  check = scanner.check(listing, orders_feed(), Set.of([march(1)]), Set())
+  check = scanner.check(listing, orders_feed(), Set.of([march(1)]), Map())
   expect check.outcome is :listed(by_date) and by_date[march(1)] is [:settling(_)]
 }
 

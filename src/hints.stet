@@ -8,11 +8,16 @@ import ./calendar { Feed }
 // A large upload gives a stream of events, which are cheaper to read in batches.
 const batch_pause = 50ms
 
+// What the events say of a file's writer.
+pub type Activity =
+  | writing      // It has written, and hasn't closed the file since.
+  | just_closed  // It closed the file during the last wait.
+
 // `watcher` is none if the system has none to give.
 pub type Hints {
   watcher: unix.Watcher?,
-  ids: Map<Text, Int> = Map(),            // each folder's watch, by its path
-  unclosed: Map<Int, Set<Text>> = Map(),  // for each watch, the names written to and not yet closed
+  ids: Map<Text, Int> = Map(),                      // each folder's watch, by its path
+  activity: Map<Int, Map<Text, Activity>> = Map(),  // by watch, and then by name
 }
 
 pub fn Hints.open() -> Hints {
@@ -36,20 +41,20 @@ pub fn Hints.follow(edit self, feeds: [Feed]) {
 
   for id in Set.of(@ids.values()).difference(Set.of(ids.values())) {
     _ = Watch.remove(watcher, id)  // This fails if the folder was removed, and its watch with it.
-    @unclosed.swap_remove(id)
+    @activity.swap_remove(id)
   }
 
   @ids = ids
 }
 
-// Returns the names in this folder that were written to, and haven't been closed since.
-pub fn Hints.unclosed_in(self, folder: Path) -> Set<Text> {
-  id = @ids.get(folder.display()) else return Set()
-  @unclosed.get(id) else Set()
+pub fn Hints.activity_in(self, folder: Path) -> Map<Text, Activity> {
+  id = @ids.get(folder.display()) else return Map()
+  @activity.get(id) else Map()
 }
 
 // Returns when there's a reason to check the folders, or when the time is up.
 pub fn Hints.wait(edit self, feeds: [Feed], timeout: Duration) {
+  for _, edit by_name in @activity { by_name.retain((_, heard) => heard != :just_closed) }
   tasks.limit_waits(timeout, () => {
     while @read() is some(changes) {
       var should_check = false
@@ -74,23 +79,27 @@ fn Hints.read(self) -> List<unix.Change>? {
 fn Hints.note(edit self, change: unix.Change, feeds: [Feed]) -> Bool {
   name = system.decode_file_name(change.name)
   is_wanted = feeds.any(feed => feed.pattern.date_in(name) is not none)
-  edit unclosed = @unclosed.get_or_insert(change.id, Set())
+  edit by_name = @activity.get_or_insert(change.id, Map())
   match change.kind {
     :events_lost => {
-      @unclosed.clear()  // A close may be among them.
+      @activity.clear()  // A close may be among them.
       true
     }
     :watch_ended | :unreadable => true
     :written => {
-      if is_wanted { unclosed.add(name) }
+      if is_wanted { by_name[name] = :writing }
       false
     }
     :removed | :moved_away => {
-      unclosed.swap_remove(name)
+      by_name.swap_remove(name)
       false
     }
-    :closed_after_write | :moved_here => {
-      unclosed.swap_remove(name)
+    :closed_after_write => {
+      if is_wanted { by_name[name] = :just_closed }
+      is_wanted
+    }
+    :moved_here => {
+      by_name.swap_remove(name)
       is_wanted
     }
     :created | :metadata_changed => is_wanted

@@ -37,12 +37,14 @@ test "a written file is unclosed until it's closed, or its name is taken away or
   _ = hints.hear(:written, wanted)
   _ = hints.hear(:metadata_changed, wanted)
   _ = hints.hear(:closed_after_write, "refunds_270301")
-  expect hints.unclosed_in("in").keys() == [wanted]
-  expect hints.unclosed_in("other").is_empty()
+  expect hints.activity_in("in")
+    == Map.of_pairs([(wanted, Activity.writing), ("refunds_270301", Activity.just_closed)])
+  expect hints.activity_in("other").is_empty()
 
   kind = each(unix.ChangeKind.closed_after_write, :removed, :moved_away, :moved_here, :events_lost)
   _ = hints.hear(kind, wanted)
-  expect hints.unclosed_in("in").is_empty()
+  hints.wait([], 1s)  // A close is only news until the next wait.
+  expect hints.activity_in("in").is_empty()
 }
 
 test "with no events to be had, it waits for the whole time" {

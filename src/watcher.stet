@@ -107,7 +107,7 @@ fn Watcher.check_feed(edit self, feed: Feed, listing: Listing) -> Check {
 
   dates = judging.open_dates(@book, feed, listing.began)
   edit scanner = @scanners.get_or_insert(feed.name, Scanner.new())
-  check = scanner.check(listing, feed, dates, @hints.unclosed_in(feed.folder))
+  check = scanner.check(listing, feed, dates, @hints.activity_in(feed.folder))
   judging.judge_feed(edit @book, feed, check)
   check
 }
