@@ -570,6 +570,31 @@ test "another user's upload that stalls isn't taken for a finished file" with sc
   })
 }
 
+// Opens a file for which the system won't tell the watcher whether it's open.
+fn open_as_another_user(path: Path) -> io.File {
+  main_host().edit_disk(disk => disk.user = 2000)
+  file = io.open_to_write(path, durable: false)
+  main_host().edit_disk(disk => disk.user = 1000)
+  expect io.is_open_for_writing(path) is none
+  file
+}
+
+test "another user's export isn't judged while it has yet to write anything" with scenarios {
+  with_calendar(calendar_with(each("", `"min_bytes": 0`)), () => {
+    _ = watch("1m")
+    main_host().run_function(() => {
+      upload = open_as_another_user("in/orders_20270301.csv")
+      wait(10m)
+      expect notices() == []
+      upload.add("abc")
+      upload.close()
+    })
+
+    wait(6s)
+    expect notices() == ["#1 03-01 waiting -> on time"]
+  })
+}
+
 fn wait_until(moment: Moment) { wait(moment - Clock.now()) }
 
 test "a file that's closed in time is on time, though no check comes before the deadline"
