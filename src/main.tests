@@ -619,13 +619,17 @@ test "an upload is on time exactly if it's closed by the deadline, whenever the 
 
   // It begins 60.5 seconds before its deadline.
   (until_write, until_close) = (each(0s, 28s, 60s, 61s), each(0s, 1s, 32s, 45s))
-  (poll, has_events) = (each("7s", "30s", "45s"), each(true, false))
+  poll = each("7s", "30s", "45s")
+
+  // With another user's file and no events, nothing could tell that it's open.
+  (is_own, has_events) = each((true, true), (true, false), (false, true))
+  path: Path = "in/orders_20270301.csv"
   with_calendar(calendar_with(), () => {
     if not has_events { main_host().edit_disk(disk => disk.max_watches = 0) }
     wait_until(at(1, "09:58:58.500"))
     _ = watch(poll)
     main_host().run_function(() => {
-      upload = io.open_to_write("in/orders_20270301.csv")
+      upload = if is_own { io.open_to_write(path) } else { open_as_another_user(path) }
       wait(until_write)
       upload.add("abc")
       wait(until_close)
