@@ -25,9 +25,9 @@
 - A wildcard doesn't match a leading dot, or a name ending in .tmp, .part, .partial, .filepart,
   .crdownload or ~. If it allows several dates in a name, the leftmost is taken. `YY` means 20YY.
 - A file is finished when no program has it open for writing and it has settled. Linux can't say
-  whether another user's file is open, unless the watcher is root, so then it goes by the writes and
-  closes that it has seen while running, and takes a rename or lost events for a close. For another
-  machine's writes, only `settle` is left.
+  whether another user's file is open, unless the watcher is root, so then it goes by the creations,
+  writes and closes that it has seen while running, and takes a rename or lost events for a close.
+  For another machine's writes, only `settle` is left.
 - A file settles from its close if the watcher saw that, or else from its last change. Opening and
   closing it again with no change doesn't start that anew, unless a check finds it open.
 - A file that's taken away before it has settled, or while the watcher is stopped, doesn't count.

@@ -101,7 +101,7 @@ pub fn Scanner.check(
         date = feed.pattern.date_in(name) else continue
         if not dates.has(date) { continue }
         heard = activity.get(name)
-        file = inspect(folder, name, heard == :writing) catch e {
+        file = inspect(folder, name, heard) catch e {
           by_date.get_or_insert(date, []).push(:unreadable(e.unquoted()))
           continue
         }
@@ -141,7 +141,7 @@ pub spec fn is_complete(file: Arrival, date: Date, listing: Listing, feed: Feed)
 data FileFacts { id: FileId, size: Size, changed: FileTime, has_writer: Bool, read_at: Moment }
 
 // Returns none if the name has gone, or isn't a regular file.
-fn inspect(folder: io.Folder, name: Str, is_unclosed: Bool) -> FileFacts? {
+fn inspect(folder: io.Folder, name: Str, heard: Activity?) -> FileFacts? {
   // No other failure is taken for a file that isn't there.
   claim if succeeds and result is none {
     io.Folder.open failed io.Error { reason: :missing, .. }
@@ -150,11 +150,11 @@ fn inspect(folder: io.Folder, name: Str, is_unclosed: Bool) -> FileFacts? {
 
   if folder.stat(name)?.kind != :file { return none }
 
-  // This is asked first, or the size could be from before a writer's last bytes. The system won't
-  // say for another user's file, and then its events are all there is to go by.
-  has_writer = folder.is_open_for_writing(name) else is_unclosed
+  // This is asked first, or the size could be from before a writer's last bytes.
+  is_open = folder.is_open_for_writing(name)
   file = folder.open(name) catch io.Error { reason: :missing, .. } { return none }
   metadata = file_details.metadata_of(file)
+  has_writer = is_open else seems_open(heard, metadata)
   id: FileId = match birth_time(file) {
     some(nanos) => :born(metadata.inode, nanos)
     none => :sized(metadata.inode, metadata.size)
@@ -162,6 +162,18 @@ fn inspect(folder: io.Folder, name: Str, is_unclosed: Bool) -> FileFacts? {
 
   size = Size.of(metadata.size) else fail file.error(:too_large)
   FileFacts { id, size, changed: metadata.changed, has_writer, read_at: Clock.now() }
+}
+
+// The system won't say whether another user's file is open, so its events are all there is to go
+// by.
+fn seems_open(heard: Activity?, metadata: unix.Metadata) -> Bool {
+  match heard {
+    some(:writing) => true
+
+    // A hard link makes a name too, and no close follows. But it moves the file's ctime.
+    some(:created) => metadata.size == 0 and metadata.changed == metadata.modified
+    some(:just_closed) | none => false
+  }
 }
 
 fn birth_time(file: io.File) -> Int? {

@@ -10,6 +10,7 @@ const batch_pause = 50ms
 
 // What the events say of a file's writer.
 pub type Activity =
+  | created      // It has made the name, and hasn't written to the file or closed it.
   | writing      // It has written, and hasn't closed the file since.
   | just_closed  // It closed the file during the last wait.
 
@@ -102,6 +103,10 @@ fn Hints.note(edit self, change: unix.Change, feeds: [Feed]) -> Bool {
       by_name.swap_remove(name)
       is_wanted
     }
-    :created | :metadata_changed => is_wanted
+    :created => {
+      if is_wanted { by_name[name] = :created }
+      is_wanted
+    }
+    :metadata_changed => is_wanted
   }
 }

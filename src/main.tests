@@ -595,6 +595,22 @@ test "another user's export isn't judged while it has yet to write anything" wit
   })
 }
 
+test "another user's empty file is judged once it's closed, or linked into place" with scenarios {
+  with_calendar(calendar_with(), () => {
+    _ = watch()
+    main_host().run_function(() => if each(true, false) {
+      open_as_another_user("in/orders_20270301.csv").close()
+    } else {
+      open_as_another_user("in/upload").close()
+      wait(1s)
+      file_details.make_hard_link("in/upload", "in/orders_20270301.csv")
+    })
+
+    wait(6s)
+    expect notices() == ["#1 03-01 waiting -> TOO SMALL"]
+  })
+}
+
 fn wait_until(moment: Moment) { wait(moment - Clock.now()) }
 
 test "a file that's closed in time is on time, though no check comes before the deadline"
