@@ -534,6 +534,51 @@ test "a file that matches two feeds goes to the first, and the next file to the 
   })
 }
 
+// One of several feeds that share the folder "in".
+data Rival { folder: Spelling, settle_seconds: Int where 0 <= it <= 20, matches: Bool = true }
+
+table Spelling | path: Str {
+  plain        | "in"
+  dotted       | "./in"
+  slashed      | "in/"
+}
+
+// Delivers one file to a running watcher. The feeds are named by their places in the calendar.
+fn expect_notices_among(rivals: [Rival], expected: [Text]) {
+  feeds = List.filled_by(rivals.size, number => {
+    rival = rivals[number]
+    pattern = if rival.matches { `orders_{YYYYMMDD}*` } else { `refunds_{YYYYMMDD}*` }
+    "\{\"name\": \"{number}\", \"folder\": \"{rival.folder.path}\", \"pattern\": \"{pattern}\", "
+      + "\"settle\": \"{rival.settle_seconds}s\", \"from\": \"2027-03-01\", \"due\": \"10:00\"}"
+  })
+
+  with_calendar(`{"zone": "UTC", "feeds": [` + feeds.join(", ") + "]}", () => {
+    _ = watch()
+    deliver(1)
+    wait(21s)
+    expect notices() == copy expected
+  })
+}
+
+test "a file goes to the first feed that it matches, though a later one settles sooner"
+    with scenarios {
+  rivals = [
+    Rival { folder: :plain, settle_seconds: 20 },
+    Rival { folder: :plain, settle_seconds: 5 },
+  ]
+  expect_notices_among(rivals, ["#1 0 2027-03-01 waiting -> on time"])
+}
+
+test "a file goes to the first feed that it matches, however the folder is spelled" with scenarios {
+  rivals = [
+    Rival { folder: :plain, settle_seconds: 5, matches: false },
+    Rival { folder: :dotted, settle_seconds: 5 },
+    Rival { folder: :plain, settle_seconds: 5 },
+  ]
+
+  expect_notices_among(rivals, ["#1 1 2027-03-01 waiting -> on time"])
+}
+
 test "each feed is judged by its own folder, and follows its own files" with scenarios {
   second = `}, {"name": "more", "folder": "other", "pattern": "*{YYYYMMDD}*",`
     + `"from": "2027-03-01", "due": "10:00"}]}`
