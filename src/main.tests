@@ -579,6 +579,18 @@ test "a file goes to the first feed that it matches, however the folder is spell
   expect_notices_among(rivals, ["#1 1 2027-03-01 waiting -> on time"])
 }
 
+type Rivals = List<Rival> where 1 <= it.size <= 6
+
+test "among any feeds, a file goes to the first that it matches" (rivals: Rivals) with scenarios {
+  set_time_limit(120s)
+  expected: List<Text> = match rivals.find_where(rival => rival.matches) {
+    some(first) => ["#1 {first} 2027-03-01 waiting -> on time"]
+    none => []
+  }
+
+  expect_notices_among(rivals, expected)
+}
+
 test "each feed is judged by its own folder, and follows its own files" with scenarios {
   second = `}, {"name": "more", "folder": "other", "pattern": "*{YYYYMMDD}*",`
     + `"from": "2027-03-01", "due": "10:00"}]}`
