@@ -7,9 +7,6 @@
 - **Is a file on time during its grace period?** It is here. "Late" means after the grace period.
 - **Should a run of small files become the new normal?** It doesn't here, since the alarm would then
   go quiet while the export is still broken. Only accepted files count as "recent ones".
-- **Should two spellings of a folder, such as `in` and `./in`, be one folder?** They aren't here.
-  Feeds are checked a folder at a time, so with the feeds `in`, `./in` and `in`, a file that matches
-  the last two goes to the third. That falls short of "the first in the calendar", below.
 
 ## Rules that must always hold
 1. One file never counts for two deliveries, even if it's renamed or linked under another name.
@@ -39,7 +36,8 @@
   delivery's inode and size is taken to be that same file, and one with another size to be new.
 - A file that was too small stays with its delivery, and can't count for another.
 - Of several files for one delivery, the first that's large enough counts, or else the largest.
-- A file that matches several feeds goes to the first in the calendar that still needs it.
+- A file that matches several feeds goes to the first in the calendar that still needs it. The
+  others wait until it has settled for that one.
 - A file whose date isn't expected is ignored. One that's dated after the next working day is left
   alone until the working day before its date.
 - A due time that the clocks skip or repeat is taken at its later reading.

@@ -52,13 +52,15 @@ type Seen { changed: FileTime, came: Moment, quiet_since: Moment? }
 pub fn Scanner.new() -> Scanner { Scanner {} }
 
 // Looks at the files in the listing that are named for one of these dates. `activity` has what the
-// system reported before the listing, by name.
+// system reported before the listing, by name. `awaited` has the files that earlier feeds found
+// unfinished, which are kept for them, and it gets this feed's too.
 pub fn Scanner.check(
   edit self,
   listing: Listing,
   feed: Feed,
   dates: Set<Date>,
   activity: Map<Text, Activity>,
+  edit awaited: Set<FileId>,
 ) -> Check {
   proved require listing.path.display() == feed.folder.display()
   claim result.began == listing.began
@@ -82,6 +84,7 @@ pub fn Scanner.check(
     :failed(reason) => Check { began: listing.began, outcome: :failed(reason) }
     :listed(folder, names) => {
       earlier = replace(edit @seen, Map())
+      cutoff = listing.began - feed.settle
       var by_date = Map<Date, List<Sighting>>(), settle_times = List<Moment>()
       for at, name in names {
         invariant every done in names[..at] {
@@ -109,8 +112,9 @@ pub fn Scanner.check(
         if file is some(found) {
           seen = found.seen_after(earlier.get(name), heard, listing.began)
           @seen[name] = seen
-          sighting = found.sighting(name, date, seen, listing.began - feed.settle)
-          if sighting is :settling(_) and seen.quiet_since is some(since) {
+          sighting = found.sighting(name, date, seen, cutoff, awaited.has(found.id))
+          if sighting is not :finished(_) { awaited.add(found.id) }
+          if seen.quiet_since is some(since) and since > cutoff {
             settle_times.push(since + feed.settle)
           }
 
@@ -210,10 +214,16 @@ fn FileFacts.seen_after(self, earlier: Seen?, heard: Activity?, began: Moment) -
   Seen { changed: @changed, came: changed_at, quiet_since: max(changed_at, closed_by) }
 }
 
-// `cutoff` comes from the listing's time, so that feeds which share a file agree that it has
-// settled.
-fn FileFacts.sighting(self, name: Str, date: Date, seen: Seen, cutoff: Moment) -> Sighting {
+// The file has settled if it has been quiet since `cutoff`.
+fn FileFacts.sighting(
+  self,
+  name: Str,
+  date: Date,
+  seen: Seen,
+  cutoff: Moment,
+  is_awaited: Bool,
+) -> Sighting {
   quiet_since = seen.quiet_since else return :open(name)
   arrival = Arrival { name, date, id: @id, size: @size, at: seen.came }
-  if quiet_since <= cutoff { :finished(arrival) } else { :settling(arrival) }
+  if quiet_since <= cutoff and not is_awaited { :finished(arrival) } else { :settling(arrival) }
 }

@@ -6,9 +6,15 @@ with Fs, Disk, FileInfo, FileControl = FakeDisk.new()
 
 const path: Path = "in/orders_20270301.csv"
 
+// Checks the only feed's files for March 1, with no events to go by.
+fn Scanner.check_alone(edit self, listing: Listing) -> Check {
+  var awaited = Set<FileId>()
+  @check(listing, orders_feed(), Set.of([march(1)]), Map(), edit awaited)
+}
+
 // Returns what a check finds for March 1.
 fn Scanner.look(edit self) -> List<Sighting> {
-  check = @check(list("in"), orders_feed(), Set.of([march(1)]), Map())
+  check = @check_alone(list("in"))
   :listed(by_date) = check.outcome else panic("the folder can't be listed")
   expect by_date.all((date, _) => date == march(1))
   by_date.get(march(1)) else []
@@ -86,8 +92,7 @@ test "other names, other dates, folders, links and pipes are passed over" {
 
 test "a folder or a file that can't be read is reported, and not taken as absent" {
   var scanner = Scanner.new()
-  expect scanner.check(list("in"), orders_feed(), Set(), Map()).outcome
-    == :failed("in: no such file or folder")
+  expect scanner.check_alone(list("in")).outcome == :failed("in: no such file or folder")
   write(path, "abc")
   file_details.chmod(path, 0)
   expect scanner.look() is [:unreadable(_)]
@@ -98,8 +103,23 @@ test "a file settles by the time of the listing, however long the check takes" {
   write(path, "abc")
   listing = list("in")
   _ = tasks.sleep(1m)
-  check = scanner.check(listing, orders_feed(), Set.of([march(1)]), Map())
+  check = scanner.check_alone(listing)
   expect check.outcome is :listed(by_date) and by_date[march(1)] is [:settling(_)]
+}
+
+test "a file that's closed between two feeds' looks is kept for the first" {
+  var first = Scanner.new(), second = Scanner.new(), awaited = Set<FileId>()
+  write(path, "abc")
+  writer = io.open_to_write(path)
+  _ = tasks.sleep(1m)
+  (listing, dates) = (list("in"), Set.of([march(1)]))
+  _ = first.check(listing, orders_feed(), dates, Map(), edit awaited)
+  writer.close()
+  check = second.check(listing, orders_feed(), dates, Map(), edit awaited)
+  expect check.outcome is :listed(by_date) and by_date[march(1)] is [:settling(_)]
+
+  // A time in the past would have the watcher check again and again.
+  expect check.next_settled is none
 }
 
 // Returns the identity of the one file, on a disk that gives it this time of birth.

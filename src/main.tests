@@ -591,6 +591,20 @@ test "among any feeds, a file goes to the first that it matches" (rivals: Rivals
   expect_notices_among(rivals, expected)
 }
 
+test "feeds may come back to more folders than a round keeps open" with scenarios {
+  feeds = List.filled_by(140, number => {
+    "\{\"name\": \"{number}\", \"folder\": \"in{number % 70}\", "
+      + "\"pattern\": \"{number}_\{YYMMDD}\", \"from\": \"2027-03-01\", \"due\": \"10:00\"}"
+  })
+
+  with_calendar(`{"zone": "UTC", "feeds": [` + feeds.join(", ") + "]}", () => {
+    for number in 0..140 { write_file("in{number % 70}/{number}_270301", "abc") }
+    wait(2h)
+    expect check().exit_code == 0
+    expect notices() == List.filled_by(140, n => "#{n + 1} {n} 2027-03-01 waiting -> on time")
+  })
+}
+
 test "each feed is judged by its own folder, and follows its own files" with scenarios {
   second = `}, {"name": "more", "folder": "other", "pattern": "*{YYYYMMDD}*",`
     + `"from": "2027-03-01", "due": "10:00"}]}`

@@ -9,7 +9,11 @@ import ./judging { Check }
 import ./ledger { Ledger }
 import ./reports { Board, FolderProblem }
 import ./store { Store }
-import ./verdicts { Delivery }
+import ./verdicts { Delivery, FileId }
+
+// Feeds that share a folder share its listing. Each listing keeps its folder open, so a round holds
+// no more than this many.
+const max_listings = 64
 
 pub type Watcher {
   calendar: Calendar,
@@ -56,24 +60,24 @@ pub fn Watcher.run_round(edit self) -> Round {
 
   began = Clock.now()
   var problems = List<FolderProblem>(), changes = List<Moment>()
-  groups = @calendar.feeds.group_by(feed => feed.folder.display())
-  for _, feeds in groups {
+  var listings = Map<Text, Listing>(), awaited = Set<FileId>()
+
+  // A file that matches several feeds goes to the first, so they're taken in the calendar's order.
+  feeds = copy @calendar.feeds
+  for at, feed in feeds {
     invariant follows_listings(@book, old @book)
-    invariant every folder, done in groups {
-      _rest.has(folder) or every feed in done { was_checked(feed) }
+    invariant every done in feeds[..at] { was_checked(done) }
+    invariant every folder, listed in listings { listed.path.display() == folder }
+
+    folder = feed.folder.display()
+    if not listings.has(folder) {
+      if listings.size == max_listings { listings.clear() }
+      listings[folder] = folders.list(feed.folder)
     }
 
-    listing = folders.list(feeds[0].folder)
-    for at, feed in feeds {
-      invariant follows_listings(@book, old @book)
-      invariant every done in feeds[..at] { was_checked(done) }
-
-      check = @check_feed(feed, listing)
-      if judging.next_change(@book, feed, check) is some(moment) { changes.push(moment) }
-      if check.outcome is :failed(reason) {
-        problems.push(FolderProblem { feed: feed.name, reason })
-      }
-    }
+    check = @check_feed(feed, listings[folder], edit awaited)
+    if judging.next_change(@book, feed, check) is some(moment) { changes.push(moment) }
+    if check.outcome is :failed(reason) { problems.push(FolderProblem { feed: feed.name, reason }) }
   }
 
   @store.commit(edit @book, @calendar.zone, edit @unprinted)
@@ -83,7 +87,7 @@ pub fn Watcher.run_round(edit self) -> Round {
 }
 
 // Judges the feed's deliveries by a listing of its folder.
-fn Watcher.check_feed(edit self, feed: Feed, listing: Listing) -> Check {
+fn Watcher.check_feed(edit self, feed: Feed, listing: Listing, edit awaited: Set<FileId>) -> Check {
   proved require listing.path.display() == feed.folder.display()
   spec today = feed.schedule.date_at(listing.began)
   claim result.began == listing.began
@@ -107,25 +111,25 @@ fn Watcher.check_feed(edit self, feed: Feed, listing: Listing) -> Check {
 
   dates = judging.open_dates(@book, feed, listing.began)
   edit scanner = @scanners.get_or_insert(feed.name, Scanner.new())
-  check = scanner.check(listing, feed, dates, @hints.activity_in(feed.folder))
+  check = scanner.check(listing, feed, dates, @hints.activity_in(feed.folder), edit awaited)
   judging.judge_feed(edit @book, feed, check)
   check
 }
 
 spec fn was_checked(feed: Feed) -> Bool {
-  any Watcher.check_feed(_, checked, _) returned _ { identical(checked, feed) }
+  any Watcher.check_feed(_, checked, _, _) returned _ { identical(checked, feed) }
 }
 
 // Whether each delivery that has become missing or good since then did so by a listing.
 spec fn follows_listings(book: Ledger, earlier: Ledger) -> Bool {
   book.builds_on(earlier) and every delivery: Delivery {
     (not book.declares_missing(earlier, delivery)
-        or any Watcher.check_feed(_, feed, listing) returned check {
+        or any Watcher.check_feed(_, feed, listing, _) returned check {
           is_absent(book, delivery, feed, listing, check)
         })
       and (not book.verdict(delivery).is_satisfied()
         or earlier.verdict(delivery).is_satisfied()
-        or any Watcher.check_feed(_, feed, listing) returned check {
+        or any Watcher.check_feed(_, feed, listing, _) returned check {
           has_come(book, delivery, feed, listing, check)
         })
   }
