@@ -306,6 +306,25 @@ test "a ledger that was cut short is refused, and left as it is" (kept: u16) wit
   })
 }
 
+const damaged_ledger = CommandResult {
+  exit_code: 3,
+  stderr: "nevercame: the ledger in state is damaged\n",
+}
+
+test "a changed letter in the ledger doesn't make a missing delivery go away" with scenarios {
+  with_calendar(calendar_with(`"days": ["mon"]`), () => {
+    wait(26h)
+    expect check().exit_code == 1
+    var saved = read_file_bytes("state/ledger") else panic("no ledger")
+
+    // The feed's name is saved with the dates that have gone by, and then with the first delivery.
+    rest = (saved.find_bytes("orders") else panic("no feed")) + 1
+    saved[rest + (saved[rest..].find_bytes("orders") else panic("no delivery"))] = 'n'
+    write_file("state/ledger", saved)
+    expect check() == damaged_ledger
+  })
+}
+
 test "a mistake in the calendar is refused, and named" with scenarios {
   (right, wrong, message) = each(
     (`"due"`, `"grace": "-1s", "due"`, "must be a length of time"),
