@@ -325,6 +325,24 @@ test "a changed letter in the ledger doesn't make a missing delivery go away" wi
   })
 }
 
+test "a ledger with any byte changed is refused, and left as it is" with scenarios {
+  set_time_limit(120s)
+  flipped: u8 = each(1, 128, 255)
+  with_calendar(calendar_with(), () => {
+    deliver(1)
+    wait(26h)
+    _ = check()
+    saved = read_file_bytes("state/ledger") else panic("no ledger")
+    for position in 0..saved.size {
+      var damaged = copy saved
+      damaged[position] ^= flipped
+      write_file("state/ledger", damaged)
+      expect check() == damaged_ledger
+      expect read_file_bytes("state/ledger") == damaged
+    }
+  })
+}
+
 test "a mistake in the calendar is refused, and named" with scenarios {
   (right, wrong, message) = each(
     (`"due"`, `"grace": "-1s", "due"`, "must be a length of time"),
