@@ -10,7 +10,7 @@ import server/scenarios {
   read_file, read_file_bytes, remove_file, run_command, wait, write_file,
 }
 import ./helpers { at }
-import ./ledger { Ledger }
+import ./store
 
 // A calendar with one feed, whose optional fields are added to the required ones.
 fn calendar_with(fields: Str = "") -> Text {
@@ -192,7 +192,7 @@ fn expect_one_notice_each(troubled_check: fn() -> CommandResult) {
 
     // A run that couldn't list the folder may save that, and then fail before it prints a board.
     troubled = troubled_check()
-    saved = bytes.try_decode<Ledger>(read_file_bytes("state/ledger") else panic("no ledger"))
+    saved = store.decode_ledger(read_file_bytes("state/ledger") else panic("no ledger"))
     was_unchecked =
       (saved else panic("damaged")).entries.any((_, entry) => entry.verdict is :unchecked(_))
     expect troubled.stdout.is_empty()
@@ -293,6 +293,11 @@ test "a line that someone added to the log after a crash is kept" with scenarios
   })
 }
 
+const damaged_ledger = CommandResult {
+  exit_code: 3,
+  stderr: "nevercame: the ledger in state is damaged\n",
+}
+
 test "a ledger that was cut short is refused, and left as it is" (kept: u16) with scenarios {
   with_calendar(calendar_with(), () => {
     wait(2h)
@@ -300,15 +305,9 @@ test "a ledger that was cut short is refused, and left as it is" (kept: u16) wit
     saved = read_file_bytes("state/ledger") else panic("no ledger")
     damaged = saved[..each(0, Int(kept) % saved.size)]
     write_file("state/ledger", damaged)
-    expect check()
-      == CommandResult { exit_code: 3, stderr: "nevercame: the ledger in state is damaged\n" }
+    expect check() == damaged_ledger
     expect read_file_bytes("state/ledger") == copy damaged
   })
-}
-
-const damaged_ledger = CommandResult {
-  exit_code: 3,
-  stderr: "nevercame: the ledger in state is damaged\n",
 }
 
 test "a changed letter in the ledger doesn't make a missing delivery go away" with scenarios {
@@ -340,6 +339,19 @@ test "a ledger with any byte changed is refused, and left as it is" with scenari
       expect check() == damaged_ledger
       expect read_file_bytes("state/ledger") == damaged
     }
+  })
+}
+
+test "a ledger that an earlier build saved, with no checksum, is still read" with scenarios {
+  with_calendar(calendar_with(), () => {
+    deliver(1)
+    wait(2h)
+    _ = check()
+    book = store.decode_ledger(read_file_bytes("state/ledger") else panic("no ledger"))
+    write_file("state/ledger", bytes.encode(book else panic("damaged")))
+    remove_file("in/orders_20270301.csv")
+    expect check().exit_code == 0
+    expect notices() == ["#1 03-01 waiting -> on time"]
   })
 }
 

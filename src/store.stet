@@ -1,9 +1,14 @@
 // The watcher's own folder, which has the ledger, the notices and the board.
 import bytes
+import crc
 import io
 import zone { Zone }
 import ./ledger { Ledger }
 import ./reports
+
+// The ledger's file has this mark, a CRC-32 of the rest, and then the ledger's bytes.
+const mark: [u8] = "nevercame\n"
+const header_size = mark.size + 4
 
 // `saved` is the ledger that's known to be safely on disk. Only its revision is really kept.
 pub type Store {
@@ -39,7 +44,15 @@ pub fn Store.load(self) -> Ledger {
     return Ledger.new()
   }
 
-  bytes.try_decode<Ledger>(saved) else fail DamagedLedger {}
+  decode_ledger(saved) else fail DamagedLedger {}
+}
+
+pub fn decode_ledger(contents: [u8]) -> Ledger? {
+  // Earlier builds saved the ledger's bytes alone.
+  if not contents.starts_with(mark) { return bytes.try_decode<Ledger>(contents) }
+  body = try contents.slice(header_size, contents.size)
+  if contents.be32(mark.size) != crc.crc32(0, body) { return none }
+  bytes.try_decode<Ledger>(body)
 }
 
 // Saves the ledger and writes its notices. Those are saved with the verdicts that caused them, so
@@ -70,11 +83,13 @@ pub fn Store.show(self, board: Str) { io.save("{@folder}/board.txt", board, dura
 fn Store.save(edit self, book: Ledger) {
   proved require @can_track(book)
   claim if succeeds { @has_saved(book) } else { identical(@saved, old @saved) }
-  claim identical(@saved, old @saved)
-    or any io.save(_, contents, durable) returned _ { durable and bytes.spells(contents, book) }
+  claim identical(@saved, old @saved) or any io.save(_, contents, durable) returned _ {
+    durable and contents.size >= header_size and bytes.spells(contents[header_size..], book)
+  }
 
   if @saved_revision == book.revision { return }
-  io.save("{@folder}/ledger", bytes.encode(book))
+  body = bytes.encode(book)
+  io.save("{@folder}/ledger", concat([mark, crc.crc32(0, body).be_bytes(), body]))
   (@saved_revision, @saved) = (book.revision, proof_only(book))
 }
 
