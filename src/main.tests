@@ -817,10 +817,7 @@ data Visit {
 
 type Visits = List<Visit> where 1 <= it.size <= 4
 
-test "a file that's written in parts only counts whole, the settling time after its last close" (
-  visits: Visits,
-) with scenarios {
-  set_time_limit(120s)
+fn expect_to_settle_after(visits: [Visit]) {
   path: Path = "in/orders_20270301.csv"
   with_calendar(calendar_with(), () => {
     _ = watch(each("7s", "24h"))
@@ -849,6 +846,21 @@ test "a file that's written in parts only counts whole, the settling time after 
     board = read_file("state/board.txt") else panic("no board")
     expect board.contains("on time  orders_20270301.csv, {visits.size} byte")
   })
+}
+
+test "a file that's written in parts only counts whole, the settling time after its last close" (
+  visits: Visits,
+) with scenarios {
+  set_time_limit(120s)
+  expect_to_settle_after(visits)
+}
+
+test "a file that's closed during a check settles from that close" with scenarios {
+  // The second close comes just as the check for the first one's settling begins.
+  expect_to_settle_after([
+    Visit { until_open: 0, until_write: 0, until_close: 0 },
+    Visit { until_open: 1, until_write: 1, until_close: 3 },
+  ])
 }
 
 // What can happen to the files for March 1 to 3, and to the watcher.
