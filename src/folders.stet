@@ -196,10 +196,11 @@ fn FileFacts.seen_after(self, earlier: Seen?, heard: Activity?, began: Moment) -
     return Seen { changed: @changed, came: max(changed_at, began), quiet_since: none }
   }
 
-  // Its writer may have held it open for long after the last write.
+  // Its writer may have held it open for long after the last write. If the latest news was that
+  // it's open, it may have been closed during this very check.
   closed_by = if heard == :just_closed {
     began
-  } else if earlier is some(last) and last.quiet_since is none {
+  } else if heard == :writing or (earlier is some(last) and last.quiet_since is none) {
     @read_at
   } else {
     changed_at
