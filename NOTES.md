@@ -7,6 +7,21 @@
 - **Is a file on time during its grace period?** It is here. "Late" means after the grace period.
 - **Should a run of small files become the new normal?** It doesn't here, since the alarm would then
   go quiet while the export is still broken. Only accepted files count as "recent ones".
+- **Will the watcher run as root, or as the files' owner?** If not, it has to guess from events whether
+  a file is open, and can guess wrong in both ways. A stalled upload passes as finished under `--once`,
+  or after a restart, a rename or lost events. And Linux reports setting only a file's time of
+  modification as a write with no close, so that file is "still being written" until a restart.
+  Trusting events more would mend some of the first, and make the second more common.
+- **Should a file be late if it replaces a TOO SMALL one, and was still open at the deadline?** It is
+  if the watcher keeps running. Under `--once` or after a restart it's on time, if its last write was.
+  To mend that, the ledger would have to record what each check after a deadline found.
+- **Should `skip` move deadlines?** It does here, like a holiday. With `next_working_day`, skipping
+  today gives yesterday's missing file another day, and the board stops showing it as MISSING.
+- **Should a renamed feed keep its history?** It doesn't here. Its old files stay with the old name, so
+  its past dates are MISSING unless `from` is moved forward.
+- **Are any folders on a disk with no times of birth, such as NFS v3?** There a new file with a removed
+  one's inode and size is taken for that one, and its delivery is MISSING. The alternative is to let a
+  renamed file count twice.
 
 ## Rules that must always hold
 1. One file never counts for two deliveries, even if it's renamed or linked under another name.

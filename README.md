@@ -76,8 +76,8 @@ move `from` forward, and its sizes start afresh. NOTES.md has the finer rules.
 ## What's proved
 - **One file, one delivery.** The ledger never gives one file to two deliveries, now or after any
   later change. That includes a small file that a better one has replaced. A delivery's file always
-  has that delivery's date. Reading the date from a name, and telling files apart by inode and time
-  of birth, are only tested.
+  has that delivery's date. Reading the date from a name, telling files apart by inode and time of
+  birth, and which of several feeds gets a file, are only tested.
 - **Every deadline is judged.** A round of checks takes every feed. It judges each working day from
   `from` to the next one after today, however long ago the last check was. Only a date that has gone
   by as a day off is left out, and a check never makes one of a working day. After its deadline a
@@ -89,7 +89,8 @@ move `from` forward, and its sizes start afresh. NOTES.md has the finer rules.
   was another delivery's file. So a file that can't be read, or came in time and is settling, never
   leads to MISSING. Telling whether a file is open, and when it came, are only tested.
 - **Good means a finished file.** A delivery only becomes good by a file in that folder that has its
-  date in the name, wasn't found open, has settled and has at least `min_bytes`. Then it stays so.
+  date in the name, wasn't found open, came at least `settle` ago and has at least `min_bytes`. Then
+  it stays so. That settling counts from the file's close, and that it ever ends, are only tested.
 - **One verdict, given what the check found and the minimum size.** An open delivery becomes good
   exactly when it has a finished file of its date that reaches the minimum, and a file that no
   delivery has had is never turned away. Unless it was found missing before, it's on time exactly
@@ -99,7 +100,8 @@ move `from` forward, and its sizes start afresh. NOTES.md has the finer rules.
   `min_bytes` if that's more. Gathering the earlier good files' sizes, and passing the minimum on to
   the verdict, are only tested.
 - **Nothing is left unsaved.** When a round succeeds, the ledger that it ends with is the one that
-  was last saved. The file's name, and reading it back after a restart, are only tested.
+  was last saved. The file's name, its checksum, and reading it back after a restart, are only
+  tested.
 - **One notice for each change.** Each change of state queues exactly one notice, with the old state
   and the new. That it reaches the log exactly once is tested with simulated kills, power cuts and
   disk failures.
