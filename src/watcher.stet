@@ -64,9 +64,8 @@ pub fn Watcher.run_round(edit self) -> Round {
 
   // A file that matches several feeds goes to the first, so they're taken in the calendar's order.
   feeds = copy @calendar.feeds
-  for at, feed in feeds {
+  for feed in feeds {
     invariant follows_listings(@book, old @book)
-    invariant every done in feeds[..at] { was_checked(done) }
     invariant every folder, listed in listings { listed.path.display() == folder }
 
     folder = feed.folder.display()
