@@ -5,6 +5,7 @@ import file_details
 import io
 import system
 import tasks
+import unix { FakeWatch }
 import server/scenarios {
   CommandResult, HostProcess, move_clock, set_disk_fault, start_command, main_host, power_loss,
   read_file, read_file_bytes, remove_file, run_command, wait, write_file,
@@ -861,6 +862,70 @@ test "a file that's closed during a check settles from that close" with scenario
     Visit { until_open: 0, until_write: 0, until_close: 0 },
     Visit { until_open: 1, until_write: 1, until_close: 3 },
   ])
+}
+
+const export: Path = "in/orders_2027-03-01.csv"
+
+// Runs the scene on the watcher's machine, where the watcher isn't root.
+fn with_own_account(fields: Str, scene: fn()) {
+  with_calendar(calendar_with(fields).replace("YYYYMMDD", "YYYY-MM-DD"), () => {
+    main_host().edit_disk(disk => disk.user = 1000)
+    main_host().run_function(scene)
+  })
+}
+
+// Waits until just after this time on March 1, since the disk's clock is a little behind.
+fn wait_past(clock: Str) { wait_until(at(1, clock) + 100ms) }
+
+// Opens the file as another user, and writes this many bytes.
+fn begin_upload(size: Size, path: Path = export) -> io.File {
+  upload = open_as_another_user(path)
+  upload.add("x".repeat(size))
+  upload
+}
+
+fn end_upload(take upload: io.File, size: Size) {
+  upload.add("x".repeat(size))
+  upload.close()
+}
+
+fn lose_events() { FakeWatch.new().emit(-1, :events_lost, false, 0, []) }
+
+// Returns each notice's time and what it says, as in "09:00:05 waiting -> on time: 1 byte, …".
+fn timed_notices() -> List<Text> {
+  (read_file("state/notices.log") else "").lines().map(line => {
+    change = line.cut_text(" orders 2027-03-01 ").1 else panic("another delivery's notice")
+    "{line[11..19]} {change.replace("orders_2027-03-01.csv, ", "").replace("Mon 1 Mar ", "")}"
+  })
+}
+
+test "another user's stalled upload doesn't pass under --once" with scenarios {
+  with_own_account("", () => {
+    upload = begin_upload(600)
+    wait_past("09:01")
+    expect check().exit_code == 0 and notices() == []
+    wait_past("09:03")
+    end_upload(upload, 400)
+    wait_past("09:12")
+    expect check().exit_code == 0 and notices() == []
+    wait_past("09:14")
+    expect check().exit_code == 0
+    expect timed_notices() == ["09:14:00 waiting -> on time: 1,000 bytes, came 09:03:00"]
+  })
+}
+
+test "another user's stalled upload doesn't pass after a start or lost events" with scenarios {
+  with_own_account("", () => {
+    was_running = each(false, true)
+    if was_running { _ = watch("30s") }
+    upload = begin_upload(600)
+    wait_past("09:01")
+    if was_running { lose_events() } else { _ = watch("30s") }
+    wait_past("09:03")
+    end_upload(upload, 400)
+    wait(20m)
+    expect timed_notices() == ["09:03:05 waiting -> on time: 1,000 bytes, came 09:03:00"]
+  })
 }
 
 // What can happen to the files for March 1 to 3, and to the watcher.
