@@ -691,11 +691,16 @@ test "another user's upload that stalls isn't taken for a finished file" with sc
   })
 }
 
+fn as_another_user<R, E>(act: fn() -> R fails E) -> R {
+  main_host().edit_disk(disk => disk.user = 2000)
+  outcome = act()
+  main_host().edit_disk(disk => disk.user = 1000)
+  outcome
+}
+
 // Opens a file for which the system won't tell the watcher whether it's open.
 fn open_as_another_user(path: Path) -> io.File {
-  main_host().edit_disk(disk => disk.user = 2000)
-  file = io.open_to_write(path, durable: false)
-  main_host().edit_disk(disk => disk.user = 1000)
+  file = as_another_user(() => io.open_to_write(path, durable: false))
   expect io.is_open_for_writing(path) is none
   file
 }
@@ -926,6 +931,50 @@ test "another user's stalled upload doesn't pass after a start or lost events" w
     wait(20m)
     expect timed_notices() == ["09:03:05 waiting -> on time: 1,000 bytes, came 09:03:00"]
   })
+}
+
+// What can happen while an upload is open. All the pauses together are shorter than ten minutes.
+type Incident = write | change_mode | start_or_stop | run_once | lose_events
+data Episode { pause_seconds: Int where 0 <= it <= 99, incident: Incident }
+type Episodes = List<Episode> where it.size <= 5
+
+fn expect_to_count_whole(episodes: [Episode]) {
+  with_own_account(each("", `"settle": "0s"`), () => {
+    var watcher: HostProcess? = if each(false, true) { watch("1m") } else { none }
+    upload = open_as_another_user(export)
+    var size = 400
+    for episode in episodes {
+      wait(1s * episode.pause_seconds)
+      match episode.incident {
+        :write => {
+          upload.add("x")
+          size += 1
+        }
+        :change_mode => as_another_user(() => file_details.chmod(export, 0o664))
+        :start_or_stop => if watcher.take() is some(running) {
+          running.signal(:kill)
+        } else {
+          watcher = watch("1m")
+        }
+        :run_once => if watcher is none { expect check().exit_code == 0 }
+        :lose_events => lose_events()
+      }
+    }
+
+    wait(90s)
+    expect notices() == []
+    end_upload(upload, 400)
+    wait(10m + 1s)
+    if watcher is none { _ = check() }
+    expect timed_notices() is [notice] and notice.contains("waiting -> on time: {size} bytes")
+  })
+}
+
+test "whatever the watcher misses of another user's upload, it only counts whole" (
+  episodes: Episodes,
+) with scenarios {
+  set_time_limit(120s)
+  expect_to_count_whole(episodes)
 }
 
 // What can happen to the files for March 1 to 3, and to the watcher.
