@@ -7,11 +7,6 @@
 - **Is a file on time during its grace period?** It is here. "Late" means after the grace period.
 - **Should a run of small files become the new normal?** It doesn't here, since the alarm would then
   go quiet while the export is still broken. Only accepted files count as "recent ones".
-- **Will the watcher run as root, or as the files' owner?** If not, it has to guess from events whether
-  a file is open, and can guess wrong in both ways. A stalled upload passes as finished under `--once`,
-  or after a restart, a rename or lost events. And Linux reports setting only a file's time of
-  modification as a write with no close, so that file is "still being written" until a restart.
-  Trusting events more would mend some of the first, and make the second more common.
 - **Should a file be late if it replaces a TOO SMALL one, and was still open at the deadline?** It is
   if the watcher keeps running. Under `--once` or after a restart it's on time, if its last write was.
   To mend that, the ledger would have to record what each check after a deadline found.
@@ -29,17 +24,20 @@
    delivery a file is for.
 3. Every deadline gets judged, including those that passed while the watcher was stopped.
 4. Nothing is called missing until its folder has been listed, after the deadline.
-5. A file that's still being written, or is too small, never passes as a good delivery.
+5. A file that's known or heard to be open, or is too small, never passes as a good delivery.
 6. Every change of state gives one notice. A crash neither loses nor repeats it.
+7. An unsure file never counts, as good or as too small, until its wait is over.
+8. A good file that came in time, and is left alone, is on time.
+9. Calendars and ledgers from earlier builds still open.
 
 ## Other rules
 - Only regular files directly in the folder count. Symbolic links and subfolders don't.
 - A wildcard doesn't match a leading dot, or a name ending in .tmp, .part, .partial, .filepart,
   .crdownload or ~. If it allows several dates in a name, the leftmost is taken. `YY` means 20YY.
-- A file is finished when no program has it open for writing and it has settled. Linux can't say
-  whether another user's file is open, unless the watcher is root, so then it goes by the creations,
-  writes and closes that it has seen while running, and takes a rename or lost events for a close.
-  For another machine's writes, only `settle` is left.
+- A file is finished when no program is known or heard to have it open for writing, and it has
+  settled. Lost events wipe out all that was heard, so a file that was heard to be open is then unsure.
+- Where Linux won't say, a new, empty file is heard to be open until it's closed. If its mode, owner
+  or times are set meanwhile, it looks like a link, so it's unsure unless it has a second name.
 - A file settles from its close if the watcher saw that, or else from its last change. Opening and
   closing it again with no change doesn't start that anew, unless a check finds it open.
 - A file that's taken away before it has settled, or while the watcher is stopped, doesn't count.

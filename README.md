@@ -69,9 +69,31 @@ written, or that the board couldn't be printed.
 | min_bytes | The smallest good size | `1` |
 | min_percent | The smallest good size, as a share of the median of the last seven good files | `50` |
 | settle | How long a closed file has to stay unchanged to be finished. Use `0s` if another program takes files away at once | `5s` |
+| settle_unsure | How long an unsure file has to stay unchanged, unless `settle` is longer | `10m` |
 
 To excuse a missing delivery, add its date to `skip`. If an export has rightly become much smaller,
 move `from` forward, and its sizes start afresh. NOTES.md has the finer rules.
+
+## Unsure files
+Linux only says whether a file is open if it's on a local disk, and the watcher is root or owns it.
+Otherwise the watcher goes by events, and a file is **unsure** unless this run has heard that it's
+open, or has seen its writing end, by a close or by a rename or link into place. So such files are
+unsure under `--once`, if they came before a start, after events were lost, and if another machine
+wrote them.
+
+An unsure file has to stay unchanged for `settle_unsure` before it counts, as good or as too small.
+The wait doesn't change when it came, and one that came in time keeps its delivery waiting past the
+deadline.
+
+To avoid the wait, keep the folder on a local disk, and run the watcher as the files' owner or as
+root. Leaving it running, in place of `--once`, avoids most of it. If files only ever get their names
+once they're whole, set `settle_unsure` to `0s`.
+
+Where Linux won't say, these limits remain:
+- An unsure upload that stalls for longer than `settle_unsure` passes as finished.
+- So can one that's renamed or linked into place while it's open, if it stalls for `settle`.
+- Setting only the time of modification of another user's file can make it look open, since Linux
+  reports that as a write with no close. It's then "still being written" until a restart.
 
 ## What's proved
 - **One file, one delivery.** The ledger never gives one file to two deliveries, now or after any

@@ -17,7 +17,8 @@ pub data Feed {
   pattern: Pattern,
   schedule: Schedule,
   sizes: SizeRule,
-  settle: Duration,  // how long a file has to stay unchanged to count as finished
+  settle: Duration,         // how long a file has to stay unchanged to count as finished
+  settle_unsure: Duration,  // the same, if it may still be open and `settle` isn't longer
 }
 
 // The file as it's written.
@@ -39,6 +40,7 @@ data FeedEntry is Json {
   due_on: DueOn = :same_day,
   grace: Length = Length { duration: 0s },
   settle: Length = Length { duration: 5s },
+  settle_unsure: Length = Length { duration: 10m },
   min_bytes: Size = 1,
   min_percent: Percent = 50,
 }
@@ -93,5 +95,6 @@ fn FeedEntry.feed(self, holidays: [Date], local_zone: Frozen<Zone>) -> Feed {
     },
     sizes: SizeRule { min_bytes: @min_bytes, min_percent: @min_percent },
     settle: @settle.duration,
+    settle_unsure: @settle_unsure.duration,
   }
 }

@@ -5,7 +5,7 @@ import system { FileTime }
 import time { Date }
 import unix
 import ./calendar { Feed }
-import ./hints { Activity }
+import ./hints { News }
 import ./judging { Check }
 import ./verdicts { Arrival, FileId, Sighting }
 
@@ -46,12 +46,13 @@ pub type Scanner { seen: Map<Text, Seen> = Map() }
 // A close leaves no time on a file, so it's only known to lie between two checks. `came` is the
 // earliest that it can have been, and decides whether the file is late. It settles from
 // `quiet_since`, the latest, which is none while it's open for writing.
-type Seen { changed: FileTime, came: Moment, quiet_since: Moment? }
+// An unsure file may be open, for all that anyone can tell.
+type Seen { changed: FileTime, came: Moment, quiet_since: Moment?, is_unsure: Bool }
   claim if @quiet_since is some(since) { @came <= since }
 
 pub fn Scanner.new() -> Scanner { Scanner {} }
 
-// Looks at the files in the listing that are named for one of these dates. `activity` has what the
+// Looks at the files in the listing that are named for one of these dates. `news` has what the
 // system reported before the listing, by name. `awaited` has the files that earlier feeds found
 // unfinished, which are kept for them, and it gets this feed's too.
 pub fn Scanner.check(
@@ -59,7 +60,7 @@ pub fn Scanner.check(
   listing: Listing,
   feed: Feed,
   dates: Set<Date>,
-  activity: Map<Text, Activity>,
+  news: Map<Text, News>,
   edit awaited: Set<FileId>,
 ) -> Check {
   proved require listing.path.display() == feed.folder.display()
@@ -84,7 +85,6 @@ pub fn Scanner.check(
     :failed(reason) => Check { began: listing.began, outcome: :failed(reason) }
     :listed(folder, names) => {
       earlier = replace(edit @seen, Map())
-      cutoff = listing.began - feed.settle
       var by_date = Map<Date, List<Sighting>>(), settle_times = List<Moment>()
       for at, name in names {
         invariant every done in names[..at] {
@@ -103,7 +103,7 @@ pub fn Scanner.check(
 
         date = feed.pattern.date_in(name) else continue
         if not dates.has(date) { continue }
-        heard = activity.get(name)
+        heard = news.get(name)
         file = inspect(folder, name, heard) catch e {
           by_date.get_or_insert(date, []).push(:unreadable(e.unquoted()))
           continue
@@ -112,10 +112,12 @@ pub fn Scanner.check(
         if file is some(found) {
           seen = found.seen_after(earlier.get(name), heard, listing.began)
           @seen[name] = seen
+          settle = if seen.is_unsure { max(feed.settle, feed.settle_unsure) } else { feed.settle }
+          cutoff = listing.began - settle
           sighting = found.sighting(name, date, seen, cutoff, awaited.has(found.id))
           if sighting is not :finished(_) { awaited.add(found.id) }
           if seen.quiet_since is some(since) and since > cutoff {
-            settle_times.push(since + feed.settle)
+            settle_times.push(since + settle)
           }
 
           by_date.get_or_insert(date, []).push(sighting)
@@ -138,14 +140,24 @@ pub spec fn is_complete(file: Arrival, date: Date, listing: Listing, feed: Feed)
     and file.date == date
     and file.at <= listing.began - feed.settle
     and any inspect(_, name, _) returned some(facts) {
-      name == file.name and facts.id == file.id and facts.size == file.size and not facts.has_writer
+      name == file.name
+        and facts.id == file.id
+        and facts.size == file.size
+        and facts.writer != :open
     }
 }
 
-data FileFacts { id: FileId, size: Size, changed: FileTime, has_writer: Bool, read_at: Moment }
+data FileFacts { id: FileId, size: Size, changed: FileTime, writer: Writer, read_at: Moment }
+
+// What's known of a file's writer.
+type Writer =
+  | open          // The system says that it has the file open, or else the events do.
+  | known_gone    // The system says that there's none.
+  | heard_to_end  // The system won't say, but reported a close, a rename or a link.
+  | unknown
 
 // Returns none if the name has gone, or isn't a regular file.
-fn inspect(folder: io.Folder, name: Str, heard: Activity?) -> FileFacts? {
+fn inspect(folder: io.Folder, name: Str, heard: News?) -> FileFacts? {
   // No other failure is taken for a file that isn't there.
   claim if succeeds and result is none {
     io.Folder.open failed io.Error { reason: :missing, .. }
@@ -158,25 +170,35 @@ fn inspect(folder: io.Folder, name: Str, heard: Activity?) -> FileFacts? {
   is_open = folder.is_open_for_writing(name)
   file = folder.open(name) catch io.Error { reason: :missing, .. } { return none }
   metadata = file_details.metadata_of(file)
-  has_writer = is_open else seems_open(heard, metadata)
+  writer: Writer = match is_open {
+    some(true) => :open
+    some(false) => :known_gone
+    none => guess_writer(heard, metadata)
+  }
+
   id: FileId = match birth_time(file) {
     some(nanos) => :born(metadata.inode, nanos)
     none => :sized(metadata.inode, metadata.size)
   }
 
   size = Size.of(metadata.size) else fail file.error(:too_large)
-  FileFacts { id, size, changed: metadata.changed, has_writer, read_at: Clock.now() }
+  FileFacts { id, size, changed: metadata.changed, writer, read_at: Clock.now() }
 }
 
 // The system won't say whether another user's file is open, so its events are all there is to go
 // by.
-fn seems_open(heard: Activity?, metadata: unix.Metadata) -> Bool {
-  match heard {
-    some(:writing) => true
+fn guess_writer(heard: News?, metadata: unix.Metadata) -> Writer {
+  latest = heard else return :unknown
+  match latest.activity {
+    :writing => :open
+    :closed | :moved_here => :heard_to_end
 
-    // A hard link makes a name too, and no close follows. But it moves the file's ctime.
-    some(:created) => metadata.size == 0 and metadata.changed == metadata.modified
-    some(:just_closed) | none => false
+    // A hard link makes a name too, and no close follows. It brings bytes that nobody was heard to
+    // write, and it moves the file's ctime. But so does setting a new file's mode.
+    :created | :adjusted if metadata.size > 0 => :heard_to_end
+    :created | :adjusted if metadata.changed == metadata.modified => :open
+    :created => :heard_to_end
+    :adjusted => if metadata.links > 1 { :heard_to_end } else { :unknown }
   }
 }
 
@@ -190,17 +212,18 @@ fn birth_time(file: io.File) -> Int? {
 
 // A file is complete at its last change of status (ctime). Unlike its time of modification, that
 // can't be set back by `cp -p` or rsync, and a move into the folder updates it.
-fn FileFacts.seen_after(self, earlier: Seen?, heard: Activity?, began: Moment) -> Seen {
+fn FileFacts.seen_after(self, earlier: Seen?, heard: News?, began: Moment) -> Seen {
   changed_at = min(@changed.moment(), @read_at)  // A file server's clock may be ahead of ours.
-  if @has_writer {
-    return Seen { changed: @changed, came: max(changed_at, began), quiet_since: none }
+  is_unsure = @writer == :unknown
+  if @writer == :open {
+    return Seen { changed: @changed, came: max(changed_at, began), quiet_since: none, is_unsure }
   }
 
   // Its writer may have held it open for long after the last write. If the latest news was that
   // it's open, it may have been closed during this very check.
-  closed_by = if heard == :just_closed {
+  closed_by = if heard == News { activity: :closed, is_fresh: true } {
     began
-  } else if heard == :writing or (earlier is some(last) and last.quiet_since is none) {
+  } else if heard?.activity == :writing or (earlier is some(last) and last.quiet_since is none) {
     @read_at
   } else {
     changed_at
@@ -209,10 +232,10 @@ fn FileFacts.seen_after(self, earlier: Seen?, heard: Activity?, began: Moment) -
   if earlier is some(last) and last.changed == @changed {
     // Our clock may have been set back.
     quiet_since = min(last.quiet_since else closed_by, @read_at)
-    return Seen { changed: @changed, came: min(last.came, quiet_since), quiet_since }
+    return Seen { changed: @changed, came: min(last.came, quiet_since), quiet_since, is_unsure }
   }
 
-  Seen { changed: @changed, came: changed_at, quiet_since: max(changed_at, closed_by) }
+  Seen { changed: @changed, came: changed_at, quiet_since: max(changed_at, closed_by), is_unsure }
 }
 
 // The file has settled if it has been quiet since `cutoff`.

@@ -36,5 +36,6 @@ pub fn orders_feed() -> Feed {
     schedule: weekday_schedule(),
     sizes: SizeRule { min_bytes: 1, min_percent: 50 },
     settle: 5s,
+    settle_unsure: 10m,
   }
 }

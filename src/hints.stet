@@ -10,15 +10,22 @@ const batch_pause = 50ms
 
 // What the events say of a file's writer.
 pub type Activity =
-  | created      // It has made the name, and hasn't written to the file or closed it.
-  | writing      // It has written, and hasn't closed the file since.
-  | just_closed  // It closed the file during the last wait.
+  | created   // It has made the name, and hasn't written to the file or closed it.
+  | adjusted  // The same, but the file's mode, owner or times have been set since.
+  | writing   // It has written, and hasn't closed the file since.
+  | closed
+  | moved_here
+
+// The latest that was heard of a file. It's fresh if it came during the last wait.
+pub data News { activity: Activity, is_fresh: Bool = true }
+
+const no_news: Map<Text, News> = Map()
 
 // `watcher` is none if the system has none to give.
 pub type Hints {
   watcher: unix.Watcher?,
-  ids: Map<Text, Int> = Map(),                      // each folder's watch, by its path
-  activity: Map<Int, Map<Text, Activity>> = Map(),  // by watch, and then by name
+  ids: Map<Text, Int> = Map(),              // each folder's watch, by its path
+  news: Map<Int, Map<Text, News>> = Map(),  // by watch, and then by name
 }
 
 pub fn Hints.open() -> Hints {
@@ -42,20 +49,23 @@ pub fn Hints.follow(edit self, feeds: [Feed]) {
 
   for id in Set.of(@ids.values()).difference(Set.of(ids.values())) {
     _ = Watch.remove(watcher, id)  // This fails if the folder was removed, and its watch with it.
-    @activity.swap_remove(id)
+    @news.swap_remove(id)
   }
 
   @ids = ids
 }
 
-pub fn Hints.activity_in(self, folder: Path) -> Map<Text, Activity> {
-  id = @ids.get(folder.display()) else return Map()
-  @activity.get(id) else Map()
+pub fn Hints.news_in(self, folder: Path) -> read Map<Text, News> {
+  id = @ids.get(folder.display()) else return no_news
+  @news.get(id) else no_news
 }
 
 // Returns when there's a reason to check the folders, or when the time is up.
 pub fn Hints.wait(edit self, feeds: [Feed], timeout: Duration) {
-  for _, edit by_name in @activity { by_name.retain((_, heard) => heard != :just_closed) }
+  for _, edit by_name in @news {
+    for _, edit heard in by_name { heard.is_fresh = false }
+  }
+
   tasks.limit_waits(timeout, () => {
     while @read() is some(changes) {
       var should_check = false
@@ -80,15 +90,15 @@ fn Hints.read(self) -> List<unix.Change>? {
 fn Hints.note(edit self, change: unix.Change, feeds: [Feed]) -> Bool {
   name = system.decode_file_name(change.name)
   is_wanted = feeds.any(feed => feed.pattern.date_in(name) is not none)
-  edit by_name = @activity.get_or_insert(change.id, Map())
+  edit by_name = @news.get_or_insert(change.id, Map())
   match change.kind {
     :events_lost => {
-      @activity.clear()  // A close may be among them.
+      @news.clear()  // A close may be among them, or a write after one.
       true
     }
     :watch_ended | :unreadable => true
     :written => {
-      if is_wanted { by_name[name] = :writing }
+      if is_wanted { by_name[name] = News { activity: :writing } }
       false
     }
     :removed | :moved_away => {
@@ -96,17 +106,23 @@ fn Hints.note(edit self, change: unix.Change, feeds: [Feed]) -> Bool {
       false
     }
     :closed_after_write => {
-      if is_wanted { by_name[name] = :just_closed }
+      if is_wanted { by_name[name] = News { activity: :closed } }
       is_wanted
     }
     :moved_here => {
-      by_name.swap_remove(name)
+      if is_wanted { by_name[name] = News { activity: :moved_here } }
       is_wanted
     }
     :created => {
-      if is_wanted { by_name[name] = :created }
+      if is_wanted { by_name[name] = News { activity: :created } }
       is_wanted
     }
-    :metadata_changed => is_wanted
+    :metadata_changed => {
+      if edit by_name.get(name) is some(heard) and heard.activity == :created {
+        heard.activity = :adjusted
+      }
+
+      is_wanted
+    }
   }
 }

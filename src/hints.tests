@@ -37,14 +37,26 @@ test "a written file is unclosed until it's closed, or its name is taken away or
   _ = hints.hear(:written, wanted)
   _ = hints.hear(:metadata_changed, wanted)
   _ = hints.hear(:closed_after_write, "refunds_270301")
-  expect hints.activity_in("in")
-    == Map.of_pairs([(wanted, Activity.writing), ("refunds_270301", Activity.just_closed)])
-  expect hints.activity_in("other").is_empty()
+  expect hints.news_in("in") == Map.of_pairs([
+    (wanted, News { activity: :writing }),
+    ("refunds_270301", News { activity: :closed }),
+  ])
 
-  kind = each(unix.ChangeKind.closed_after_write, :removed, :moved_away, :moved_here, :events_lost)
+  expect hints.news_in("other").is_empty()
+
+  (kind, left): (unix.ChangeKind, Activity?) = each(
+    (:closed_after_write, Activity.closed),
+    (:moved_here, Activity.moved_here),
+    (:removed, none),
+    (:moved_away, none),
+    (:events_lost, none),
+  )
+
   _ = hints.hear(kind, wanted)
-  hints.wait([], 1s)  // A close is only news until the next wait.
-  expect hints.activity_in("in").is_empty()
+  hints.wait([], 1s)  // It's only fresh until the next wait.
+  expect hints.news_in("in").get(wanted) == left.map(activity => News { activity, is_fresh: false })
+  expect hints.news_in("in").get("refunds_270301")
+    == if kind == :events_lost { none } else { News { activity: :closed, is_fresh: false } }
 }
 
 test "with no events to be had, it waits for the whole time" {

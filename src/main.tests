@@ -359,6 +359,7 @@ test "a ledger that an earlier build saved, with no checksum, is still read" wit
 test "a mistake in the calendar is refused, and named" with scenarios {
   (right, wrong, message) = each(
     (`"due"`, `"grace": "-1s", "due"`, "must be a length of time"),
+    (`"due"`, `"settle_unsure": "soon", "due"`, "settle_unsure"),
     (`"due"`, `"days": [], "due"`, "needs at least one day"),
     (`"due"`, `"min_percent": 101, "due"`, "must be 0 to 100"),
     (`"due"`, `"grase": "1h", "due"`, "grase"),
@@ -975,6 +976,97 @@ test "whatever the watcher misses of another user's upload, it only counts whole
 ) with scenarios {
   set_time_limit(120s)
   expect_to_count_whole(episodes)
+}
+
+test "an unsure file that came in time keeps its delivery waiting past the deadline"
+    with scenarios {
+  with_own_account("", () => {
+    wait_past("09:55")
+    begin_upload(1000).close()
+    wait_past("09:56")
+    _ = watch("1h")
+    wait_past("10:01")
+    expect (read_file("state/board.txt") else "").contains("2027-03-01  waiting")
+    wait(1h)
+    expect timed_notices() == ["10:05:00 waiting -> on time: 1,000 bytes, came 09:55:00"]
+  })
+}
+
+test "an unsure file that changes after the deadline is missing, and then late" with scenarios {
+  with_own_account("", () => {
+    wait_past("09:55")
+    upload = begin_upload(600)
+    wait_past("10:01")
+    expect check().exit_code == 0 and notices() == []
+    wait_past("10:03")
+    end_upload(upload, 400)
+    wait_past("10:04")
+    expect check().exit_code == 1
+    wait_past("10:14")
+    expect check().exit_code == 0
+    expect timed_notices() == [
+      "10:04:00 waiting -> MISSING: expected by 10:00:00, "
+        + "and orders_2027-03-01.csv is still being written",
+      "10:14:00 MISSING -> LATE: 1,000 bytes, came 10:03:00, expected by 10:00:00",
+    ]
+  })
+}
+
+test "an unsure file waits for the longer of the two times, and the watcher's own doesn't"
+    with scenarios {
+  (is_own, fields, settle) = each(
+    (true, "", 5s),
+    (false, "", 10m),
+    (false, `"settle_unsure": "30s"`, 30s),
+    (false, `"settle": "2m", "settle_unsure": "0s"`, 2m),
+  )
+
+  with_own_account(fields, () => {
+    if is_own { io.save(export, "abc") } else { begin_upload(3).close() }
+    wait(settle - 1s)
+    expect check().exit_code == 0 and notices() == []
+    wait(2s)
+    expect check().exit_code == 0 and notices() == ["#1 03-01 waiting -> on time"]
+  })
+}
+
+test "another user's file settles as soon as ever, if its writing was seen to end" with scenarios {
+  (ending, size, sets_mode) = (each("close", "rename", "link"), each(0, 1000), each(false, true))
+  with_own_account(`"min_bytes": 0`, () => {
+    _ = watch()
+    begin_upload(size, "in/upload").close()
+    wait_past("09:01")
+    as_another_user(() => match ending {
+      "rename" => io.rename("in/upload", export)
+      "link" => file_details.make_hard_link("in/upload", export)
+      else => begin_upload(size).close()
+    })
+
+    if sets_mode {
+      wait(1s)
+      as_another_user(() => file_details.chmod(export, 0o664))
+    }
+
+    wait(1h)
+    expect timed_notices() is [notice]
+      and notice.starts_with("09:01:0{if sets_mode { 6 } else { 5 }} waiting -> on time")
+  })
+}
+
+test "a close that was seen before events were lost no longer counts" with scenarios {
+  with_own_account("", () => {
+    _ = watch()
+    wait_past("09:01")
+    begin_upload(1000).close()
+    wait(2s)
+    lose_events()
+    wait(1h)
+    expect timed_notices() == ["09:11:00 waiting -> on time: 1,000 bytes, came 09:01:00"]
+  })
+}
+
+test "another user's export isn't judged for having its mode set before it writes" with scenarios {
+  expect_to_count_whole([Episode { pause_seconds: 1, incident: :change_mode }])
 }
 
 // What can happen to the files for March 1 to 3, and to the watcher.

@@ -110,7 +110,7 @@ fn Watcher.check_feed(edit self, feed: Feed, listing: Listing, edit awaited: Set
 
   dates = judging.open_dates(@book, feed, listing.began)
   edit scanner = @scanners.get_or_insert(feed.name, Scanner.new())
-  check = scanner.check(listing, feed, dates, @hints.activity_in(feed.folder), edit awaited)
+  check = scanner.check(listing, feed, dates, @hints.news_in(feed.folder), edit awaited)
   judging.judge_feed(edit @book, feed, check)
   check
 }
