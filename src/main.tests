@@ -1091,13 +1091,24 @@ table Bulk | bytes: Size {
 // Each upload has a size of its own, which is how the model tells files apart.
 data ModelFile { size: Size, came: Moment }
 
+const model_settle_unsure = 150s
+
 // The rules of README.md and NOTES.md, for one feed with one name for each day.
 data Model {
+  owns_files: Bool,
+  started: Moment,  // when this run of the watcher began
   folder: Map<Int, ModelFile> = Map(),
   day_of_size: Map<Size, Int> = Map(),
   good_sizes: Map<Int, Size> = Map(),
   states: List<Text> = ["", "waiting", "waiting", "waiting"],  // by day
   changes: List<Text> = [],
+}
+
+// Returns the day's file, unless it's unsure and its wait isn't over.
+fn Model.finished_file(self, day: Int, now: Moment) -> ModelFile? {
+  file = try @folder.get(day)
+  is_unsure = not @owns_files and file.came <= @started
+  if is_unsure and now < file.came + model_settle_unsure { none } else { file }
 }
 
 fn Model.check(edit self, now: Moment) {
@@ -1106,7 +1117,8 @@ fn Model.check(edit self, now: Moment) {
     if is_too_early or @good_sizes.has(day) { continue }
     deadline = at(day, "10:00")
     var state = copy @states[day]
-    if @folder.get(day) is some(file) and @day_of_size.get_or_insert(file.size, day) == day {
+    if @finished_file(day, now) is some(file)
+        and @day_of_size.get_or_insert(file.size, day) == day {
       // Of one or two earlier sizes, the median is the smaller.
       usual = [1, 2].filter_map(other => if other < day { @good_sizes.get(other) } else { none })
       if file.size * 2 < (usual.min() else 0) {
@@ -1151,19 +1163,31 @@ fn Model.change_folder(edit self, step: Step, number: Size) {
 test "through uploads, renames and power cuts, the notices match a simple model" (steps: Steps)
     with scenarios {
   set_time_limit(120s)
-  with_calendar(calendar_with(), () => {
-    var model = Model {}, is_running = true
+  with_calendar(calendar_with("\"settle_unsure\": \"{model_settle_unsure}\""), () => {
+    var model = Model { owns_files: each(true, false), started: Clock.now() }, is_running = true
+    main_host().edit_disk(disk => disk.user = 1000)
     _ = watch("1h")
     for number, step in steps {
-      model.change_folder(step, number)
+      if model.owns_files {
+        model.change_folder(step, number)
+      } else {
+        as_another_user(() => model.change_folder(step, number))
+      }
+
       if step is :cut_or_restore_power {
+        model.started = Clock.now()
         if is_running { power_loss() } else { _ = watch("1h") }
         is_running = not is_running
       }
 
       // The steps stay clear of the deadlines, at a few minutes past 01:00, 09:00 or 17:00.
-      wait(if step is :sleep { 8h } else { 1m })
-      if is_running { model.check(Clock.now()) }
+      // Files are compared with those that settled before them, so the model looks in between.
+      pauses: List<Duration> = if step is :sleep { [10s, 50s, 1m, 7h + 58m] } else { [10s, 50s] }
+      for pause in pauses {
+        wait(pause)
+        if is_running { model.check(Clock.now()) }
+      }
+
       for day in ["03-01", "03-02", "03-03"] {
         logged =
           notices().filter(line => line.contains(day)).map(line => copy (line.cut(' ').1 else ""))
