@@ -49,6 +49,7 @@
   delivery's inode and size is taken to be that same file, and one with another size to be new.
 - A file that was too small stays with its delivery, and can't count for another.
 - Of several files for one delivery, the first that's large enough counts, or else the largest.
+- Of several unsure files for one delivery, its row names the one that came first.
 - A file that matches several feeds goes to the first in the calendar that still needs it. The
   others wait until it has settled for that one.
 - A file whose date isn't expected is ignored. One that's dated after the next working day is left

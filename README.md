@@ -83,7 +83,8 @@ wrote them.
 
 An unsure file has to stay unchanged for `settle_unsure` before it counts, as good or as too small.
 The wait doesn't change when it came, and one that came in time keeps its delivery waiting past the
-deadline.
+deadline. Meanwhile a waiting delivery's row ends with "and NAME is here but may still be open", which
+gives no notice and needs no attention.
 
 To avoid the wait, keep the folder on a local disk, and run the watcher as the files' owner or as
 root. Leaving it running, in place of `--once`, avoids most of it. If files only ever get their names

@@ -86,6 +86,7 @@ pub fn Scanner.check(
     :listed(folder, names) => {
       earlier = replace(edit @seen, Map())
       var by_date = Map<Date, List<Sighting>>(), settle_times = List<Moment>()
+      var unsure = List<Arrival>()
       for at, name in names {
         invariant every done in names[..at] {
           if feed.pattern.date_in(done) is some(date) and dates.has(date) {
@@ -116,6 +117,7 @@ pub fn Scanner.check(
           cutoff = listing.began - settle
           sighting = found.sighting(name, date, seen, cutoff, awaited.has(found.id))
           if sighting is not :finished(_) { awaited.add(found.id) }
+          if seen.is_unsure and sighting is :settling(arrival) { unsure.push(arrival) }
           if seen.quiet_since is some(since) and since > cutoff {
             settle_times.push(since + settle)
           }
@@ -124,7 +126,8 @@ pub fn Scanner.check(
         }
       }
 
-      Check { began: listing.began, outcome: :listed(by_date), next_settled: settle_times.min() }
+      next_settled = settle_times.min()
+      Check { began: listing.began, outcome: :listed(by_date), next_settled, unsure }
     }
   }
 }

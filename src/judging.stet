@@ -2,11 +2,16 @@
 import time { Date }
 import ./calendar { Feed }
 import ./ledger { Ledger, Span }
-import ./verdicts { Case, Delivery, Evidence, Sighting }
+import ./verdicts { Arrival, Case, Delivery, Evidence, Sighting }
 
 // A direct check of a feed's folder. `began` is read before the folder is, and `next_settled` is
-// when the first of its settling files will be finished.
-pub data Check { began: Moment, outcome: Outcome, next_settled: Moment? = none }
+// when the first of its settling files will be finished. `unsure` has those that may still be open.
+pub data Check {
+  began: Moment,
+  outcome: Outcome,
+  next_settled: Moment? = none,
+  unsure: List<Arrival> = [],
+}
 
 pub type Outcome = listed(Map<Date, List<Sighting>>) | failed(reason: Text)
 

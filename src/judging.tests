@@ -1,5 +1,5 @@
 import ./helpers { at, march, orders_feed }
-import ./verdicts { Arrival, State }
+import ./verdicts { State }
 
 fn file(day: Int, size: Size, arrived: Moment) -> Arrival {
   Arrival { name: "f{day}", date: march(day), id: :born(day, 0), size, at: arrived }

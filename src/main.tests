@@ -905,15 +905,20 @@ fn timed_notices() -> List<Text> {
   })
 }
 
+const unsure_row = "orders  2027-03-01  waiting  expected by Mon 1 Mar 10:00:00, "
+  + "and orders_2027-03-01.csv is here but may still be open\n"
+
+fn board_has(text: Str) -> Bool { (read_file("state/board.txt") else "").contains(text) }
+
 test "another user's stalled upload doesn't pass under --once" with scenarios {
   with_own_account("", () => {
     upload = begin_upload(600)
     wait_past("09:01")
-    expect check().exit_code == 0 and notices() == []
+    expect check().exit_code == 0 and notices() == [] and board_has(unsure_row)
     wait_past("09:03")
     end_upload(upload, 400)
     wait_past("09:12")
-    expect check().exit_code == 0 and notices() == []
+    expect check().exit_code == 0 and notices() == [] and board_has(unsure_row)
     wait_past("09:14")
     expect check().exit_code == 0
     expect timed_notices() == ["09:14:00 waiting -> on time: 1,000 bytes, came 09:03:00"]
@@ -986,7 +991,7 @@ test "an unsure file that came in time keeps its delivery waiting past the deadl
     wait_past("09:56")
     _ = watch("1h")
     wait_past("10:01")
-    expect (read_file("state/board.txt") else "").contains("2027-03-01  waiting")
+    expect board_has(unsure_row) and board_has("Nothing needs attention")
     wait(1h)
     expect timed_notices() == ["10:05:00 waiting -> on time: 1,000 bytes, came 09:55:00"]
   })
@@ -997,7 +1002,7 @@ test "an unsure file that changes after the deadline is missing, and then late" 
     wait_past("09:55")
     upload = begin_upload(600)
     wait_past("10:01")
-    expect check().exit_code == 0 and notices() == []
+    expect check().exit_code == 0 and notices() == [] and board_has(unsure_row)
     wait_past("10:03")
     end_upload(upload, 400)
     wait_past("10:04")
@@ -1024,7 +1029,7 @@ test "an unsure file waits for the longer of the two times, and the watcher's ow
   with_own_account(fields, () => {
     if is_own { io.save(export, "abc") } else { begin_upload(3).close() }
     wait(settle - 1s)
-    expect check().exit_code == 0 and notices() == []
+    expect check().exit_code == 0 and notices() == [] and board_has(unsure_row) != is_own
     wait(2s)
     expect check().exit_code == 0 and notices() == ["#1 03-01 waiting -> on time"]
   })

@@ -5,7 +5,7 @@ import zone { Zone }
 import ./calendar { Calendar }
 import ./judging
 import ./ledger { Entry, Ledger, Notice }
-import ./verdicts { Arrival, State }
+import ./verdicts { Arrival, Delivery, State }
 
 // Each feed shows this many of its latest deliveries, and all older ones that need attention.
 const recent_rows = 7
@@ -15,7 +15,14 @@ pub data Board { text: Text, needs_attention: Bool }
 // A feed whose folder couldn't be checked.
 pub data FolderProblem { feed: Text, reason: Text }
 
-pub fn board(calendar: Calendar, book: Ledger, problems: [FolderProblem], now: Moment) -> Board {
+// `unsure` has the files that are settling and may still be open, by their feeds' names.
+pub fn board(
+  calendar: Calendar,
+  book: Ledger,
+  problems: [FolderProblem],
+  unsure: Map<Text, List<Arrival>>,
+  now: Moment,
+) -> Board {
   var rows: List<List<Text>> = [["FEED", "DATE", "STATE", "DETAILS"]]
   var troubles = Map<State, Int>()
   for feed in calendar.feeds {
@@ -26,7 +33,12 @@ pub fn board(calendar: Calendar, book: Ledger, problems: [FolderProblem], now: M
       state = entry.verdict.state()
       if state.needs_attention { troubles.increment(state) }
       if state.needs_attention or position >= deliveries.size - recent_rows {
-        rows.push([feed.name, "{delivery.date}", state.label, details(entry, calendar.zone)])
+        var text = details(entry, calendar.zone)
+        if state == :waiting and first_unsure(unsure, delivery) is some(file) {
+          text.add(", and {file.name} is here but may still be open")
+        }
+
+        rows.push([feed.name, "{delivery.date}", state.label, text])
       }
     }
   }
@@ -47,6 +59,11 @@ pub fn board(calendar: Calendar, book: Ledger, problems: [FolderProblem], now: M
     text: "Checked {checked}\n{summary}\n\n{unicode.format_table(rows, [])}",
     needs_attention: not headlines.is_empty(),
   }
+}
+
+fn first_unsure(unsure: Map<Text, List<Arrival>>, delivery: Delivery) -> Arrival? {
+  files = try unsure.get(delivery.feed)
+  files.filter(file => file.date == delivery.date).min_by(file => file.at)
 }
 
 // Returns one line, whatever is in the file's name.

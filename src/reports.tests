@@ -1,17 +1,21 @@
 import tzdata
 import ./helpers { at, march, orders_feed }
 import ./judging { Check }
-import ./verdicts { Delivery, Sighting }
+import ./verdicts { Sighting }
 
 fn file(day: Int, size: Size, clock: Str) -> Arrival {
   Arrival { name: "f{day}.csv", date: march(day), id: :born(day, 0), size, at: at(day, clock) }
+}
+
+fn orders_calendar() -> Calendar {
+  Calendar { feeds: [orders_feed()], zone: Frozen.of(Zone.new_utc()) }
 }
 
 fn board_after(sightings: [(Int, Sighting)], problems: [FolderProblem], now: Moment) -> Board {
   var book = Ledger.new()
   by_date = Map.of(sightings, ((day, sighting)) => (march(day), List.filled(1, sighting)))
   judging.judge_feed(edit book, orders_feed(), Check { began: now, outcome: :listed(by_date) })
-  board(Calendar { feeds: [orders_feed()], zone: Frozen.of(Zone.new_utc()) }, book, problems, now)
+  board(orders_calendar(), book, problems, Map(), now)
 }
 
 test "the board has the latest deliveries, and older ones that need attention" {
@@ -44,6 +48,24 @@ test "the board has the latest deliveries, and older ones that need attention" {
     orders  2027-03-11  waiting    expected by Thu 11 Mar 06:30:00
 
     """
+}
+
+test "only a waiting row names an unsure file, which is the first of its own feed and date" {
+  var book = Ledger.new()
+  now = at(2, "06:00")
+  judging.judge_feed(edit book, orders_feed(), Check { began: now, outcome: :listed(Map()) })
+  first = Arrival { ..file(2, 9, "05:55"), name: "a\nb" }
+  unsure: Map<Text, List<Arrival>> = Map.of_pairs([
+    ("orders", [file(1, 9, "23:59"), file(2, 9, "05:56"), first]),
+    ("refunds", [file(3, 9, "00:00")]),
+  ])
+
+  expect board(orders_calendar(), book, [], unsure, now).text.lines()[4..] == [
+    "orders  2027-03-01  MISSING  expected by Mon 1 Mar 06:30:00",
+    "orders  2027-03-02  waiting  expected by Tue 2 Mar 06:30:00, "
+      + "and a\u{fffd}b is here but may still be open",
+    "orders  2027-03-03  waiting  expected by Wed 3 Mar 06:30:00",
+  ]
 }
 
 test "a folder that can't be checked needs attention before any deadline" {

@@ -9,7 +9,7 @@ import ./judging { Check }
 import ./ledger { Ledger }
 import ./reports { Board, FolderProblem }
 import ./store { Store }
-import ./verdicts { Delivery, FileId }
+import ./verdicts { Arrival, Delivery, FileId }
 
 // Feeds that share a folder share its listing. Each listing keeps its folder open, so a round holds
 // no more than this many.
@@ -61,6 +61,7 @@ pub fn Watcher.run_round(edit self) -> Round {
   began = Clock.now()
   var problems = List<FolderProblem>(), changes = List<Moment>()
   var listings = Map<Text, Listing>(), awaited = Set<FileId>()
+  var unsure = Map<Text, List<Arrival>>()
 
   // A file that matches several feeds goes to the first, so they're taken in the calendar's order.
   feeds = copy @calendar.feeds
@@ -77,10 +78,11 @@ pub fn Watcher.run_round(edit self) -> Round {
     check = @check_feed(feed, listings[folder], edit awaited)
     if judging.next_change(@book, feed, check) is some(moment) { changes.push(moment) }
     if check.outcome is :failed(reason) { problems.push(FolderProblem { feed: feed.name, reason }) }
+    unsure[feed.name] = check.unsure
   }
 
   @store.commit(edit @book, @calendar.zone, edit @unprinted)
-  board = reports.board(@calendar, @book, problems, began)
+  board = reports.board(@calendar, @book, problems, unsure, began)
   @store.show(board.text)
   Round { board, next_change: changes.min() }
 }
