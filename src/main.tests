@@ -1074,6 +1074,21 @@ test "another user's export isn't judged for having its mode set before it write
   expect_to_count_whole([Episode { pause_seconds: 1, incident: :change_mode }])
 }
 
+test "an unsure file that came in time is on time, though a late one is finished first"
+    with scenarios {
+  with_calendar(calendar_with(), () => main_host().run_function(() => {
+    wait_past("09:55")
+    begin_upload(1000, "in/orders_20270301.csv").close()
+    wait_past("09:56")
+    _ = watch()
+    wait_past("10:02")
+    begin_upload(1000, "in/orders_20270301_again.csv").close()
+    wait(1h)
+    expect timed_notices()
+      == ["10:05:00 waiting -> on time: orders_20270301.csv, 1,000 bytes, came 09:55:00"]
+  }))
+}
+
 // What can happen to the files for March 1 to 3, and to the watcher.
 type Day = Int where 1 <= it <= 3
 
