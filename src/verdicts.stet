@@ -103,6 +103,11 @@ pub fn decide(was: Verdict, case: Case) -> Verdict {
     (result is :on_time(_)) == has_timely_file(case)
   }
 
+  // A good file that came in time doesn't lose that by taking long to settle.
+  claim if was is :waiting | :unchecked(_) | :too_small(_, _) and awaits_timely_file(case) {
+    result is not (:late(_) | :missing(_, _))
+  }
+
   // Once it was found missing it's never on time, unless its deadline or the clock is moved.
   claim if was is :missing(since, _) | :too_small_after_missing(_, _, since) {
     if since > case.deadline and case.now > case.deadline {
@@ -191,6 +196,15 @@ spec fn has_good_file(case: Case) -> Bool {
 spec fn has_timely_file(case: Case) -> Bool {
   case.evidence is :listed(sightings) and any sighting in sightings {
     sighting is :finished(file)
+      and file.date == case.date
+      and file.size >= case.min_size
+      and file.at <= case.deadline
+  }
+}
+
+spec fn awaits_timely_file(case: Case) -> Bool {
+  case.evidence is :listed(sightings) and any sighting in sightings {
+    sighting is :settling(file)
       and file.date == case.date
       and file.size >= case.min_size
       and file.at <= case.deadline
