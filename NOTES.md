@@ -48,7 +48,8 @@
 - A copy of a file is another file. On a disk that records no time of birth, a file with an earlier
   delivery's inode and size is taken to be that same file, and one with another size to be new.
 - A file that was too small stays with its delivery, and can't count for another.
-- Of several files for one delivery, the first that's large enough counts, or else the largest.
+- Of several finished files for one delivery, the first that's large enough counts, or else the
+  largest. But a late one waits while a file that would be on time is settling.
 - Of several unsure files for one delivery, its row names the one that came first.
 - A file that matches several feeds goes to the first in the calendar that still needs it. The
   others wait until it has settled for that one.

@@ -116,9 +116,10 @@ Where Linux won't say, these limits remain:
   it stays so. That settling counts from the file's close, and that it ever ends, are only tested.
 - **One verdict, given what the check found and the minimum size.** An open delivery becomes good
   exactly when it has a finished file of its date that reaches the minimum, and a file that no
-  delivery has had is never turned away. Unless it was found missing before, it's on time exactly
-  when such a file came by the deadline. Once found missing it's never on time, unless its deadline
-  or the clock is moved.
+  delivery has had is never turned away, except that it may wait while a large enough file that came
+  in time is settling. Unless it was found missing before, it doesn't become late or missing during
+  that wait, and it's on time exactly when a finished, good file came by the deadline. Once found
+  missing it's never on time, unless its deadline or the clock is moved.
 - **The minimum size** is `min_percent` of the median of the last seven sizes, rounded up, or
   `min_bytes` if that's more. Gathering the earlier good files' sizes, and passing the minimum on to
   the verdict, are only tested.

@@ -128,14 +128,15 @@ pub fn Ledger.judge(edit self, feed: Str, case: Case) {
     @verdict(judged) == (old self).verdict(judged)
   }
 
-  // A good file that no delivery has had is never turned away.
+  // A good file that no delivery has had is never turned away, though it may have to wait for one
+  // that came in time.
   claim if case.evidence is :listed(sightings) {
     every sighting in sightings {
       if sighting is :finished(file)
           and file.date == case.date
           and file.size >= case.min_size
           and not (old @owners).has(file.id) {
-        @verdict(judged).is_satisfied()
+        @verdict(judged).is_satisfied() or verdicts.awaits_timely_file(case)
       }
     }
   }

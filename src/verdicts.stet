@@ -13,7 +13,7 @@ pub data Arrival { name: Text, date: Date, id: FileId, size: Size, at: Moment }
 // A file in the folder whose name matches.
 pub type Sighting =
   | finished(Arrival)
-  | settling(Arrival)  // closed, but so recently that its writer may come back
+  | settling(Arrival)  // not found open, but so new that its writer may come back
   | open(name: Text)   // some program has it open for writing
   | used(name: Text, by: Delivery)
   | unreadable(reason: Text)
@@ -83,9 +83,11 @@ pub fn decide(was: Verdict, case: Case) -> Verdict {
     file.date == case.date and has_finished(case, file)
   }
 
-  // It's good if and only if there's such a file that's large enough.
+  // It's good if and only if there's such a file that's large enough, except that it may stay as it
+  // was for one that came in time to settle.
   claim if was is not (:on_time(_) | :late(_)) {
     (result is :on_time(_) | :late(_)) == has_good_file(case)
+      or (result == was and awaits_timely_file(case))
   }
 
   claim if result != was {
@@ -111,7 +113,7 @@ pub fn decide(was: Verdict, case: Case) -> Verdict {
   // Once it was found missing it's never on time, unless its deadline or the clock is moved.
   claim if was is :missing(since, _) | :too_small_after_missing(_, _, since) {
     if since > case.deadline and case.now > case.deadline {
-      result is :late(_) or result.missing_since() == since
+      if has_good_file(case) { result is :late(_) } else { result.missing_since() == since }
     }
   }
 
@@ -135,7 +137,12 @@ pub fn decide(was: Verdict, case: Case) -> Verdict {
 
   if was.is_satisfied() { return was }
   if case.evidence is :listed(sightings) and best_file(sightings, case) is some(file) {
-    return judge_file(was, file, case)
+    verdict = judge_file(was, file, case)
+    return if verdict is :late(_) and may_yet_be_on_time(was, sightings, case) {
+      was
+    } else {
+      verdict
+    }
   }
 
   // Taking a bad file away doesn't undo its delivery.
@@ -202,7 +209,7 @@ spec fn has_timely_file(case: Case) -> Bool {
   }
 }
 
-spec fn awaits_timely_file(case: Case) -> Bool {
+pub spec fn awaits_timely_file(case: Case) -> Bool {
   case.evidence is :listed(sightings) and any sighting in sightings {
     sighting is :settling(file)
       and file.date == case.date
@@ -264,8 +271,17 @@ fn judge_file(was: Verdict, file: Arrival, case: Case) -> Verdict {
   if arrival.at <= case.deadline { :on_time(arrival) } else { :late(arrival) }
 }
 
+// A file that came in time can take longer to settle than one that came late.
+fn may_yet_be_on_time(was: Verdict, sightings: [Sighting], case: Case) -> Bool {
+  sightings.any(sighting => {
+    sighting is :settling(file)
+      and file.date == case.date
+      and judge_file(was, file, case) is :on_time(_)
+  })
+}
+
 fn judge_absence(was: Verdict, sightings: [Sighting], case: Case) -> Verdict {
-  // A file that came just in time gets the few seconds that it needs to settle.
+  // A file that came just in time gets the time that it needs to settle.
   if sightings.any(sighting => sighting is :settling(file) and file.at <= case.deadline) {
     return was
   }

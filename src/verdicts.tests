@@ -65,6 +65,17 @@ test "of several files, the first that's large enough is taken" {
   expect after(:waiting, "09:00", files) == :on_time(file(60, "06:00", 2))
 }
 
+test "a late file only waits for one that can still be on time" {
+  late = file(90, "06:31", 2)
+  was = each(Verdict.waiting, Verdict.too_small(file(9, "01:00", 3), 50))
+  expect after(was, "06:32", [:settling(file(50, "06:30")), :finished(late)]) == was
+
+  hopeless = each(file(49, "06:30"), file(50, "06:30:01"))
+  expect after(was, "06:32", [:settling(hopeless), :finished(late)]) == :late(late)
+  expect after(missing_since("06:31"), "06:32", [:settling(file(50, "06:30")), :finished(late)])
+    == :late(late)
+}
+
 test "a file that wasn't there at the deadline is late, whatever its own time says" {
   expect after(missing_since("06:31"), "09:00", [:finished(file(90, "05:00"))])
     == :late(file(90, "09:00"))
