@@ -39,7 +39,7 @@
 - Where Linux won't say, a new, empty file is heard to be open until it's closed. If its mode, owner
   or times are set meanwhile, it looks like a link, so it's unsure unless it has a second name.
 - A file settles from its close if the watcher saw that, or else from its last change. Opening and
-  closing it again with no change doesn't start that anew, unless a check finds it open.
+  closing it again with no change doesn't start that anew, unless a check finds it open or unsure.
 - A file that's taken away before it has settled, or while the watcher is stopped, doesn't count.
 - A file came at its last change of status (ctime), which `cp -p` and rsync can't set back, or when
   this run last found it open, if that's later. So an on-time file that's touched after its deadline,

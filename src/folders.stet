@@ -224,7 +224,8 @@ fn FileFacts.seen_after(self, earlier: Seen?, heard: News?, began: Moment) -> Se
 
   // Its writer may have held it open for long after the last write. If the latest news was that
   // it's open, it may have been closed during this very check.
-  closed_by = if heard == News { activity: :closed, is_fresh: true } {
+  is_just_closed = heard == News { activity: :closed, is_fresh: true }
+  closed_by = if is_just_closed {
     began
   } else if heard?.activity == :writing or (earlier is some(last) and last.quiet_since is none) {
     @read_at
@@ -233,8 +234,14 @@ fn FileFacts.seen_after(self, earlier: Seen?, heard: News?, began: Moment) -> Se
   }
 
   if earlier is some(last) and last.changed == @changed {
-    // Our clock may have been set back.
-    quiet_since = min(last.quiet_since else closed_by, @read_at)
+    // A close shows that an unsure file was open until now.
+    since = if last.is_unsure and is_just_closed {
+      closed_by
+    } else {
+      last.quiet_since else closed_by
+    }
+
+    quiet_since = min(since, @read_at)  // Our clock may have been set back.
     return Seen { changed: @changed, came: min(last.came, quiet_since), quiet_since, is_unsure }
   }
 

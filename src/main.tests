@@ -1089,6 +1089,20 @@ test "an unsure file that came in time is on time, though a late one is finished
   }))
 }
 
+test "an unsure file settles from its close, though its last write was long before" with scenarios {
+  with_own_account("", () => {
+    upload = begin_upload(600)
+    wait_past("09:01")
+    _ = watch()
+    wait_past("09:03")
+    upload.close()
+    wait(2s)
+    begin_upload(400).close()
+    wait(1h)
+    expect timed_notices() == ["09:03:07 waiting -> on time: 1,000 bytes, came 09:03:02"]
+  })
+}
+
 // What can happen to the files for March 1 to 3, and to the watcher.
 type Day = Int where 1 <= it <= 3
 
