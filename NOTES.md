@@ -38,6 +38,8 @@
   settled. Lost events wipe out all that was heard, so a file that was heard to be open is then unsure.
 - Where Linux won't say, a new, empty file is heard to be open until it's closed. If its mode, owner
   or times are set meanwhile, it looks like a link, so it's unsure unless it has a second name.
+- A file whose writing was seen to end is unsure again if a later check finds another size, or another
+  file, with no event to account for it.
 - A file settles from its close if the watcher saw that, or else from its last change. Opening and
   closing it again with no change doesn't start that anew, unless a check finds it open or unsure.
 - A file that's taken away before it has settled, or while the watcher is stopped, doesn't count.

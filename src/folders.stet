@@ -47,7 +47,14 @@ pub type Scanner { seen: Map<Text, Seen> = Map() }
 // earliest that it can have been, and decides whether the file is late. It settles from
 // `quiet_since`, the latest, which is none while it's open for writing.
 // An unsure file may be open, for all that anyone can tell.
-type Seen { changed: FileTime, came: Moment, quiet_since: Moment?, is_unsure: Bool }
+type Seen {
+  id: FileId,
+  size: Size,
+  changed: FileTime,
+  came: Moment,
+  quiet_since: Moment?,
+  is_unsure: Bool,
+}
   claim if @quiet_since is some(since) { @came <= since }
 
 pub fn Scanner.new() -> Scanner { Scanner {} }
@@ -217,10 +224,16 @@ fn birth_time(file: io.File) -> Int? {
 // can't be set back by `cp -p` or rsync, and a move into the folder updates it.
 fn FileFacts.seen_after(self, earlier: Seen?, heard: News?, began: Moment) -> Seen {
   changed_at = min(@changed.moment(), @read_at)  // A file server's clock may be ahead of ours.
-  is_unsure = @writer == :unknown
-  if @writer == :open {
-    return Seen { changed: @changed, came: max(changed_at, began), quiet_since: none, is_unsure }
+  seen = Seen {
+    id: @id,
+    size: @size,
+    changed: @changed,
+    came: changed_at,
+    quiet_since: none,
+    is_unsure: @is_unsure(earlier, heard),
   }
+
+  if @writer == :open { return Seen { ..seen, came: max(changed_at, began) } }
 
   // Its writer may have held it open for long after the last write. If the latest news was that
   // it's open, it may have been closed during this very check.
@@ -242,10 +255,22 @@ fn FileFacts.seen_after(self, earlier: Seen?, heard: News?, began: Moment) -> Se
     }
 
     quiet_since = min(since, @read_at)  // Our clock may have been set back.
-    return Seen { changed: @changed, came: min(last.came, quiet_since), quiet_since, is_unsure }
+    return Seen { ..seen, came: min(last.came, quiet_since), quiet_since }
   }
 
-  Seen { changed: @changed, came: changed_at, quiet_since: max(changed_at, closed_by), is_unsure }
+  Seen { ..seen, quiet_since: max(changed_at, closed_by) }
+}
+
+fn FileFacts.is_unsure(self, earlier: Seen?, heard: News?) -> Bool {
+  match @writer {
+    :open | :known_gone => false
+    :unknown => true
+
+    // Old news says nothing of a change that gave no event, such as another machine's.
+    :heard_to_end => heard?.is_fresh == false
+      and earlier is some(last)
+      and (last.is_unsure or last.id != @id or last.size != @size)
+  }
 }
 
 // The file has settled if it has been quiet since `cutoff`.

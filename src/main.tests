@@ -1103,6 +1103,22 @@ test "an unsure file settles from its close, though its last write was long befo
   })
 }
 
+test "a close doesn't vouch for what another machine writes after it" with scenarios {
+  with_own_account(`"min_bytes": 100`, () => {
+    _ = watch("1m")
+    wait_past("09:01")
+    begin_upload(10).close()
+    wait_past("09:02:30")
+    main_host()
+      .edit_disk(disk => disk.files["in/orders_2027-03-01.csv"] = copy "x".repeat(600).bytes)
+    wait(8m)
+    expect notices() == ["#1 03-01 waiting -> TOO SMALL"]
+    end_upload(open_as_another_user(export), 400)
+    wait(6s)
+    expect timed_notices()[1..] == ["09:10:35 TOO SMALL -> on time: 1,000 bytes, came 09:10:30"]
+  })
+}
+
 // What can happen to the files for March 1 to 3, and to the watcher.
 type Day = Int where 1 <= it <= 3
 
