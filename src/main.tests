@@ -1119,6 +1119,20 @@ test "a close doesn't vouch for what another machine writes after it" with scena
   })
 }
 
+test "a new file isn't taken for a link if it's written during a check" with scenarios {
+  with_own_account(`"settle": "0s"`, () => {
+    _ = watch()
+    upload = open_as_another_user(export)
+    wait(100us * each(0..30))
+    upload.add("x".repeat(600))
+    wait(1m)
+    expect notices() == []
+    end_upload(upload, 400)
+    wait(1s)
+    expect timed_notices() is [notice] and notice.contains("on time: 1,000 bytes")
+  })
+}
+
 // What can happen to the files for March 1 to 3, and to the watcher.
 type Day = Int where 1 <= it <= 3
 
