@@ -1119,15 +1119,21 @@ test "a close doesn't vouch for what another machine writes after it" with scena
   })
 }
 
-test "a new file isn't taken for a link if it's written during a check" with scenarios {
+test "a new file isn't taken for a link if it's changed at any point of a check" with scenarios {
   with_own_account(`"settle": "0s"`, () => {
     _ = watch()
     upload = open_as_another_user(export)
-    wait(100us * each(0..30))
-    upload.add("x".repeat(600))
+    wait(1ms * each(0..20))
+    sets_mode = each(false, true)
+    if sets_mode {
+      as_another_user(() => file_details.chmod(export, 0o664))
+    } else {
+      upload.add("x".repeat(600))
+    }
+
     wait(1m)
     expect notices() == []
-    end_upload(upload, 400)
+    end_upload(upload, if sets_mode { 1000 } else { 400 })
     wait(1s)
     expect timed_notices() is [notice] and notice.contains("on time: 1,000 bytes")
   })
