@@ -238,9 +238,15 @@ fn FileFacts.seen_after(self, earlier: Seen?, heard: News?, began: Moment) -> Se
   // Its writer may have held it open for long after the last write. If the latest news was that
   // it's open, it may have been closed during this very check.
   is_just_closed = heard == News { activity: :closed, is_fresh: true }
+  was_open = heard?.activity == :writing or (earlier is some(last) and last.quiet_since is none)
+
+  // What looks like a link may be a new file whose first write has yet to be heard. So it can't
+  // settle until a later check, after more events have been read.
+  is_just_linked = @writer == :heard_to_end
+    and heard is some(News { activity: :created | :adjusted, is_fresh: true })
   closed_by = if is_just_closed {
     began
-  } else if heard?.activity == :writing or (earlier is some(last) and last.quiet_since is none) {
+  } else if was_open or is_just_linked {
     @read_at
   } else {
     changed_at

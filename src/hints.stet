@@ -8,6 +8,9 @@ import ./calendar { Feed }
 // A large upload gives a stream of events, which are cheaper to read in batches.
 const batch_pause = 50ms
 
+// A wait of no time reads no events, which would leave the next check with stale news.
+const shortest_wait = 5ms
+
 // What the events say of a file's writer.
 pub type Activity =
   | created   // It has made the name, and hasn't written to the file or closed it.
@@ -66,7 +69,7 @@ pub fn Hints.wait(edit self, feeds: [Feed], timeout: Duration) {
     for _, edit heard in by_name { heard.is_fresh = false }
   }
 
-  tasks.limit_waits(timeout, () => {
+  tasks.limit_waits(max(timeout, shortest_wait), () => {
     while @read() is some(changes) {
       var should_check = false
       for change in changes {
