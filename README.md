@@ -133,5 +133,6 @@ Where Linux won't say, these limits remain:
 The proofs are about calls that return, and take the system's answers as true. Reading the calendar,
 the board, the wording of notices and the event loop are only tested. One test compares a running
 watcher with a simple model, through uploads, renames and power cuts. test/run.sh tries the built
-program on the real kernel, and test/large.py on a long history. With ten years of 100 feeds still in
-one folder (365,000 files), a check takes about 3 seconds and 200 MB.
+program on the real kernel, test/many_folders.sh on more folders than it may have files open, and
+test/large.py on a long history. With ten years of 100 feeds still in one folder (365,000 files), a
+check takes about 3 seconds and 200 MB.
