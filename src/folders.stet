@@ -88,6 +88,19 @@ pub fn Scanner.check(
     }
   }
 
+  // A file's record is carried from one check to the next, and brought up to date with its own
+  // news.
+  claim before FileFacts.seen_after(facts, earlier, heard, began) {
+    last inspect(_, name, told) returned some(found)
+      and found == facts
+      and earlier == (old @seen).get(name)
+      and heard == news.get(name)
+      and told == heard
+      and began == listing.began
+  }
+
+  claim if listing.is_readable() { @has_recorded_looks() } else { identical(@seen, old @seen) }
+
   match listing.contents {
     :failed(reason) => Check { began: listing.began, outcome: :failed(reason) }
     :listed(folder, names) => {
@@ -108,6 +121,8 @@ pub fn Scanner.check(
             if sighting is :finished(file) { is_complete(file, date, listing, feed) }
           }
         }
+
+        invariant @has_recorded_looks()
 
         date = feed.pattern.date_in(name) else continue
         if not dates.has(date) { continue }
@@ -139,6 +154,19 @@ pub fn Scanner.check(
   }
 }
 
+// Whether there's a record for each file that was looked at, and each is what a look at it gave.
+spec fn Scanner.has_recorded_looks(self) -> Bool {
+  (every inspect(_, name, _) returned found { found is none or @seen.has(name) })
+    and every name, seen in @seen {
+      any inspect(_, asked, _) returned some(facts) {
+        asked == name
+          and any FileFacts.seen_after(looked, _, _, _) returned kept {
+            looked == facts and kept == seen
+          }
+      }
+    }
+}
+
 // Whether a look at this name found that it had gone, or wasn't a regular file.
 pub spec fn was_no_file(name: Text) -> Bool {
   any inspect(_, asked, _) returned none { asked == name }
@@ -154,7 +182,17 @@ pub spec fn is_complete(file: Arrival, date: Date, listing: Listing, feed: Feed)
         and facts.id == file.id
         and facts.size == file.size
         and facts.writer != :open
+        and any FileFacts.seen_after(looked, _, _, _) returned seen {
+          looked == facts and seen.has_settled(feed, listing.began)
+        }
     }
+}
+
+// Whether it has been quiet for `settle`, and also for `settle_unsure` if it's unsure.
+spec fn Seen.has_settled(self, feed: Feed, now: Moment) -> Bool {
+  @quiet_since is some(since)
+    and since <= now - feed.settle
+    and (not @is_unsure or since <= now - feed.settle_unsure)
 }
 
 data FileFacts { id: FileId, size: Size, changed: FileTime, writer: Writer, read_at: Moment }
@@ -172,6 +210,20 @@ fn inspect(folder: io.Folder, name: Str, heard: News?) -> FileFacts? {
   claim if succeeds and result is none {
     io.Folder.open failed io.Error { reason: :missing, .. }
       or any io.Folder.stat(_, asked) returned stat { asked == name and stat?.kind != :file }
+  }
+
+  // The system's answer stands. Without one, a file that nothing was heard of has an unknown
+  // writer.
+  claim if succeeds and result is some(facts) {
+    any io.Folder.is_open_for_writing(_, asked) returned answer {
+      asked == name and match answer {
+        some(true) => facts.writer == :open
+        some(false) => facts.writer == :known_gone
+        none => facts.writer != :known_gone
+          and (heard is not none or facts.writer == :unknown)
+          and (heard?.activity != :writing or facts.writer == :open)
+      }
+    }
   }
 
   if folder.stat(name)?.kind != :file { return none }
@@ -220,9 +272,27 @@ fn birth_time(file: io.File) -> Int? {
   }
 }
 
+const just_closed = News { activity: :closed, is_fresh: true }
+
 // A file is complete at its last change of status (ctime). Unlike its time of modification, that
 // can't be set back by `cp -p` or rsync, and a move into the folder updates it.
 fn FileFacts.seen_after(self, earlier: Seen?, heard: News?, began: Moment) -> Seen {
+  claim result.changed == @changed and (result.quiet_since is none) == (@writer == :open)
+  claim if @writer == :unknown { result.is_unsure }
+
+  // It's never taken to have been quiet before the last sign of a writer. No time counts as later
+  // than this check, since clocks can be set back or disagree.
+  claim if result.quiet_since is some(since) {
+    since >= min(began, @read_at) or match earlier {
+      some(last) if last.changed == @changed => last.quiet_since is some(earlier_since)
+        and since >= earlier_since
+        and not (last.is_unsure and heard == just_closed)
+      else => since >= @changed.moment()
+        and heard != just_closed
+        and not (earlier is some(last) and last.quiet_since is none)
+    }
+  }
+
   changed_at = min(@changed.moment(), @read_at)  // A file server's clock may be ahead of ours.
   seen = Seen {
     id: @id,
@@ -237,7 +307,7 @@ fn FileFacts.seen_after(self, earlier: Seen?, heard: News?, began: Moment) -> Se
 
   // Its writer may have held it open for long after the last write. If the latest news was that
   // it's open, it may have been closed during this very check.
-  is_just_closed = heard == News { activity: :closed, is_fresh: true }
+  is_just_closed = heard == just_closed
   was_open = heard?.activity == :writing or (earlier is some(last) and last.quiet_since is none)
 
   // What looks like a link may be a new file whose first write has yet to be heard. So it can't

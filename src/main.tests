@@ -1139,6 +1139,22 @@ test "a new file isn't taken for a link if it's changed at any point of a check"
   })
 }
 
+test "the watcher's own file that's closed long after its write settles from that close"
+    with scenarios {
+  with_own_account("", () => {
+    _ = watch("30s")
+    wait_past("09:01")
+    upload = io.open_to_write(export)
+    upload.add("x".repeat(600))
+    wait_past("09:01:50")
+    upload.close()
+    wait_past("09:01:52")
+    end_upload(io.open_to_write(export), 400)
+    wait(1h)
+    expect timed_notices() == ["09:01:57 waiting -> on time: 1,000 bytes, came 09:01:52"]
+  })
+}
+
 // What can happen to the files for March 1 to 3, and to the watcher.
 type Day = Int where 1 <= it <= 3
 
