@@ -3,6 +3,7 @@
 import bytes
 import file_details
 import io
+import sim
 import system
 import tasks
 import unix { FakeWatch }
@@ -1152,6 +1153,20 @@ test "the watcher's own file that's closed long after its write settles from tha
     end_upload(io.open_to_write(export), 400)
     wait(1h)
     expect timed_notices() == ["09:01:57 waiting -> on time: 1,000 bytes, came 09:01:52"]
+  })
+}
+
+test "another user's empty marker counts, though it's linked within a tick of the disk's clock"
+    with scenarios {
+  with_own_account(`"min_bytes": 0`, () => {
+    _ = watch()
+    sim.set_max_delay(0ms)
+    begin_upload(0, "in/upload").close()
+    as_another_user(() => file_details.make_hard_link("in/upload", export))
+    metadata = file_details.metadata_of(io.open(export))
+    expect metadata.changed == metadata.modified
+    wait(6s)
+    expect notices() == ["#1 03-01 waiting -> on time"]
   })
 }
 
