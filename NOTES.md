@@ -36,8 +36,8 @@
   .crdownload or ~. If it allows several dates in a name, the leftmost is taken. `YY` means 20YY.
 - A file is finished when no program is known or heard to have it open for writing, and it has
   settled. Lost events wipe out all that was heard, so a file that was heard to be open is then unsure.
-- Where Linux won't say, a new, empty file is heard to be open until it's closed. If its mode, owner
-  or times are set meanwhile, it looks like a link, so it's unsure unless it has a second name.
+- Where Linux won't say, a new, empty file with no second name is heard to be open until it's closed.
+  If its mode, owner or times are set meanwhile, it can't be told from a link, so it's unsure.
 - A file whose writing was seen to end is unsure again if a later check finds another size, or another
   file, with no event to account for it.
 - A file settles from its close if the watcher saw that, or else from its last change. Opening and

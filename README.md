@@ -95,6 +95,8 @@ Where Linux won't say, these limits remain:
 - So can one that's renamed or linked into place while it's open, if it stalls for `settle`.
 - Setting only the time of modification of another user's file can make it look open, since Linux
   reports that as a write with no close. It's then "still being written" until a restart.
+- So does an empty file that's created without being opened for writing, or that's made, linked into
+  place and loses its first name all within a tick of the disk's clock.
 
 ## What's proved
 - **One file, one delivery.** The ledger never gives one file to two deliveries, now or after any

@@ -255,12 +255,12 @@ fn guess_writer(heard: News?, metadata: unix.Metadata) -> Writer {
     :writing => :open
     :closed | :moved_here => :heard_to_end
 
-    // A hard link makes a name too, and no close follows. It brings bytes that nobody was heard to
-    // write, and it moves the file's ctime. But so does setting a new file's mode.
-    :created | :adjusted if metadata.size > 0 => :heard_to_end
+    // A hard link makes a name too, and no close follows. It shows by bytes that nobody was heard
+    // to write, a second name, or a later ctime. But setting a new file's mode moves that too.
+    :created | :adjusted if metadata.size > 0 or metadata.links > 1 => :heard_to_end
     :created | :adjusted if metadata.changed == metadata.modified => :open
     :created => :heard_to_end
-    :adjusted => if metadata.links > 1 { :heard_to_end } else { :unknown }
+    :adjusted => :unknown
   }
 }
 
