@@ -1,22 +1,7 @@
 # Notes
 
 ## Open questions
-- **Does every name hold a date?** The spec speaks of "dates embedded in names", and nothing else can
-  say which day a file is for when it comes days late. So a pattern needs a date, and an export that
-  overwrites one fixed name every night can't be watched.
-- **Is a file on time during its grace period?** It is here. "Late" means after the grace period.
-- **Should a run of small files become the new normal?** It doesn't here, since the alarm would then
-  go quiet while the export is still broken. Only accepted files count as "recent ones".
-- **Should a file be late if it replaces a TOO SMALL one, and was still open at the deadline?** It is
-  if the watcher keeps running. Under `--once` or after a restart it's on time, if its last write was.
-  To mend that, the ledger would have to record what each check after a deadline found.
-- **Should `skip` move deadlines?** It does here, like a holiday. With `next_working_day`, skipping
-  today gives yesterday's missing file another day, and the board stops showing it as MISSING.
-- **Should a renamed feed keep its history?** It doesn't here. Its old files stay with the old name, so
-  its past dates are MISSING unless `from` is moved forward.
-- **Are any folders on a disk with no times of birth, such as NFS v3?** There a new file with a removed
-  one's inode and size is taken for that one, and its delivery is MISSING. The alternative is to let a
-  renamed file count twice.
+None.
 
 ## Rules that must always hold
 1. One file never counts for two deliveries, even if it's renamed or linked under another name.
@@ -32,6 +17,7 @@
 
 ## Other rules
 - Only regular files directly in the folder count. Symbolic links and subfolders don't.
+- A pattern needs a date, so an export that overwrites one fixed name every night can't be watched.
 - A wildcard doesn't match a leading dot, or a name ending in .tmp, .part, .partial, .filepart,
   .crdownload or ~. If it allows several dates in a name, the leftmost is taken. `YY` means 20YY.
 - A file is finished when no program is known or heard to have it open for writing, and it has
@@ -46,9 +32,14 @@
 - A file came at its last change of status (ctime), which `cp -p` and rsync can't set back, or when
   this run last found it open, if that's later. So an on-time file that's touched after its deadline,
   before the watcher has found it finished, is late.
+- A file that comes in the grace period is on time.
+- A replacement for a TOO SMALL file goes by its last write, if this run never found it open. So under
+  `--once` or after a restart it can be on time, though it was still open at the deadline.
 - A file that appears after its delivery was found missing is late, whatever its own time says.
 - A copy of a file is another file. On a disk that records no time of birth, a file with an earlier
   delivery's inode and size is taken to be that same file, and one with another size to be new.
+  That can give a false MISSING, which is better than a file that counts twice.
+- Small files never become the usual size by themselves. Only good files count as recent ones.
 - A file that was too small stays with its delivery, and can't count for another.
 - Of several finished files for one delivery, the first that's large enough counts, or else the
   largest. But a late one waits while a file that would be on time is settling.
@@ -60,6 +51,9 @@
 - A due time that the clocks skip or repeat is taken at its later reading.
 - New working days count from the day of the last check. A new holiday takes any date off the board,
   with no notice.
+- A `skip` date is the feed's own holiday, so it moves a `next_working_day` deadline.
+- A renamed feed is a new feed. Its old files stay with the old name, so its past dates are MISSING
+  unless `from` is moved forward.
 - A missing delivery waits again if its deadline is moved later or the clock is set back. It stays
   missing if its folder can no longer be read.
 - If a running watcher can't save, it says so and tries again at its next check. A damaged ledger stops
