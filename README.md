@@ -95,8 +95,8 @@ Where Linux won't say, these limits remain:
 - So can one that's renamed or linked into place while it's open, if it stalls for `settle`.
 - Setting only the time of modification of another user's file can make it look open, since Linux
   reports that as a write with no close. It's then "still being written" until a restart.
-- So does an empty file that's created without being opened for writing, or that's made, linked into
-  place and loses its first name all within a tick of the disk's clock.
+- An empty file also looks open if it's created without being opened for writing, or if it's made,
+  linked into place and loses its first name all within a tick of the disk's clock.
 
 ## What's proved
 - **One file, one delivery.** The ledger never gives one file to two deliveries, now or after any
@@ -114,8 +114,13 @@ Where Linux won't say, these limits remain:
   was another delivery's file. So a file that can't be read, or came in time and is settling, never
   leads to MISSING. Telling whether a file is open, and when it came, are only tested.
 - **Good means a finished file.** A delivery only becomes good by a file in that folder that has its
-  date in the name, wasn't found open, came at least `settle` ago and has at least `min_bytes`. Then
-  it stays so. That settling counts from the file's close, and that it ever ends, are only tested.
+  date in the name, wasn't found open, has settled and has at least `min_bytes`. Then it stays so.
+- **A good file has settled.** It has been quiet for `settle`, and also for `settle_unsure` if Linux
+  wouldn't say whether it's open and nothing was heard of it. That's counted from no earlier than its
+  last change, the check after one that found it open, or the check that first heard of its close,
+  unless it was already known to be closed and hasn't changed. A time in the future counts as that
+  of the check. What the events say and when that stops counting, keeping a feed's records from round
+  to round, the same wait for a TOO SMALL file, and that a wait ever ends, are only tested.
 - **One verdict, given what the check found and the minimum size.** An open delivery becomes good
   exactly when it has a finished file of its date that reaches the minimum, and a file that no
   delivery has had is never turned away, except that it may wait while a large enough file that came
@@ -134,7 +139,8 @@ Where Linux won't say, these limits remain:
 
 The proofs are about calls that return, and take the system's answers as true. Reading the calendar,
 the board, the wording of notices and the event loop are only tested. One test compares a running
-watcher with a simple model, through uploads, renames and power cuts. test/run.sh tries the built
+watcher with a simple model, through uploads, renames and power cuts, with its own files and
+with another user's. test/run.sh tries the built
 program on the real kernel, test/many_folders.sh on more folders than it may have files open, and
 test/large.py on a long history. With ten years of 100 feeds still in one folder (365,000 files), a
 check takes about 3 seconds and 200 MB.

@@ -45,8 +45,8 @@ pub type Scanner { seen: Map<Text, Seen> = Map() }
 
 // A close leaves no time on a file, so it's only known to lie between two checks. `came` is the
 // earliest that it can have been, and decides whether the file is late. It settles from
-// `quiet_since`, the latest, which is none while it's open for writing.
-// An unsure file may be open, for all that anyone can tell.
+// `quiet_since`, the latest, which is none while it's open for writing. An unsure file may be open,
+// for all that the watcher can tell.
 type Seen {
   id: FileId,
   size: Size,
