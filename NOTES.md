@@ -14,6 +14,11 @@ None.
 7. An unsure file never counts, as good or as too small, until its wait is over.
 8. A good file that came in time, and is left alone, is on time.
 9. Calendars and ledgers from earlier builds still open.
+10. An acceptance covers only the file, and the size, that it was given for.
+11. A sign-off never moves a deadline, or keeps a good file from counting.
+12. Once a command has exited with 0, no crash loses its change or repeats its notices.
+13. A command takes all of its deliveries or none, and only someone who may write to the state folder
+    can give one.
 
 ## Other rules
 - Only regular files directly in the folder count. Symbolic links and subfolders don't.
@@ -39,7 +44,9 @@ None.
 - A copy of a file is another file. On a disk that records no time of birth, a file with an earlier
   delivery's inode and size is taken to be that same file, and one with another size to be new.
   That can give a false MISSING, which is better than a file that counts twice.
-- Small files never become the usual size by themselves. Only good files count as recent ones.
+- Small files never become the usual size by themselves. Only good files count as recent ones, and
+  one that's accepted with `--usual`, which takes the place of all before it.
+- A TOO SMALL row keeps the minimum that its file was first judged by, even if that has moved since.
 - A file that was too small stays with its delivery, and can't count for another.
 - Of several finished files for one delivery, the first that's large enough counts, or else the
   largest. But a late one waits while a file that would be on time is settling.
@@ -60,3 +67,18 @@ None.
   it from starting, and is never replaced.
 - After a crash, notices.log has each notice once, but standard output may miss or repeat some. The
   log's last lines may be cut off and written again, which a program that follows it can notice.
+
+## Other rules, for sign-offs
+- A signed-off delivery is still judged, with no notices. `undo` shows what the last check found, so
+  with no watcher it can give excused -> waiting, and then waiting -> MISSING.
+- If an accepted file is removed and another small one of its date is in the folder, that becomes the
+  delivery's file, so it's TOO SMALL again. While the accepted file is only being touched, one that's
+  no larger doesn't take its place.
+- An acceptance that has ended doesn't come back, even if the file does.
+- `--usual` refuses `FIRST..LAST`, even with the same date at both ends.
+- In a reason, line separators, direction marks and bytes that aren't UTF-8 count as control characters.
+- A command also prints any notices that an earlier run had saved but not written.
+- A command that fails once its change is saved, as when the log can't be written, exits with 3 and
+  says so. The change stands, and the next check finishes the job.
+- A command that's killed before a watcher has taken it up never happens.
+- `--once`, or a watcher that's starting, exits with 3 if a command is using the state folder.
