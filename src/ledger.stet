@@ -1,9 +1,15 @@
-// All that the watcher remembers: each delivery's verdict, and the delivery that each file went to.
+// All that the watcher remembers: each delivery's verdict and sign-off, and the delivery that each
+// file went to.
 import bytes { Bytes }
 import time { Date }
+import ./sign_offs { Action, SignOff }
 import ./verdicts { Case, Delivery, Evidence, FileId, Sighting, State, Verdict }
 
-pub data Entry { deadline: Moment, verdict: Verdict }
+pub data Entry { deadline: Moment, verdict: Verdict, sign_off: SignOff? = none }
+
+pub fn Entry.state(self) -> State {
+  if @sign_off is some(signed) { signed.state() } else { @verdict.state() }
+}
 
 // Says that a delivery has changed its state. Notices are numbered from 1.
 pub data Notice { number: Int, at: Moment, delivery: Delivery, was: State, entry: Entry }
@@ -54,6 +60,23 @@ pub spec fn Ledger.declares_missing(self, earlier: Ledger, delivery: Delivery) -
   @verdict(delivery) is :missing(_, _) and @verdict(delivery) != earlier.verdict(delivery)
 }
 
+// A change of the delivery's state gives exactly one notice, and nothing else gives any.
+spec fn Ledger.reports_change(self, earlier: Ledger, delivery: Delivery, now: Moment) -> Bool {
+  if @state(delivery) == earlier.state(delivery) {
+    @outbox == earlier.outbox and @notice_count == earlier.notice_count
+  } else {
+    @notice_count == earlier.notice_count + 1
+      and @outbox.size == earlier.outbox.size + 1
+      and @outbox[..@outbox.size - 1] == earlier.outbox
+      and @outbox.last() is some(notice)
+      and notice.number == @notice_count
+      and notice.at == now
+      and notice.delivery == delivery
+      and notice.was == earlier.state(delivery)
+      and @entries.get(delivery) == notice.entry
+  }
+}
+
 // The ledger also rules out a file that has gone to another delivery.
 pub spec fn Ledger.rules_out(
   self,
@@ -94,10 +117,18 @@ pub fn Ledger.verdict(self, delivery: Delivery) -> Verdict {
   if @entries.get(delivery) is some(entry) { entry.verdict } else { :waiting }
 }
 
+pub fn Ledger.sign_off(self, delivery: Delivery) -> SignOff? {
+  (try @entries.get(delivery)).sign_off
+}
+
+pub fn Ledger.state(self, delivery: Delivery) -> State {
+  if @entries.get(delivery) is some(entry) { entry.state() } else { :waiting }
+}
+
 // Whether this date has gone by with no delivery expected. Such a date stays free if the calendar
 // is edited, or adding Saturdays would make every past Saturday missing.
 pub fn Ledger.was_day_off(self, delivery: Delivery) -> Bool {
-  // A date that was ever judged isn't excused, and nor is one that no check has gone past.
+  // A date that was ever judged isn't a day off, and nor is one that no check has gone past.
   claim if result {
     not @entries.has(delivery)
       and @entered.get(delivery.feed) is some(passed)
@@ -160,20 +191,7 @@ pub fn Ledger.judge(edit self, feed: Str, case: Case) {
       and every sighting in sightings { @rules_out(sighting, judged, case.deadline) }
   }
 
-  // A change of state gives exactly one notice, and nothing else gives any.
-  claim if @verdict(judged).state() == (old self).verdict(judged).state() {
-    @outbox == old @outbox and @notice_count == old @notice_count
-  } else {
-    @notice_count == old @notice_count + 1
-      and @outbox.size == old @outbox.size + 1
-      and @outbox[..@outbox.size - 1] == old @outbox
-      and @outbox.last() is some(notice)
-      and notice.number == @notice_count
-      and notice.at == case.now
-      and notice.delivery == judged
-      and notice.was == (old self).verdict(judged).state()
-      and @entries.get(judged) == notice.entry
-  }
+  claim @reports_change(old self, judged, case.now)
 
   // A check that finds nothing new doesn't call for a save, which rewrites the whole ledger.
   claim if @entries.get(judged) == (old @entries).get(judged) { @revision == old @revision }
@@ -181,14 +199,29 @@ pub fn Ledger.judge(edit self, feed: Str, case: Case) {
   delivery = Delivery { feed, date: case.date }
   was = @verdict(delivery)
   verdict = verdicts.decide(was, Case { ..case, evidence: @mark_used(case.evidence, delivery) })
-  entry = Entry { deadline: case.deadline, verdict }
+  stands = @sign_off(delivery) is some(signed) and signed.outlasts(verdict)
+  sign_off = if stands { @sign_off(delivery) } else { none }
+  @record(delivery, Entry { deadline: case.deadline, verdict, sign_off }, case.now)
+}
+
+// Signs the delivery off, or undoes that. `deadline` is for one that no check has reached.
+pub fn Ledger.sign(edit self, delivery: Delivery, deadline: Moment, action: Action, now: Moment) {
+  require action.applies_to(@state(delivery))
+  claim @reports_change(old self, delivery, now)
+
+  entry = @entries.get(delivery) else Entry { deadline, verdict: :waiting }
+  @record(delivery, Entry { ..entry, sign_off: action.sign_off() }, now)
+}
+
+fn Ledger.record(edit self, delivery: Delivery, entry: Entry, now: Moment) {
   if @entries.get(delivery) == entry { return }
+  was = @state(delivery)
   @entries[delivery] = entry
   @revision += 1
-  if verdict.file() is some(file) { @owners[file.id] = delivery }
-  if verdict.state() != was.state() {
+  if entry.verdict.file() is some(file) { @owners[file.id] = delivery }
+  if entry.state() != was {
     @notice_count += 1
-    @outbox.push(Notice { number: @notice_count, at: case.now, delivery, was: was.state(), entry })
+    @outbox.push(Notice { number: @notice_count, at: now, delivery, was, entry })
   }
 }
 

@@ -61,3 +61,38 @@ test "each change of state gives one notice" {
   expect ledger.outbox.map(notice => (notice.number, notice.was, notice.entry.verdict.state()))
     == [(1, State.waiting, State.missing), (2, State.missing, State.late)]
 }
+
+const monday = Delivery { feed: "a", date: march(1) }
+
+// Gives a command for Monday at 06:45.
+fn Ledger.order(edit self, action: Action) { @sign(monday, at(1, "06:30"), action, at(1, "06:45")) }
+
+fn Ledger.changes(self) -> List<Text> {
+  @outbox.map(notice => "{notice.was.label} -> {notice.entry.state().label}")
+}
+
+test "an excused delivery is judged with no notices, and undo shows what was found" {
+  (id, found): (FileId?, Str) = each((none, "MISSING"), (FileId.born(7, 100), "TOO SMALL"))
+  var ledger = Ledger.new()
+  ledger.order(:excuse("closed"))
+  _ = ledger.see("a", 1, id, size: 10)
+  ledger.order(:undo)
+  expect ledger.changes() == ["waiting -> excused", "excused -> {found}"]
+}
+
+test "a good file ends an excuse, and is late if the delivery was found missing meanwhile" {
+  (was_missing, good) = each((false, "on time"), (true, "LATE"))
+  var ledger = Ledger.new()
+  ledger.order(:excuse("closed"))
+  if was_missing { _ = ledger.see("a", 1, none) }
+  _ = ledger.see("a", 1, :born(7, 100))
+  expect ledger.changes() == ["waiting -> excused", "excused -> {good}"]
+  expect ledger.sign_off(monday) is none
+}
+
+test "a small file that comes for an excused delivery can't count for another" {
+  var ledger = Ledger.new()
+  ledger.order(:excuse("closed"))
+  _ = ledger.see("a", 1, :born(7, 100), size: 10)
+  expect ledger.see("a", 2, :born(7, 100)) == :missing(at(2, "07:00"), :used("f", monday))
+}

@@ -30,7 +30,7 @@ pub fn board(
     for position, delivery in deliveries {
       // If the clock was set back past midnight during the checks, the last date has no entry yet.
       entry = book.entries.get(delivery) else continue
-      state = entry.verdict.state()
+      state = entry.state()
       if state.needs_attention { troubles.increment(state) }
       if state.needs_attention or position >= deliveries.size - recent_rows {
         var text = details(entry, calendar.zone)
@@ -70,13 +70,14 @@ fn first_unsure(unsure: Map<Text, List<Arrival>>, delivery: Delivery) -> Arrival
 pub fn notice_line(notice: Notice, local_zone: Zone) -> Text {
   stamp = local_zone.format("%Y-%m-%dT%H:%M:%S%:z", notice.at)
   subject = "{notice.delivery.feed} {notice.delivery.date}"
-  change = "{notice.was.label} -> {notice.entry.verdict.state().label}"
+  change = "{notice.was.label} -> {notice.entry.state().label}"
   printf.replace_control_chars(
     "{stamp} #{notice.number} {subject} {change}: {details(notice.entry, local_zone)}"
   )
 }
 
 fn details(entry: Entry, local_zone: Zone) -> Text {
+  if entry.sign_off is some(:excused(reason)) { return reason }
   deadline = local_time(entry.deadline, local_zone)
   match entry.verdict {
     :waiting => "expected by {deadline}"

@@ -95,3 +95,16 @@ test "a notice is in local time, and a file's name can't add a line to it" {
     == "2027-03-01T08:00:00+01:00 #3 orders 2027-03-01 MISSING -> TOO SMALL: "
       + "a\u{fffd}b, 0 bytes, expected at least 1"
 }
+
+test "an excused row gives its reason, needs no attention and leaves the board with age" {
+  var book = Ledger.new()
+  now = at(10, "12:00")
+  judging.judge_feed(edit book, orders_feed(), Check { began: now, outcome: :listed(Map()) })
+  for delivery in judging.deliveries(book, orders_feed(), now) {
+    book.sign(delivery, now, :excuse("on strike"), now)
+  }
+
+  shown = board(orders_calendar(), book, [], Map(), now)
+  expect not shown.needs_attention
+  expect shown.text.lines()[4] == "orders  2027-03-03  excused  on strike"
+}

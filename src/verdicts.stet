@@ -35,7 +35,7 @@ pub type Verdict =
 
 pub type Absence = no_file | unfinished(name: Text) | used(name: Text, by: Delivery)
 
-// A verdict without its details.
+// A verdict or a sign-off, without its details.
 pub table State | label: Str  | needs_attention: Bool {
   waiting       | "waiting"   | false
   on_time       | "on time"   | false
@@ -43,6 +43,7 @@ pub table State | label: Str  | needs_attention: Bool {
   too_small     | "TOO SMALL" | true
   missing       | "MISSING"   | true
   unchecked     | "UNCHECKED" | true
+  excused       | "excused"   | false
 }
 
 pub fn Verdict.state(self) -> State {
