@@ -19,6 +19,13 @@ pub fn SignOff.outlasts(self, verdict: Verdict) -> Bool {
   }
 }
 
+pub fn Action.verb(self) -> Str {
+  match self {
+    :excuse(_) => "excuse"
+    :undo => "undo"
+  }
+}
+
 pub fn Action.applies_to(self, state: State) -> Bool {
   match self {
     :excuse(_) => state is :waiting | :missing | :unchecked | :too_small

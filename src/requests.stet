@@ -1,0 +1,46 @@
+// An operator's command, and the deliveries that it takes.
+import time { Date }
+import ./calendar { Calendar, Feed }
+import ./judging
+import ./ledger { Ledger }
+import ./sign_offs { Action }
+import ./verdicts { Delivery }
+
+// Both ends are included.
+pub data Request { action: Action, feed: Text, first: Date, last: Date }
+
+pub data Refused { why: Text }
+
+// Takes each of the request's deliveries that its action applies to, by what the last check found.
+pub fn Request.apply(self, edit book: Ledger, calendar: Calendar, now: Moment) {
+  feed = calendar.feeds.first_where(known => known.name == @feed)
+    else fail Refused { why: "the calendar has no feed called {@feed}" }
+  for delivery in @choose(book, feed, now) {
+    book.sign(delivery, feed.schedule.deadline(delivery.date), @action, now)
+  }
+}
+
+// Returns them in order of date.
+fn Request.choose(self, book: Ledger, feed: Feed, now: Moment) -> List<Delivery> {
+  if @first > @last {
+    fail Refused { why: "{@first}..{@last} is a backward range" }
+  }
+
+  latest = feed.schedule.working_day_after(feed.schedule.date_at(now))
+  if @last > latest {
+    fail Refused { why: "{@last} is after {latest}, the next working day of {@feed}" }
+  }
+
+  expected =
+    judging.deliveries(book, feed, now).filter(delivery => @first <= delivery.date <= @last)
+  chosen = expected.filter(delivery => @action.applies_to(book.state(delivery)))
+  if not chosen.is_empty() { return chosen }
+  dates = if @first == @last { "{@first}" } else { "{@first}..{@last}" }
+  why = match expected {
+    [] => "{@feed} expects no delivery for {dates}"
+    [only] => "{@feed} {only.date} is {book.state(only).label}"
+    else => "it applies to none of the deliveries of {@feed} for {dates}"
+  }
+
+  fail Refused { why: "nothing to {@action.verb()}: {why}" }
+}
