@@ -1,11 +1,16 @@
 // nevercame [--once] [--poll DURATION] CALENDAR STATE
+// nevercame excuse CALENDAR STATE FEED DATES REASON
+// nevercame undo CALENDAR STATE FEED DATES
 import cli
 import io
 import settings
 import sockets
+import system
 import ./calendar { Calendar, CalendarFile }
+import ./commands { Command }
 import ./judging
 import ./ledger { Ledger }
+import ./requests { Reply, Request }
 import ./store { DamagedLedger, InUse }
 import ./watcher { Watcher }
 
@@ -16,12 +21,17 @@ claim never uses Ledger.set_entered except [judging.judge_feed]
 claim never uses judging.judge_feed except [Watcher.check_feed]
 
 // Reports which expected files are on time, late, too small or missing.
+// A command's DATES is one date, or FIRST..LAST.
 data Options {
-  calendar: cli.File,  // the JSON file that lists the expected deliveries
-  state: cli.File,     // the folder for board.txt, notices.log and the ledger
-  once: Bool,          // check once, print the board and exit
-  poll: Poll = 30s,    // the longest time between two checks of the folders
+  calendar: cli.File?,  // the JSON file that lists the expected deliveries
+  state: cli.File?,     // the folder for board.txt, notices.log and the ledger
+  once: Bool,           // check once, print the board and exit
+  poll: Poll = 30s,     // the longest time between two checks of the folders
+  command: Command?,
 }
+  where command is not none or state is not none,
+    "too few arguments for CALENDAR STATE: expected 2",
+    command is none or not once, "--once doesn't go with a command"
 
 type Poll = Duration where it > 0s, "must be more than 0s"
 
@@ -29,12 +39,26 @@ type Poll = Duration where it > 0s, "must be more than 0s"
 const stop_grace = 10s
 
 Options is cli.Cli {
-  calendar as "CALENDAR", state as "STATE", poll as "--poll DURATION"
+  calendar as "CALENDAR", state as "STATE", poll as "--poll DURATION", command as "COMMAND"
+}
+
+fn Options.calendar_path(self) -> Path {
+  match @command {
+    some(:excuse(file, _, _, _, _) | :undo(file, _, _, _)) => file.path()
+    none => @calendar?.path() else panic("CALENDAR comes before STATE")
+  }
+}
+
+fn Options.state_path(self) -> Path {
+  match @command {
+    some(:excuse(_, folder, _, _, _) | :undo(_, folder, _, _)) => folder.path()
+    none => @state?.path() else panic("STATE is required")
+  }
 }
 
 fn load_calendar() -> Calendar {
   Calendar.of(settings.load(() => {
-    settings.read_json<CalendarFile>(cli.given<Options>().calendar.path())
+    settings.read_json<CalendarFile>(cli.given<Options>().calendar_path())
   }))
 }
 
@@ -44,8 +68,37 @@ fn check_once(edit watcher: Watcher) -> u8 {
   if board.needs_attention { 1 } else { 0 }
 }
 
+fn sign_off(request: Request, folder: Path) -> u8 {
+  if not store.has_ledger(folder) {
+    return complain(3, "there's no ledger in {folder.display()}")
+  }
+
+  var watcher = Watcher.open(load_calendar(), folder)
+  report(watcher.carry_out(request))
+}
+
+fn report(reply: Reply) -> u8 {
+  io.write_stdout(reply.notices.map(line => "{line}\n").join("")) catch e {
+    return complain(3, "the change is saved, but its notices can't be printed: {e}")
+  }
+
+  match reply.ending {
+    :done => 0
+    :refused(why) => complain(2, why)
+    :not_saved(why) => complain(3, "nothing was changed: {why}")
+    :maybe_saved(why) => complain(3, "the change may or may not be saved: {why}")
+    :unfinished(why) => complain(3, "the change is saved, but the check after it failed: {why}")
+  }
+}
+
+fn complain(code: u8, message: Str) -> u8 {
+  io.report(code, "nevercame: {system.unquoted_line(message)}")
+}
+
 fn run(options: Options) -> u8 {
-  var watcher = Watcher.open(load_calendar(), options.state.path())
+  folder = options.state_path()
+  if options.command is some(command) { return sign_off(command.request(), folder) }
+  var watcher = Watcher.open(load_calendar(), folder)
   if options.once { return check_once(edit watcher) }
   (_, received) =
     sockets.until_signal([:int, :term, :hup], stop_grace, () => watcher.watch(options.poll))
@@ -55,7 +108,7 @@ fn run(options: Options) -> u8 {
 
 fn main() -> u8 {
   options = cli.read<Options>("nevercame") catch e { return cli.report(e) }
-  state = options.state.path().display()
+  state = options.state_path().display()
   run(options) catch e {
     match e {
       cli.Error(mistake) => cli.report(mistake)

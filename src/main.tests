@@ -1297,3 +1297,109 @@ test "through uploads, renames and power cuts, the notices match a simple model"
     }
   })
 }
+
+// The calendar has no holidays. Monday's file comes on time, and a check finds it.
+fn with_monday(scene: fn(), fields: Str = "", size: Size = 1000) {
+  with_calendar(calendar_with(fields).replace(`"2027-03-04"`, ""), () => {
+    deliver(1, size)
+    wait(1m)
+    expect check().exit_code == 0
+    scene()
+  })
+}
+
+fn wait_for(day: Int, clock: Str) { wait_until(at(day, clock) + 100ms) }
+
+fn command_line(verb: Str, rest: Str) -> Text { "{verb} calendar.json state orders {rest}" }
+
+// Gives a command that has to succeed, and returns its notices as in "03-02 MISSING -> excused: …".
+fn give(verb: Str, rest: Str) -> List<Text> {
+  outcome = run_command(command_line(verb, rest))
+  expect outcome.exit_code == 0 and outcome.stderr == ""
+  expect (read_file("state/notices.log") else "").ends_with(outcome.stdout)
+  outcome.stdout.lines().map(line => copy (line.cut_text(" orders 2027-").1 else line))
+}
+
+const excuse_tuesday = `excuse calendar.json state orders 2027-03-02 "supplier was closed"`
+
+const tuesday_excused =
+  "2027-03-02T11:00:00+00:00 #3 orders 2027-03-02 MISSING -> excused: supplier was closed\n"
+
+test "with no watcher, an excuse stops the alarm until a file comes" with scenarios {
+  with_monday(() => {
+    wait_for(2, "10:30")
+    expect check().exit_code == 1
+    wait_for(2, "11:00")
+    expect run_command(excuse_tuesday) == CommandResult { stdout: tuesday_excused }
+    expect board_has("Nothing needs attention") and board_has("excused  supplier was closed\n")
+    wait_for(2, "11:01")
+    expect check().exit_code == 0
+    wait_for(2, "15:00")
+    deliver(2, 1000)
+    wait(1m)
+    _ = check()
+    expect notices()[3..] == ["#4 03-02 excused -> LATE"]
+  })
+}
+
+test "a command goes by the last check, and then checks the folders" with scenarios {
+  with_monday(() => {
+    wait_for(3, "11:00")
+    expect give("excuse", "2027-03-03 closed") == [
+      "03-03 waiting -> excused: closed",
+      "03-02 waiting -> MISSING: expected by Tue 2 Mar 10:00:00",
+    ]
+  })
+}
+
+// Each of these is refused on Tuesday at 11:00, when Tuesday is missing.
+fn expect_refusals() {
+  cases: List<(Text, Text)> = [
+    (command_line("excuse", "2027-03-01 closed"), "on time"),
+    (command_line("undo", "2027-03-02"), "MISSING"),
+    (command_line("excuse", "2027-02-28 closed"), "expects no delivery"),
+    (command_line("excuse", "2027-02-30 closed"), "must be a date"),
+    (command_line("excuse", "2027-03-02.. closed"), "must be a date"),
+    (command_line("excuse", "2027-03-02..2027-03-04 closed"), "next working day"),
+    (command_line("excuse", "2027-03-03..2027-03-02 closed"), "backward"),
+    ("excuse calendar.json state order 2027-03-02 closed", "no feed called order"),
+    (command_line("excuse", "2027-03-02 ' '"), "can't be blank"),
+    (command_line("excuse", "2027-03-02 'two\nlines'"), "control character"),
+    ("--once {excuse_tuesday}", "--once"),
+  ]
+
+  (ledger, log) = (read_file_bytes("state/ledger"), read_file("state/notices.log"))
+  for (line, why) in cases {
+    outcome = run_command(line)
+    expect outcome.exit_code == 2 and outcome.stdout == "" and outcome.stderr.contains(why)
+    expect read_file_bytes("state/ledger") == ledger and read_file("state/notices.log") == log
+  }
+}
+
+test "a refused command says why, and doesn't even check the folders" with scenarios {
+  with_monday(() => {
+    wait_for(2, "10:30")
+    _ = check()
+    deliver(3, 1000)
+    wait_for(2, "11:00")
+    expect_refusals()
+  })
+}
+
+test "a command creates nothing if there's no ledger" with scenarios {
+  with_calendar(calendar_with(), () => main_host().run_function(() => {
+    has_folder = each(false, true)
+    if has_folder { io.make_folders("state") }
+    expect run_command(excuse_tuesday)
+      == CommandResult { exit_code: 3, stderr: "nevercame: there's no ledger in state\n" }
+    expect if has_folder { io.list_names("state").is_empty() } else { not io.exists("state") }
+  }))
+}
+
+test "a watcher still needs both operands" with scenarios {
+  with_calendar(calendar_with(), () => {
+    outcome = run_command(each("", "--once calendar.json"))
+    expect outcome.exit_code == 2
+      and outcome.stderr.contains("too few arguments for CALENDAR STATE")
+  })
+}

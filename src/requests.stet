@@ -11,6 +11,16 @@ pub data Request { action: Action, feed: Text, first: Date, last: Date }
 
 pub data Refused { why: Text }
 
+// `notices` has the lines that went into the log on the request's account.
+pub data Reply { ending: Ending, notices: List<Text> = [] }
+
+pub type Ending =
+  | done
+  | refused(why: Text)
+  | not_saved(why: Text)
+  | maybe_saved(why: Text)
+  | unfinished(why: Text)  // The change is saved, but the check after it failed.
+
 // Takes each of the request's deliveries that its action applies to, by what the last check found.
 pub fn Request.apply(self, edit book: Ledger, calendar: Calendar, now: Moment) {
   feed = calendar.feeds.first_where(known => known.name == @feed)

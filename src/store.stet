@@ -31,6 +31,8 @@ pub spec fn Store.has_saved(self, book: Ledger) -> Bool {
 pub data InUse {}
 pub data DamagedLedger {}
 
+pub fn has_ledger(folder: Path) -> Bool { io.exists("{folder}/ledger") }
+
 pub fn Store.open(folder: Path) -> Store {
   claim if succeeds { result.saved is none }
 
@@ -80,14 +82,19 @@ pub fn Store.commit(edit self, edit book: Ledger, local_zone: Zone, edit written
 // The board is made again by every check, so it needn't outlast a power cut.
 pub fn Store.show(self, board: Str) { io.save("{@folder}/board.txt", board, durable: false) }
 
-fn Store.save(edit self, book: Ledger) {
+pub fn Store.save(edit self, book: Ledger) {
   proved require @can_track(book)
-  claim if succeeds { @has_saved(book) } else { identical(@saved, old @saved) }
-  claim identical(@saved, old @saved) or any io.save(_, contents, durable) returned _ {
-    durable and contents.size >= header_size and bytes.spells(contents[header_size..], book)
-  }
+  claim if succeeds { @has_saved(book) } else { @saved is none }
+  claim @saved is none
+    or identical(@saved, old @saved)
+    or any io.save(_, contents, durable) returned _ {
+      durable and contents.size >= header_size and bytes.spells(contents[header_size..], book)
+    }
 
   if @saved_revision == book.revision { return }
+
+  // A save that fails may still have replaced the file.
+  (@saved_revision, @saved) = (none, proof_only(none))
   body = bytes.encode(book)
   io.save("{@folder}/ledger", concat([mark, crc.crc32(0, body).be_bytes(), body]))
   (@saved_revision, @saved) = (book.revision, proof_only(book))

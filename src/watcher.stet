@@ -1,5 +1,6 @@
 // The watcher works in rounds. Each checks every folder, judges every feed and publishes the
 // result.
+import io
 import tasks
 import time { Date }
 import ./calendar { Calendar, Feed }
@@ -8,6 +9,7 @@ import ./hints { Hints }
 import ./judging { Check }
 import ./ledger { Ledger }
 import ./reports { Board, FolderProblem }
+import ./requests { Ending, Reply, Request }
 import ./store { Store }
 import ./verdicts { Arrival, Delivery, FileId }
 
@@ -51,6 +53,35 @@ pub fn Watcher.watch(edit self, poll: Duration) {
     pause = if next_change is some(moment) { min(poll, moment - Clock.now()) } else { poll }
     @hints.wait(@calendar.feeds, pause)
   }
+}
+
+// Makes an operator's change, and then runs a round.
+pub fn Watcher.carry_out(edit self, request: Request) -> Reply {
+  // The change is made to a copy, so that no later round can save one that has failed.
+  var signed = copy @book
+  request.apply(edit signed, @calendar, Clock.now()) catch e {
+    return Reply { ending: :refused(e.why) }
+  }
+
+  @store.save(signed) catch e { return Reply { ending: @take_back(e) } }
+  @book = signed
+  ending: Ending = {
+    _ = @run_round()
+    Ending.done
+  } catch e {
+    Ending.unfinished("{e}")
+  }
+
+  Reply { ending, notices: @unprinted }
+}
+
+// Only a failure of an unknown kind can come after the ledger's file was replaced.
+fn Watcher.take_back(edit self, failure: io.Error) -> Ending {
+  if failure.reason == :other {
+    @store.save(@book) catch _ { return :maybe_saved("{failure}") }
+  }
+
+  :not_saved("{failure}")
 }
 
 pub fn Watcher.run_round(edit self) -> Round {

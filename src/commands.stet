@@ -1,0 +1,47 @@
+// The commands that sign deliveries off, as they're written on the command line.
+import cli
+import time { Date }
+import ./requests { Request }
+import ./sign_offs { Action }
+
+pub type Command =
+  // stop the alarm for deliveries that are waiting, MISSING, UNCHECKED or TOO SMALL
+  | excuse(calendar: cli.File, state: cli.File, feed: Text, dates: Dates, reason: Reason)
+  // take back a sign-off
+  | undo(calendar: cli.File, state: cli.File, feed: Text, dates: Dates)
+
+pub Command is cli.Cli
+
+type Reason = Text
+  where not it.is_blank(), "can't be blank",
+    not it.chars.any(char => char.is_unsafe_to_print()), "can't have a control character"
+
+// One date, or a range.
+type Dates { first: Date, last: Date? }
+
+pub Dates is Shown {
+  fn text(self) -> Text {
+    if @last is some(last) { "{@first}..{last}" } else { "{@first}" }
+  }
+}
+
+pub Dates is FromText {
+  misfit = "must be a date, such as 2027-03-02, or FIRST..LAST"
+
+  fn read(text: Str) -> Dates? {
+    (first, rest) = text.cut_text("..")
+    last = rest else return Dates { first: try Date.parse(first), last: none }
+    Dates { first: try Date.parse(first), last: try Date.parse(last) }
+  }
+}
+
+pub fn Command.request(self) -> Request {
+  match self {
+    :excuse(_, _, feed, dates, reason) => dates.request(feed, :excuse(reason))
+    :undo(_, _, feed, dates) => dates.request(feed, :undo)
+  }
+}
+
+fn Dates.request(self, feed: Str, take action: Action) -> Request {
+  Request { action, feed, first: @first, last: @last else @first }
+}
