@@ -7,6 +7,8 @@ import ./sign_offs { Action }
 pub type Command =
   // stop the alarm for deliveries that are waiting, MISSING, UNCHECKED or TOO SMALL
   | excuse(calendar: cli.File, state: cli.File, feed: Text, dates: Dates, reason: Reason)
+  // let a TOO SMALL file stand
+  | accept(calendar: cli.File, state: cli.File, feed: Text, dates: Dates, reason: Reason)
   // take back a sign-off
   | undo(calendar: cli.File, state: cli.File, feed: Text, dates: Dates)
 
@@ -38,6 +40,7 @@ pub Dates is FromText {
 pub fn Command.request(self) -> Request {
   match self {
     :excuse(_, _, feed, dates, reason) => dates.request(feed, :excuse(reason))
+    :accept(_, _, feed, dates, reason) => dates.request(feed, :accept(reason))
     :undo(_, _, feed, dates) => dates.request(feed, :undo)
   }
 }

@@ -199,7 +199,7 @@ pub fn Ledger.judge(edit self, feed: Str, case: Case) {
   delivery = Delivery { feed, date: case.date }
   was = @verdict(delivery)
   verdict = verdicts.decide(was, Case { ..case, evidence: @mark_used(case.evidence, delivery) })
-  stands = @sign_off(delivery) is some(signed) and signed.outlasts(verdict)
+  stands = @sign_off(delivery) is some(signed) and signed.outlasts(was, verdict)
   sign_off = if stands { @sign_off(delivery) } else { none }
   @record(delivery, Entry { deadline: case.deadline, verdict, sign_off }, case.now)
 }

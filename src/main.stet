@@ -1,5 +1,6 @@
 // nevercame [--once] [--poll DURATION] CALENDAR STATE
 // nevercame excuse CALENDAR STATE FEED DATES REASON
+// nevercame accept CALENDAR STATE FEED DATES REASON
 // nevercame undo CALENDAR STATE FEED DATES
 import cli
 import io
@@ -44,14 +45,16 @@ Options is cli.Cli {
 
 fn Options.calendar_path(self) -> Path {
   match @command {
-    some(:excuse(file, _, _, _, _) | :undo(file, _, _, _)) => file.path()
+    some(:excuse(file, _, _, _, _) | :accept(file, _, _, _, _) | :undo(file, _, _, _)) =>
+      file.path()
     none => @calendar?.path() else panic("CALENDAR comes before STATE")
   }
 }
 
 fn Options.state_path(self) -> Path {
   match @command {
-    some(:excuse(_, folder, _, _, _) | :undo(_, folder, _, _)) => folder.path()
+    some(:excuse(_, folder, _, _, _) | :accept(_, folder, _, _, _) | :undo(_, folder, _, _)) =>
+      folder.path()
     none => @state?.path() else panic("STATE is required")
   }
 }

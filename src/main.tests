@@ -1355,6 +1355,7 @@ test "a command goes by the last check, and then checks the folders" with scenar
 // Each of these is refused on Tuesday at 11:00, when Tuesday is missing.
 fn expect_refusals() {
   cases: List<(Text, Text)> = [
+    (command_line("accept", "2027-03-02 fine"), "MISSING"),
     (command_line("excuse", "2027-03-01 closed"), "on time"),
     (command_line("undo", "2027-03-02"), "MISSING"),
     (command_line("excuse", "2027-02-28 closed"), "expects no delivery"),
@@ -1401,5 +1402,65 @@ test "a watcher still needs both operands" with scenarios {
     outcome = run_command(each("", "--once calendar.json"))
     expect outcome.exit_code == 2
       and outcome.stderr.contains("too few arguments for CALENDAR STATE")
+  })
+}
+
+const tuesdays_file: Path = "in/orders_20270302.csv"
+
+// Runs the scene just after Tuesday's file of 300 bytes was found too small.
+fn with_small_tuesday(scene: fn()) {
+  with_monday(() => {
+    wait_for(2, "09:00")
+    deliver(2, 300)
+    wait_for(2, "09:01")
+    expect check().exit_code == 1
+    scene()
+  })
+}
+
+test "an acceptance is for the size that the last check found" with scenarios {
+  with_small_tuesday(() => {
+    wait_for(2, "09:05")
+    deliver(2, 0)
+    wait_for(2, "09:10")
+    expect give("accept", "2027-03-02 'half day'") == [
+      "03-02 TOO SMALL -> accepted: orders_20270302.csv, 300 bytes: half day",
+      "03-02 accepted -> TOO SMALL: orders_20270302.csv, 0 bytes, expected at least 500",
+    ]
+  })
+}
+
+test "an acceptance lasts as long as the delivery has that file and size" with scenarios {
+  (change, later): (Str, List<Text>) = each(
+    ("touch", []),
+    ("remove", []),
+    ("move on", []),
+    ("cut", ["#6 03-02 accepted -> TOO SMALL"]),
+    ("replace", ["#6 03-02 accepted -> TOO SMALL"]),
+    ("fill", ["#6 03-02 accepted -> LATE"]),
+  )
+
+  with_small_tuesday(() => {
+    expect give("accept", "2027-03-02 'half day'").size == 1
+    expect board_has("Nothing needs attention")
+    _ = watch()
+    wait_for(3, "09:00")
+    deliver(3, 300)
+    wait_for(3, "09:01")
+    expect board_has("TOO SMALL  orders_20270303.csv, 300 bytes, expected at least 500")
+    wait_for(4, "09:00")
+    deliver(5, 1000)
+    wait(1m)
+    main_host().run_function(() => match change {
+      "touch" => deliver(2, 300)
+      "remove" => io.remove(tuesdays_file)
+      "move on" => io.rename(tuesdays_file, "in/orders_20270304.csv")
+      "cut" => deliver(2, 100)
+      "replace" => io.save(tuesdays_file, "x".repeat(300))
+      else => deliver(2, 1000)
+    })
+
+    wait_for(4, "10:01")
+    expect notices()[5..] == later + ["#{6 + later.size} 03-04 waiting -> MISSING"]
   })
 }

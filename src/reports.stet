@@ -77,7 +77,17 @@ pub fn notice_line(notice: Notice, local_zone: Zone) -> Text {
 }
 
 fn details(entry: Entry, local_zone: Zone) -> Text {
-  if entry.sign_off is some(:excused(reason)) { return reason }
+  match entry.sign_off {
+    none => verdict_details(entry, local_zone)
+    some(:excused(reason)) => reason
+    some(:accepted(reason)) => {
+      file = entry.verdict.file() else panic("only a small file is accepted")
+      "{describe(file)}: {reason}"
+    }
+  }
+}
+
+fn verdict_details(entry: Entry, local_zone: Zone) -> Text {
   deadline = local_time(entry.deadline, local_zone)
   match entry.verdict {
     :waiting => "expected by {deadline}"

@@ -44,6 +44,7 @@ pub table State | label: Str  | needs_attention: Bool {
   missing       | "MISSING"   | true
   unchecked     | "UNCHECKED" | true
   excused       | "excused"   | false
+  accepted      | "accepted"  | false
 }
 
 pub fn Verdict.state(self) -> State {
