@@ -198,9 +198,13 @@ pub fn Ledger.judge(edit self, feed: Str, case: Case) {
 
   delivery = Delivery { feed, date: case.date }
   was = @verdict(delivery)
-  verdict = verdicts.decide(was, Case { ..case, evidence: @mark_used(case.evidence, delivery) })
-  stands = @sign_off(delivery) is some(signed) and signed.outlasts(was, verdict)
-  sign_off = if stands { @sign_off(delivery) } else { none }
+  var verdict = verdicts.decide(was, Case { ..case, evidence: @mark_used(case.evidence, delivery) })
+  var sign_off: SignOff? = none
+  if @sign_off(delivery) is some(signed) {
+    if signed.awaits_its_file(was, verdict, case.evidence) { verdict = was }
+    if signed.outlasts(was, verdict) { sign_off = signed }
+  }
+
   @record(delivery, Entry { deadline: case.deadline, verdict, sign_off }, case.now)
 }
 

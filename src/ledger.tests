@@ -96,3 +96,20 @@ test "a small file that comes for an excused delivery can't count for another" {
   _ = ledger.see("a", 1, :born(7, 100), size: 10)
   expect ledger.see("a", 2, :born(7, 100)) == :missing(at(2, "07:00"), :used("f", monday))
 }
+
+test "while an accepted file is open, a larger one still takes its place" {
+  (size, state) = each((10, State.accepted), (11, State.too_small), (50, State.on_time))
+  var ledger = Ledger.new()
+  _ = ledger.see("a", 1, :born(7, 100), size: 10)
+  ledger.order(:accept("half day"))
+  other = Arrival { name: "g", date: march(1), id: :born(8, 100), size, at: at(1, "06:00") }
+  ledger.judge("a", Case {
+    date: march(1),
+    deadline: at(1, "06:30"),
+    min_size: 50,
+    now: at(1, "08:00"),
+    evidence: :listed([:open("f"), :finished(other)]),
+  })
+
+  expect ledger.state(monday) == state
+}

@@ -1464,3 +1464,27 @@ test "an acceptance lasts as long as the delivery has that file and size" with s
     expect notices()[5..] == later + ["#{6 + later.size} 03-04 waiting -> MISSING"]
   })
 }
+
+test "touching an accepted file doesn't hand its delivery to a smaller one beside it"
+    with scenarios {
+  with_small_tuesday(() => {
+    write_file("in/orders_20270302_first_try.csv", "x".repeat(each(100, 300)))
+    _ = give("accept", "2027-03-02 'half day'")
+    _ = watch("1m")
+    wait(1m)
+    main_host().run_function(() => {
+      upload = io.open_to_write(tuesdays_file)
+      upload.write_at(0, "x")
+      wait(each(0s, 5m))
+      upload.close()
+    })
+
+    wait(1m)
+    expect notices().size == 3 and board_has("accepted  orders_20270302.csv, 300 bytes")
+
+    // Once it has gone, the other one is all that the delivery has.
+    remove_file("in/orders_20270302.csv")
+    wait(2m)
+    expect notices()[3..] == ["#4 03-02 accepted -> TOO SMALL"]
+  })
+}

@@ -1,6 +1,6 @@
 // What an operator can say about a delivery. A sign-off lies over the verdict, which checks go on
 // judging as if it weren't there.
-import ./verdicts { State, Verdict }
+import ./verdicts { Evidence, State, Verdict }
 
 // An acceptance is for the file, and the size, that the verdict has.
 pub type SignOff = excused(reason: Text) | accepted(reason: Text)
@@ -20,6 +20,23 @@ pub fn SignOff.outlasts(self, was: Verdict, verdict: Verdict) -> Bool {
     :excused(_) => not verdict.is_satisfied()
     :accepted(_) => verdict == was
   }
+}
+
+// A file that's touched is unfinished for a while, and the next largest takes its place meanwhile.
+// Returns whether that's all that has happened to an accepted file.
+pub fn SignOff.awaits_its_file(self, was: Verdict, verdict: Verdict, evidence: Evidence) -> Bool {
+  self is :accepted(_)
+    and verdict.state() == :too_small
+    and was.file() is some(accepted)
+    and verdict.file() is some(rival)
+    and rival.id != accepted.id
+    and rival.size <= accepted.size
+    and evidence is :listed(sightings)
+    and sightings.any(sighting => match sighting {
+      :settling(file) => file.id == accepted.id
+      :open(name) => name == accepted.name
+      :finished(_) | :used(_, _) | :unreadable(_) => false
+    })
 }
 
 pub fn Action.verb(self) -> Str {
