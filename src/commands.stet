@@ -7,12 +7,18 @@ import ./sign_offs { Action }
 pub type Command =
   // stop the alarm for deliveries that are waiting, MISSING, UNCHECKED or TOO SMALL
   | excuse(calendar: cli.File, state: cli.File, feed: Text, dates: Dates, reason: Reason)
-  // let a TOO SMALL file stand
-  | accept(calendar: cli.File, state: cli.File, feed: Text, dates: Dates, reason: Reason)
+  // let a TOO SMALL file stand, and with --usual, take it as the usual size
+  | accept(calendar: cli.File, state: cli.File, feed: Text, dates: Dates, reason: Reason, Accept)
   // take back a sign-off
   | undo(calendar: cli.File, state: cli.File, feed: Text, dates: Dates)
 
 pub Command is cli.Cli
+
+data Accept {
+  usual: Bool,  // judge later dates by this file's size, and the good ones after it
+}
+
+pub Accept is cli.Cli
 
 type Reason = Text
   where not it.is_blank(), "can't be blank",
@@ -40,7 +46,13 @@ pub Dates is FromText {
 pub fn Command.request(self) -> Request {
   match self {
     :excuse(_, _, feed, dates, reason) => dates.request(feed, :excuse(reason))
-    :accept(_, _, feed, dates, reason) => dates.request(feed, :accept(reason))
+    :accept(_, _, feed, dates, reason, options) => {
+      if options.usual and dates.last is not none {
+        fail cli.invalid("nevercame", "--usual takes one date only")
+      }
+
+      dates.request(feed, :accept(reason, options.usual))
+    }
     :undo(_, _, feed, dates) => dates.request(feed, :undo)
   }
 }

@@ -93,7 +93,7 @@ pub fn judge_feed(edit book: Ledger, feed: Feed, check: Check) {
     }
   }
 
-  var accepted = List<Size>()
+  var earlier_sizes = List<Size>()
   expected = deliveries(book, feed, check.began)
   for at, delivery in expected {
     invariant book.builds_on(old book) and book.counts_changes_since(old book)
@@ -112,7 +112,7 @@ pub fn judge_feed(edit book: Ledger, feed: Feed, check: Check) {
       book.judge(feed.name, Case {
         date: delivery.date,
         deadline: feed.schedule.deadline(delivery.date),
-        min_size: feed.sizes.minimum(accepted),
+        min_size: feed.sizes.minimum(earlier_sizes),
         now: check.began,
         evidence: check.evidence_for(delivery.date),
       })
@@ -130,7 +130,11 @@ pub fn judge_feed(edit book: Ledger, feed: Feed, check: Check) {
       }
     }
 
-    if book.verdict(delivery) is :on_time(file) | :late(file) { accepted.push(file.size) }
+    entry = book.entries[delivery]
+    if entry.verdict.file() is some(file) {
+      if entry.verdict.is_satisfied() { earlier_sizes.push(file.size) }
+      if entry.sign_off is some(:accepted(_, true)) { earlier_sizes = [file.size] }
+    }
   }
 
   until = feed.schedule.date_at(check.began)

@@ -1,4 +1,6 @@
 import ./helpers { at, march, orders_feed }
+import ./sign_offs { Action }
+import ./sizes { SizeRule }
 import ./verdicts { State }
 
 fn file(day: Int, size: Size, arrived: Moment) -> Arrival {
@@ -128,4 +130,43 @@ test "however seldom it checks, the verdicts match a simple model" (
 
     expect not book.entries.any((delivery, _) => delivery.date.weekday() > 5)
   }
+}
+
+// Monday's file has 1,000 bytes. Tuesday's has 100, and is accepted as the usual size.
+fn with_new_usual_size(feed: Feed) -> Ledger {
+  var book = Ledger.new()
+  _ = judge(
+    edit book,
+    feed,
+    [file(1, 1000, at(1, "06:00")), file(2, 100, at(2, "06:00"))],
+    at(2, "07:00"),
+  )
+  book.sign_day(2, :accept("fewer columns", true))
+  book
+}
+
+fn Ledger.sign_day(edit self, day: Int, action: Action) {
+  @sign(Delivery { feed: "orders", date: march(day) }, at(day, "06:30"), action, at(day, "07:00"))
+}
+
+test "a new usual size is for later dates only, and min_bytes still applies" {
+  (min_bytes, least): (Size, Size) = each((1, 50), (80, 80))
+  feed = Feed { ..orders_feed(), sizes: SizeRule { min_bytes, min_percent: 50 } }
+  var book = with_new_usual_size(feed)
+  files = [
+    file(2, 100, at(2, "06:00")),
+    file(3, least - 1, at(3, "06:00")),
+    file(4, least, at(4, "06:00")),
+  ]
+  _ = judge(edit book, feed, files, at(4, "07:00"))
+  expect [2, 3, 4].map(day => book.state(Delivery { feed: "orders", date: march(day) }))
+    == [State.accepted, State.too_small, State.on_time]
+}
+
+test "a new usual size ends with its acceptance" {
+  var book = with_new_usual_size(orders_feed())
+  var files: List<Arrival> = [file(3, 100, at(3, "06:00"))]
+  if each(true, false) { book.sign_day(2, :undo) } else { files.push(file(2, 99, at(3, "06:00"))) }
+  expect judge(edit book, orders_feed(), files, at(3, "07:00"))
+    == "1 on_time, 2 too_small, 3 too_small, 4 waiting"
 }

@@ -101,7 +101,7 @@ test "while an accepted file is open, a larger one still takes its place" {
   (size, state) = each((10, State.accepted), (11, State.too_small), (50, State.on_time))
   var ledger = Ledger.new()
   _ = ledger.see("a", 1, :born(7, 100), size: 10)
-  ledger.order(:accept("half day"))
+  ledger.order(:accept("half day", false))
   other = Arrival { name: "g", date: march(1), id: :born(8, 100), size, at: at(1, "06:00") }
   ledger.judge("a", Case {
     date: march(1),

@@ -1,6 +1,6 @@
 // nevercame [--once] [--poll DURATION] CALENDAR STATE
 // nevercame excuse CALENDAR STATE FEED DATES REASON
-// nevercame accept CALENDAR STATE FEED DATES REASON
+// nevercame accept [--usual] CALENDAR STATE FEED DATES REASON
 // nevercame undo CALENDAR STATE FEED DATES
 import cli
 import io
@@ -45,7 +45,7 @@ Options is cli.Cli {
 
 fn Options.calendar_path(self) -> Path {
   match @command {
-    some(:excuse(file, _, _, _, _) | :accept(file, _, _, _, _) | :undo(file, _, _, _)) =>
+    some(:excuse(file, _, _, _, _) | :accept(file, _, _, _, _, _) | :undo(file, _, _, _)) =>
       file.path()
     none => @calendar?.path() else panic("CALENDAR comes before STATE")
   }
@@ -53,7 +53,7 @@ fn Options.calendar_path(self) -> Path {
 
 fn Options.state_path(self) -> Path {
   match @command {
-    some(:excuse(_, folder, _, _, _) | :accept(_, folder, _, _, _) | :undo(_, folder, _, _)) =>
+    some(:excuse(_, folder, _, _, _) | :accept(_, folder, _, _, _, _) | :undo(_, folder, _, _)) =>
       folder.path()
     none => @state?.path() else panic("STATE is required")
   }

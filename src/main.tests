@@ -1356,6 +1356,7 @@ test "a command goes by the last check, and then checks the folders" with scenar
 fn expect_refusals() {
   cases: List<(Text, Text)> = [
     (command_line("accept", "2027-03-02 fine"), "MISSING"),
+    (command_line("accept --usual", "2027-03-01..2027-03-02 fine"), "one date only"),
     (command_line("excuse", "2027-03-01 closed"), "on time"),
     (command_line("undo", "2027-03-02"), "MISSING"),
     (command_line("excuse", "2027-02-28 closed"), "expects no delivery"),
@@ -1486,5 +1487,44 @@ test "touching an accepted file doesn't hand its delivery to a smaller one besid
     remove_file("in/orders_20270302.csv")
     wait(2m)
     expect notices()[3..] == ["#4 03-02 accepted -> TOO SMALL"]
+  })
+}
+
+// Monday's file has 10,000 bytes, and the rest of the week's are too small. It ends on Friday at
+// 11:00.
+fn live_through_a_shrunken_week() {
+  for (day, clock, size) in [
+    (2, "09:00", 1000),
+    (3, "09:00", 1000),
+    (4, "10:30", 1000),
+    (5, "09:00", 400),
+  ] {
+    wait_for(day, clock)
+    deliver(day, Size(size))
+  }
+
+  wait_for(5, "11:00")
+}
+
+fn expect_a_new_usual_size() {
+  expect board_has("4 TOO SMALL")
+  expect give("accept --usual", "2027-03-02 'old columns dropped'") == [
+    "03-02 TOO SMALL -> accepted: orders_20270302.csv, 1,000 bytes, now the usual size: "
+      + "old columns dropped",
+    "03-03 TOO SMALL -> on time: orders_20270303.csv, 1,000 bytes, came Wed 3 Mar 09:00:00",
+    "03-04 TOO SMALL -> LATE: orders_20270304.csv, 1,000 bytes, came Thu 4 Mar 10:30:00, "
+      + "expected by Thu 4 Mar 10:00:00",
+  ]
+
+  expect board_has("2027-03-05  TOO SMALL")
+  expect give("undo", "2027-03-02")
+    == ["03-02 accepted -> TOO SMALL: orders_20270302.csv, 1,000 bytes, expected at least 5,000"]
+}
+
+test "--usual lets later files through, and they stay good after an undo" with scenarios {
+  with_monday(size: 10_000, scene: () => {
+    live_through_a_shrunken_week()
+    _ = check()
+    expect_a_new_usual_size()
   })
 }

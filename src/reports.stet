@@ -80,9 +80,9 @@ fn details(entry: Entry, local_zone: Zone) -> Text {
   match entry.sign_off {
     none => verdict_details(entry, local_zone)
     some(:excused(reason)) => reason
-    some(:accepted(reason)) => {
+    some(:accepted(reason, is_usual)) => {
       file = entry.verdict.file() else panic("only a small file is accepted")
-      "{describe(file)}: {reason}"
+      "{describe(file)}{if is_usual { ", now the usual size" } else { "" }}: {reason}"
     }
   }
 }

@@ -2,15 +2,16 @@
 // judging as if it weren't there.
 import ./verdicts { Evidence, State, Verdict }
 
-// An acceptance is for the file, and the size, that the verdict has.
-pub type SignOff = excused(reason: Text) | accepted(reason: Text)
+// An acceptance is for the file, and the size, that the verdict has. With `is_usual`, later
+// dates take their usual size from that file on.
+pub type SignOff = excused(reason: Text) | accepted(reason: Text, is_usual: Bool)
 
-pub type Action = excuse(reason: Text) | accept(reason: Text) | undo
+pub type Action = excuse(reason: Text) | accept(reason: Text, is_usual: Bool) | undo
 
 pub fn SignOff.state(self) -> State {
   match self {
     :excused(_) => :excused
-    :accepted(_) => :accepted
+    :accepted(_, _) => :accepted
   }
 }
 
@@ -18,14 +19,14 @@ pub fn SignOff.state(self) -> State {
 pub fn SignOff.outlasts(self, was: Verdict, verdict: Verdict) -> Bool {
   match self {
     :excused(_) => not verdict.is_satisfied()
-    :accepted(_) => verdict == was
+    :accepted(_, _) => verdict == was
   }
 }
 
 // A file that's touched is unfinished for a while, and the next largest takes its place meanwhile.
 // Returns whether that's all that has happened to an accepted file.
 pub fn SignOff.awaits_its_file(self, was: Verdict, verdict: Verdict, evidence: Evidence) -> Bool {
-  self is :accepted(_)
+  self is :accepted(_, _)
     and verdict.state() == :too_small
     and was.file() is some(accepted)
     and verdict.file() is some(rival)
@@ -42,7 +43,7 @@ pub fn SignOff.awaits_its_file(self, was: Verdict, verdict: Verdict, evidence: E
 pub fn Action.verb(self) -> Str {
   match self {
     :excuse(_) => "excuse"
-    :accept(_) => "accept"
+    :accept(_, _) => "accept"
     :undo => "undo"
   }
 }
@@ -50,7 +51,7 @@ pub fn Action.verb(self) -> Str {
 pub fn Action.applies_to(self, state: State) -> Bool {
   match self {
     :excuse(_) => state is :waiting | :missing | :unchecked | :too_small
-    :accept(_) => state is :too_small
+    :accept(_, _) => state is :too_small
     :undo => state is :excused | :accepted
   }
 }
@@ -59,7 +60,7 @@ pub fn Action.applies_to(self, state: State) -> Bool {
 pub fn Action.sign_off(self) -> SignOff? {
   match self {
     :excuse(reason) => :excused(reason)
-    :accept(reason) => :accepted(reason)
+    :accept(reason, is_usual) => :accepted(reason, is_usual)
     :undo => none
   }
 }
