@@ -1,9 +1,11 @@
-// Wakes the watcher when the system (inotify) reports a file that may be a delivery. It's only a
-// hint: events get lost, and other machines' writes give none. Verdicts come from direct checks.
+// Wakes the watcher when the system (inotify) reports a command, or a file that may be a delivery.
+// It's only a hint: events get lost, and other machines' writes give none. Verdicts come from
+// direct checks.
 import system
 import tasks
 import unix
 import ./calendar { Feed }
+import ./inbox
 
 // A large upload gives a stream of events, which are cheaper to read in batches.
 const batch_pause = 50ms
@@ -43,13 +45,14 @@ pub fn Hints.open() -> Hints {
 
 // Watches the folders that the paths lead to now, since one may have been made, replaced or
 // mounted. One that can't be watched is still polled.
-pub fn Hints.follow(edit self, feeds: [Feed]) {
+pub fn Hints.follow(edit self, feeds: [Feed], state: Path) {
   watcher = @watcher else return
   var ids = Map<Text, Int>()
   for feed in feeds {
     if Watch.add(watcher, feed.folder) is :ok(id) { ids[feed.folder.display()] = id }
   }
 
+  if Watch.add(watcher, state) is :ok(id) { ids[state.display()] = id }
   for id in Set.of(@ids.values()).difference(Set.of(ids.values())) {
     _ = Watch.remove(watcher, id)  // This fails if the folder was removed, and its watch with it.
     @news.swap_remove(id)
@@ -114,7 +117,7 @@ fn Hints.note(edit self, change: unix.Change, feeds: [Feed]) -> Bool {
     }
     :moved_here => {
       if is_wanted { by_name[name] = News { activity: :moved_here } }
-      is_wanted
+      is_wanted or inbox.is_request(name)
     }
     :created => {
       if is_wanted { by_name[name] = News { activity: :created } }

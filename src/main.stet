@@ -9,10 +9,11 @@ import sockets
 import system
 import ./calendar { Calendar, CalendarFile }
 import ./commands { Command }
+import ./inbox
 import ./judging
 import ./ledger { Ledger }
 import ./requests { Reply, Request }
-import ./store { DamagedLedger, InUse }
+import ./store { DamagedLedger, InUse, Store }
 import ./watcher { Watcher }
 
 // What's proved of a feed's check holds for the whole program, since nothing else gives a verdict
@@ -76,8 +77,16 @@ fn sign_off(request: Request, folder: Path) -> u8 {
     return complain(3, "there's no ledger in {folder.display()}")
   }
 
-  var watcher = Watcher.open(load_calendar(), folder)
-  report(watcher.carry_out(request))
+  reply = match inbox.await_turn(folder, request) {
+    :over(answer) => answer
+    :own(opened) => {
+      // The calendar is only read here, since a running watcher goes by the one that it has.
+      var watcher = Watcher.open(load_calendar(), opened)
+      watcher.carry_out(request)
+    }
+  }
+
+  report(reply)
 }
 
 fn report(reply: Reply) -> u8 {
@@ -101,7 +110,7 @@ fn complain(code: u8, message: Str) -> u8 {
 fn run(options: Options) -> u8 {
   folder = options.state_path()
   if options.command is some(command) { return sign_off(command.request(), folder) }
-  var watcher = Watcher.open(load_calendar(), folder)
+  var watcher = Watcher.open(load_calendar(), Store.open(folder))
   if options.once { return check_once(edit watcher) }
   (_, received) =
     sockets.until_signal([:int, :term, :hup], stop_grace, () => watcher.watch(options.poll))

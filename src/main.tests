@@ -1523,8 +1523,93 @@ fn expect_a_new_usual_size() {
 
 test "--usual lets later files through, and they stay good after an undo" with scenarios {
   with_monday(size: 10_000, scene: () => {
+    is_watched = each(false, true)
+    if is_watched { _ = watch() }
     live_through_a_shrunken_week()
-    _ = check()
+    if not is_watched { _ = check() }
     expect_a_new_usual_size()
+  })
+}
+
+fn state_files() -> List<Text> { main_host().run_function(() => io.list_names("state")) }
+
+const usual_files: List<Text> = ["board.txt", "ledger", "lock", "notices.log"]
+
+// Runs the scene on Tuesday at 11:00, with a running watcher that has found Tuesday missing.
+fn with_watched_tuesday(scene: fn(HostProcess)) {
+  with_monday(() => {
+    watcher = watch("1h")
+    wait_for(2, "11:00")
+    scene(watcher)
+  })
+}
+
+test "a running watcher acts on a command at once, and no crash after it undoes that"
+    with scenarios {
+  with_watched_tuesday(watcher => {
+    expect run_command(excuse_tuesday) == CommandResult { stdout: tuesday_excused }
+    expect Clock.now() < at(2, "11:00:01")
+    expect watcher.stdout().ends_with(tuesday_excused) and board_has("Nothing needs attention")
+    if each(true, false) { watcher.signal(:kill) } else { power_loss() }
+    _ = watch("1h")
+    expect board_has("excused  supplier was closed\n") and state_files() == usual_files
+    wait_for(2, "15:00")
+    deliver(2, 1000)
+    wait(6s)
+    expect notices()[2..] == ["#3 03-02 MISSING -> excused", "#4 03-02 excused -> LATE"]
+  })
+}
+
+test "a running watcher refuses the same commands" with scenarios {
+  with_watched_tuesday(watcher => {
+    expect_refusals()
+    expect state_files() == usual_files and watcher.stderr() == ""
+  })
+}
+
+test "a running watcher goes by the calendar that it has" with scenarios {
+  with_watched_tuesday(_ => {
+    write_file("calendar.json", each("half an edit", calendar_with(`"skip": ["2027-03-02"]`)))
+    expect run_command(excuse_tuesday) == CommandResult { stdout: tuesday_excused }
+  })
+}
+
+test "an excuse that's given in advance outlasts the deadline and a small file" with scenarios {
+  (size, undone): (Size?, Text?) = each(
+    (none, "MISSING: expected by Tue 2 Mar 10:00:00"),
+    (10, "TOO SMALL: orders_20270302.csv, 10 bytes, expected at least 500"),
+    (1000, none),
+  )
+
+  with_monday(() => {
+    _ = watch()
+    wait_for(2, "09:00")
+    expect give("excuse", "2027-03-02 closed") == ["03-02 waiting -> excused: closed"]
+    wait_for(2, "09:30")
+    if size is some(delivered) { deliver(2, delivered) }
+    wait_for(2, "11:00")
+    if undone is some(found) {
+      expect notices().size == 2
+      expect give("undo", "2027-03-02") == ["03-02 excused -> {found}"]
+    } else {
+      expect notices()[2..] == ["#3 03-02 excused -> on time"]
+    }
+  })
+}
+
+test "a range passes over what it doesn't apply to, and moves no deadline" with scenarios {
+  with_calendar(calendar_with(`"due_on": "next_working_day"`).replace(`"2027-03-04"`, ""), () => {
+    _ = watch()
+    wait_for(3, "12:00")
+    deliver(3)
+    wait_for(5, "11:00")
+    expect give("excuse", "2027-03-02..2027-03-04 outage")
+      == ["03-02 MISSING -> excused: outage", "03-04 MISSING -> excused: outage"]
+    expect board_has("2027-03-01  MISSING  expected by Tue 2 Mar 10:00:00")
+    expect run_command(command_line("excuse", "2027-03-02..2027-03-04 outage")).exit_code == 2
+    expect give("undo", "2027-02-27..2027-03-07") == [
+      "03-02 excused -> MISSING: expected by Wed 3 Mar 10:00:00",
+      "03-04 excused -> MISSING: expected by Fri 5 Mar 10:00:00",
+    ]
   })
 }

@@ -1,4 +1,5 @@
 // An operator's command, and the deliveries that it takes.
+import bytes { Bytes }
 import time { Date }
 import ./calendar { Calendar, Feed }
 import ./judging
@@ -7,12 +8,12 @@ import ./sign_offs { Action }
 import ./verdicts { Delivery }
 
 // Both ends are included.
-pub data Request { action: Action, feed: Text, first: Date, last: Date }
+pub data Request is Bytes { action: Action, feed: Text, first: Date, last: Date }
 
 pub data Refused { why: Text }
 
 // `notices` has the lines that went into the log on the request's account.
-pub data Reply { ending: Ending, notices: List<Text> = [] }
+pub data Reply is Bytes { ending: Ending, notices: List<Text> = [] }
 
 pub type Ending =
   | done

@@ -12,7 +12,7 @@ const header_size = mark.size + 4
 
 // `saved` is the ledger that's known to be safely on disk. Only its revision is really kept.
 pub type Store {
-  folder: Path,
+  pub readonly folder: Path,
   lock: io.Lock,
   saved_revision: Int? = none,
   pub readonly saved: ProofOnly<Ledger?> = proof_only(none),
@@ -37,7 +37,14 @@ pub fn Store.open(folder: Path) -> Store {
   claim if succeeds { result.saved is none }
 
   io.make_folders(folder)
-  lock = io.lock("{folder}/lock", 0s) catch io.Error { reason: :busy, .. } { fail InUse {} }
+  Store.try_open(folder) else fail InUse {}
+}
+
+// Returns none if the store is in use.
+pub fn Store.try_open(folder: Path) -> Store? {
+  claim if succeeds and result is some(opened) { opened.saved is none }
+
+  lock = io.lock("{folder}/lock", 0s) catch io.Error { reason: :busy, .. } { return none }
   Store { folder, lock }
 }
 

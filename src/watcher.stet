@@ -6,6 +6,7 @@ import time { Date }
 import ./calendar { Calendar, Feed }
 import ./folders { Listing, Scanner }
 import ./hints { Hints }
+import ./inbox
 import ./judging { Check }
 import ./ledger { Ledger }
 import ./reports { Board, FolderProblem }
@@ -30,8 +31,9 @@ pub type Watcher {
 
 pub data Round { board: Board, next_change: Moment? }
 
-pub fn Watcher.open(take calendar: Calendar, folder: Path) -> Watcher {
-  store = Store.open(folder)
+pub fn Watcher.open(take calendar: Calendar, take store: Store) -> Watcher {
+  proved require store.saved is none
+
   book = store.load()
   Watcher { calendar, store, book, hints: Hints.open() }
 }
@@ -40,19 +42,49 @@ pub fn Watcher.open(take calendar: Calendar, folder: Path) -> Watcher {
 pub fn Watcher.watch(edit self, poll: Duration) {
   while not tasks.is_canceled() {
     // The watches begin before the listings, so that no file can come unseen between the two.
-    @hints.follow(@calendar.feeds)
+    @hints.follow(@calendar.feeds, @store.folder)
 
     // A listing that was cut short by a signal would look like a folder that can't be read.
-    next_change = tasks.uncanceled(forever, () => @run_round().next_change) catch e {
+    next_change = tasks.uncanceled(forever, () => @take_turn())
+    pause = if next_change is some(moment) { min(poll, moment - Clock.now()) } else { poll }
+    @hints.wait(@calendar.feeds, pause)
+  }
+}
+
+// Runs one round, which is a command's if one is waiting, and returns when the next is due. A round
+// goes by the events that were read just before it, so a second command has to wait for the next.
+fn Watcher.take_turn(edit self) -> Moment? {
+  ending = @serve_command()
+  var next_change: Moment? = none
+  if ending is not some(:done | :unfinished(_)) {
+    next_change = @run_round().next_change catch e {
       // A full disk may be just what's stopping the exports, so this is no time to give up.
       Log.line("can't save, and will try again: {e}")
       none
     }
 
-    for notice in replace(edit @unprinted, []) { Console.print(notice) }
-    pause = if next_change is some(moment) { min(poll, moment - Clock.now()) } else { poll }
-    @hints.wait(@calendar.feeds, pause)
+    @print_notices()
   }
+
+  if ending is none { next_change } else { Clock.now() }
+}
+
+// Returns none if no command was waiting.
+fn Watcher.serve_command(edit self) -> Ending? {
+  taken = try (inbox.take_next(@store.folder) catch e {
+    Log.line("can't look for commands: {e}")
+    none
+  })
+
+  reply = @carry_out(taken.request)
+  @print_notices()
+  taken.answer(reply) catch e { Log.line("can't answer a command: {e}") }
+  reply.ending
+}
+
+fn Watcher.print_notices(edit self) {
+  for notice in replace(edit @unprinted, []) { Console.print(notice) }
+  _ = Stdout.flush()  // Whoever gave a command may stop the watcher as soon as it has answered.
 }
 
 // Makes an operator's change, and then runs a round.
