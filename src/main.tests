@@ -1613,3 +1613,132 @@ test "a range passes over what it doesn't apply to, and moves no deadline" with 
     ]
   })
 }
+
+test "commands that are started together all succeed, whatever else is running" with scenarios {
+  set_time_limit(120s)
+  with_monday(() => {
+    beside = each("nothing", "watcher", "--once")
+    if beside == "watcher" { _ = watch("1h") }
+    wait_for(4, "11:00")
+    if beside != "watcher" { _ = check() }
+    sim.set_max_delay(200ms)
+    outcomes = simulate(only: [], () => tasks.map_index(4, number => if number < 3 {
+      run_command(command_line("excuse", "2027-03-0{number + 2} closed"))
+    } else if beside == "--once" {
+      check()
+    } else {
+      CommandResult {}
+    }))
+
+    for number, outcome in outcomes[..3] {
+      expect outcome.exit_code == 0
+        and outcome.stdout.lines() is [line]
+        and line.ends_with("2027-03-0{number + 2} MISSING -> excused: closed")
+    }
+
+    expect notices().size == 7 and board_has("Nothing needs attention")
+    expect state_files() == usual_files
+  })
+}
+
+test "of two commands for one delivery, just one succeeds" with scenarios {
+  with_watched_tuesday(_ => {
+    sim.set_max_delay(200ms)
+    outcomes = simulate(only: [], () => tasks.map_index(2, _ => run_command(excuse_tuesday)))
+    expect outcomes.map(outcome => outcome.exit_code).sorted() == [0, 2]
+    expect notices()[2..] == ["#3 03-02 MISSING -> excused"]
+  })
+}
+
+test "a command that gets no turn in 10 seconds is withdrawn" with scenarios {
+  with_watched_tuesday(watcher => {
+    watcher.signal(:stop)
+    outcome = run_command(excuse_tuesday)
+    expect outcome.exit_code == 3 and outcome.stderr.contains("won't happen")
+    expect at(2, "11:00:10") < Clock.now() < at(2, "11:00:11")
+    watcher.signal(:cont)
+    wait(2h)
+    expect notices().size == 2 and state_files() == usual_files
+  })
+}
+
+test "a command that's killed while it waits never happens" with scenarios {
+  with_watched_tuesday(watcher => {
+    watcher.signal(:stop)
+    command = start_command(excuse_tuesday)
+    wait(1s)
+    command.signal(:kill)
+    watcher.signal(:cont)
+    wait(1s)
+    expect notices().size == 2 and state_files() == usual_files
+  })
+}
+
+test "a command that the watcher is slow to finish says that it may still happen" with scenarios {
+  with_watched_tuesday(_ => {
+    set_disk_fault(:stalled("in"))
+    outcome = run_command(excuse_tuesday)
+    expect outcome.exit_code == 3 and outcome.stderr.contains("may still happen")
+    set_disk_fault(:ok)
+    wait(1s)
+    expect notices()[2..] == ["#3 03-02 MISSING -> excused"] and state_files() == usual_files
+  })
+}
+
+test "a waiting command does the work itself if the watcher dies" with scenarios {
+  with_watched_tuesday(watcher => {
+    watcher.signal(:stop)
+    command = start_command(excuse_tuesday)
+    wait(500ms)
+    watcher.signal(:kill)
+    expect command.wait_for_exit(1s) == 0 and command.stdout() == tuesday_excused
+    expect state_files() == usual_files
+  })
+}
+
+test "a change that the watcher can't save isn't saved later either" with scenarios {
+  with_watched_tuesday(watcher => {
+    main_host().run_function(() => file_details.chmod("state/ledger", 0o444))
+    outcome = run_command(excuse_tuesday)
+    expect outcome.exit_code == 3 and outcome.stderr.contains("nothing was changed")
+    main_host().run_function(() => file_details.chmod("state/ledger", 0o644))
+    wait(2h)
+    expect notices().size == 2 and board_has("1 MISSING") and watcher.exit_code() is none
+  })
+}
+
+test "a command that can't update the board fails, and says that its change is saved"
+    with scenarios {
+  with_watched_tuesday(watcher => {
+    if each(false, true) { watcher.signal(:kill) }
+    remove_file("state/board.txt")
+    write_file("state/board.txt/obstacle", "")
+    outcome = run_command(excuse_tuesday)
+    expect outcome.exit_code == 3 and outcome.stderr.contains("the change is saved")
+    expect outcome.stdout == tuesday_excused
+  })
+}
+
+test "whatever fails, a command takes all or none, and what it says of that is true"
+    with scenarios {
+  set_time_limit(120s)
+  with_monday(() => {
+    wait_for(3, "11:00")
+    _ = check()
+    if each(false, true) { _ = watch("1h") }
+
+    // A jump of the date looks just like time passing, and rightly changes the verdicts.
+    outcome = simulate(except: [:clock_jump], () => {
+      run_command(command_line("excuse", "2027-03-02..2027-03-03 outage"))
+    })
+
+    wait(1s)
+    power_loss()
+    code = check().exit_code
+    excused = notices().filter(line => line.ends_with("-> excused"))
+    expect (code, excused) == (1, [])
+      or (code, excused) == (0, ["#4 03-02 MISSING -> excused", "#5 03-03 MISSING -> excused"])
+    if outcome.exit_code == 0 or outcome.stderr.contains("the change is saved") { expect code == 0 }
+    if outcome.stderr.contains("nothing was changed") { expect code == 1 }
+  })
+}
