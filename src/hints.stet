@@ -61,6 +61,8 @@ pub fn Hints.follow(edit self, feeds: [Feed], state: Path) {
   @ids = ids
 }
 
+pub fn Hints.is_following(self, folder: Path) -> Bool { @ids.has(folder.display()) }
+
 pub fn Hints.news_in(self, folder: Path) -> read Map<Text, News> {
   id = @ids.get(folder.display()) else return no_news
   @news.get(id) else no_news

@@ -14,6 +14,8 @@ import ./store { Store }
 const patience = 10s
 const retry_pause = 20ms
 
+const poll_pause = 500ms
+
 // With its leading dot, a name matches no wildcard, even if a feed shares the folder.
 table Stage | prefix: Str {
   draft     | ".draft-"
@@ -100,6 +102,15 @@ fn Slot.claim_request(self) -> Bool {
 fn Slot.discard(self) {
   for stage in Stage.all {
     io.remove(@path(stage), durable: false) catch _ {}
+  }
+}
+
+// Returns once a command is waiting, or the task is canceled. It's for a watcher that gets no
+// events.
+pub fn poll(folder: Path) {
+  while tasks.sleep(poll_pause) == :woke {
+    names = io.list_names(folder) catch _ { continue }  // The next round reports that.
+    if slots(folder, names, :waiting).any(slot => slot.is_held(:waiting) == true) { return }
   }
 }
 

@@ -1742,3 +1742,13 @@ test "whatever fails, a command takes all or none, and what it says of that is t
     if outcome.stderr.contains("nothing was changed") { expect code == 1 }
   })
 }
+
+test "a watcher that gets no events still acts on a command at once" with scenarios {
+  with_monday(() => {
+    main_host().edit_disk(disk => disk.max_watches = each(0, 1))
+    _ = watch()
+    wait_for(2, "11:00")
+    expect give("excuse", "2027-03-02 closed") == ["03-02 MISSING -> excused: closed"]
+    expect Clock.now() < at(2, "11:00:01")
+  })
+}

@@ -47,7 +47,11 @@ pub fn Watcher.watch(edit self, poll: Duration) {
     // A listing that was cut short by a signal would look like a folder that can't be read.
     next_change = tasks.uncanceled(forever, () => @take_turn())
     pause = if next_change is some(moment) { min(poll, moment - Clock.now()) } else { poll }
-    @hints.wait(@calendar.feeds, pause)
+    if @hints.is_following(@store.folder) {
+      @hints.wait(@calendar.feeds, pause)
+    } else {
+      _ = tasks.race(() => @hints.wait(@calendar.feeds, pause), () => inbox.poll(@store.folder))
+    }
   }
 }
 

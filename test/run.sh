@@ -87,3 +87,40 @@ await notices.log "$(day 1) MISSING -> LATE"
 stop TERM 143
 [ "$(grep -c 'LATE' state/notices.log)" = 4 ]
 [ "$(cut -d ' ' -f 2 state/notices.log)" = "$(seq -f '#%g' "$(wc -l < state/notices.log)")" ]
+
+sign() {
+  verb=$1
+  shift
+  timeout 12 "$PROGRAM" "$verb" calendar.json state orders "$@"
+}
+
+# A command works with no watcher, and wakes one that's running. A kill just after it loses nothing.
+sign accept "$(day 2)" 'half day' | grep -q "$(day 2) TOO SMALL -> accepted: .*4 bytes: half day"
+rm state/board.txt
+start
+await board.txt 'half day'
+sign excuse "$(day 4)" 'supplier was closed' > said
+stop KILL 137
+grep -q "$(day 4) MISSING -> excused: supplier was closed" said
+[ "$(tail -n 1 printed)" = "$(cat said)" ]
+rm state/board.txt
+start
+await board.txt "$(day 4)  excused"
+[ "$(grep -c 'supplier was closed' state/notices.log)" = 1 ]
+
+# A suspended watcher never sees a command that has given up.
+kill -STOP "$watcher"
+code=0
+sign undo "$(day 4)" 2> said || code=$?
+kill -CONT "$watcher"
+[ "$code" = 3 ]
+grep -q "won't happen" said
+
+# Commands may come together.
+sign undo "$(day 4)" > first &
+sign undo "$(day 2)" > second
+wait $!
+grep -q "$(day 4) excused -> MISSING" first
+grep -q "$(day 2) accepted -> TOO SMALL" second
+stop TERM 143
+[ "$(ls -A state | tr '\n' ' ')" = 'board.txt ledger lock notices.log ' ]
