@@ -39,10 +39,12 @@ pub type Turn = own(Store) | over(Reply)
 
 // Waits until a watcher has answered the request, or the store is free.
 pub fn await_turn(folder: Path, request: Request) -> Turn {
-  if Store.try_open(folder) is some(free) { return :own(free) }
+  // Someone who may not take the lock may still be able to reach a watcher.
+  at_once = Store.try_open(folder) catch io.Error { reason: :denied, .. } { none }
+  if take at_once is some(opened) { return :own(opened) }
   give_up = Clock.monotonic() + patience
   slot = Slot { folder, id: codec.hex(Random.bytes(16)) }
-  _held = slot.post(request)
+  _held = slot.post(:waiting, bytes.encode(request))
   var free: Store? = none
   while free is none and slot.reply() is none and Clock.monotonic() < give_up {
     if tasks.sleep(retry_pause) != :woke { break }
@@ -56,13 +58,16 @@ pub fn await_turn(folder: Path, request: Request) -> Turn {
   turn
 }
 
-// Returns the request's file, which holds its lock.
-fn Slot.post(self, request: Request) -> io.File {
+// Returns the new file, which is whole and locked from when it has its name.
+fn Slot.post(self, stage: Stage, contents: [u8]) -> io.File {
   file = io.create_new(@path(:draft), none)
+
+  // Its reader may be another user. Some disks have no modes to set.
+  file_details.set_metadata(file, mode: 0o644) catch _ {}
   {
     file.lock(0s)
-    file.add(bytes.encode(request))
-    io.rename(@path(:draft), @path(:waiting), durable: false)
+    file.add(contents)
+    io.rename(@path(:draft), @path(stage), durable: false)
   } catch e {
     @discard()
     fail e
@@ -159,6 +164,4 @@ fn Slot.request(self) -> Request? {
   bytes.try_decode<Request>(io.read(@path(:waiting)) catch _ { return none })
 }
 
-pub fn Taken.answer(self, reply: Reply) {
-  io.save(@slot.path(:answered), bytes.encode(reply), durable: false)
-}
+pub fn Taken.answer(self, reply: Reply) { _ = @slot.post(:answered, bytes.encode(reply)) }

@@ -12,6 +12,7 @@ import server/scenarios {
   read_file, read_file_bytes, remove_file, run_command, wait, write_file,
 }
 import ./helpers { at }
+import ./inbox
 import ./store
 
 // A calendar with one feed, whose optional fields are added to the required ones.
@@ -1750,5 +1751,18 @@ test "a watcher that gets no events still acts on a command at once" with scenar
     wait_for(2, "11:00")
     expect give("excuse", "2027-03-02 closed") == ["03-02 MISSING -> excused: closed"]
     expect Clock.now() < at(2, "11:00:01")
+  })
+}
+
+test "a request can be read by another user's watcher, whatever the umask" with scenarios {
+  with_watched_tuesday(watcher => {
+    watcher.signal(:stop)
+    main_host().edit_disk(disk => disk.default_umask = each(0o077, 0))
+    _ = start_command(excuse_tuesday)
+    wait(1s)
+    name = state_files().first_where(inbox.is_request) else panic("no request")
+    main_host().run_function(() => {
+      expect file_details.metadata("state/{name}", follow: false)?.mode == 0o644
+    })
   })
 }

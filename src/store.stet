@@ -1,7 +1,9 @@
 // The watcher's own folder, which has the ledger, the notices and the board.
 import bytes
 import crc
+import file_details
 import io
+import unix
 import zone { Zone }
 import ./ledger { Ledger }
 import ./reports
@@ -45,7 +47,33 @@ pub fn Store.try_open(folder: Path) -> Store? {
   claim if succeeds and result is some(opened) { opened.saved is none }
 
   lock = io.lock("{folder}/lock", 0s) catch io.Error { reason: :busy, .. } { return none }
+  share_lock(folder, lock) catch _ {}  // Others can then only give commands while a watcher runs.
   Store { folder, lock }
+}
+
+// A new lock is its maker's alone. This opens it to whoever may write to the folder, and to nobody
+// else, since reading it is enough to hold it.
+fn share_lock(folder: Path, lock: io.Lock) {
+  opened = io.Folder.open_to_read(folder)
+  (outer, inner) = (file_details.metadata_of(opened), file_details.metadata_of(lock.file))
+  writers = outer.mode & 0o022
+  if inner.links > 1 or (writers == 0 and outer.user == inner.user) { return }
+  _ = file_details.copy_permissions(opened, lock.file, 0o600 | writers | (writers << 1))
+}
+
+// The last to write one of the folder's files may have been another user. If that keeps this one
+// out, the file is replaced by a copy, which only takes the right to write to the folder.
+fn with_write_access(folder: Path, path: Path, write: fn() fails io.Error) {
+  write() catch e {
+    if e.reason != :denied { fail e }
+    owner = file_details.metadata(path, follow: false)?.user else fail e
+    if owner == Process.user() { fail e }
+    spare: Path = "{folder}/.copy"
+    io.remove(spare, durable: false)
+    io.stage(path, io.read(path), at: spare)
+    io.rename(spare, path)
+    write()
+  }
 }
 
 pub fn Store.load(self) -> Ledger {
@@ -80,14 +108,18 @@ pub fn Store.commit(edit self, edit book: Ledger, local_zone: Zone, edit written
   @save(book)
   if book.outbox.is_empty() { return }
   lines = book.outbox.map(notice => reports.notice_line(notice, local_zone))
-  write_notices("{@folder}/notices.log", lines)
+  log: Path = "{@folder}/notices.log"
+  with_write_access(@folder, log, () => write_notices(log, lines))
   written.append(lines)
   book.clear_outbox()
   @save(book)
 }
 
 // The board is made again by every check, so it needn't outlast a power cut.
-pub fn Store.show(self, board: Str) { io.save("{@folder}/board.txt", board, durable: false) }
+pub fn Store.show(self, board: Str) {
+  path: Path = "{@folder}/board.txt"
+  with_write_access(@folder, path, () => io.save(path, board, durable: false))
+}
 
 pub fn Store.save(edit self, book: Ledger) {
   proved require @can_track(book)
@@ -103,7 +135,9 @@ pub fn Store.save(edit self, book: Ledger) {
   // A save that fails may still have replaced the file.
   (@saved_revision, @saved) = (none, proof_only(none))
   body = bytes.encode(book)
-  io.save("{@folder}/ledger", concat([mark, crc.crc32(0, body).be_bytes(), body]))
+  framed = concat([mark, crc.crc32(0, body).be_bytes(), body])
+  path: Path = "{@folder}/ledger"
+  with_write_access(@folder, path, () => io.save(path, framed))
   (@saved_revision, @saved) = (book.revision, proof_only(book))
 }
 
