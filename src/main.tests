@@ -1181,6 +1181,14 @@ type Step =
   | remove(Day)
   | sleep
   | cut_or_restore_power
+  | command(Order, Day)
+
+table Order    | words: Str {
+  excuse       | "excuse"
+  accept       | "accept"
+  accept_usual | "accept --usual"
+  undo         | "undo"
+}
 
 type Steps = List<Step> where it.size <= 24
 
@@ -1204,6 +1212,44 @@ data Model {
   good_sizes: Map<Int, Size> = Map(),
   states: List<Text> = ["", "waiting", "waiting", "waiting"],  // by day
   changes: List<Text> = [],
+  small_sizes: Map<Int, Size> = Map(),  // each day's latest small file
+  orders: Map<Int, Order> = Map(),      // the sign-offs that stand
+}
+
+// `states` has what each day would be with no sign-off.
+fn Model.shown(self, day: Int) -> Text {
+  order = @orders.get(day) else return @states[day]
+  if order == :excuse { "excused" } else { "accepted" }
+}
+
+fn Model.note_change(edit self, day: Int, was: Str) {
+  if @shown(day) != was { @changes.push("03-0{day} {was} -> {@shown(day)}") }
+}
+
+// Of one or two earlier sizes, the median is the smaller.
+fn Model.usual_size(self, day: Int) -> Size {
+  var sizes = List<Size>()
+  for earlier in 1..day {
+    if @orders.get(earlier) == :accept_usual { sizes = [@small_sizes[earlier]] }
+    if @good_sizes.get(earlier) is some(size) { sizes.push(size) }
+  }
+
+  sizes.min() else 0
+}
+
+// Returns whether the command is carried out.
+fn Model.obey(edit self, order: Order, day: Int, now: Moment) -> Bool {
+  was = @shown(day)
+  applies = match order {
+    :excuse => was is "waiting" | "MISSING" | "TOO SMALL"
+    :accept | :accept_usual => was == "TOO SMALL"
+    :undo => was is "excused" | "accepted"
+  }
+
+  if not applies or (day == 3 and now < at(2, "00:00")) { return false }
+  if order == :undo { @orders.swap_remove(day) } else { @orders[day] = order }
+  @note_change(day, was)
+  true
 }
 
 // Returns the day's file, unless it's unsure and its wait isn't over.
@@ -1218,23 +1264,25 @@ fn Model.check(edit self, now: Moment) {
     is_too_early = day == 3 and now < at(2, "00:00")
     if is_too_early or @good_sizes.has(day) { continue }
     deadline = at(day, "10:00")
+    was = @shown(day)
     var state = copy @states[day]
     if @finished_file(day, now) is some(file)
         and @day_of_size.get_or_insert(file.size, day) == day {
-      // Of one or two earlier sizes, the median is the smaller.
-      usual = [1, 2].filter_map(other => if other < day { @good_sizes.get(other) } else { none })
-      if file.size * 2 < (usual.min() else 0) {
+      if file.size * 2 < @usual_size(day) {
         state = "TOO SMALL"
+        if was == "accepted" and @small_sizes[day] != file.size { @orders.swap_remove(day) }
+        @small_sizes[day] = file.size
       } else {
         state = if file.came <= deadline { "on time" } else { "LATE" }
         @good_sizes[day] = file.size
+        @orders.swap_remove(day)
       }
     } else if state == "waiting" and now > deadline {
       state = "MISSING"
     }
 
-    if state != @states[day] { @changes.push("03-0{day} {@states[day]} -> {state}") }
     @states[day] = state
+    @note_change(day, was)
   }
 }
 
@@ -1258,13 +1306,11 @@ fn Model.change_folder(edit self, step: Step, number: Size) {
     :remove(day) => if @folder.swap_remove(day) is not none {
       main_host().run_function(() => io.remove(path_for(day)))
     }
-    :sleep | :cut_or_restore_power => {}
+    :sleep | :cut_or_restore_power | :command(_, _) => {}
   }
 }
 
-test "through uploads, renames and power cuts, the notices match a simple model" (steps: Steps)
-    with scenarios {
-  set_time_limit(120s)
+fn expect_to_match_model(steps: [Step]) {
   with_calendar(calendar_with("\"settle_unsure\": \"{model_settle_unsure}\""), () => {
     var model = Model { owns_files: each(true, false), started: Clock.now() }, is_running = true
     main_host().edit_disk(disk => disk.user = 1000)
@@ -1282,6 +1328,16 @@ test "through uploads, renames and power cuts, the notices match a simple model"
         is_running = not is_running
       }
 
+      if step is :command(order, day) {
+        // With no watcher, the command is a run of its own, which has heard of no file.
+        if not is_running { model.started = Clock.now() }
+        is_obeyed = model.obey(order, day, Clock.now())
+        reason = if order == :undo { "" } else { "why" }
+        expect run_command(command_line(order.words, "2027-03-0{day} {reason}")).exit_code
+          == if is_obeyed { 0 } else { 2 }
+        if is_obeyed { model.check(Clock.now()) }
+      }
+
       // The steps stay clear of the deadlines, at a few minutes past 01:00, 09:00 or 17:00.
       // Files are compared with those that settled before them, so the model looks in between.
       pauses: List<Duration> = if step is :sleep { [10s, 50s, 1m, 7h + 58m] } else { [10s, 50s] }
@@ -1297,6 +1353,26 @@ test "through uploads, renames and power cuts, the notices match a simple model"
       }
     }
   })
+}
+
+test "through uploads, renames and power cuts, the notices match a simple model" (steps: Steps)
+    with scenarios {
+  set_time_limit(120s)
+  expect_to_match_model(steps)
+}
+
+// Few drawn runs would get as far as a small file that's accepted.
+test "from an accepted file on, the notices match the model too" (steps: Steps) with scenarios {
+  set_time_limit(120s)
+  start: List<Step> = [
+    :upload(1, :huge),
+    :upload(2, :usual),
+    :sleep,
+    :sleep,
+    :command(each(Order.accept, Order.accept_usual), 2),
+  ]
+
+  expect_to_match_model(start + copy steps.first_items(12))
 }
 
 // The calendar has no holidays. Monday's file comes on time, and a check finds it.
