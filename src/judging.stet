@@ -137,6 +137,20 @@ pub fn judge_feed(edit book: Ledger, feed: Feed, check: Check) {
     }
   }
 
+  prove every delivery: Delivery {
+    if delivery.feed == feed.name and is_expected(old book, feed, today, delivery.date) {
+      book.entries.has(delivery)
+    }
+  }
+
+  prove every delivery: Delivery {
+    if (old book).entries.has(delivery) { book.entries.has(delivery) }
+  }
+
+  prove every delivery: Delivery {
+    if book.was_day_off(delivery) { (old book).was_day_off(delivery) }
+  }
+
   until = feed.schedule.date_at(check.began)
   book.set_entered(feed.name, Span { from: feed.schedule.from, until })
 }

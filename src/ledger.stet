@@ -11,6 +11,15 @@ pub fn Entry.state(self) -> State {
   if @sign_off is some(signed) { signed.state() } else { @verdict.state() }
 }
 
+// A sign-off never hides a good file, and an accepted delivery has a small one.
+fn Entry.is_coherent(self) -> Bool {
+  match @sign_off {
+    none => true
+    some(:excused(_)) => not @verdict.is_satisfied()
+    some(:accepted(_, _)) => @verdict.state() == :too_small
+  }
+}
+
 // Says that a delivery has changed its state. Notices are numbered from 1.
 pub data Notice { number: Int, at: Moment, delivery: Delivery, was: State, entry: Entry }
 
@@ -32,6 +41,8 @@ pub type Ledger {
       file.date == delivery.date and @owners.get(file.id) == delivery
     }
   }
+
+  claim every _, entry in @entries { entry.is_coherent() }
 
   // What's given is never taken back, whatever methods are added.
   claim every method { @builds_on(old self) }
@@ -58,6 +69,16 @@ pub spec fn Ledger.counts_changes_since(self, earlier: Ledger) -> Bool {
 // Whether the delivery has become missing since then, or has a new reason for being so.
 pub spec fn Ledger.declares_missing(self, earlier: Ledger, delivery: Delivery) -> Bool {
   @verdict(delivery) is :missing(_, _) and @verdict(delivery) != earlier.verdict(delivery)
+}
+
+// Whether every verdict and deadline is as it was, and every file has the same delivery.
+pub spec fn Ledger.keeps_findings(self, earlier: Ledger) -> Bool {
+  identical(@entered, earlier.entered)
+    and (every id: FileId { @owners.get(id) == earlier.owners.get(id) })
+    and (every delivery: Delivery { @verdict(delivery) == earlier.verdict(delivery) })
+    and every delivery, entry in earlier.entries {
+      @entries.get(delivery) is some(now) and now.deadline == entry.deadline
+    }
 }
 
 // A change of the delivery's state gives exactly one notice, and nothing else gives any.
@@ -141,6 +162,9 @@ pub fn Ledger.was_day_off(self, delivery: Delivery) -> Bool {
 
 pub fn Ledger.set_entered(edit self, feed: Str, span: Span) {
   claim if (old @entered).get(feed) == span { @revision == old @revision }
+  claim every delivery: Delivery {
+    delivery.feed == feed or @was_day_off(delivery) == (old self).was_day_off(delivery)
+  }
 
   if @entered.get(feed) == span { return }
   @entered[feed] = span
@@ -193,6 +217,26 @@ pub fn Ledger.judge(edit self, feed: Str, case: Case) {
 
   claim @reports_change(old self, judged, case.now)
 
+  // A good file gives the verdict that the rule gives, which knows nothing of sign-offs. So does
+  // anything else, unless the delivery stays accepted.
+  spec unused = Case { ..case, evidence: (old self).mark_used(case.evidence, judged) }
+  spec ruled = verdicts.decide((old self).verdict(judged), unused)
+  claim @verdict(judged) == ruled or (@state(judged) == :accepted and not ruled.is_satisfied())
+
+  // A check signs nothing off. Only a good file ends an excuse, and an acceptance lasts just as
+  // long as the delivery keeps its file at that size.
+  claim @sign_off(judged) is none or @sign_off(judged) == (old self).sign_off(judged)
+  claim if (old self).state(judged) == :excused {
+    (@state(judged) == :excused) != @verdict(judged).is_satisfied()
+  }
+
+  claim if (old self).state(judged) == :accepted {
+    (@state(judged) == :accepted)
+      == (@verdict(judged).state() == :too_small
+        and @verdict(judged).file()?.id == (old self).verdict(judged).file()?.id
+        and @verdict(judged).file()?.size == (old self).verdict(judged).file()?.size)
+  }
+
   // A check that finds nothing new doesn't call for a save, which rewrites the whole ledger.
   claim if @entries.get(judged) == (old @entries).get(judged) { @revision == old @revision }
 
@@ -211,13 +255,24 @@ pub fn Ledger.judge(edit self, feed: Str, case: Case) {
 // Signs the delivery off, or undoes that. `deadline` is for one that no check has reached.
 pub fn Ledger.sign(edit self, delivery: Delivery, deadline: Moment, action: Action, now: Moment) {
   require action.applies_to(@state(delivery))
-  claim @reports_change(old self, delivery, now)
+  claim @keeps_findings(old self) and @sign_off(delivery) == action.sign_off()
+  claim every other: Delivery {
+    other == delivery or @entries.get(other) == (old @entries).get(other)
+  }
+
+  claim @state(delivery) != (old self).state(delivery) and @reports_change(old self, delivery, now)
 
   entry = @entries.get(delivery) else Entry { deadline, verdict: :waiting }
   @record(delivery, Entry { ..entry, sign_off: action.sign_off() }, now)
 }
 
 fn Ledger.record(edit self, delivery: Delivery, entry: Entry, now: Moment) {
+  proved require entry.is_coherent()
+  proved require not @verdict(delivery).is_satisfied() or entry.verdict == @verdict(delivery)
+  proved require if entry.verdict.file() is some(file) {
+    file.date == delivery.date and (@owners.get(file.id) else delivery) == delivery
+  }
+
   if @entries.get(delivery) == entry { return }
   was = @state(delivery)
   @entries[delivery] = entry

@@ -21,6 +21,7 @@ import ./watcher { Watcher }
 claim never uses Ledger.judge except [judging.judge_feed]
 claim never uses Ledger.set_entered except [judging.judge_feed]
 claim never uses judging.judge_feed except [Watcher.check_feed]
+claim never uses Ledger.sign except [Request.apply]
 
 // Reports which expected files are on time, late, too small or missing.
 // A command's DATES is one date, or FIRST..LAST.

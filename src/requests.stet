@@ -24,15 +24,42 @@ pub type Ending =
 
 // Takes each of the request's deliveries that its action applies to, by what the last check found.
 pub fn Request.apply(self, edit book: Ledger, calendar: Calendar, now: Moment) {
+  claim if fails { identical(book, old book) }
+  claim book.keeps_findings(old book)
+  claim book.builds_on(old book) and book.counts_changes_since(old book)
+  claim every delivery: Delivery {
+    book.entries.get(delivery) == (old book).entries.get(delivery)
+      or (@covers(old book, delivery) and book.sign_off(delivery) == @action.sign_off())
+  }
+
   feed = calendar.feeds.first_where(known => known.name == @feed)
     else fail Refused { why: "the calendar has no feed called {@feed}" }
-  for delivery in @choose(book, feed, now) {
+  chosen = @choose(book, feed, now)
+  for delivery in chosen {
+    invariant book.keeps_findings(old book)
+    invariant book.builds_on(old book) and book.counts_changes_since(old book)
+    invariant every other: Delivery {
+      book.entries.get(other) == (old book).entries.get(other)
+        or (chosen.has(other) and book.sign_off(other) == @action.sign_off())
+    }
+
     book.sign(delivery, feed.schedule.deadline(delivery.date), @action, now)
   }
 }
 
+spec fn Request.covers(self, book: Ledger, delivery: Delivery) -> Bool {
+  delivery.feed == @feed
+    and @first <= delivery.date <= @last
+    and @action.applies_to(book.state(delivery))
+}
+
 // Returns them in order of date.
 fn Request.choose(self, book: Ledger, feed: Feed, now: Moment) -> List<Delivery> {
+  proved require feed.name == @feed
+  claim if succeeds {
+    every delivery in result { @covers(book, delivery) }
+  }
+
   if @first > @last {
     fail Refused { why: "{@first}..{@last} is a backward range" }
   }

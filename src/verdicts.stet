@@ -121,6 +121,11 @@ pub fn decide(was: Verdict, case: Case) -> Verdict {
 
   claim if result is :too_small_after_missing(_, _, since) { was.missing_since() == since }
 
+  // A small file that's found again at the same size changes nothing.
+  claim if was.state() == :too_small and result.state() == :too_small {
+    result == was or result.file()?.id != was.file()?.id or result.file()?.size != was.file()?.size
+  }
+
   // It's only declared missing by a listing that rules out every file, and then it always is,
   // unless it has had a file.
   claim if result != was and result is :missing(_, _) { shows_missing(case) }

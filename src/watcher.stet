@@ -93,6 +93,20 @@ fn Watcher.print_notices(edit self) {
 
 // Makes an operator's change, and then runs a round.
 pub fn Watcher.carry_out(edit self, request: Request) -> Reply {
+  // It's only done once the change is saved, a check has followed, and no notice is still owed.
+  claim if result.ending is :done {
+    Watcher.run_round returned _ and @store.has_saved(@book) and @book.outbox.is_empty()
+  }
+
+  // A command that's refused or can't be saved leaves nothing for a later round to save.
+  claim if result.ending is :refused(_) | :not_saved(_) | :maybe_saved(_) {
+    identical(@book, old @book)
+  }
+
+  claim if result.ending is :refused(_) {
+    Store.save never called and Watcher.run_round never called
+  }
+
   // The change is made to a copy, so that no later round can save one that has failed.
   var signed = copy @book
   request.apply(edit signed, @calendar, Clock.now()) catch e {
@@ -123,7 +137,7 @@ fn Watcher.take_back(edit self, failure: io.Error) -> Ending {
 pub fn Watcher.run_round(edit self) -> Round {
   claim every feed in (old @calendar).feeds { was_checked(feed) }
   claim follows_listings(@book, old @book)
-  claim if succeeds { @store.has_saved(@book) }
+  claim if succeeds { @store.has_saved(@book) and @book.outbox.is_empty() }
 
   began = Clock.now()
   var problems = List<FolderProblem>(), changes = List<Moment>()
