@@ -41,6 +41,7 @@ ledger is the watcher's memory.
 | TOO SMALL | A finished file came, but it's below the minimum. A better one can still replace it |
 | MISSING | The folder was listed after the deadline, and had no finished file for this delivery |
 | UNCHECKED | The deadline has passed, but the folder or the file can't be read |
+| excused, accepted | An operator has signed it off, as below. It needs no attention, and isn't good |
 
 The watcher wakes for inotify's events and for each deadline. It also checks every 30 seconds
 (`--poll`), since other machines' writes to a network folder give no events. Restart it to take up
@@ -50,6 +51,38 @@ that the watcher has stopped, or that a network folder has hung.
 `--once` exits with 1 if anything is missing, too small or can't be checked. Exit code 2 is a mistake
 in the options or the calendar, and 3 means that the state folder is in use, damaged or can't be
 written, or that the board couldn't be printed.
+
+## Signing off a delivery
+    nevercame excuse CALENDAR STATE FEED DATES REASON
+    nevercame accept [--usual] CALENDAR STATE FEED DATES REASON
+    nevercame undo CALENDAR STATE FEED DATES
+
+    nevercame excuse calendar.json state orders 2027-01-06 "supplier was closed"
+
+| Command | Applies to | What it does |
+|-|-|-|
+| excuse | waiting, MISSING, UNCHECKED, TOO SMALL | It's excused, even when its deadline passes or a small file comes |
+| accept | TOO SMALL | It's accepted, until it has another small file or size. The usual size stays as it is |
+| accept --usual | TOO SMALL, on one date | The same, and meanwhile later dates take their usual size only from this file and the good ones after it. `min_bytes` still applies |
+| undo | excused, accepted | It gets the state that it would have had. Others that have become good stay so |
+
+A good file still makes the delivery on time or LATE, which ends the sign-off. DATES is one date or
+`FIRST..LAST`, up to the feed's next working day. A command takes all the deliveries there that it
+applies to, by what the last check found. Then it checks the folders, and prints the notices of both
+steps. Put `--` before a reason that starts with a dash.
+
+It exits with 0 once all that is saved and on the board, and with 2 if it's refused, which changes
+nothing. It exits with 3 if STATE has no ledger or can't be written, or if it gets no turn in 10
+seconds. The message then says whether the change was made, or may still be.
+
+A running watcher does the work at once, by the calendar that it has. With none, the command does it,
+so run it from the watcher's working folder. Either way, run it on the watcher's machine.
+
+Whoever may write to the state folder can give commands, and nobody else. To share it, put the
+operators and the watcher's account in one group, and give the folder that group and mode 2775 or
+2770 before the watcher starts. With no watcher running, an operator also has to be able to read the
+calendar, the feeds' folders and the state folder's files, and becomes the owner of those that they
+replace. So everyone's umask has to let the group read.
 
 ## The calendar
 `zone` is the machine's own unless you give one. A feed needs the first five of these fields.
@@ -71,8 +104,7 @@ written, or that the board couldn't be printed.
 | settle | How long a closed file has to stay unchanged to be finished. Use `0s` if another program takes files away at once | `5s` |
 | settle_unsure | How long an unsure file has to stay unchanged, unless `settle` is longer | `10m` |
 
-To excuse a missing delivery, add its date to `skip`. If an export has rightly become much smaller,
-move `from` forward, and its sizes start afresh. NOTES.md has the finer rules.
+NOTES.md has the finer rules.
 
 ## Unsure files
 Linux only says whether a file is open if it's on a local disk, and the watcher is root or owns it.
@@ -130,6 +162,18 @@ Where Linux won't say, these limits remain:
 - **The minimum size** is `min_percent` of the median of the last seven sizes, rounded up, or
   `min_bytes` if that's more. Gathering the earlier good files' sizes, and passing the minimum on to
   the verdict, are only tested.
+- **A sign-off hides nothing good.** A command changes no verdict and no deadline. A signed-off
+  delivery becomes good by the same rule as any other, given the minimum size, and then it isn't
+  signed off. Nothing else that a check finds ends an excuse. What `--usual` does to the minimum is
+  only tested.
+- **An acceptance is for one file at one size.** A check leaves a delivery accepted exactly when it's
+  still too small with the same file and size. That touching or removing the file keeps it so is only
+  tested.
+- **A command keeps to what it names.** It only changes deliveries of its feed and dates that it
+  applies to. One that's refused or can't be saved leaves nothing for a later check to save. It's only
+  reported as done once a check has succeeded and the ledger is saved with no notice owed. That it
+  takes every such delivery, when it's refused, passing it to a watcher and back, its exit code, and
+  who may give one, are only tested.
 - **Nothing is left unsaved.** When a round succeeds, the ledger that it ends with is the one that
   was last saved. The file's name, its checksum, and reading it back after a restart, are only
   tested.
@@ -139,8 +183,8 @@ Where Linux won't say, these limits remain:
 
 The proofs are about calls that return, and take the system's answers as true. Reading the calendar,
 the board, the wording of notices and the event loop are only tested. One test compares a running
-watcher with a simple model, through uploads, renames and power cuts, with its own files and
-with another user's. test/run.sh tries the built
-program on the real kernel, test/many_folders.sh on more folders than it may have files open, and
-test/large.py on a long history. With ten years of 100 feeds still in one folder (365,000 files), a
-check takes about 3 seconds and 200 MB.
+watcher with a simple model, through uploads, renames, commands and power cuts, with its own files
+and with another user's. test/run.sh tries the built program on the real kernel, test/many_folders.sh
+on more folders than it may have files open, test/other_users.py (as root) in a state folder that's
+another user's, and test/large.py on a long history. With ten years of 100 feeds still in one folder
+(365,000 files), a check takes about 3 seconds and 200 MB.

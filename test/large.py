@@ -40,3 +40,12 @@ for run in ["first", "second"]:
     assert result.stdout.splitlines()[1] == f"{feed_count * len(absent)} MISSING"
     with open("state/notices.log") as log:
         assert len(log.readlines()) == feed_count * day_count
+
+began = time.monotonic()
+result = subprocess.run(
+    [os.environ["PROGRAM"], "excuse", "calendar.json", "state", "feed0", f"0001-01-01..{today}", "outage"],
+    capture_output=True, text=True,
+)
+print(f"excuse: {time.monotonic() - began:.2f} s")
+assert result.returncode == 0, result.stderr
+assert len(result.stdout.splitlines()) == len(absent)
