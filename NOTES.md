@@ -82,3 +82,5 @@ None.
   says so. The change stands, and the next check finishes the job.
 - A command that's killed before a watcher has taken it up never happens.
 - `--once`, or a watcher that's starting, exits with 3 if a command is using the state folder.
+- Every run opens the file lock to whoever may write to the state folder. If it can't write the ledger,
+  the log or the board because that's another user's, it puts a copy of its own in that file's place.

@@ -30,7 +30,8 @@ deliveries in a calendar:
 
 In the folder state, **board.txt** has each feed's last seven deliveries and any older ones that need
 attention. **notices.log** gets a line for each change of state, and is safe to rotate. The file
-ledger is the watcher's memory.
+ledger is the watcher's memory. A build from before sign-offs takes this one's ledger to be damaged, so
+keep a copy if you may go back.
 
     2027-01-06T06:30:00+00:00 #5 orders 2027-01-06 waiting -> MISSING: expected by Wed 6 Jan 06:30:00
 
@@ -162,18 +163,18 @@ Where Linux won't say, these limits remain:
 - **The minimum size** is `min_percent` of the median of the last seven sizes, rounded up, or
   `min_bytes` if that's more. Gathering the earlier good files' sizes, and passing the minimum on to
   the verdict, are only tested.
-- **A sign-off hides nothing good.** A command changes no verdict and no deadline. A signed-off
-  delivery becomes good by the same rule as any other, given the minimum size, and then it isn't
-  signed off. Nothing else that a check finds ends an excuse. What `--usual` does to the minimum is
-  only tested.
+- **A sign-off hides nothing good.** Giving or undoing one changes no deadline, and nothing that the
+  checks have found. A signed-off delivery becomes good by the same rule as any other, given the
+  minimum size, and then it isn't signed off. Nothing else that a check finds ends an excuse. What
+  `--usual` does to the minimum is only tested.
 - **An acceptance is for one file at one size.** A check leaves a delivery accepted exactly when it's
   still too small with the same file and size. That touching or removing the file keeps it so is only
   tested.
-- **A command keeps to what it names.** It only changes deliveries of its feed and dates that it
-  applies to. One that's refused or can't be saved leaves nothing for a later check to save. It's only
-  reported as done once a check has succeeded and the ledger is saved with no notice owed. That it
-  takes every such delivery, when it's refused, passing it to a watcher and back, its exit code, and
-  who may give one, are only tested.
+- **A command keeps to what it names.** Before its check, it only changes deliveries of its feed and
+  dates that it applies to. One that's refused or can't be saved leaves nothing for a later check to
+  save. It's only reported as done once a check has succeeded and the ledger is saved with no notice
+  owed. Which states each command applies to, that it takes every such delivery, when it's refused,
+  passing it to a watcher and back, its exit code, and who may give one, are only tested.
 - **Nothing is left unsaved.** When a round succeeds, the ledger that it ends with is the one that
   was last saved. The file's name, its checksum, and reading it back after a restart, are only
   tested.
