@@ -8,7 +8,7 @@ None.
 2. Touching yesterday's file never satisfies today's delivery. Only the date in a name says which
    delivery a file is for.
 3. Every deadline gets judged, including those that passed while the watcher was stopped.
-4. Nothing is called missing until its folder has been listed, after the deadline.
+4. Nothing is called missing until its folder, and any `moved_to`, has been listed after the deadline.
 5. A file that's known or heard to be open, or is too small, never passes as a good delivery.
 6. Every change of state gives one notice. A crash neither loses nor repeats it.
 7. An unsure file never counts, as good or as too small, until its wait is over.
@@ -19,9 +19,10 @@ None.
 12. Once a command has exited with 0, no crash loses its change or repeats its notices.
 13. A command takes all of its deliveries or none, and only someone who may write to the state folder
     can give one.
+14. A good file counts, whichever of its feed's two folders it's in.
 
 ## Other rules
-- Only regular files directly in the folder count. Symbolic links and subfolders don't.
+- Only regular files directly in a feed's folders count. Symbolic links and subfolders don't.
 - A pattern needs a date, so an export that overwrites one fixed name every night can't be watched.
 - A wildcard doesn't match a leading dot, or a name ending in .tmp, .part, .partial, .filepart,
   .crdownload or ~. If it allows several dates in a name, the leftmost is taken. `YY` means 20YY.
@@ -33,7 +34,8 @@ None.
   file, with no event to account for it.
 - A file settles from its close if the watcher saw that, or else from its last change. Opening and
   closing it again with no change doesn't start that anew, unless a check finds it open or unsure.
-- A file that's taken away before it has settled, or while the watcher is stopped, doesn't count.
+- A file that's taken away before it has settled, or while the watcher is stopped, doesn't count,
+  unless it goes to `moved_to`.
 - A file came at its last change of status (ctime), which `cp -p` and rsync can't set back, or when
   this run last found it open, if that's later. So an on-time file that's touched after its deadline,
   before the watcher has found it finished, is late.
@@ -67,6 +69,16 @@ None.
   it from starting, and is never replaced.
 - After a crash, notices.log has each notice once, but standard output may miss or repeat some. The
   log's last lines may be cut off and written again, which a program that follows it can notice.
+
+## Other rules, for `moved_to`
+- If one of the two folders can't be read or doesn't exist, the board says so, and the files in the
+  other still count, even as LATE or TOO SMALL. A delivery with no file is UNCHECKED, and not MISSING.
+- Between equally good files, the first by name is taken, and then the one in `folder`.
+- A move from `folder` to `moved_to` doesn't show that a file's writing has ended. One that was heard
+  to be open stays so, and one of which nothing was heard stays unsure.
+- An accepted file keeps its delivery from one that's no larger while it's being moved under its own
+  name, and while either folder can't be read.
+- A move to another disk makes a copy, which is another file. So it ends an acceptance.
 
 ## Other rules, for sign-offs
 - A signed-off delivery is still judged, with no notices. `undo` shows what the last check found, so
