@@ -1,10 +1,10 @@
-// Judges all of a feed's deliveries against one check of its folder.
+// Judges all of a feed's deliveries against one check of its folders.
 import time { Date }
 import ./calendar { Feed }
 import ./ledger { Ledger, Span }
 import ./verdicts { Arrival, Case, Delivery, Evidence, Sighting }
 
-// A direct check of a feed's folder. `began` is read before the folder is, and `next_settled` is
+// A direct check of a feed's folders. `began` is read before they are, and `next_settled` is
 // when the first of its settling files will be finished. `unsure` has those that may still be open.
 pub data Check {
   began: Moment,
@@ -13,10 +13,51 @@ pub data Check {
   unsure: List<Arrival> = [],
 }
 
-pub type Outcome = listed(Map<Date, List<Sighting>>) | failed(reason: Text)
+pub type Outcome =
+  | listed(Map<Date, List<Sighting>>)
+  | partly_listed(Map<Date, List<Sighting>>, reason: Text)  // One of two folders can't be read.
+  | failed(reason: Text)
 
 pub spec fn Check.sightings(self, date: Date) -> [Sighting] {
-  if @outcome is :listed(by_date) and by_date.get(date) is some(found) { found } else { [] }
+  match @outcome {
+    :listed(by_date) | :partly_listed(by_date, _) => if by_date.get(date) is some(found) {
+      found
+    } else {
+      []
+    }
+    :failed(_) => []
+  }
+}
+
+// Adds the check of the feed's second folder, which began at the same time. The files are left in
+// the order of their names, as in one folder, so that a move can't change which of them wins a tie.
+pub fn Check.join(take self, take other: Check) -> Check {
+  outcome: Outcome = match (take @outcome, take other.outcome) {
+    (:listed(first), :listed(second)) => :listed(join_sightings(first, second))
+    (:listed(by_date), :failed(reason)) | (:failed(reason), :listed(by_date)) =>
+      :partly_listed(by_date, reason)
+    (first, _) => first
+  }
+
+  Check {
+    began: @began,
+    outcome,
+    next_settled: [@next_settled, other.next_settled].filter_map(moment => moment).min(),
+    unsure: (@unsure + other.unsure).sorted_by(file => file.name[..]),
+  }
+}
+
+fn join_sightings(
+  take by_date: Map<Date, List<Sighting>>,
+  more: Map<Date, List<Sighting>>,
+) -> Map<Date, List<Sighting>> {
+  for date, found in more {
+    edit joined = by_date.get_or_insert(date, [])
+    joined.extend(found)
+    joined.sort_by(sighting => sighting.name() else "")
+  }
+
+  by_date
 }
 
 // Whether a check on `today` has to judge this date. That's each working day from the feed's first
@@ -199,6 +240,8 @@ pub fn next_change(book: Ledger, feed: Feed, check: Check) -> Moment? {
 fn Check.evidence_for(self, date: Date) -> Evidence {
   match @outcome {
     :listed(by_date) => :listed(by_date.get(date) else [])
+    :partly_listed(by_date, reason) =>
+      :listed((by_date.get(date) else []) + [Sighting.unlisted(reason)])
     :failed(reason) => :failed(reason)
   }
 }

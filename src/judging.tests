@@ -170,3 +170,54 @@ test "a new usual size ends with its acceptance" {
   expect judge(edit book, orders_feed(), files, at(3, "07:00"))
     == "1 on_time, 2 too_small, 3 too_small, 4 waiting"
 }
+
+fn failed_check(reason: Str, now: Moment) -> Check {
+  Check { began: now, outcome: :failed(reason) }
+}
+
+fn join_either_way(first: Check, second: Check) -> Check {
+  if each(true, false) { first.join(second) } else { second.join(first) }
+}
+
+test "two folders are judged as one, however the files are split between them" (
+  uploads: List<(Upload, Bool)>,
+) {
+  now = at(15, "00:00")
+  var files = List<Arrival>(), stayed = List<Arrival>(), moved = List<Arrival>()
+  for number, (upload, is_moved) in uploads {
+    // Many files tie, both in size and in time.
+    size: Size = if upload.is_empty { 0 } else { 100 }
+    made = file(upload.day % 3 + 1, size, at(upload.hour % 2 + 2, "06:00"))
+    named = Arrival { ..made, name: number.zero_pad(9), id: :born(number, 0) }
+    files.push(named)
+    if is_moved { moved.push(named) } else { stayed.push(named) }
+  }
+
+  var as_one = Ledger.new(), as_two = Ledger.new()
+  judge_feed(edit as_one, orders_feed(), check_with(files, now))
+  judge_feed(edit as_two, orders_feed(), check_with(stayed, now).join(check_with(moved, now)))
+  expect as_two.entries == as_one.entries
+}
+
+test "if one of two folders can't be read, the other's files count, and nothing is missing" {
+  var book = Ledger.new()
+  now = at(3, "07:00")
+  listed = check_with([file(1, 100, at(1, "06:00")), file(2, 9, at(2, "06:00"))], now)
+  judge_feed(edit book, orders_feed(), join_either_way(listed, failed_check("gone", now)))
+  expect [1, 2, 3, 4].map(day => book.state(Delivery { feed: "orders", date: march(day) }))
+    == [State.on_time, State.too_small, State.unchecked, State.waiting]
+}
+
+test "of two folders that can't be read, the first is reported" {
+  now = at(1, "07:00")
+  expect failed_check("in", now).join(failed_check("done", now)) == failed_check("in", now)
+}
+
+test "two folders' settling files are all waited for" {
+  empty = check_with([], at(1, "05:00"))
+  (first, second) = (file(1, 100, at(1, "04:55")), file(2, 100, at(1, "04:56")))
+  sooner = Check { ..empty, next_settled: at(1, "05:05"), unsure: [first] }
+  later = Check { ..empty, next_settled: at(1, "05:06"), unsure: [second] }
+  expect join_either_way(sooner, later) == Check { ..sooner, unsure: [first, second] }
+  expect join_either_way(empty, later) == later
+}

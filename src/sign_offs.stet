@@ -36,7 +36,7 @@ pub fn SignOff.awaits_its_file(self, was: Verdict, verdict: Verdict, evidence: E
     and sightings.any(sighting => match sighting {
       :settling(file) => file.id == accepted.id
       :open(name) => name == accepted.name
-      :finished(_) | :used(_, _) | :unreadable(_) => false
+      :finished(_) | :used(_, _) | :unreadable(_) | :unlisted(_) => false
     })
 }
 

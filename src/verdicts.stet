@@ -17,8 +17,9 @@ pub type Sighting =
   | open(name: Text)   // some program has it open for writing
   | used(name: Text, by: Delivery)
   | unreadable(reason: Text)
+  | unlisted(reason: Text)  // whatever is in a second folder, which can't be read
 
-// What a direct check of the folder found for one delivery.
+// What a direct check of the feed's folders found for one delivery.
 pub type Evidence = listed(List<Sighting>) | failed(reason: Text)
 
 // `now` is read before the check begins, so the evidence is at least that fresh.
@@ -63,6 +64,15 @@ pub fn Verdict.file(self) -> Arrival? {
     :on_time(file) | :late(file) => file
     :too_small(file, _) | :too_small_after_missing(file, _, _) => file
     :waiting | :missing(_, _) | :unchecked(_) => none
+  }
+}
+
+// Returns none for what couldn't be read.
+pub fn Sighting.name(self) -> Str? {
+  match self {
+    :finished(file) | :settling(file) => file.name
+    :open(name) | :used(name, _) => name
+    :unreadable(_) | :unlisted(_) => none
   }
 }
 
@@ -134,7 +144,7 @@ pub fn decide(was: Verdict, case: Case) -> Verdict {
 
   // It's only unchecked if something couldn't be read.
   claim if result != was and result is :unchecked(_) and case.evidence is :listed(sightings) {
-    any sighting in sightings { sighting is :unreadable(_) }
+    any sighting in sightings { sighting is :unreadable(_) | :unlisted(_) }
   }
 
   // After the deadline, it only goes on waiting for a file that came in time to settle.
@@ -173,7 +183,7 @@ pub spec fn Sighting.is_ruled_out(self, date: Date, deadline: Moment) -> Bool {
     :finished(file) => file.date != date
     :settling(file) => file.at > deadline
     :open(_) | :used(_, _) => true
-    :unreadable(_) => false
+    :unreadable(_) | :unlisted(_) => false
   }
 }
 
@@ -191,7 +201,7 @@ pub spec fn Sighting.may_be_of(self, name: Text) -> Bool {
   match self {
     :finished(file) | :settling(file) => file.name == name
     :open(seen) => seen == name
-    :unreadable(_) => true
+    :unreadable(_) | :unlisted(_) => true
     :used(_, _) => false  // Only the ledger can tell that.
   }
 }
@@ -296,7 +306,7 @@ fn judge_absence(was: Verdict, sightings: [Sighting], case: Case) -> Verdict {
   var absence = Absence.no_file
   for sighting in sightings {
     match sighting {
-      :unreadable(reason) => return unchecked(was, reason)
+      :unreadable(reason) | :unlisted(reason) => return unchecked(was, reason)
       :open(name) => absence = :unfinished(name)
       :settling(file) => absence = :unfinished(file.name)
       :used(name, owner) => absence = :used(name, owner)
