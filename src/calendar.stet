@@ -14,11 +14,16 @@ pub data Calendar { feeds: List<Feed>, zone: Frozen<Zone> }
 pub data Feed {
   name: Text,
   folder: Path,
+  moved_to: Path?,  // where a loader moves its files, which count there too
   pattern: Pattern,
   schedule: Schedule,
   sizes: SizeRule,
   settle: Duration,         // how long a file has to stay unchanged to count as finished
   settle_unsure: Duration,  // the same, if it may still be open and `settle` isn't longer
+}
+
+pub fn Feed.folders(self) -> List<Path> {
+  if @moved_to is some(second) { [@folder, second] } else { [@folder] }
 }
 
 // The file as it's written.
@@ -28,9 +33,10 @@ type FeedEntries = List<FeedEntry>
   where not it.is_empty(), "needs at least one feed",
     Set.of(it.map(entry => copy entry.name)).size == it.size, "has two feeds with the same name"
 
-data FeedEntry is Json {
+data FeedEntry {
   name: FeedName,
   folder: Path,
+  moved_to: Path?,
   pattern: Pattern,
   from: Date,
   days: Weekdays = [:mon, :tue, :wed, :thu, :fri],
@@ -44,6 +50,8 @@ data FeedEntry is Json {
   min_bytes: Size = 1,
   min_percent: Percent = 50,
 }
+
+FeedEntry is Json { null_is_none = false }
 
 type FeedName = Text where not it.is_blank(), "can't be blank"
 
@@ -83,6 +91,7 @@ fn FeedEntry.feed(self, holidays: [Date], local_zone: Frozen<Zone>) -> Feed {
   Feed {
     name: @name,
     folder: @folder,
+    moved_to: if @moved_to?.display() == @folder.display() { none } else { @moved_to },
     pattern: @pattern,
     schedule: Schedule {
       from: @from,

@@ -40,7 +40,7 @@ pub fn list(path: Path) -> Listing {
   Listing { path, began, contents }
 }
 
-// Follows one feed's files from check to check.
+// Follows one feed's files in one folder, from check to check.
 pub type Scanner { seen: Map<Text, Seen> = Map() }
 
 // A close leaves no time on a file, so it's only known to lie between two checks. `came` is the
@@ -59,19 +59,20 @@ type Seen {
 
 pub fn Scanner.new() -> Scanner { Scanner {} }
 
-// Looks at the files in the listing that are named for one of these dates. `news` has what the
-// system reported before the listing, by name. `awaited` has the files that earlier feeds found
-// unfinished, which are kept for them, and it gets this feed's too.
+// Looks at the files in the listing that are named for one of these dates, for a check that began
+// at `began`. `news` has what the system reported before that, by name. `awaited` has the files
+// that earlier feeds found unfinished, which are kept for them, and it gets this feed's too.
 pub fn Scanner.check(
   edit self,
   listing: Listing,
+  began: Moment,
   feed: Feed,
   dates: Set<Date>,
   news: Map<Text, News>,
   edit awaited: Set<FileId>,
 ) -> Check {
-  proved require listing.path.display() == feed.folder.display()
-  claim result.began == listing.began
+  proved require began <= listing.began
+  claim result.began == began
   claim (result.outcome is :listed(_)) == listing.is_readable()
 
   // No file that's named for one of the dates is passed over.
@@ -84,25 +85,25 @@ pub fn Scanner.check(
   // A finished file is in the listing, under a name that has its date, and has settled.
   claim every date: Date {
     every sighting in result.sightings(date) {
-      if sighting is :finished(file) { is_complete(file, date, listing, feed) }
+      if sighting is :finished(file) { is_complete(file, date, listing, began, feed) }
     }
   }
 
   // A file's record is carried from one check to the next, and brought up to date with its own
   // news.
-  claim before FileFacts.seen_after(facts, earlier, heard, began) {
+  claim before FileFacts.seen_after(facts, earlier, heard, since) {
     last inspect(_, name, told) returned some(found)
       and found == facts
       and earlier == (old @seen).get(name)
       and heard == news.get(name)
       and told == heard
-      and began == listing.began
+      and since == began
   }
 
   claim if listing.is_readable() { @has_recorded_looks() } else { identical(@seen, old @seen) }
 
   match listing.contents {
-    :failed(reason) => Check { began: listing.began, outcome: :failed(reason) }
+    :failed(reason) => Check { began, outcome: :failed(reason) }
     :listed(folder, names) => {
       earlier = replace(edit @seen, Map())
       var by_date = Map<Date, List<Sighting>>(), settle_times = List<Moment>()
@@ -118,7 +119,7 @@ pub fn Scanner.check(
 
         invariant every date, found in by_date {
           every sighting in found {
-            if sighting is :finished(file) { is_complete(file, date, listing, feed) }
+            if sighting is :finished(file) { is_complete(file, date, listing, began, feed) }
           }
         }
 
@@ -133,10 +134,10 @@ pub fn Scanner.check(
         }
 
         if file is some(found) {
-          seen = found.seen_after(earlier.get(name), heard, listing.began)
+          seen = found.seen_after(earlier.get(name), heard, began)
           @seen[name] = seen
           settle = if seen.is_unsure { max(feed.settle, feed.settle_unsure) } else { feed.settle }
-          cutoff = listing.began - settle
+          cutoff = began - settle
           sighting = found.sighting(name, date, seen, cutoff, awaited.has(found.id))
           if sighting is not :finished(_) { awaited.add(found.id) }
           if seen.is_unsure and sighting is :settling(arrival) { unsure.push(arrival) }
@@ -149,7 +150,7 @@ pub fn Scanner.check(
       }
 
       next_settled = settle_times.min()
-      Check { began: listing.began, outcome: :listed(by_date), next_settled, unsure }
+      Check { began, outcome: :listed(by_date), next_settled, unsure }
     }
   }
 }
@@ -172,18 +173,24 @@ pub spec fn was_no_file(name: Text) -> Bool {
   any inspect(_, asked, _) returned none { asked == name }
 }
 
-pub spec fn is_complete(file: Arrival, date: Date, listing: Listing, feed: Feed) -> Bool {
+pub spec fn is_complete(
+  file: Arrival,
+  date: Date,
+  listing: Listing,
+  began: Moment,
+  feed: Feed,
+) -> Bool {
   listing.names().has(file.name)
     and feed.pattern.date_in(file.name) == date
     and file.date == date
-    and file.at <= listing.began - feed.settle
+    and file.at <= began - feed.settle
     and any inspect(_, name, _) returned some(facts) {
       name == file.name
         and facts.id == file.id
         and facts.size == file.size
         and facts.writer != :open
         and any FileFacts.seen_after(looked, _, _, _) returned seen {
-          looked == facts and seen.has_settled(feed, listing.began)
+          looked == facts and seen.has_settled(feed, began)
         }
     }
 }

@@ -9,7 +9,7 @@ const path: Path = "in/orders_20270301.csv"
 // Checks the only feed's files for March 1, with no events to go by.
 fn Scanner.check_alone(edit self, listing: Listing) -> Check {
   var awaited = Set<FileId>()
-  @check(listing, orders_feed(), Set.of([march(1)]), Map(), edit awaited)
+  @check(listing, listing.began, orders_feed(), Set.of([march(1)]), Map(), edit awaited)
 }
 
 // Returns what a check finds for March 1.
@@ -113,9 +113,9 @@ test "a file that's closed between two feeds' looks is kept for the first" {
   writer = io.open_to_write(path)
   _ = tasks.sleep(1m)
   (listing, dates) = (list("in"), Set.of([march(1)]))
-  _ = first.check(listing, orders_feed(), dates, Map(), edit awaited)
+  _ = first.check(listing, listing.began, orders_feed(), dates, Map(), edit awaited)
   writer.close()
-  check = second.check(listing, orders_feed(), dates, Map(), edit awaited)
+  check = second.check(listing, listing.began, orders_feed(), dates, Map(), edit awaited)
   expect check.outcome is :listed(by_date) and by_date[march(1)] is [:settling(_)]
 
   // A time in the past would have the watcher check again and again.

@@ -32,6 +32,7 @@ pub fn orders_feed() -> Feed {
   Feed {
     name: "orders",
     folder: "in",
+    moved_to: none,
     pattern: Pattern.read(`orders_{YYYYMMDD}*.csv`) else panic("not a pattern"),
     schedule: weekday_schedule(),
     sizes: SizeRule { min_bytes: 1, min_percent: 50 },

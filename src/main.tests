@@ -362,6 +362,9 @@ test "a mistake in the calendar is refused, and named" with scenarios {
   (right, wrong, message) = each(
     (`"due"`, `"grace": "-1s", "due"`, "must be a length of time"),
     (`"due"`, `"settle_unsure": "soon", "due"`, "settle_unsure"),
+    (`"due"`, `"moved_to": 5, "due"`, "moved_to must be a string"),
+    (`"due"`, `"moved_to": "", "due"`, "moved_to isn't valid"),
+    (`"due"`, `"moved_to": null, "due"`, "moved_to is null"),
     (`"due"`, `"days": [], "due"`, "needs at least one day"),
     (`"due"`, `"min_percent": 101, "due"`, "must be 0 to 100"),
     (`"due"`, `"grase": "1h", "due"`, "grase"),
@@ -1840,5 +1843,159 @@ test "a request can be read by another user's watcher, whatever the umask" with 
     main_host().run_function(() => {
       expect file_details.metadata("state/{name}", follow: false)?.mode == 0o644
     })
+  })
+}
+
+const to_done = `"moved_to": "done"`
+
+// A feed whose files are named as in NAME_2027-03-02.csv.
+fn feed_entry(name: Str, folder: Str, fields: Str) -> Text {
+  "\{\"name\": \"{name}\", \"folder\": \"{folder}\", \"pattern\": \"{name}_\{YYYY-MM-DD}.csv\", "
+    + `"from": "2027-03-01", "due": "10:00"`
+    + (if fields.is_empty() { "}" } else { ", {fields}}" })
+}
+
+fn calendar_of(feeds: [Text]) -> Text { `{"zone": "UTC", "feeds": [` + feeds.join(", ") + "]}" }
+
+fn orders_calendar(fields: Str) -> Text { calendar_of([feed_entry("orders", "in", fields)]) }
+
+fn put(folder: Str, day: Int, size: Size, feed: Str = "orders") {
+  write_file("{folder}/{feed}_2027-03-0{day}.csv", "x".repeat(size))
+}
+
+fn move_on(day: Int, from: Str = "in", feed: Str = "orders") {
+  name = "{feed}_2027-03-0{day}.csv"
+  io.rename("./{from}/{name}", "done/{name}")
+}
+
+// Runs the scene on Tuesday at 09:00, on the watcher's machine. Monday's file was found on time.
+fn with_loader(fields: Str, scene: fn()) {
+  with_calendar(orders_calendar(fields), () => main_host().run_function(() => {
+    io.make_folders("done")
+    put("in", 1, 1000)
+    wait(1m)
+    expect check().exit_code == 0
+    wait_for(2, "09:00")
+    scene()
+  }))
+}
+
+// Returns the time of each of Tuesday's notices, and what it says.
+fn tuesdays_notices() -> List<Text> {
+  (read_file("state/notices.log") else "").lines().filter_map(line => {
+    "{line[11..19]} {try line.cut_text(" orders 2027-03-02 ").1}"
+  })
+}
+
+const whole_tuesday = "orders_2027-03-02.csv, 1,000 bytes"
+const tuesdays_deadline = "expected by Tue 2 Mar 10:00:00"
+
+test "a file that was moved on with no watcher came when it was moved" with scenarios {
+  (clock, notice) = each(
+    ("09:05", "on time: {whole_tuesday}, came Tue 2 Mar 09:05:00"),
+    ("10:30", "LATE: {whole_tuesday}, came Tue 2 Mar 10:30:00, {tuesdays_deadline}"),
+  )
+
+  with_loader(to_done, () => {
+    put("in", 2, 1000)
+    wait_for(2, clock)
+    move_on(2)
+    wait_for(2, "11:00")
+    expect check().exit_code == 0
+    expect tuesdays_notices() == ["11:00:00 waiting -> {notice}"]
+  })
+}
+
+test "adding moved_to to a feed makes its missing deliveries late" with scenarios {
+  with_loader("", () => {
+    put("in", 2, 1000)
+    wait_for(2, "09:05")
+    move_on(2)
+    wait_for(2, "11:00")
+    expect check().exit_code == 1
+    write_file("calendar.json", orders_calendar(to_done))
+    wait_for(2, "11:05")
+    expect check().exit_code == 0
+    expect notices()[1..] == ["#2 03-02 waiting -> MISSING", "#3 03-02 MISSING -> LATE"]
+  })
+}
+
+test "feeds may share moved_to, where only a matching file directly in it counts" with scenarios {
+  (path, state): (Path, Str) = each(
+    ("done/orders_2027-03-02.csv", "on time"),
+    ("done/old/orders_2027-03-02.csv", "MISSING"),
+    ("done/orders_2027-03-02.csv.gz", "MISSING"),
+  )
+
+  feeds = [feed_entry("orders", "in", to_done), feed_entry("stock", "in2", to_done)]
+  with_calendar(calendar_of(feeds), () => main_host().run_function(() => {
+    io.make_folders("done/old")
+    for day in 1..=2 {
+      wait_for(day, "09:01")
+      put("in", day, 1000)
+      put("in2", day, 1000, "stock")
+      if day == 1 { _ = check() }
+    }
+
+    wait_for(2, "09:05")
+    io.rename("in/orders_2027-03-02.csv", path)
+    move_on(2, "in2", "stock")
+    wait_for(2, "11:00")
+    expect check().exit_code == if state == "MISSING" { 1 } else { 0 }
+    expect board_has("orders  2027-03-02  {state}") and board_has("stock   2027-03-02  on time")
+  }))
+}
+
+test "a good file counts though the other folder can't be read, which the board reports"
+    with scenarios {
+  (gone, left) = each(("in", "done"), ("done", "in"))
+  with_loader(to_done, () => {
+    io.remove_tree("./{gone}")
+    put(left, 2, 1000)
+    wait_for(3, "11:00")
+    expect check().exit_code == 1 and board_has("Can't check orders: {gone}: no such file")
+    io.make_folders("./{gone}")
+    _ = check()
+    expect notices()[1..] == [
+      "#2 03-02 waiting -> on time",
+      "#3 03-03 waiting -> UNCHECKED",
+      "#4 03-03 UNCHECKED -> MISSING",
+    ]
+  })
+}
+
+test "a moved file doesn't count again under another date" with scenarios {
+  with_loader(to_done, () => {
+    io.rename("in/orders_2027-03-01.csv", "done/orders_2027-03-02.csv")
+    wait_for(2, "11:00")
+    expect check().exit_code == 1 and board_has("is the file that came for orders 2027-03-01")
+  })
+}
+
+test "feeds may have more folders and moved_to folders than a round keeps open" with scenarios {
+  feeds = List.filled_by(70, number => {
+    feed_entry("f{number}", "in{number}", "\"moved_to\": \"done{number % 40}\"")
+  })
+
+  with_calendar(calendar_of(feeds), () => {
+    for number in 0..70 {
+      write_file("in{number}/README", "")
+      put("done{number % 40}", 1, 1000, "f{number}")
+    }
+
+    wait(2h)
+    expect check().exit_code == 0
+    expect notices() == List.filled_by(70, n => "#{n + 1} f{n} 2027-03-01 waiting -> on time")
+  })
+}
+
+test "a moved_to that's the feed's own folder changes nothing" with scenarios {
+  with_loader("\"moved_to\": \"{each(Spelling.all).path}\"", () => {
+    _ = watch("1h")
+    put("in", 2, 1000)
+    wait_for(3, "11:00")
+    expect tuesdays_notices()
+      == ["09:00:06 waiting -> on time: {whole_tuesday}, came Tue 2 Mar 09:00:01"]
+    expect notices()[2..] == ["#3 03-03 waiting -> MISSING"]
   })
 }

@@ -23,8 +23,8 @@ pub type Watcher {
   store: Store,
   book: Ledger,
   hints: Hints,
-  scanners: Map<Text, Scanner> = Map(),  // by the feed's name
-  unprinted: List<Text> = [],            // notices that are in the log
+  scanners: Map<(Text, Text), Scanner> = Map(),  // by the feed's name and the folder's path
+  unprinted: List<Text> = [],                    // notices that are in the log
 }
   claim @store.can_track(@book)
   claim every method { @book.builds_on(old @book) }
@@ -148,17 +148,15 @@ pub fn Watcher.run_round(edit self) -> Round {
   feeds = copy @calendar.feeds
   for feed in feeds {
     invariant follows_listings(@book, old @book)
-    invariant every folder, listed in listings { listed.path.display() == folder }
+    invariant are_by_path(listings)
 
-    folder = feed.folder.display()
-    if not listings.has(folder) {
-      if listings.size == max_listings { listings.clear() }
-      listings[folder] = folders.list(feed.folder)
+    list_folders(feed, edit listings)
+    check = @check_feed(feed, listings, edit awaited)
+    if judging.next_change(@book, feed, check) is some(moment) { changes.push(moment) }
+    if check.outcome is :failed(reason) | :partly_listed(_, reason) {
+      problems.push(FolderProblem { feed: feed.name, reason })
     }
 
-    check = @check_feed(feed, listings[folder], edit awaited)
-    if judging.next_change(@book, feed, check) is some(moment) { changes.push(moment) }
-    if check.outcome is :failed(reason) { problems.push(FolderProblem { feed: feed.name, reason }) }
     unsure[feed.name] = check.unsure
   }
 
@@ -168,34 +166,80 @@ pub fn Watcher.run_round(edit self) -> Round {
   Round { board, next_change: changes.min() }
 }
 
-// Judges the feed's deliveries by a listing of its folder.
-fn Watcher.check_feed(edit self, feed: Feed, listing: Listing, edit awaited: Set<FileId>) -> Check {
-  proved require listing.path.display() == feed.folder.display()
-  spec today = feed.schedule.date_at(listing.began)
-  claim result.began == listing.began
+spec fn are_by_path(listings: Map<Text, Listing>) -> Bool {
+  every path, listing in listings { listing.path.display() == path }
+}
+
+// Lists those of the feed's folders that the round has no listing of.
+fn list_folders(feed: Feed, edit listings: Map<Text, Listing>) {
+  proved require are_by_path(listings)
+  claim are_by_path(listings)
+
+  wanted = feed.folders()
+  if listings.size + wanted.count(folder => not listings.has(folder.display())) > max_listings {
+    listings.clear()
+  }
+
+  for folder in wanted {
+    invariant are_by_path(listings)
+
+    if not listings.has(folder.display()) { listings[folder.display()] = folders.list(folder) }
+  }
+}
+
+// Judges the feed's deliveries by the listings of its folders.
+fn Watcher.check_feed(
+  edit self,
+  feed: Feed,
+  listings: Map<Text, Listing>,
+  edit awaited: Set<FileId>,
+) -> Check {
+  proved require are_by_path(listings)
   claim every date: Date {
-    if judging.is_expected(old @book, feed, today, date) {
+    if judging.is_expected(old @book, feed, feed.schedule.date_at(result.began), date) {
       judging.is_judged(@book, feed, result, date)
     }
   }
 
   claim every delivery: Delivery {
     if @book.declares_missing(old @book, delivery) {
-      is_absent(@book, delivery, feed, listing, result)
+      is_absent(@book, delivery, feed, listings, result)
     }
   }
 
   claim every delivery: Delivery {
     if @book.verdict(delivery).is_satisfied() and not (old @book).verdict(delivery).is_satisfied() {
-      has_come(@book, delivery, feed, listing, result)
+      has_come(@book, delivery, feed, listings, result)
     }
   }
 
-  dates = judging.open_dates(@book, feed, listing.began)
-  edit scanner = @scanners.get_or_insert(feed.name, Scanner.new())
-  check = scanner.check(listing, feed, dates, @hints.news_in(feed.folder), edit awaited)
+  // The check goes by its older listing. So a file that a move hides from both came too late to
+  // settle, and would have changed no state.
+  first = listings[feed.folder.display()]
+  last = listings[(feed.moved_to else feed.folder).display()]
+  began = min(first.began, last.began)
+  dates = judging.open_dates(@book, feed, began)
+  var check = @scan(first, began, feed, dates, edit awaited)
+  if feed.moved_to is not none {
+    check = check.join(@scan(last, began, feed, dates, edit awaited))
+  }
+
   judging.judge_feed(edit @book, feed, check)
   check
+}
+
+fn Watcher.scan(
+  edit self,
+  listing: Listing,
+  began: Moment,
+  feed: Feed,
+  dates: Set<Date>,
+  edit awaited: Set<FileId>,
+) -> Check {
+  proved require began <= listing.began
+
+  edit scanner = @scanners.get_or_insert((feed.name, listing.path.display()), Scanner.new())
+  scanner.check(listing, began, feed, dates, @hints.news_in(listing.path), edit awaited)
 }
 
 spec fn was_checked(feed: Feed) -> Bool {
@@ -206,29 +250,45 @@ spec fn was_checked(feed: Feed) -> Bool {
 spec fn follows_listings(book: Ledger, earlier: Ledger) -> Bool {
   book.builds_on(earlier) and every delivery: Delivery {
     (not book.declares_missing(earlier, delivery)
-        or any Watcher.check_feed(_, feed, listing, _) returned check {
-          is_absent(book, delivery, feed, listing, check)
+        or any Watcher.check_feed(_, feed, listings, _) returned check {
+          is_absent(book, delivery, feed, listings, check)
         })
       and (not book.verdict(delivery).is_satisfied()
         or earlier.verdict(delivery).is_satisfied()
-        or any Watcher.check_feed(_, feed, listing, _) returned check {
-          has_come(book, delivery, feed, listing, check)
+        or any Watcher.check_feed(_, feed, listings, _) returned check {
+          has_come(book, delivery, feed, listings, check)
         })
   }
 }
 
-// Whether the feed's own folder was listed after the delivery's deadline, and each name in it that
-// has the delivery's date was looked at and ruled out.
+// Whether the delivery's file is absent from the feed's own folder, and from any `moved_to`.
 spec fn is_absent(
   book: Ledger,
   delivery: Delivery,
   feed: Feed,
-  listing: Listing,
+  listings: Map<Text, Listing>,
+  check: Check,
+) -> Bool {
+  delivery.feed == feed.name
+    and is_absent_from(feed.folder, book, delivery, feed, listings, check)
+    and if feed.moved_to is some(second) {
+      is_absent_from(second, book, delivery, feed, listings, check)
+    }
+}
+
+// Whether the folder was listed after the delivery's deadline, and each name in it that has the
+// delivery's date was looked at and ruled out.
+spec fn is_absent_from(
+  folder: Path,
+  book: Ledger,
+  delivery: Delivery,
+  feed: Feed,
+  listings: Map<Text, Listing>,
   check: Check,
 ) -> Bool {
   deadline = feed.schedule.deadline(delivery.date)
-  delivery.feed == feed.name
-    and listing.path.display() == feed.folder.display()
+  listings.get(folder.display()) is some(listing)
+    and listing.path.display() == folder.display()
     and listing.is_readable()
     and listing.began > deadline
     and every name in listing.names() {
@@ -240,22 +300,37 @@ spec fn is_absent(
     }
 }
 
-// Whether the delivery's file is a complete one in the feed's own folder, with the delivery's date
-// in its name.
+// Whether the delivery's file is a complete one in one of the feed's folders, with the delivery's
+// date in its name.
 spec fn has_come(
   book: Ledger,
   delivery: Delivery,
   feed: Feed,
-  listing: Listing,
+  listings: Map<Text, Listing>,
   check: Check,
 ) -> Bool {
   delivery.feed == feed.name
-    and listing.path.display() == feed.folder.display()
     and book.verdict(delivery).file() is some(file)
     and file.size >= feed.sizes.min_bytes
     and any sighting in check.sightings(delivery.date) {
       sighting is :finished(seen)
         and sighting.is_finished(file)
-        and folders.is_complete(seen, delivery.date, listing, feed)
+        and seen.date == delivery.date
+        and (is_complete_in(feed.folder, seen, feed, listings, check)
+          or (feed.moved_to is some(second)
+            and is_complete_in(second, seen, feed, listings, check)))
     }
+}
+
+spec fn is_complete_in(
+  folder: Path,
+  file: Arrival,
+  feed: Feed,
+  listings: Map<Text, Listing>,
+  check: Check,
+) -> Bool {
+  listings.get(folder.display()) is some(listing)
+    and listing.path.display() == folder.display()
+    and check.began <= listing.began
+    and folders.is_complete(file, file.date, listing, check.began, feed)
 }
