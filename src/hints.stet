@@ -49,7 +49,9 @@ pub fn Hints.follow(edit self, feeds: [Feed], state: Path) {
   watcher = @watcher else return
   var ids = Map<Text, Int>()
   for feed in feeds {
-    if Watch.add(watcher, feed.folder) is :ok(id) { ids[feed.folder.display()] = id }
+    for folder in feed.folders() {
+      if Watch.add(watcher, folder) is :ok(id) { ids[folder.display()] = id }
+    }
   }
 
   if Watch.add(watcher, state) is :ok(id) { ids[state.display()] = id }

@@ -1999,3 +1999,90 @@ test "a moved_to that's the feed's own folder changes nothing" with scenarios {
     expect notices()[2..] == ["#3 03-03 waiting -> MISSING"]
   })
 }
+
+// The same, with a watcher that only events and timers wake.
+fn with_watched_loader(fields: Str, scene: fn()) {
+  with_loader(fields, () => {
+    _ = start_command("--poll 1h calendar.json state")
+    wait(500ms)
+    scene()
+  })
+}
+
+test "a file that's moved on before it has settled counts, if the feed has moved_to"
+    with scenarios {
+  (fields, notice) = each(
+    (to_done, "09:00:06 waiting -> on time: {whole_tuesday}, came Tue 2 Mar 09:00:01"),
+    ("", "10:00:00 waiting -> MISSING: {tuesdays_deadline}"),
+  )
+
+  with_watched_loader(fields, () => {
+    put("in", 2, 1000)
+    wait_for(2, "09:00:01")
+    move_on(2)
+    wait_for(2, "11:00")
+    expect tuesdays_notices() == [notice]
+  })
+}
+
+test "moving a good or an accepted file on gives no notice" with scenarios {
+  (size, state): (Size, Str) = each((1000, "on time"), (300, "accepted"))
+  with_watched_loader(to_done, () => {
+    put("in", 2, size)
+    wait_for(2, "09:30")
+    if state == "accepted" { _ = give("accept", "2027-03-02 'half day'") }
+    earlier = notices()
+    wait_for(2, "10:30")
+    move_on(2)
+    wait_for(2, "12:00")
+    expect notices() == earlier and board_has("2027-03-02  {state}")
+  })
+}
+
+test "a good file replaces a small one of the same name in the other folder" with scenarios {
+  is_moved = each(true, false)
+  with_watched_loader(to_done, () => {
+    put("in", 2, 300)
+    if is_moved { move_on(2) }
+    wait_for(2, "09:30")
+    put(if is_moved { "in" } else { "done" }, 2, 1000)
+    wait_for(2, "11:00")
+    expect tuesdays_notices() == [
+      "09:00:05 waiting -> TOO SMALL: orders_2027-03-02.csv, 300 bytes, expected at least 500",
+      "09:30:05 TOO SMALL -> on time: {whole_tuesday}, came Tue 2 Mar 09:30:00",
+    ]
+  })
+}
+
+test "--usual lets through a later file that has been moved on" with scenarios {
+  with_calendar(orders_calendar(to_done), () => main_host().run_function(() => {
+    io.make_folders("done")
+    _ = watch("1h")
+    for day in 1..=5 {
+      if day > 1 { wait_for(day, "09:00") }
+      put("in", day, if day <= 3 { 10_000 } else { 1000 })
+      wait(1s)
+      move_on(day)
+    }
+
+    wait_for(5, "11:00")
+    expect give("accept --usual", "2027-03-04 'old columns dropped'") == [
+      "03-04 TOO SMALL -> accepted: orders_2027-03-04.csv, 1,000 bytes, now the usual size: "
+        + "old columns dropped",
+      "03-05 TOO SMALL -> on time: orders_2027-03-05.csv, 1,000 bytes, came Fri 5 Mar 09:00:01",
+    ]
+  }))
+}
+
+test "a moved file is kept for the first feed, though a later one settles sooner" with scenarios {
+  later = feed_entry("orders", "done", `"settle": "0s"`).replace(`"orders"`, `"more"`)
+  feeds = [feed_entry("orders", "in", to_done), later]
+  with_calendar(calendar_of(feeds), () => main_host().run_function(() => {
+    io.make_folders("done")
+    _ = watch("1h")
+    put("in", 1, 1000)
+    move_on(1)
+    wait(1m)
+    expect notices() == ["#1 03-01 waiting -> on time"]
+  }))
+}
