@@ -24,6 +24,9 @@ pub type Activity =
 // The latest that was heard of a file. It's fresh if it came during the last wait.
 pub data News { activity: Activity, is_fresh: Bool = true }
 
+// A file that was moved away, and what had been heard of it.
+data Departure { move_id: Int, name: Text, heard: News? }
+
 const no_news: Map<Text, News> = Map()
 
 // `watcher` is none if the system has none to give.
@@ -31,6 +34,7 @@ pub type Hints {
   watcher: unix.Watcher?,
   ids: Map<Text, Int> = Map(),              // each folder's watch, by its path
   news: Map<Int, Map<Text, News>> = Map(),  // by watch, and then by name
+  departures: Map<Int, Departure> = Map(),  // the latest from each watch
 }
 
 pub fn Hints.open() -> Hints {
@@ -58,6 +62,7 @@ pub fn Hints.follow(edit self, feeds: [Feed], state: Path) {
   for id in Set.of(@ids.values()).difference(Set.of(ids.values())) {
     _ = Watch.remove(watcher, id)  // This fails if the folder was removed, and its watch with it.
     @news.swap_remove(id)
+    @departures.swap_remove(id)
   }
 
   @ids = ids
@@ -100,10 +105,12 @@ fn Hints.read(self) -> List<unix.Change>? {
 fn Hints.note(edit self, change: unix.Change, feeds: [Feed]) -> Bool {
   name = system.decode_file_name(change.name)
   is_wanted = feeds.any(feed => feed.pattern.date_in(name) is not none)
+  moved_on = @moved_on(change, name, feeds)
   edit by_name = @news.get_or_insert(change.id, Map())
   match change.kind {
     :events_lost => {
       @news.clear()  // A close may be among them, or a write after one.
+      @departures.clear()
       true
     }
     :watch_ended | :unreadable => true
@@ -111,8 +118,13 @@ fn Hints.note(edit self, change: unix.Change, feeds: [Feed]) -> Bool {
       if is_wanted { by_name[name] = News { activity: :writing } }
       false
     }
-    :removed | :moved_away => {
+    :removed => {
       by_name.swap_remove(name)
+      false
+    }
+    :moved_away => {
+      heard = by_name.swap_remove(name)
+      @departures[change.id] = Departure { move_id: change.move_id, name, heard }
       false
     }
     :closed_after_write => {
@@ -120,7 +132,14 @@ fn Hints.note(edit self, change: unix.Change, feeds: [Feed]) -> Bool {
       is_wanted
     }
     :moved_here => {
-      if is_wanted { by_name[name] = News { activity: :moved_here } }
+      activity = if moved_on is some(departure) {
+        departure.activity_after()
+      } else {
+        Activity.moved_here
+      }
+
+      by_name.swap_remove(name)
+      if is_wanted and activity is some(known) { by_name[name] = News { activity: known } }
       is_wanted or inbox.is_request(name)
     }
     :created => {
@@ -134,5 +153,34 @@ fn Hints.note(edit self, change: unix.Change, feeds: [Feed]) -> Bool {
 
       is_wanted
     }
+  }
+}
+
+// Returns where the file left, if this change ends its move from a feed's folder to its `moved_to`.
+fn Hints.moved_on(self, change: unix.Change, name: Str, feeds: [Feed]) -> Departure? {
+  if change.kind != :moved_here { return none }
+  for feed in feeds {
+    second = feed.moved_to else continue
+    from = @ids.get(feed.folder.display()) else continue
+    departure = @departures.get(from) else continue
+    if departure.move_id == change.move_id
+        and from != change.id
+        and @ids.get(second.display()) == change.id
+        and feed.pattern.date_in(departure.name) is not none
+        and feed.pattern.date_in(name) is not none {
+      return departure
+    }
+  }
+
+  none
+}
+
+// A writer renames its file into place when it's done, but a loader's move says nothing of the
+// writer. It only sets the file's time.
+fn Departure.activity_after(self) -> Activity? {
+  match (try @heard).activity {
+    :writing => :writing
+    :created | :adjusted => :adjusted
+    :closed | :moved_here => :moved_here
   }
 }

@@ -65,3 +65,22 @@ test "with no events to be had, it waits for the whole time" {
   hints.wait([orders_feed()], 30s)
   expect (Clock.now() - began).seconds() == 30
 }
+
+test "only a move from a feed's folder to its moved_to takes a file's news with it" {
+  (moved_to, to, move_id, activity): (Path?, Int, Int, Activity) = each(
+    ("other", 2, 7, :writing),
+    ("other", 2, 8, :moved_here),  // This is another file's move.
+    ("other", 1, 7, :moved_here),
+    ("./in", 1, 7, :moved_here),
+    (none, 2, 7, :moved_here),
+  )
+
+  var hints = two_folders()
+  hints.ids["./in"] = 1
+  feeds = [Feed { ..orders_feed(), moved_to }]
+  name = copy wanted.bytes
+  _ = hints.note(unix.Change { id: 1, kind: :written, name }, feeds)
+  _ = hints.note(unix.Change { id: 1, kind: :moved_away, move_id: 7, name }, feeds)
+  expect hints.note(unix.Change { id: to, kind: :moved_here, move_id, name }, feeds)
+  expect hints.news[to].get(wanted) == News { activity }
+}

@@ -2086,3 +2086,45 @@ test "a moved file is kept for the first feed, though a later one settles sooner
     expect notices() == ["#1 03-01 waiting -> on time"]
   }))
 }
+
+const tuesdays_export: Path = "in/orders_2027-03-02.csv"
+
+test "another user's upload that's moved on while it's open only counts whole" with scenarios {
+  (size, is_heard) = (each(0, 600), each(true, false))
+  with_watched_loader(to_done, () => {
+    upload = open_as_another_user(tuesdays_export)
+    if size > 0 { upload.add("x".repeat(size)) }
+    wait(1s)
+    if not is_heard { lose_events() }
+    wait(1s)
+    as_another_user(() => move_on(2))
+    wait_for(2, "09:09")
+    end_upload(upload, 1000 - size)
+    wait(1h)
+    expect tuesdays_notices()
+      == ["09:09:05 waiting -> on time: {whole_tuesday}, came Tue 2 Mar 09:09:00"]
+  })
+}
+
+test "another user's moved file only has the long wait if its writing wasn't seen to end"
+    with scenarios {
+  (origin, is_heard, clock): (Path, Bool, Str) = each(
+    (tuesdays_export, true, "09:01:05"),
+    (tuesdays_export, false, "09:11:00"),
+    // These are renamed into place, and not moved on.
+    ("in/orders_2027-03-02.csv.part", false, "09:01:05"),
+    ("staging/orders_2027-03-02.csv", false, "09:01:05"),
+  )
+
+  with_watched_loader(to_done, () => {
+    as_another_user(() => io.make_folders("staging"))
+    wait_for(2, "09:00:58")
+    begin_upload(1000, origin).close()
+    if not is_heard { lose_events() }
+    wait_for(2, "09:01")
+    as_another_user(() => io.rename(origin, "done/orders_2027-03-02.csv"))
+    wait(1h)
+    expect tuesdays_notices()
+      == ["{clock} waiting -> on time: {whole_tuesday}, came Tue 2 Mar 09:01:00"]
+  })
+}
