@@ -40,6 +40,18 @@ pub fn list(path: Path) -> Listing {
   Listing { path, began, contents }
 }
 
+// Has checks look at this name too, in case a file gets it after the listing.
+pub fn Listing.include(edit self, name: Str) {
+  claim @path.display() == (old @path).display() and @began == old @began
+  claim @is_readable() == (old self).is_readable()
+  claim every listed in (old self).names() { @names().has(listed) }
+
+  if edit @contents is :listed(_, names) {
+    at = names.partition_point(listed => listed < name)
+    if names.get(at) != name { names.insert(at, name) }
+  }
+}
+
 // Follows one feed's files in one folder, from check to check.
 pub type Scanner { seen: Map<Text, Seen> = Map() }
 

@@ -102,6 +102,12 @@ pub fn open_dates(book: Ledger, feed: Feed, now: Moment) -> Set<Date> {
   Set.of(open.map(delivery => delivery.date))
 }
 
+pub fn accepted_names(book: Ledger, feed: Feed, now: Moment) -> List<Text> {
+  deliveries(book, feed, now)
+    .filter(delivery => book.state(delivery) == :accepted)
+    .filter_map(delivery => copy (try book.verdict(delivery).file()).name)
+}
+
 // Dates are taken in order, so that each file is compared with those before it, even when they're
 // all found at once.
 pub fn judge_feed(edit book: Ledger, feed: Feed, check: Check) {

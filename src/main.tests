@@ -2128,3 +2128,58 @@ test "another user's moved file only has the long wait if its writing wasn't see
       == ["{clock} waiting -> on time: {whole_tuesday}, came Tue 2 Mar 09:01:00"]
   })
 }
+
+// Runs the scene just after Tuesday's file in "in" was accepted. `rival` is no larger.
+fn with_accepted_tuesday(rival: Str, size: Size, scene: fn()) {
+  with_loader(to_done, () => {
+    write_file("calendar.json", orders_calendar(to_done).replace(".csv", "*.csv"))
+    put("in", 2, 300)
+    write_file("{rival}/orders_2027-03-02_first_try.csv", "x".repeat(size))
+    wait(1m)
+    _ = check()
+    _ = give("accept", "2027-03-02 'half day'")
+    scene()
+    wait(1m)
+    expect check().exit_code == 0 and board_has("accepted  orders_2027-03-02.csv, 300 bytes")
+    expect notices().size == 3
+  })
+}
+
+test "moving an accepted file doesn't hand its delivery to one that's no larger" with scenarios {
+  with_accepted_tuesday(each("in", "done"), each(100, 300), () => {
+    move_on(2)
+    _ = check()
+  })
+}
+
+test "an accepted file keeps its delivery while its folder can't be read" with scenarios {
+  with_accepted_tuesday("in", 100, () => {
+    move_on(2)
+    io.rename("done", "unmounted")
+    wait(1m)
+    expect check().exit_code == 1 and board_has("Can't check orders: done")
+    io.rename("unmounted", "done")
+  })
+}
+
+// Moves Tuesday's file on at each point of a check.
+fn move_on_during_check() {
+  running = start_command("--once calendar.json state")
+  wait(1ms * each(0..40))
+  move_on(2)
+  _ = running.wait_for_exit(10s)
+}
+
+test "an accepted file keeps its delivery if it's moved at any point of a check" with scenarios {
+  with_accepted_tuesday("in", 100, () => move_on_during_check())
+}
+
+test "a good file that's moved at any point of a check is on time" with scenarios {
+  with_loader(to_done, () => {
+    put("in", 2, 1000)
+    wait(1m)
+    move_on_during_check()
+    wait_for(2, "11:00")
+    expect check().exit_code == 0 and notices()[1..] == ["#2 03-02 waiting -> on time"]
+  })
+}

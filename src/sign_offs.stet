@@ -23,8 +23,9 @@ pub fn SignOff.outlasts(self, was: Verdict, verdict: Verdict) -> Bool {
   }
 }
 
-// A file that's touched is unfinished for a while, and the next largest takes its place meanwhile.
-// Returns whether that's all that has happened to an accepted file.
+// A file that's touched or moved is unfinished for a while, and the next largest takes its place
+// meanwhile, as it does while the file's folder can't be read. Returns whether that may be all that
+// has happened to an accepted file.
 pub fn SignOff.awaits_its_file(self, was: Verdict, verdict: Verdict, evidence: Evidence) -> Bool {
   self is :accepted(_, _)
     and verdict.state() == :too_small
@@ -36,7 +37,8 @@ pub fn SignOff.awaits_its_file(self, was: Verdict, verdict: Verdict, evidence: E
     and sightings.any(sighting => match sighting {
       :settling(file) => file.id == accepted.id
       :open(name) => name == accepted.name
-      :finished(_) | :used(_, _) | :unreadable(_) | :unlisted(_) => false
+      :unlisted(_) => true
+      :finished(_) | :used(_, _) | :unreadable(_) => false
     })
 }
 

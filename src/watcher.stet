@@ -150,7 +150,7 @@ pub fn Watcher.run_round(edit self) -> Round {
     invariant follows_listings(@book, old @book)
     invariant are_by_path(listings)
 
-    list_folders(feed, edit listings)
+    list_folders(feed, @book, edit listings)
     check = @check_feed(feed, listings, edit awaited)
     if judging.next_change(@book, feed, check) is some(moment) { changes.push(moment) }
     if check.outcome is :failed(reason) | :partly_listed(_, reason) {
@@ -171,7 +171,7 @@ spec fn are_by_path(listings: Map<Text, Listing>) -> Bool {
 }
 
 // Lists those of the feed's folders that the round has no listing of.
-fn list_folders(feed: Feed, edit listings: Map<Text, Listing>) {
+fn list_folders(feed: Feed, book: Ledger, edit listings: Map<Text, Listing>) {
   proved require are_by_path(listings)
   claim are_by_path(listings)
 
@@ -184,6 +184,13 @@ fn list_folders(feed: Feed, edit listings: Map<Text, Listing>) {
     invariant are_by_path(listings)
 
     if not listings.has(folder.display()) { listings[folder.display()] = folders.list(folder) }
+  }
+
+  // A file that's moved from now on may be found in neither folder. If it's an accepted one, a
+  // smaller file would take its place for good. So it's looked for by name where it would go.
+  if feed.moved_to is some(second) {
+    edit listing = listings[second.display()]
+    for name in judging.accepted_names(book, feed, listing.began) { listing.include(name) }
   }
 }
 
@@ -213,8 +220,8 @@ fn Watcher.check_feed(
     }
   }
 
-  // The check goes by its older listing. So a file that a move hides from both came too late to
-  // settle, and would have changed no state.
+  // The check goes by its older listing. So a file that a move hides from both came after the check
+  // began, and couldn't have counted yet. Files are looked at in the order that they're moved in.
   first = listings[feed.folder.display()]
   last = listings[(feed.moved_to else feed.folder).display()]
   began = min(first.began, last.began)
