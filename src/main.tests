@@ -1185,6 +1185,9 @@ type Step =
   | sleep
   | cut_or_restore_power
   | command(Order, Day)
+  | move_on(Day)
+  | upload_to_done(Day, Bulk)
+  | remove_from_done(Day)
 
 table Order    | words: Str {
   excuse       | "excuse"
@@ -1201,16 +1204,23 @@ table Bulk | bytes: Size {
   huge     | 5000
 }
 
-// Each upload has a size of its own, which is how the model tells files apart.
-data ModelFile { size: Size, came: Moment }
+// Each upload has a size of its own, which is how the model tells files apart. `ended` is when
+// it was last closed or renamed into place, which a move to "done" doesn't change.
+data ModelFile { size: Size, came: Moment, ended: Moment }
+
+fn ModelFile.new(size: Size) -> ModelFile {
+  ModelFile { size, came: Clock.now(), ended: Clock.now() }
+}
 
 const model_settle_unsure = 150s
 
-// The rules of README.md and NOTES.md, for one feed with one name for each day.
+// The rules of README.md and NOTES.md, for one feed with one name for each day in each folder.
 data Model {
+  has_moved_to: Bool,
   owns_files: Bool,
   started: Moment,  // when this run of the watcher began
   folder: Map<Int, ModelFile> = Map(),
+  done: Map<Int, ModelFile> = Map(),
   day_of_size: Map<Size, Int> = Map(),
   good_sizes: Map<Int, Size> = Map(),
   states: List<Text> = ["", "waiting", "waiting", "waiting"],  // by day
@@ -1255,11 +1265,26 @@ fn Model.obey(edit self, order: Order, day: Int, now: Moment) -> Bool {
   true
 }
 
-// Returns the day's file, unless it's unsure and its wait isn't over.
-fn Model.finished_file(self, day: Int, now: Moment) -> ModelFile? {
-  file = try @folder.get(day)
-  is_unsure = not @owns_files and file.came <= @started
-  if is_unsure and now < file.came + model_settle_unsure { none } else { file }
+fn Model.has_settled(self, file: ModelFile, now: Moment) -> Bool {
+  is_unsure = not @owns_files and file.ended <= @started
+  now >= file.came + if is_unsure { model_settle_unsure } else { 5s }
+}
+
+// Returns the first of the day's settled files that's large enough, or else the largest.
+fn Model.chosen_file(self, day: Int, now: Moment) -> ModelFile? {
+  var files = List<ModelFile>()
+  if @folder.get(day) is some(file) { files.push(file) }
+  if @has_moved_to and @done.get(day) is some(file) { files.push(file) }
+  free =
+    files.filter(file => @has_settled(file, now) and (@day_of_size.get(file.size) else day) == day)
+  good = free.filter(file => file.size * 2 >= @usual_size(day))
+  if good.min_by(file => file.came) is some(first) { return first }
+  largest = try free.max_by(file => file.size)
+
+  // An accepted file doesn't give way to a smaller one while it settles anew.
+  is_held = @shown(day) == "accepted"
+    and files.any(file => file.size == @small_sizes[day] and file.size > largest.size)
+  if is_held { none } else { largest }
 }
 
 fn Model.check(edit self, now: Moment) {
@@ -1269,8 +1294,8 @@ fn Model.check(edit self, now: Moment) {
     deadline = at(day, "10:00")
     was = @shown(day)
     var state = copy @states[day]
-    if @finished_file(day, now) is some(file)
-        and @day_of_size.get_or_insert(file.size, day) == day {
+    if @chosen_file(day, now) is some(file) {
+      @day_of_size[file.size] = day
       if file.size * 2 < @usual_size(day) {
         state = "TOO SMALL"
         if was == "accepted" and @small_sizes[day] != file.size { @orders.swap_remove(day) }
@@ -1291,39 +1316,60 @@ fn Model.check(edit self, now: Moment) {
 
 fn path_for(day: Day) -> Path { "in/orders_2027030{day}.csv" }
 
-// Takes a step in the folder, and in the model's.
+fn done_path_for(day: Day) -> Path { "done/orders_2027030{day}.csv" }
+
+// Takes a step in the folders, and in the model's.
 fn Model.change_folder(edit self, step: Step, number: Size) {
   match step {
     :upload(day, bulk) => {
       deliver(day, bulk.bytes + number)
-      @folder[day] = ModelFile { size: bulk.bytes + number, came: Clock.now() }
+      @folder[day] = ModelFile.new(bulk.bytes + number)
     }
     :touch(day) => if edit @folder.get(day) is some(file) {
       deliver(day, file.size)
-      file.came = Clock.now()
+      file = ModelFile.new(file.size)
     }
     :rename(from, to) => if from != to and @folder.swap_remove(from) is some(file) {
       main_host().run_function(() => io.rename(path_for(from), path_for(to)))
-      @folder[to] = ModelFile { ..file, came: Clock.now() }
+      @folder[to] = ModelFile.new(file.size)
     }
     :remove(day) => if @folder.swap_remove(day) is not none {
       main_host().run_function(() => io.remove(path_for(day)))
+    }
+    :move_on(day) => if @folder.swap_remove(day) is some(file) {
+      main_host().run_function(() => io.rename(path_for(day), done_path_for(day)))
+      @done[day] = ModelFile { ..file, came: Clock.now() }
+    }
+    :upload_to_done(day, bulk) => {
+      write_file(done_path_for(day).display(), "x".repeat(bulk.bytes + number))
+      @done[day] = ModelFile.new(bulk.bytes + number)
+    }
+    :remove_from_done(day) => if @done.swap_remove(day) is not none {
+      main_host().run_function(() => io.remove(done_path_for(day)))
     }
     :sleep | :cut_or_restore_power | :command(_, _) => {}
   }
 }
 
-fn expect_to_match_model(steps: [Step]) {
-  with_calendar(calendar_with("\"settle_unsure\": \"{model_settle_unsure}\""), () => {
-    var model = Model { owns_files: each(true, false), started: Clock.now() }, is_running = true
+fn expect_to_match_model(steps: [Step], has_moved_to: Bool = false) {
+  settle_unsure = "\"settle_unsure\": \"{model_settle_unsure}\""
+  fields = if has_moved_to { "{settle_unsure}, {to_done}" } else { settle_unsure }
+  with_calendar(calendar_with(fields), () => {
+    var model = Model { has_moved_to, owns_files: each(true, false), started: Clock.now() }
+    var is_running = true
+    write_file("done/README", "")
     main_host().edit_disk(disk => disk.user = 1000)
     _ = watch("1h")
     for number, step in steps {
-      if model.owns_files {
+      // A check that came during a move would also run as the other user, and so own the files.
+      if model.owns_files or step is :move_on(_) {
         model.change_folder(step, number)
       } else {
         as_another_user(() => model.change_folder(step, number))
       }
+
+      // A removal wakes no watcher, but can leave the day to its file in the other folder.
+      if has_moved_to and step is :remove(_) | :remove_from_done(_) { deliver(31) }
 
       if step is :cut_or_restore_power {
         model.started = Clock.now()
@@ -1340,6 +1386,8 @@ fn expect_to_match_model(steps: [Step]) {
           == if is_obeyed { 0 } else { 2 }
         if is_obeyed { model.check(Clock.now()) }
       }
+
+      if is_running { model.check(Clock.now()) }
 
       // The steps stay clear of the deadlines, at a few minutes past 01:00, 09:00 or 17:00.
       // Files are compared with those that settled before them, so the model looks in between.
@@ -1376,6 +1424,39 @@ test "from an accepted file on, the notices match the model too" (steps: Steps) 
   ]
 
   expect_to_match_model(start + copy steps.first_items(12))
+}
+
+test "with moved_to, the notices match the model too" (steps: Steps) with scenarios {
+  set_time_limit(120s)
+  expect_to_match_model(steps, has_moved_to: true)
+}
+
+test "from an accepted file with a smaller one in moved_to, the notices match the model" (
+  steps: Steps,
+) with scenarios {
+  set_time_limit(120s)
+  start: List<Step> = [
+    :upload(1, :huge),
+    :upload_to_done(2, each(Bulk.tiny, Bulk.usual)),
+    :upload(2, :usual),
+    :command(:accept_usual, 2),
+  ]
+
+  expect_to_match_model(start + copy steps.first_items(12), has_moved_to: true)
+}
+
+test "an unsure file that's moved on stays unsure while others follow it" with scenarios {
+  steps: List<Step> = [
+    :upload(1, :huge),
+    :cut_or_restore_power,
+    :upload(2, :huge),
+    :cut_or_restore_power,
+    :move_on(2),
+    :move_on(1),
+    :sleep,
+  ]
+
+  expect_to_match_model(steps, has_moved_to: true)
 }
 
 // The calendar has no holidays. Monday's file comes on time, and a check finds it.
@@ -2097,7 +2178,7 @@ test "another user's upload that's moved on while it's open only counts whole" w
     wait(1s)
     if not is_heard { lose_events() }
     wait(1s)
-    as_another_user(() => move_on(2))
+    move_on(2)
     wait_for(2, "09:09")
     end_upload(upload, 1000 - size)
     wait(1h)
@@ -2117,12 +2198,12 @@ test "another user's moved file only has the long wait if its writing wasn't see
   )
 
   with_watched_loader(to_done, () => {
-    as_another_user(() => io.make_folders("staging"))
+    io.make_folders("staging")
     wait_for(2, "09:00:58")
     begin_upload(1000, origin).close()
     if not is_heard { lose_events() }
     wait_for(2, "09:01")
-    as_another_user(() => io.rename(origin, "done/orders_2027-03-02.csv"))
+    io.rename(origin, "done/orders_2027-03-02.csv")
     wait(1h)
     expect tuesdays_notices()
       == ["{clock} waiting -> on time: {whole_tuesday}, came Tue 2 Mar 09:01:00"]
