@@ -17,6 +17,8 @@ type Contents = listed(io.Folder, names: List<Text>) | failed(reason: Text)
 pub spec fn Listing.is_readable(self) -> Bool { @contents is :listed(_, _) }
 
 pub spec fn Listing.names(self) -> [Text] {
+  claim every name in result { name.size <= Size.max_items() }
+
   if @contents is :listed(_, names) { names } else { [] }
 }
 
@@ -84,15 +86,11 @@ pub fn Scanner.check(
   edit awaited: Set<FileId>,
 ) -> Check {
   proved require began <= listing.began
-  claim result.began == began
+  claim result.began == began and result.outcome is not :partly_listed(_, _)
   claim (result.outcome is :listed(_)) == listing.is_readable()
 
   // No file that's named for one of the dates is passed over.
-  claim every name in listing.names() {
-    if feed.pattern.date_in(name) is some(date) and dates.has(date) {
-      was_no_file(name) or any sighting in result.sightings(date) { sighting.may_be_of(name) }
-    }
-  }
+  claim covers(result, listing, feed, dates)
 
   // A finished file is in the listing, under a name that has its date, and has settled.
   claim every date: Date {
@@ -163,6 +161,15 @@ pub fn Scanner.check(
 
       next_settled = settle_times.min()
       Check { began, outcome: :listed(by_date), next_settled, unsure }
+    }
+  }
+}
+
+// Whether the check has looked at each name in the listing that has one of the dates.
+pub spec fn covers(check: Check, listing: Listing, feed: Feed, dates: Set<Date>) -> Bool {
+  every name in listing.names() {
+    if feed.pattern.date_in(name) is some(date) and dates.has(date) {
+      was_no_file(name) or any sighting in check.sightings(date) { sighting.may_be_of(name) }
     }
   }
 }

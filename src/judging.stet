@@ -32,6 +32,18 @@ pub spec fn Check.sightings(self, date: Date) -> [Sighting] {
 // Adds the check of the feed's second folder, which began at the same time. The files are left in
 // the order of their names, as in one folder, so that a move can't change which of them wins a tie.
 pub fn Check.join(take self, take other: Check) -> Check {
+  proved require @outcome is not :partly_listed(_, _) and other.outcome is not :partly_listed(_, _)
+  claim result.began == @began
+  claim (result.outcome is :listed(_)) == (@outcome is :listed(_) and other.outcome is :listed(_))
+
+  // No file is lost or made up, even if one of the folders can't be read.
+  claim every date: Date {
+    every sighting: Sighting {
+      result.sightings(date).has(sighting)
+        == (@sightings(date).has(sighting) or other.sightings(date).has(sighting))
+    }
+  }
+
   outcome: Outcome = match (take @outcome, take other.outcome) {
     (:listed(first), :listed(second)) => :listed(join_sightings(first, second))
     (:listed(by_date), :failed(reason)) | (:failed(reason), :listed(by_date)) =>
@@ -47,11 +59,30 @@ pub fn Check.join(take self, take other: Check) -> Check {
   }
 }
 
+spec fn has_sighting(by_date: Map<Date, List<Sighting>>, date: Date, sighting: Sighting) -> Bool {
+  by_date.get(date) is some(found) and found.has(sighting)
+}
+
 fn join_sightings(
   take by_date: Map<Date, List<Sighting>>,
   more: Map<Date, List<Sighting>>,
 ) -> Map<Date, List<Sighting>> {
+  claim every date: Date {
+    every sighting: Sighting {
+      has_sighting(result, date, sighting)
+        == (has_sighting(old by_date, date, sighting) or has_sighting(more, date, sighting))
+    }
+  }
+
   for date, found in more {
+    invariant every other: Date {
+      every sighting: Sighting {
+        has_sighting(by_date, other, sighting)
+          == (has_sighting(old by_date, other, sighting)
+            or (not _rest.has(other) and has_sighting(more, other, sighting)))
+      }
+    }
+
     edit joined = by_date.get_or_insert(date, [])
     joined.extend(found)
     joined.sort_by(sighting => sighting.name() else "")
@@ -249,5 +280,12 @@ fn Check.evidence_for(self, date: Date) -> Evidence {
     :partly_listed(by_date, reason) =>
       :listed((by_date.get(date) else []) + [Sighting.unlisted(reason)])
     :failed(reason) => :failed(reason)
+  }
+}
+
+// A delivery is judged on all that was found for it, even if one of two folders can't be read.
+pub proof fn no_sighting_is_withheld(check: Check, date: Date) {
+  claim every sighting in check.sightings(date) {
+    check.evidence_for(date) is :listed(found) and found.has(sighting)
   }
 }

@@ -208,6 +208,10 @@ fn Watcher.check_feed(
     }
   }
 
+  // No file is passed over in either folder, even if the other can't be read.
+  claim is_covered(feed.folder, old @book, feed, listings, result)
+  claim if feed.moved_to is some(second) { is_covered(second, old @book, feed, listings, result) }
+
   claim every delivery: Delivery {
     if @book.declares_missing(old @book, delivery) {
       is_absent(@book, delivery, feed, listings, result)
@@ -231,7 +235,43 @@ fn Watcher.check_feed(
     check = check.join(@scan(last, began, feed, dates, edit awaited))
   }
 
+  prove folders.covers(check, first, feed, dates)
+  prove folders.covers(check, last, feed, dates)
+  prove if check.outcome is :listed(_) { first.is_readable() and last.is_readable() }
+  prove every date: Date {
+    every sighting in check.sightings(date) {
+      if sighting is :finished(file) {
+        folders.is_complete(file, date, first, began, feed)
+          or folders.is_complete(file, date, last, began, feed)
+      }
+    }
+  }
+
   judging.judge_feed(edit @book, feed, check)
+  prove every delivery: Delivery {
+    if @book.declares_missing(old @book, delivery) {
+      delivery.feed == feed.name
+        and dates.has(delivery.date)
+        and check.outcome is :listed(_)
+        and began > feed.schedule.deadline(delivery.date)
+        and every sighting in check.sightings(delivery.date) {
+          @book.rules_out(sighting, delivery, feed.schedule.deadline(delivery.date))
+        }
+    }
+  }
+
+  prove every delivery: Delivery {
+    if @book.declares_missing(old @book, delivery) {
+      is_absent_from(feed.folder, @book, delivery, feed, listings, check)
+    }
+  }
+
+  prove every delivery: Delivery {
+    if @book.declares_missing(old @book, delivery) and feed.moved_to is some(second) {
+      is_absent_from(second, @book, delivery, feed, listings, check)
+    }
+  }
+
   check
 }
 
@@ -244,9 +284,31 @@ fn Watcher.scan(
   edit awaited: Set<FileId>,
 ) -> Check {
   proved require began <= listing.began
+  claim identical(@book, old @book)
+  claim result.began == began and result.outcome is not :partly_listed(_, _)
+  claim (result.outcome is :listed(_)) == listing.is_readable()
+  claim folders.covers(result, listing, feed, dates)
+  claim every date: Date {
+    every sighting in result.sightings(date) {
+      if sighting is :finished(file) { folders.is_complete(file, date, listing, began, feed) }
+    }
+  }
 
   edit scanner = @scanners.get_or_insert((feed.name, listing.path.display()), Scanner.new())
   scanner.check(listing, began, feed, dates, @hints.news_in(listing.path), edit awaited)
+}
+
+// Whether the check has looked at each name in the folder that has an open delivery's date.
+spec fn is_covered(
+  folder: Path,
+  book: Ledger,
+  feed: Feed,
+  listings: Map<Text, Listing>,
+  check: Check,
+) -> Bool {
+  listings.get(folder.display()) is some(listing)
+    and listing.path.display() == folder.display()
+    and folders.covers(check, listing, feed, judging.open_dates(book, feed, check.began))
 }
 
 spec fn was_checked(feed: Feed) -> Bool {
