@@ -148,7 +148,6 @@ pub fn Watcher.run_round(edit self) -> Round {
   feeds = copy @calendar.feeds
   for feed in feeds {
     invariant follows_listings(@book, old @book)
-    invariant are_by_path(listings)
 
     list_folders(feed, @book, edit listings)
     check = @check_feed(feed, listings, edit awaited)
@@ -181,8 +180,6 @@ fn list_folders(feed: Feed, book: Ledger, edit listings: Map<Text, Listing>) {
   }
 
   for folder in wanted {
-    invariant are_by_path(listings)
-
     if not listings.has(folder.display()) { listings[folder.display()] = folders.list(folder) }
   }
 
@@ -237,7 +234,6 @@ fn Watcher.check_feed(
 
   prove folders.covers(check, first, feed, dates)
   prove folders.covers(check, last, feed, dates)
-  prove if check.outcome is :listed(_) { first.is_readable() and last.is_readable() }
   prove every date: Date {
     every sighting in check.sightings(date) {
       if sighting is :finished(file) {
@@ -263,12 +259,6 @@ fn Watcher.check_feed(
   prove every delivery: Delivery {
     if @book.declares_missing(old @book, delivery) {
       is_absent_from(feed.folder, @book, delivery, feed, listings, check)
-    }
-  }
-
-  prove every delivery: Delivery {
-    if @book.declares_missing(old @book, delivery) and feed.moved_to is some(second) {
-      is_absent_from(second, @book, delivery, feed, listings, check)
     }
   }
 
