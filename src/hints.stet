@@ -125,7 +125,9 @@ fn Hints.note(edit self, change: unix.Change, feeds: [Feed]) -> Bool {
     :moved_away => {
       heard = by_name.swap_remove(name)
       @departures[change.id] = Departure { move_id: change.move_id, name, heard }
-      false
+
+      // It may have gone to a `moved_to` that has only just been made, and has no watch yet.
+      feeds.any(feed => feed.moved_to is not none and feed.pattern.date_in(name) is not none)
     }
     :closed_after_write => {
       if is_wanted { by_name[name] = News { activity: :closed } }

@@ -2264,3 +2264,19 @@ test "a good file that's moved at any point of a check is on time" with scenario
     expect check().exit_code == 0 and notices()[1..] == ["#2 03-02 waiting -> on time"]
   })
 }
+
+test "a move wakes the watcher, though moved_to has only just been made" with scenarios {
+  with_loader(to_done, () => {
+    io.remove("done")
+    _ = watch()
+    put("in", 2, 1000)
+    upload = io.open_to_write(tuesdays_export)  // So no check is due for its settling.
+    wait_for(2, "09:01")
+    io.make_folders("done")
+    move_on(2)
+    wait(1s)
+    upload.close()
+    wait(6s)
+    expect notices()[1..] == ["#2 03-02 waiting -> on time"]
+  })
+}
