@@ -1,11 +1,13 @@
 #!/usr/bin/env python3
-"""Runs the built program, $PROGRAM, on years of deliveries that share one folder.
+"""Runs the built program, $PROGRAM, on years of deliveries that share one folder, and then
+on the same files in a shared moved_to folder.
 
 Give the numbers of feeds and days as arguments to try another size.
 """
 import datetime
 import json
 import os
+import shutil
 import subprocess
 import sys
 import time
@@ -30,7 +32,8 @@ for number in range(feed_count):
 with open("calendar.json", "w") as file:
     json.dump({"zone": "UTC", "feeds": feeds}, file)
 
-for run in ["first", "second"]:
+
+def check(run):
     began = time.monotonic()
     result = subprocess.run(
         [os.environ["PROGRAM"], "--once", "calendar.json", "state"], capture_output=True, text=True
@@ -41,6 +44,10 @@ for run in ["first", "second"]:
     with open("state/notices.log") as log:
         assert len(log.readlines()) == feed_count * day_count
 
+
+check("first")
+check("second")
+
 began = time.monotonic()
 result = subprocess.run(
     [os.environ["PROGRAM"], "excuse", "calendar.json", "state", "feed0", f"0001-01-01..{today}", "outage"],
@@ -49,3 +56,16 @@ result = subprocess.run(
 print(f"excuse: {time.monotonic() - began:.2f} s")
 assert result.returncode == 0, result.stderr
 assert len(result.stdout.splitlines()) == len(absent)
+
+# Each feed gets a folder of its own, and the history is judged afresh from where it was moved to.
+os.rename("in", "done")
+shutil.rmtree("state")
+for feed in feeds:
+    feed.update(folder=feed["name"], moved_to="done")
+    os.mkdir(feed["folder"])
+
+with open("calendar.json", "w") as file:
+    json.dump({"zone": "UTC", "feeds": feeds}, file)
+
+check("first moved")
+check("second moved")

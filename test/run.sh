@@ -124,3 +124,29 @@ grep -q "$(day 4) excused -> MISSING" first
 grep -q "$(day 2) accepted -> TOO SMALL" second
 stop TERM 143
 [ "$(ls -A state | tr '\n' ' ')" = 'board.txt ledger lock notices.log ' ]
+
+# A loader moves files on, to a folder that it only makes once the watcher has started.
+rm -r in state
+mkdir in
+sed -i 's|"folder": "in"|&, "moved_to": "done"|' calendar.json
+start
+await notices.log "$(day 1) waiting -> UNCHECKED: .*done: no such file"
+printf 'ten bytes!' > "in/$(day 6).csv"
+mkdir done
+mv "in/$(day 6).csv" done
+await notices.log "$(day 6) .* -> LATE"
+
+# Only an event in that folder can wake the watcher for this one.
+await notices.log "$(day 5) UNCHECKED -> MISSING"
+printf 'ten bytes!' > "done/$(day 5).csv"
+await notices.log "$(day 5) MISSING -> LATE"
+
+# A moved file is still the same file, so it stays accepted.
+printf 'tiny' > "in/$(day 4).csv"
+await notices.log "$(day 4) MISSING -> TOO SMALL"
+sign accept "$(day 4)" 'half day' > said
+mv "in/$(day 4).csv" done
+printf 'ten bytes!' > "in/$(day 3).csv"
+await notices.log "$(day 3) MISSING -> LATE"
+await board.txt "$(day 4)  accepted"
+stop TERM 143
