@@ -199,6 +199,7 @@ fn Watcher.check_feed(
   edit awaited: Set<FileId>,
 ) -> Check {
   proved require are_by_path(listings)
+  claim any folder in feed.folders() { listings.get(folder.display())?.began == result.began }
   claim every date: Date {
     if judging.is_expected(old @book, feed, feed.schedule.date_at(result.began), date) {
       judging.is_judged(@book, feed, result, date)
