@@ -78,6 +78,7 @@ None.
   to be open stays so, and one of which nothing was heard stays unsure.
 - An accepted file keeps its delivery from one that's no larger while it's being moved under its own
   name, and while either folder can't be read.
+- A file that's moved during a check may only be found by the next one.
 - A move to another disk makes a copy, which is another file. So it ends an acceptance.
 
 ## Other rules, for sign-offs

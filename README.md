@@ -15,6 +15,7 @@ deliveries in a calendar:
     {
       "name": "orders",
       "folder": "incoming",
+      "moved_to": "loaded",
       "pattern": "orders_{YYYY-MM-DD}*.csv",
       "from": "2026-12-30",
       "due": "06:00",
@@ -24,7 +25,7 @@ deliveries in a calendar:
 }
 ```
 
-    mkdir incoming
+    mkdir incoming loaded
     nevercame --once calendar.json state    # checks once, and prints the board
     nevercame calendar.json state           # keeps watching, and prints each notice
 
@@ -40,8 +41,8 @@ keep a copy if you may go back.
 | waiting | The deadline, which is the due time plus the grace period, hasn't passed |
 | on time, LATE | A finished file of a good size came by the deadline, or after it. This is final |
 | TOO SMALL | A finished file came, but it's below the minimum. A better one can still replace it |
-| MISSING | The folder was listed after the deadline, and had no finished file for this delivery |
-| UNCHECKED | The deadline has passed, but the folder or the file can't be read |
+| MISSING | The feed's folders were listed after the deadline, and had no finished file for this delivery |
+| UNCHECKED | The deadline has passed, but a folder or the file can't be read |
 | excused, accepted | An operator has signed it off, as below. It needs no attention, and isn't good |
 
 The watcher wakes for inotify's events and for each deadline. It also checks every 30 seconds
@@ -95,6 +96,7 @@ replace. So everyone's umask has to let the group read.
 | pattern | A name with `*` and `?`, and one date in braces, made of `YYYY` or `YY`, `MM` and `DD`, with any of `-_.` and space between | |
 | from | The first date to expect | |
 | due | The local time of day | |
+| moved_to | A second folder, to which a loader moves its files. They count there too | none |
 | due_on | `same_day`, `next_day` or `next_working_day`, counted from the date in the name | `same_day` |
 | grace | How long after `due` a file is still on time | `0s` |
 | days | The working days, such as `["mon", "thu"]` | Monday to Friday |
@@ -102,17 +104,29 @@ replace. So everyone's umask has to let the group read.
 | skip | More dates on which it doesn't deliver | `[]` |
 | min_bytes | The smallest good size | `1` |
 | min_percent | The smallest good size, as a share of the median of the last seven good files | `50` |
-| settle | How long a closed file has to stay unchanged to be finished. Use `0s` if another program takes files away at once | `5s` |
+| settle | How long a closed file has to stay unchanged to be finished. Use `0s` if another program takes files away at once, to anywhere but `moved_to` | `5s` |
 | settle_unsure | How long an unsure file has to stay unchanged, unless `settle` is longer | `10m` |
 
 NOTES.md has the finer rules.
+
+## Files that a loader moves on
+A file directly in `moved_to` counts just as one in `folder` does, and needn't have been seen there
+first. Feeds may share a `moved_to`. If you add it to a feed that has a history, the MISSING deliveries
+whose good files are in it become LATE. Make the folder first, or the board says that it can't be
+checked.
+
+A move does what touching the file does. It starts the settling anew, and it's when the file came,
+unless its delivery was good already. **So a file that's first found after a move past its deadline is
+LATE, even if it reached `folder` in time.** To avoid that, leave the watcher running, or have the
+loader move files before their deadlines. Keep both folders on one disk, since a move to another makes
+a new file.
 
 ## Unsure files
 Linux only says whether a file is open if it's on a local disk, and the watcher is root or owns it.
 Otherwise the watcher goes by events, and a file is **unsure** unless this run has heard that it's
 open, or has seen its writing end, by a close or by a rename or link into place. So such files are
 unsure under `--once`, if they came before a start, after events were lost, and if another machine
-wrote them.
+wrote them. A move from `folder` to `moved_to` isn't a rename into place, so it changes none of that.
 
 An unsure file has to stay unchanged for `settle_unsure` before it counts, as good or as too small.
 The wait doesn't change when it came, and one that came in time keeps its delivery waiting past the
@@ -141,13 +155,18 @@ Where Linux won't say, these limits remain:
   by as a day off is left out, and a check never makes one of a working day. After its deadline a
   delivery doesn't stay waiting, unless a file that came in time is still settling. Working out
   deadlines and today's date in a time zone, and waking up for them, are only tested.
-- **Missing means that it looked.** A delivery is only declared missing by a listing of its feed's
-  own folder that began after the deadline and succeeded. Each name there with the delivery's date
-  was looked at, and had gone, wasn't a regular file, was open, was settling and had come late, or
-  was another delivery's file. So a file that can't be read, or came in time and is settling, never
-  leads to MISSING. Telling whether a file is open, and when it came, are only tested.
-- **Good means a finished file.** A delivery only becomes good by a file in that folder that has its
-  date in the name, wasn't found open, has settled and has at least `min_bytes`. Then it stays so.
+- **Missing means that it looked.** A delivery is only declared missing by listings of its feed's
+  own folder, and of any `moved_to`, that began after the deadline and succeeded. Each name there with
+  the delivery's date was looked at, and had gone, wasn't a regular file, was open, was settling and
+  had come late, or was another delivery's file. So a file that can't be read, or came in time and is
+  settling, never leads to MISSING. Telling whether a file is open, and when it came, are only tested.
+- **Good means a finished file.** A delivery only becomes good by a file in one of those folders that
+  has its date in the name, wasn't found open, has settled and has at least `min_bytes`. Then it stays
+  so.
+- **Neither folder is passed over.** A check looks at each listed name that has an open delivery's
+  date, in both folders, even if one of them can't be read. Putting the two together loses no file and
+  adds none. Which file wins a tie, what a move does, even during a check, and waking up for it, are
+  only tested.
 - **A good file has settled.** It has been quiet for `settle`, and also for `settle_unsure` if Linux
   wouldn't say whether it's open and nothing was heard of it. That's counted from no earlier than its
   last change, the check after one that found it open, or the check that first heard of its close,
@@ -168,8 +187,8 @@ Where Linux won't say, these limits remain:
   minimum size, and then it isn't signed off. Nothing else that a check finds ends an excuse. What
   `--usual` does to the minimum is only tested.
 - **An acceptance is for one file at one size.** A check leaves a delivery accepted exactly when it's
-  still too small with the same file and size. That touching or removing the file keeps it so is only
-  tested.
+  still too small with the same file and size. That touching, moving or removing the file keeps it so
+  is only tested.
 - **A command keeps to what it names.** Before its check, it only changes deliveries of its feed and
   dates that it applies to. One that's refused or can't be saved leaves nothing for a later check to
   save. It's only reported as done once a check has succeeded and the ledger is saved with no notice
@@ -184,8 +203,8 @@ Where Linux won't say, these limits remain:
 
 The proofs are about calls that return, and take the system's answers as true. Reading the calendar,
 the board, the wording of notices and the event loop are only tested. One test compares a running
-watcher with a simple model, through uploads, renames, commands and power cuts, with its own files
-and with another user's. test/run.sh tries the built program on the real kernel, test/many_folders.sh
-on more folders than it may have files open, test/other_users.py (as root) in a state folder that's
-another user's, and test/large.py on a long history. With ten years of 100 feeds still in one folder
-(365,000 files), a check takes about 3 seconds and 200 MB.
+watcher with a simple model, through uploads, renames, moves, commands and power cuts, with its own
+files and with another user's. test/run.sh tries the built program on the real kernel,
+test/many_folders.sh on more folders than it may have files open, test/other_users.py (as root) in a
+state folder that's another user's, and test/large.py on a long history. With ten years of 100 feeds
+still in one `folder` or `moved_to` (365,000 files), a check takes 1 to 2 seconds and about 250 MB.
