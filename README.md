@@ -148,47 +148,49 @@ Where Linux won't say, these limits remain:
 ## What's proved
 - **One file, one delivery.** The ledger never gives one file to two deliveries, now or after any
   later change. That includes a small file that a better one has replaced. A delivery's file always
-  has that delivery's date. Reading the date from a name, telling files apart by inode and time of
-  birth, and which of several feeds gets a file, are only tested.
+  has that delivery's date. Reading the date from a name, telling files apart, and which of several
+  feeds gets a file, are only tested. A copy, or a move to another disk, makes another file.
 - **Every deadline is judged.** A round of checks takes every feed. It judges each working day from
-  `from` to the next one after today, however long ago the last check was. Only a date that has gone
-  by as a day off is left out, and a check never makes one of a working day. After its deadline a
-  delivery doesn't stay waiting, unless a file that came in time is still settling. Working out
-  deadlines and today's date in a time zone, and waking up for them, are only tested.
+  `from` to the next one after today, however long ago the last check was, except a date that has
+  already gone by as a day off. It goes by the calendar as it is now, so taking a weekday out of `days`
+  drops its past dates too. After its deadline a delivery doesn't stay waiting, unless a file that came
+  in time is still settling. Working out deadlines and today's date in a time zone, and waking up for
+  them, are only tested.
 - **Missing means that it looked.** A delivery is only declared missing by listings of its feed's
   own folder, and of any `moved_to`, that began after the deadline and succeeded. Each name there with
-  the delivery's date was looked at, and had gone, wasn't a regular file, was open, was settling and
-  had come late, or was another delivery's file. So a file that can't be read, or came in time and is
-  settling, never leads to MISSING. Telling whether a file is open, and when it came, are only tested.
+  the delivery's date had gone, wasn't a regular file, was taken to be open, was settling and had come
+  late, or was another delivery's file. Telling whether a file is open, settling or can't be read, and
+  when it came, are only tested.
 - **Good means a finished file.** A delivery only becomes good by a file in one of those folders that
   has its date in the name, wasn't found open, has settled and has at least `min_bytes`. Then it stays
-  so.
-- **Neither folder is passed over.** A check looks at each listed name that has an open delivery's
-  date, in both folders, even if one of them can't be read. Putting the two together loses no file and
-  adds none. Which file wins a tie, what a move does, even during a check, and waking up for it, are
-  only tested.
+  so. Where Linux won't say, a file that wasn't found open may still be open.
+- **Neither folder is passed over.** A check looks at each listed name in both folders that has the
+  date of a delivery that isn't good yet, even if one folder can't be read. Putting the two together
+  loses no file and adds none. Which file wins a tie, what a move does, even during a check, and waking
+  up for it, are only tested.
 - **A good file has settled.** It has been quiet for `settle`, and also for `settle_unsure` if Linux
-  wouldn't say whether it's open and nothing was heard of it. That's counted from no earlier than its
-  last change, the check after one that found it open, or the check that first heard of its close,
-  unless it was already known to be closed and hasn't changed. A time in the future counts as that
-  of the check. What the events say and when that stops counting, keeping a feed's records from round
-  to round, the same wait for a TOO SMALL file, and that a wait ever ends, are only tested.
-- **One verdict, given what the check found and the minimum size.** An open delivery becomes good
-  exactly when it has a finished file of its date that reaches the minimum, and a file that no
-  delivery has had is never turned away, except that it may wait while a large enough file that came
-  in time is settling. Unless it was found missing before, it doesn't become late or missing during
-  that wait, and it's on time exactly when a finished, good file came by the deadline. Once found
-  missing it's never on time, unless its deadline or the clock is moved.
+  wouldn't say whether it's open and nothing was heard of it. The wait starts no earlier than the last
+  sign of a writer: a change, being found open, or a close that was heard. Closing a file again with no
+  change may not restart it, and a time in the future counts as now. Reading the events, remembering
+  files between checks, the same wait for a TOO SMALL file, and that a wait ever ends, are only tested.
+- **The rule for a verdict.** Given a delivery's files and its minimum size, it becomes good exactly
+  when one of them is finished, has its date, is large enough and isn't another delivery's. It's on
+  time exactly when such a file came by the deadline. There are two exceptions. Once found missing it's
+  never on time, unless its deadline or the clock is moved. Until then, it doesn't become late or
+  missing while a large enough file that came in time is settling. Giving this rule the right files and
+  the right minimum is only tested. So it isn't proved that every good file in a folder counts, or that
+  a file below `min_percent` never does.
 - **The minimum size** is `min_percent` of the median of the last seven sizes, rounded up, or
-  `min_bytes` if that's more. Gathering the earlier good files' sizes, and passing the minimum on to
-  the verdict, are only tested.
+  `min_bytes` if that's more. Gathering those sizes from the earlier good files is only tested, and
+  leaves out dates that the calendar no longer expects (see REVIEWS.md).
 - **A sign-off hides nothing good.** Giving or undoing one changes no deadline, and nothing that the
   checks have found. A signed-off delivery becomes good by the same rule as any other, given the
   minimum size, and then it isn't signed off. Nothing else that a check finds ends an excuse. What
   `--usual` does to the minimum is only tested.
-- **An acceptance is for one file at one size.** A check leaves a delivery accepted exactly when it's
-  still too small with the same file and size. That touching, moving or removing the file keeps it so
-  is only tested.
+- **An acceptance is for one file at one size.** A check leaves a delivery accepted exactly when the
+  ledger still has it as too small, with the same file and size. That the ledger takes up another small
+  file or size, which ends the acceptance, is only tested. So is that touching, moving or removing the
+  file doesn't end it.
 - **A command keeps to what it names.** Before its check, it only changes deliveries of its feed and
   dates that it applies to. One that's refused or can't be saved leaves nothing for a later check to
   save. It's only reported as done once a check has succeeded and the ledger is saved with no notice
