@@ -11,7 +11,7 @@ import server/scenarios {
   CommandResult, HostProcess, move_clock, set_disk_fault, start_command, main_host, power_loss,
   read_file, read_file_bytes, remove_file, run_command, wait, write_file,
 }
-import ./helpers { at }
+import ./helpers { at, march }
 import ./inbox
 import ./store
 
@@ -1941,7 +1941,7 @@ fn calendar_of(feeds: [Text]) -> Text { `{"zone": "UTC", "feeds": [` + feeds.joi
 fn orders_calendar(fields: Str) -> Text { calendar_of([feed_entry("orders", "in", fields)]) }
 
 fn put(folder: Str, day: Int, size: Size, feed: Str = "orders") {
-  write_file("{folder}/{feed}_2027-03-0{day}.csv", "x".repeat(size))
+  write_file("{folder}/{feed}_{march(day)}.csv", "x".repeat(size))
 }
 
 fn move_on(day: Int, from: Str = "in", feed: Str = "orders") {
@@ -2278,5 +2278,71 @@ test "a move wakes the watcher, though moved_to has only just been made" with sc
     upload.close()
     wait(6s)
     expect notices()[1..] == ["#2 03-02 waiting -> on time"]
+  })
+}
+
+const every_day = `"days": ["mon", "tue", "wed", "thu", "fri", "sat", "sun"]`
+
+// Each day's file comes at 09:00, unless the size is none, and --once runs at 11:00.
+fn live_through(days: [Int], size: Size?) {
+  for day in days {
+    wait_for(day, "09:00")
+    if size is some(delivered) { put("in", day, delivered) }
+    wait_for(day, "11:00")
+    _ = check()
+  }
+}
+
+// Returns what the day's notices say, as in "waiting -> TOO SMALL: 10 bytes, expected at least 50".
+fn notices_for(day: Int) -> List<Text> {
+  (read_file("state/notices.log") else "").lines().filter_map(line => {
+    (try line.cut_text(" orders {march(day)} ").1).replace("orders_{march(day)}.csv, ", "")
+  })
+}
+
+const ten_bytes_too_small = "TOO SMALL: 10 bytes, expected at least 5,000"
+
+fn starting_on(day: Int) -> Text {
+  orders_calendar(every_day).replace("2027-03-01", "{march(day)}")
+}
+
+test "a feed keeps its usual size when its days are changed" with scenarios {
+  (size, change, exit_code): (Size, Str, Int) =
+    each((10, ten_bytes_too_small, 1), (5000, "on time: 5,000 bytes, came Wed 17 Mar 09:00:00", 0))
+
+  with_calendar(orders_calendar(`"days": ["tue"]`), () => {
+    live_through([2, 9, 16], 10_000)
+    write_file("calendar.json", orders_calendar(`"days": ["wed"]`))
+    live_through([17], size)
+    expect notices_for(17) == ["waiting -> {change}"]
+    expect check().exit_code == exit_code and not board_has("Tue")
+  })
+}
+
+test "a feed keeps its usual size when `from` is moved, or its dates are skipped" with scenarios {
+  week = [1, 2, 3, 4, 5, 6, 7]
+  skipped = week.map(day => "\"{march(day)}\"").join(", ")
+  edited = each(starting_on(8), orders_calendar("{every_day}, \"skip\": [{skipped}]"))
+  with_calendar(starting_on(1), () => {
+    live_through(week, 10_000)
+    write_file("calendar.json", edited)
+    live_through([8], 10)
+    expect notices_for(8) == ["waiting -> {ten_bytes_too_small}"] and not board_has("2027-03-07")
+  })
+}
+
+test "a size that was accepted as usual outlasts its date's place in the calendar" with scenarios {
+  (size, change): (Size, Str) = each(
+    (499, "TOO SMALL: 499 bytes, expected at least 500"),
+    (500, "on time: 500 bytes, came Fri 5 Mar 09:00:00"),
+  )
+
+  with_calendar(starting_on(1), () => {
+    live_through([1, 2, 3], 10_000)
+    live_through([4], 1000)
+    _ = give("accept --usual", "2027-03-04 'old columns dropped'")
+    write_file("calendar.json", starting_on(5))
+    live_through([5], size)
+    expect notices_for(5) == ["waiting -> {change}"]
   })
 }
