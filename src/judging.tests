@@ -1,4 +1,5 @@
 import ./helpers { at, march, orders_feed }
+import ./schedule { Weekday }
 import ./sign_offs { Action }
 import ./sizes { SizeRule }
 import ./verdicts { State }
@@ -169,6 +170,83 @@ test "a new usual size ends with its acceptance" {
   if each(true, false) { book.sign_day(2, :undo) } else { files.push(file(2, 99, at(3, "06:00"))) }
   expect judge(edit book, orders_feed(), files, at(3, "07:00"))
     == "1 on_time, 2 too_small, 3 too_small, 4 waiting"
+}
+
+// What can happen between two checks of a daily feed, whose first twelve deadlines have passed.
+type Day = Int where 1 <= it <= 12
+
+type Event =
+  | deliver(first: Day, last: Day, size: u16)
+  | accept_usual(Day)
+  | accept(Day)
+  | undo(Day)
+  | start_on(Day)
+  | drop_weekday(Weekday)
+  | skip(Day)
+  | restore_calendar
+
+type Events = List<Event> where it.size <= 16
+
+fn daily_feed() -> Feed {
+  var feed = orders_feed()
+  feed.schedule.days = copy Weekday.all
+  feed
+}
+
+fn order_for(day: Int) -> Delivery { Delivery { feed: "orders", date: march(day) } }
+
+// Returns the sizes that README.md compares a day's file with. It knows nothing of the calendar.
+fn model_sizes(day: Int, book: Ledger) -> List<Size> {
+  var sizes = List<Size>()
+  for earlier in 1..day {
+    size = book.verdict(order_for(earlier)).file()?.size else continue
+    if book.sign_off(order_for(earlier)) is some(:accepted(_, true)) { sizes = [size] }
+    if book.state(order_for(earlier)) is :on_time | :late { sizes.push(size) }
+  }
+
+  sizes
+}
+
+fn Ledger.try_to_sign(edit self, day: Int, action: Action) {
+  if action.applies_to(@state(order_for(day))) { @sign_day(day, action) }
+}
+
+fn expect_usual_sizes(events: [Event]) {
+  now = at(12, "12:00")
+  var book = Ledger.new(), feed = daily_feed(), files = Map<Int, Arrival>()
+  _ = judge(edit book, feed, [], now)
+  for number, event in events {
+    match event {
+      :deliver(first, last, size) => for day in first..=max(first, last) {
+        files[day] = Arrival { ..file(day, Size(size) * day, now), id: :born(day, number) }
+      }
+      :accept_usual(day) => book.try_to_sign(day, :accept("why", true))
+      :accept(day) => book.try_to_sign(day, :accept("why", false))
+      :undo(day) => book.try_to_sign(day, :undo)
+      :start_on(day) => feed.schedule.from = march(day)
+      :drop_weekday(dropped) => feed.schedule.days = Weekday.all.filter(day => day != dropped)
+      :skip(day) => feed.schedule.holidays.add(march(day))
+      :restore_calendar => feed = daily_feed()
+    }
+
+    previous = copy book
+    _ = judge(edit book, feed, files.values(), now)
+    for day, delivered in files {
+      (was, verdict) = (previous.verdict(order_for(day)), book.verdict(order_for(day)))
+      if was.is_satisfied() or not open_dates(previous, feed, now).has(march(day)) { continue }
+      least = feed.sizes.minimum(model_sizes(day, book))
+      expect verdict.is_satisfied() == (delivered.size >= least)
+      if verdict != was and verdict is :too_small_after_missing(_, shown, _) {
+        expect shown == least
+      }
+    }
+  }
+}
+
+test "however the calendar is edited, each file is held to the feed's usual size" (events: Events) {
+  // Few drawn runs would get as far as a small file that's accepted.
+  start: List<Event> = each([], [:deliver(3, 4, 1000), :deliver(5, 5, 100), :accept_usual(5)])
+  expect_usual_sizes(start + events)
 }
 
 fn failed_check(reason: Str, now: Moment) -> Check {
