@@ -48,6 +48,8 @@ None.
   That can give a false MISSING, which is better than a file that counts twice.
 - Small files never become the usual size by themselves. Only good files count as recent ones, and
   one that's accepted with `--usual`, which takes the place of all before it.
+- Those files keep counting when the calendar no longer expects their dates. Such a date is off the
+  board, and its acceptance can't be undone unless the calendar expects it again.
 - A TOO SMALL row keeps the minimum that its file was first judged by, even if that has moved since.
 - A file that was too small stays with its delivery, and can't count for another.
 - Of several finished files for one delivery, the first that's large enough counts, or else the

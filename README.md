@@ -107,6 +107,9 @@ replace. So everyone's umask has to let the group read.
 | settle | How long a closed file has to stay unchanged to be finished. Use `0s` if another program takes files away at once, to anywhere but `moved_to` | `5s` |
 | settle_unsure | How long an unsure file has to stay unchanged, unless `settle` is longer | `10m` |
 
+Editing the calendar doesn't reset a feed's usual size, even if the dates of its good files leave the
+board. To change it, use `accept --usual`.
+
 NOTES.md has the finer rules.
 
 ## Files that a loader moves on
@@ -181,8 +184,7 @@ Where Linux won't say, these limits remain:
   the right minimum is only tested. So it isn't proved that every good file in a folder counts, or that
   a file below `min_percent` never does.
 - **The minimum size** is `min_percent` of the median of the last seven sizes, rounded up, or
-  `min_bytes` if that's more. Gathering those sizes from the earlier good files is only tested, and
-  leaves out dates that the calendar no longer expects (see REVIEWS.md).
+  `min_bytes` if that's more. Gathering those sizes from the ledger is only tested.
 - **A sign-off hides nothing good.** Giving or undoing one changes no deadline, and nothing that the
   checks have found. A signed-off delivery becomes good by the same rule as any other, given the
   minimum size, and then it isn't signed off. Nothing else that a check finds ends an excuse. What

@@ -1,6 +1,7 @@
 // Judges all of a feed's deliveries against one check of its folders.
 import time { Date }
 import ./calendar { Feed }
+import ./history { History }
 import ./ledger { Ledger, Span }
 import ./verdicts { Arrival, Case, Delivery, Evidence, Sighting }
 
@@ -140,8 +141,8 @@ pub fn accepted_names(book: Ledger, feed: Feed, now: Moment) -> List<Text> {
 }
 
 // Dates are taken in order, so that each file is compared with those before it, even when they're
-// all found at once.
-pub fn judge_feed(edit book: Ledger, feed: Feed, check: Check) {
+// all found at once. `past` is the feed's history in the ledger, and is kept up to date with it.
+pub fn judge_feed(edit book: Ledger, feed: Feed, check: Check, edit past: History) {
   spec today = feed.schedule.date_at(check.began)
   claim book.builds_on(old book) and book.counts_changes_since(old book)
 
@@ -171,7 +172,6 @@ pub fn judge_feed(edit book: Ledger, feed: Feed, check: Check) {
     }
   }
 
-  var earlier_sizes = List<Size>()
   expected = deliveries(book, feed, check.began)
   for at, delivery in expected {
     invariant book.builds_on(old book) and book.counts_changes_since(old book)
@@ -190,11 +190,12 @@ pub fn judge_feed(edit book: Ledger, feed: Feed, check: Check) {
       book.judge(feed.name, Case {
         date: delivery.date,
         deadline: feed.schedule.deadline(delivery.date),
-        min_size: feed.sizes.minimum(earlier_sizes),
+        min_size: feed.sizes.minimum(past.sizes_for(delivery.date)),
         now: check.began,
         evidence: check.evidence_for(delivery.date),
       })
 
+      past.update(delivery.date, book.entries[delivery])
       prove every other: Delivery {
         if other != delivery and is_borne_out(earlier, feed, check, other) {
           is_borne_out(book, feed, check, other)
@@ -206,12 +207,6 @@ pub fn judge_feed(edit book: Ledger, feed: Feed, check: Check) {
       } by {
         cases book.verdict(delivery) == earlier.verdict(delivery)
       }
-    }
-
-    entry = book.entries[delivery]
-    if entry.verdict.file() is some(file) {
-      if entry.verdict.is_satisfied() { earlier_sizes.push(file.size) }
-      if entry.sign_off is some(:accepted(_, true)) { earlier_sizes = [file.size] }
     }
   }
 

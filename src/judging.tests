@@ -1,4 +1,4 @@
-import ./helpers { at, march, orders_feed }
+import ./helpers { apply_check, at, march, orders_feed }
 import ./schedule { Weekday }
 import ./sign_offs { Action }
 import ./sizes { SizeRule }
@@ -19,7 +19,7 @@ fn check_with(files: [Arrival], now: Moment) -> Check {
 
 // Judges the feed, and returns each delivery's day and state.
 fn judge(edit book: Ledger, feed: Feed, files: [Arrival], now: Moment) -> Text {
-  judge_feed(edit book, feed, check_with(files, now))
+  apply_check(edit book, feed, check_with(files, now))
   deliveries(book, feed, now)
     .map(delivery => "{delivery.date.day} {book.verdict(delivery).state().name}")
     .join(", ")
@@ -40,10 +40,10 @@ test "small files never become the usual size" {
   expect judge(edit book, orders_feed(), files, at(5, "07:00"))
     == "1 on_time, 2 too_small, 3 too_small, 4 too_small, 5 too_small, 8 waiting"
 
-  // Moving the first date forward starts afresh.
+  // Moving the first date forward doesn't change that.
   var feed = orders_feed()
   feed.schedule.from = march(4)
-  expect judge(edit book, feed, files, at(5, "08:00")) == "4 on_time, 5 on_time, 8 waiting"
+  expect judge(edit book, feed, files, at(5, "08:00")) == "4 too_small, 5 too_small, 8 waiting"
 }
 
 test "a late file counts toward the usual size, for later dates only" {
@@ -119,7 +119,7 @@ test "however seldom it checks, the verdicts match a simple model" (
       files.push(Arrival { ..file(upload.day, size, upload.moment()), id: :born(number, 0) })
     }
 
-    judge_feed(edit book, orders_feed(), check_with(files, now))
+    apply_check(edit book, orders_feed(), check_with(files, now))
     for day in [1, 2, 3, 4, 5, 8, 9, 10, 11, 12] {
       if at(day, "00:00") > now { break }
       delivery = Delivery { feed: "orders", date: march(day) }
@@ -272,8 +272,8 @@ test "two folders are judged as one, however the files are split between them" (
   }
 
   var as_one = Ledger.new(), as_two = Ledger.new()
-  judge_feed(edit as_one, orders_feed(), check_with(files, now))
-  judge_feed(edit as_two, orders_feed(), check_with(stayed, now).join(check_with(moved, now)))
+  apply_check(edit as_one, orders_feed(), check_with(files, now))
+  apply_check(edit as_two, orders_feed(), check_with(stayed, now).join(check_with(moved, now)))
   expect as_two.entries == as_one.entries
 }
 
@@ -281,7 +281,7 @@ test "if one of two folders can't be read, the other's files count, and nothing 
   var book = Ledger.new()
   now = at(3, "07:00")
   listed = check_with([file(1, 100, at(1, "06:00")), file(2, 9, at(2, "06:00"))], now)
-  judge_feed(edit book, orders_feed(), join_either_way(listed, failed_check("gone", now)))
+  apply_check(edit book, orders_feed(), join_either_way(listed, failed_check("gone", now)))
   expect [1, 2, 3, 4].map(day => book.state(Delivery { feed: "orders", date: march(day) }))
     == [State.on_time, State.too_small, State.unchecked, State.waiting]
 }

@@ -5,7 +5,7 @@ pub type Percent = Int where 0 <= it <= 100
 pub data SizeRule { min_bytes: Size, min_percent: Percent }
 
 // A week of daily files, so that one odd day doesn't move the median.
-const recent_count = 7
+pub const recent_count = 7
 
 // Returns the fewest bytes that a file may have. `earlier` has the sizes of the feed's earlier good
 // deliveries, oldest first, from any that was accepted as the usual size.

@@ -6,6 +6,7 @@ import time { Date }
 import ./calendar { Calendar, Feed }
 import ./folders { Listing, Scanner }
 import ./hints { Hints }
+import ./history { History }
 import ./inbox
 import ./judging { Check }
 import ./ledger { Ledger }
@@ -142,7 +143,7 @@ pub fn Watcher.run_round(edit self) -> Round {
   began = Clock.now()
   var problems = List<FolderProblem>(), changes = List<Moment>()
   var listings = Map<Text, Listing>(), awaited = Set<FileId>()
-  var unsure = Map<Text, List<Arrival>>()
+  var unsure = Map<Text, List<Arrival>>(), histories = history.by_feed(@book)
 
   // A file that matches several feeds goes to the first, so they're taken in the calendar's order.
   feeds = copy @calendar.feeds
@@ -150,7 +151,8 @@ pub fn Watcher.run_round(edit self) -> Round {
     invariant follows_listings(@book, old @book)
 
     list_folders(feed, @book, edit listings)
-    check = @check_feed(feed, listings, edit awaited)
+    edit past = histories.get_or_insert(feed.name, History.new())
+    check = @check_feed(feed, listings, edit awaited, edit past)
     if judging.next_change(@book, feed, check) is some(moment) { changes.push(moment) }
     if check.outcome is :failed(reason) | :partly_listed(_, reason) {
       problems.push(FolderProblem { feed: feed.name, reason })
@@ -197,6 +199,7 @@ fn Watcher.check_feed(
   feed: Feed,
   listings: Map<Text, Listing>,
   edit awaited: Set<FileId>,
+  edit past: History,
 ) -> Check {
   proved require are_by_path(listings)
   claim any folder in feed.folders() { listings.get(folder.display())?.began == result.began }
@@ -244,7 +247,7 @@ fn Watcher.check_feed(
     }
   }
 
-  judging.judge_feed(edit @book, feed, check)
+  judging.judge_feed(edit @book, feed, check, edit past)
   prove every delivery: Delivery {
     if @book.declares_missing(old @book, delivery) {
       delivery.feed == feed.name
@@ -303,19 +306,19 @@ spec fn is_covered(
 }
 
 spec fn was_checked(feed: Feed) -> Bool {
-  any Watcher.check_feed(_, checked, _, _) returned _ { identical(checked, feed) }
+  any Watcher.check_feed(_, checked, _, _, _) returned _ { identical(checked, feed) }
 }
 
 // Whether each delivery that has become missing or good since then did so by a listing.
 spec fn follows_listings(book: Ledger, earlier: Ledger) -> Bool {
   book.builds_on(earlier) and every delivery: Delivery {
     (not book.declares_missing(earlier, delivery)
-        or any Watcher.check_feed(_, feed, listings, _) returned check {
+        or any Watcher.check_feed(_, feed, listings, _, _) returned check {
           is_absent(book, delivery, feed, listings, check)
         })
       and (not book.verdict(delivery).is_satisfied()
         or earlier.verdict(delivery).is_satisfied()
-        or any Watcher.check_feed(_, feed, listings, _) returned check {
+        or any Watcher.check_feed(_, feed, listings, _, _) returned check {
           has_come(book, delivery, feed, listings, check)
         })
   }

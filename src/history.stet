@@ -1,0 +1,48 @@
+// The files that a feed's usual size is taken from. They come from the ledger alone, so they count
+// whether or not the calendar still expects their dates.
+import time { Date }
+import ./ledger { Entry, Ledger }
+import ./sizes { recent_count }
+
+// A good file, or else one that's accepted as the usual size.
+data Precedent { date: Date, size: Size, is_good: Bool }
+
+fn precedent_in(entry: Entry, date: Date) -> Precedent? {
+  file = try entry.verdict.file()
+  is_good = entry.verdict.is_satisfied()
+  if not is_good and entry.sign_off is not some(:accepted(_, true)) { return none }
+  Precedent { date, size: file.size, is_good }
+}
+
+// One feed's files, in order of date.
+pub type History { files: List<Precedent> = [] }
+
+pub fn History.new() -> History { History {} }
+
+// Returns the histories by their feeds' names. A long ledger is too slow to search for each feed.
+pub fn by_feed(book: Ledger) -> Map<Text, History> {
+  var histories = Map<Text, History>()
+  for delivery, entry in book.entries {
+    file = precedent_in(entry, delivery.date) else continue
+    histories.get_or_insert(delivery.feed, History.new()).files.push(file)
+  }
+
+  for _, edit history in histories { history.files.sort_by(file => file.date) }
+  histories
+}
+
+// Takes up what a check has made of the delivery for this date.
+pub fn History.update(edit self, date: Date, entry: Entry) {
+  at = @files.partition_point(file => file.date < date)
+  if @files.get(at)?.date == date { _ = @files.remove(at) }
+  if precedent_in(entry, date) is some(file) { @files.insert(at, file) }
+}
+
+// Returns the sizes that a file for this date is compared with, oldest first. They're those of the
+// nearest earlier dates, back to any that's accepted as the usual size.
+pub fn History.sizes_for(self, date: Date) -> List<Size> {
+  at = @files.partition_point(file => file.date < date)
+  earlier = @files[..at].last_items(recent_count)
+  start = earlier.find_last_where(file => not file.is_good) else 0
+  earlier[start..].map(file => file.size)
+}
