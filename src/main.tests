@@ -2346,3 +2346,39 @@ test "a size that was accepted as usual outlasts its date's place in the calenda
     expect notices_for(5) == ["waiting -> {change}"]
   })
 }
+
+test "a late file for a feed's first date is compared with the nearest later ones" with scenarios {
+  with_calendar(starting_on(1), () => {
+    live_through([1], none)
+    live_through([2, 3, 4, 5, 6, 7, 8], 10_000)
+    live_through([9, 10, 11, 12, 13, 14, 15, 16], 30_000)
+    for (clock, size) in [("12:00", 10), ("12:10", 5000)] {
+      wait_for(16, clock)
+      put("in", 1, Size(size))
+      wait(5m)
+      _ = check()
+    }
+
+    expect notices_for(1)[1..] == [
+      "MISSING -> {ten_bytes_too_small}",
+      "TOO SMALL -> LATE: 5,000 bytes, came Tue 16 Mar 12:10:00, expected by Mon 1 Mar 10:00:00",
+    ]
+  })
+}
+
+test "a young feed's tiny files only pass if it has no good one" with scenarios {
+  (second, first, third): (Size?, Str, Str) = each(
+    (10_000, ten_bytes_too_small, ten_bytes_too_small),
+    (none, "LATE: 10 bytes", "on time: 10 bytes"),
+  )
+
+  with_calendar(starting_on(1), () => {
+    live_through([1], none)
+    live_through([2], second)
+    wait_for(3, "09:00")
+    put("in", 1, 10)
+    live_through([3], 10)
+    expect notices_for(1) is [_, late] and late.starts_with("MISSING -> {first}")
+    expect notices_for(3) is [timely] and timely.starts_with("waiting -> {third}")
+  })
+}
