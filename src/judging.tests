@@ -196,7 +196,8 @@ fn daily_feed() -> Feed {
 fn order_for(day: Int) -> Delivery { Delivery { feed: "orders", date: march(day) } }
 
 // Returns the sizes that README.md compares a day's file with. It knows nothing of the calendar.
-fn model_sizes(day: Int, book: Ledger) -> List<Size> {
+// `previous` is the ledger before the check.
+fn model_sizes(day: Int, book: Ledger, previous: Ledger) -> List<Size> {
   var sizes = List<Size>()
   for earlier in 1..day {
     size = book.verdict(order_for(earlier)).file()?.size else continue
@@ -204,7 +205,12 @@ fn model_sizes(day: Int, book: Ledger) -> List<Size> {
     if book.state(order_for(earlier)) is :on_time | :late { sizes.push(size) }
   }
 
-  sizes
+  if not sizes.is_empty() { return sizes }
+  for later in day + 1..=12 {
+    if previous.verdict(order_for(later)) is :on_time(file) | :late(file) { sizes.push(file.size) }
+  }
+
+  copy sizes.first_items(7)
 }
 
 fn Ledger.try_to_sign(edit self, day: Int, action: Action) {
@@ -234,7 +240,7 @@ fn expect_usual_sizes(events: [Event]) {
     for day, delivered in files {
       (was, verdict) = (previous.verdict(order_for(day)), book.verdict(order_for(day)))
       if was.is_satisfied() or not open_dates(previous, feed, now).has(march(day)) { continue }
-      least = feed.sizes.minimum(model_sizes(day, book))
+      least = feed.sizes.minimum(model_sizes(day, book, previous))
       expect verdict.is_satisfied() == (delivered.size >= least)
       if verdict != was and verdict is :too_small_after_missing(_, shown, _) {
         expect shown == least

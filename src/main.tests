@@ -1239,7 +1239,7 @@ fn Model.note_change(edit self, day: Int, was: Str) {
   if @shown(day) != was { @changes.push("03-0{day} {was} -> {@shown(day)}") }
 }
 
-// Of one or two earlier sizes, the median is the smaller.
+// Of one or two sizes, the median is the smaller.
 fn Model.usual_size(self, day: Int) -> Size {
   var sizes = List<Size>()
   for earlier in 1..day {
@@ -1247,6 +1247,7 @@ fn Model.usual_size(self, day: Int) -> Size {
     if @good_sizes.get(earlier) is some(size) { sizes.push(size) }
   }
 
+  if sizes.is_empty() { sizes = @good_sizes.values() }  // These are all for later days.
   sizes.min() else 0
 }
 
