@@ -13,13 +13,14 @@ None.
 6. Every change of state gives one notice. A crash neither loses nor repeats it.
 7. An unsure file never counts, as good or as too small, until its wait is over.
 8. A good file that came in time, and is left alone, is on time.
-9. Calendars and ledgers from earlier builds still open.
+9. Calendars and state folders from earlier builds still open, and what's good in them stays good.
 10. An acceptance covers only the file, and the size, that it was given for.
 11. A sign-off never moves a deadline, or keeps a good file from counting.
 12. Once a command has exited with 0, no crash loses its change or repeats its notices.
 13. A command takes all of its deliveries or none, and only someone who may write to the state folder
     can give one.
 14. A good file counts, whichever of its feed's two folders it's in.
+15. Once a feed has a good file, every later check compares its new files with a usual size.
 
 ## Other rules
 - Only regular files directly in a feed's folders count. Symbolic links and subfolders don't.
@@ -50,6 +51,7 @@ None.
   one that's accepted with `--usual`, which takes the place of all before it.
 - Those files keep counting when the calendar no longer expects their dates. Such a date is off the
   board, and its acceptance can't be undone unless the calendar expects it again.
+- A file that's accepted with `--usual` sets no size for an earlier date.
 - A TOO SMALL row keeps the minimum that its file was first judged by, even if that has moved since.
 - A file that was too small stays with its delivery, and can't count for another.
 - Of several finished files for one delivery, the first that's large enough counts, or else the

@@ -107,6 +107,10 @@ replace. So everyone's umask has to let the group read.
 | settle | How long a closed file has to stay unchanged to be finished. Use `0s` if another program takes files away at once, to anywhere but `moved_to` | `5s` |
 | settle_unsure | How long an unsure file has to stay unchanged, unless `settle` is longer | `10m` |
 
+The usual size for a date comes from earlier dates. Where they give none, it comes from the nearest
+later dates that previous checks found good, seven at most. **With none of those either, only
+`min_bytes` applies,** so set that if a new feed's first file may be nearly empty.
+
 Editing the calendar doesn't reset a feed's usual size, even if the dates of its good files leave the
 board. To change it, use `accept --usual`.
 

@@ -39,13 +39,25 @@ pub fn History.update(edit self, date: Date, entry: Entry) {
 }
 
 // Returns the sizes that a file for this date is compared with, oldest first. They're those of the
-// nearest earlier dates, back to any that's accepted as the usual size.
+// nearest earlier dates, back to any that's accepted as the usual size. With none, they're
+// those of the nearest later dates that are good.
 pub fn History.sizes_for(self, date: Date) -> List<Size> {
   // Once a feed has a good file, no other date is without a usual size.
   claim if any file in @files { file.is_good and file.date != date } { not result.is_empty() }
 
   at = @files.partition_point(file => file.date < date)
+  if at == 0 { return @first_good_sizes() }
   earlier = @files[..at].last_items(recent_count)
   start = earlier.find_last_where(file => not file.is_good) else 0
   earlier[start..].map(file => file.size)
+}
+
+fn History.first_good_sizes(self) -> List<Size> {
+  var found = List<Size>()
+  for file in @files {
+    if file.is_good { found.push(file.size) }
+    if found.size == recent_count { break }
+  }
+
+  found
 }

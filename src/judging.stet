@@ -141,7 +141,8 @@ pub fn accepted_names(book: Ledger, feed: Feed, now: Moment) -> List<Text> {
 }
 
 // Dates are taken in order, so that each file is compared with those before it, even when they're
-// all found at once. `past` is the feed's history in the ledger, and is kept up to date with it.
+// all found at once, and of those after it only with what previous checks found. `past` is the
+// feed's history in the ledger, and is kept up to date with it.
 pub fn judge_feed(edit book: Ledger, feed: Feed, check: Check, edit past: History) {
   spec today = feed.schedule.date_at(check.began)
   claim book.builds_on(old book) and book.counts_changes_since(old book)

@@ -46,7 +46,7 @@ test "small files never become the usual size" {
   expect judge(edit book, feed, files, at(5, "08:00")) == "4 too_small, 5 too_small, 8 waiting"
 }
 
-test "a late file counts toward the usual size, for later dates only" {
+test "a late file counts toward the usual size, and one for the first date is held to it" {
   var book = Ledger.new()
   files = [file(1, 1, at(3, "06:00")), file(2, 1000, at(3, "06:00"))]
   expect judge(edit book, orders_feed(), files[1..], at(3, "06:10"))
@@ -54,7 +54,7 @@ test "a late file counts toward the usual size, for later dates only" {
   expect judge(edit book, orders_feed(), [file(3, 499, at(3, "06:00"))], at(3, "06:20"))
     == "1 missing, 2 late, 3 too_small, 4 waiting"
   expect judge(edit book, orders_feed(), files, at(3, "06:25"))
-    == "1 late, 2 late, 3 too_small, 4 waiting"
+    == "1 too_small, 2 late, 3 too_small, 4 waiting"
 }
 
 test "a file may come a working day early, and no earlier" {

@@ -7,18 +7,18 @@ pub data SizeRule { min_bytes: Size, min_percent: Percent }
 // A week of daily files, so that one odd day doesn't move the median.
 pub const recent_count = 7
 
-// Returns the fewest bytes that a file may have. `earlier` has the sizes of the feed's earlier good
-// deliveries, oldest first, from any that was accepted as the usual size.
-pub fn SizeRule.minimum(self, earlier: [Size]) -> Size {
+// Returns the fewest bytes that a file may have. `others` has the sizes that it's compared with,
+// oldest first.
+pub fn SizeRule.minimum(self, others: [Size]) -> Size {
   // With a minimum of one byte, an empty file never passes, whatever came before it.
   claim result >= @min_bytes
 
-  // A file that's as large as all the earlier ones is never too small for their sake.
-  claim result == @min_bytes or any size in earlier { result <= size }
+  // A file that's as large as all the others is never too small for their sake.
+  claim result == @min_bytes or any size in others { result <= size }
 
   // Otherwise it's the percentage of the last seven sizes' median, rounded up.
-  spec recent = earlier[max(earlier.size - 7, 0)..]
-  claim if earlier.is_empty() {
+  spec recent = others[max(others.size - 7, 0)..]
+  claim if others.is_empty() {
     result == @min_bytes
   } else {
     any middle in recent {
@@ -26,7 +26,7 @@ pub fn SizeRule.minimum(self, earlier: [Size]) -> Size {
     }
   }
 
-  usual = median(earlier.last_items(recent_count)) else return @min_bytes
+  usual = median(others.last_items(recent_count)) else return @min_bytes
   max(@min_bytes, (usual * @min_percent).ceil_div(100))
 }
 
