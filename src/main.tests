@@ -2383,3 +2383,38 @@ test "a young feed's tiny files only pass if it has no good one" with scenarios 
     expect notices_for(3) is [timely] and timely.starts_with("waiting -> {third}")
   })
 }
+
+// Puts an empty export in place, whose writes and closes are reported under its name in another
+// folder. So the watcher only hears what a test reports.
+fn link_silent_export() {
+  io.make_folders("staging")
+  io.save("staging/export", "")
+  file_details.make_hard_link("staging/export", export)
+}
+
+// The folder "in" has the first watch.
+fn report_close() {
+  FakeWatch.new().emit(1, :closed_after_write, false, 0, "orders_2027-03-01.csv")
+}
+
+test "a file counts soon after its close, though that was reported while it was still open"
+    with scenarios {
+  closed = each("09:10:00", "09:11:00")
+  with_own_account("", () => {
+    _ = watch("1h")
+    link_silent_export()
+    wait_past("09:09:59.500")
+    writer = io.open_to_write("staging/export")
+    writer.add("x".repeat(2000))
+    report_close()
+    wait_past(closed)
+    writer.close()
+    wait(4900ms)
+    expect notices() == ["#1 03-01 waiting -> TOO SMALL"]
+    wait(2s)
+    expect notices()[1..] == ["#2 03-01 TOO SMALL -> on time"] and board_has("2,000 bytes")
+    io.remove(export)
+    wait(2h)
+    expect notices().size == 2
+  })
+}
