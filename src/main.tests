@@ -2418,3 +2418,47 @@ test "a file counts soon after its close, though that was reported while it was 
     expect notices().size == 2
   })
 }
+
+// What can make a check find a file open.
+type Prompt = reported_close | lost_events | restart | move_to_done | command
+data Hold { prompt: Prompt, pause_ms: Int where 100 <= it <= 20_000 }
+type Holds = List<Hold> where 1 <= it.size <= 3
+
+test "whatever found a file open, the watcher idles until it's closed, and needs no event for that" (
+  holds: Holds,
+) with scenarios {
+  set_time_limit(120s)
+  with_own_account(to_done, () => {
+    io.make_folders("done")
+    var watcher = watch()
+    link_silent_export()
+    wait(6s)
+    writer = io.open_to_write("staging/export")
+    writer.add("abc")
+    report_close()
+    for hold in holds {
+      match hold.prompt {
+        :reported_close => report_close()
+        :lost_events => lose_events()
+        :restart => {
+          watcher.signal(:kill)
+          watcher = watch()
+        }
+        :move_to_done => if io.exists(export) { move_on(1) }
+        :command => _ = run_command(command_line("undo", "2027-03-01"))
+      }
+
+      wait(1ms * hold.pause_ms)
+    }
+
+    wait(1s)
+    board = read_file("state/board.txt")
+    wait(10s)
+    expect read_file("state/board.txt") == board  // It has the time of the last check.
+    writer.close()
+    wait(4900ms)
+    expect notices() == ["#1 03-01 waiting -> TOO SMALL"]
+    wait(2s)
+    expect notices()[1..] == ["#2 03-01 TOO SMALL -> on time"]
+  })
+}
