@@ -35,6 +35,8 @@ None.
   file, with no event to account for it.
 - A file settles from its close if the watcher saw that, or else from its last change. Opening and
   closing it again with no change doesn't start that anew, unless a check finds it open or unsure.
+- Where Linux will say, a running watcher sees the close of a file that it found open within about half
+  a second, even if no event tells of it.
 - A file that's taken away before it has settled, or while the watcher is stopped, doesn't count,
   unless it goes to `moved_to`.
 - A file came at its last change of status (ctime), which `cp -p` and rsync can't set back, or when

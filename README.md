@@ -45,10 +45,11 @@ keep a copy if you may go back.
 | UNCHECKED | The deadline has passed, but a folder or the file can't be read |
 | excused, accepted | An operator has signed it off, as below. It needs no attention, and isn't good |
 
-The watcher wakes for inotify's events and for each deadline. It also checks every 30 seconds
-(`--poll`), since other machines' writes to a network folder give no events. Restart it to take up
-changes to the calendar. The board's first line is the time of the last check, so a stale one shows
-that the watcher has stopped, or that a network folder has hung.
+The watcher wakes for inotify's events and for each deadline. While a file is open, it asks Linux twice
+a second whether it still is. It also checks every 30 seconds (`--poll`), since other machines' writes
+to a network folder give no events. Restart it to take up changes to the calendar. The board's first
+line is the time of the last check, so a stale one shows that the watcher has stopped, or that a
+network folder has hung.
 
 `--once` exits with 1 if anything is missing, too small or can't be checked. Exit code 2 is a mistake
 in the options or the calendar, and 3 means that the state folder is in use, damaged or can't be

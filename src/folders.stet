@@ -2,6 +2,7 @@
 import file_details
 import io
 import system { FileTime }
+import tasks
 import time { Date }
 import unix
 import ./calendar { Feed }
@@ -54,8 +55,26 @@ pub fn Listing.include(edit self, name: Str) {
   }
 }
 
+const open_file_pause = 500ms
+
+// Returns once the system says that one of these files isn't open, or the task is canceled. No
+// event may tell of that, since Linux reports a close before it lets go of the file, which can take
+// long.
+pub fn await_close(files: [Path]) {
+  pause = if files.is_empty() { forever } else { open_file_pause }
+  while tasks.sleep(pause) == :woke {
+    for file in files {
+      is_open = io.is_open_for_writing(file) catch _ { continue }  // The next round reports that.
+      if is_open == false { return }
+    }
+  }
+}
+
 // Follows one feed's files in one folder, from check to check.
-pub type Scanner { seen: Map<Text, Seen> = Map() }
+pub type Scanner {
+  seen: Map<Text, Seen> = Map(),
+  pub readonly open_files: List<Path> = [],  // those that the last check found open
+}
 
 // A close leaves no time on a file, so it's only known to lie between two checks. `came` is the
 // earliest that it can have been, and decides whether the file is late. It settles from
@@ -112,6 +131,7 @@ pub fn Scanner.check(
 
   claim if listing.is_readable() { @has_recorded_looks() } else { identical(@seen, old @seen) }
 
+  @open_files.clear()
   match listing.contents {
     :failed(reason) => Check { began, outcome: :failed(reason) }
     :listed(folder, names) => {
@@ -149,6 +169,7 @@ pub fn Scanner.check(
           settle = if seen.is_unsure { max(feed.settle, feed.settle_unsure) } else { feed.settle }
           cutoff = began - settle
           sighting = found.sighting(name, date, seen, cutoff, awaited.has(found.id))
+          if sighting is :open(_) { @open_files.push("{listing.path}/{name}") }
           if sighting is not :finished(_) { awaited.add(found.id) }
           if seen.is_unsure and sighting is :settling(arrival) { unsure.push(arrival) }
           if seen.quiet_since is some(since) and since > cutoff {

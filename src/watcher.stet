@@ -48,11 +48,18 @@ pub fn Watcher.watch(edit self, poll: Duration) {
     // A listing that was cut short by a signal would look like a folder that can't be read.
     next_change = tasks.uncanceled(forever, () => @take_turn())
     pause = if next_change is some(moment) { min(poll, moment - Clock.now()) } else { poll }
-    if @hints.is_following(@store.folder) {
-      @hints.wait(@calendar.feeds, pause)
-    } else {
-      _ = tasks.race(() => @hints.wait(@calendar.feeds, pause), () => inbox.poll(@store.folder))
-    }
+    var open_files = List<Path>()
+    for _, scanner in @scanners { open_files.extend(scanner.open_files) }
+    _ = tasks.race(() => @await_news(pause), () => folders.await_close(open_files))
+  }
+}
+
+// Returns when an event or a command calls for a round, or when the time is up.
+fn Watcher.await_news(edit self, timeout: Duration) {
+  if @hints.is_following(@store.folder) {
+    @hints.wait(@calendar.feeds, timeout)
+  } else {
+    _ = tasks.race(() => @hints.wait(@calendar.feeds, timeout), () => inbox.poll(@store.folder))
   }
 }
 
