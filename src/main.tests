@@ -2462,3 +2462,40 @@ test "whatever found a file open, the watcher idles until it's closed, and needs
     expect notices()[1..] == ["#2 03-01 TOO SMALL -> on time"]
   })
 }
+
+// Renames the log, and puts one in its place that has these permissions. The simulated disk only
+// enforces an owner's, so test/other_users.py tries a log that's another user's.
+fn rotate_log(contents: Str, mode: Int) {
+  io.rename("state/notices.log", "state/notices.log.1", durable: false)
+  io.save("state/notices.log", contents)
+  file_details.chmod("state/notices.log", mode)
+}
+
+// Returns what's in the files that have been set aside.
+fn logs_set_aside() -> List<Text> {
+  names = io.list_names("state").filter(
+    name => name.starts_with("notices.log") and name is not ("notices.log" | "notices.log.1")
+  )
+  names.map(name => read_file("state/{name}") else panic("not a file")).sorted()
+}
+
+test "a log that the watcher may not read is set aside, and a new one is started" with scenarios {
+  with_calendar(starting_on(1), () => main_host().run_function(() => {
+    watcher = watch("1h")
+    wait_for(2, "09:00")
+    first_log = read_file("state/notices.log")
+    rotate_log("kept\n", 0o040)
+    put("in", 2, 1000)
+    wait_for(2, "09:00:07")
+    expect board_has("2027-03-02  on time") and notices() == ["#2 03-02 waiting -> on time"]
+    expect read_file("state/notices.log.1") == first_log and logs_set_aside() == ["kept\n"]
+    expect watcher.stderr().lines() is [line] and line.contains("notices.log")
+
+    wait_for(3, "09:00")
+    rotate_log("kept too\n", 0o040)
+    put("in", 3, 1000)
+    wait_for(3, "09:00:07")
+    expect notices() == ["#3 03-03 waiting -> on time"]
+    expect logs_set_aside() == ["kept\n", "kept too\n"]
+  }))
+}

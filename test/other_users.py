@@ -82,3 +82,47 @@ with open("state/notices.log") as log:
     changes = [line.split(f" {day} ")[1].split(":")[0] for line in log if f" {day} " in line]
 assert changes == ["waiting -> MISSING", "MISSING -> excused", "excused -> MISSING"], changes
 assert sorted(os.listdir("state")) == ["board.txt", "ledger", "lock", "notices.log"]
+
+
+def check():
+    return subprocess.run(
+        [PROGRAM, "--once", "calendar.json", "state"],
+        capture_output=True, text=True, preexec_fn=obey_permissions,
+    )
+
+
+def plant(name, mode):
+    """Puts a file of another user and group in the state folder, as a log rotator may."""
+    os.remove(f"state/{name}")
+    with open(f"state/{name}", "w") as file:
+        file.write("kept\n")
+    os.chown(f"state/{name}", OTHER, OTHER)
+    os.chmod(f"state/{name}", mode)
+
+
+def logs():
+    found = {}
+    for name in sorted(os.listdir("state")):
+        if name.startswith("notices.log"):
+            with open(f"state/{name}") as file:
+                found[name] = file.read()
+    return found
+
+
+# A log that can't be read is left alone if the folder doesn't let it be renamed.
+give_away(0o1777)
+for name in os.listdir("state"):
+    os.chown(f"state/{name}", os.geteuid(), -1)
+plant("notices.log", 0o640)
+expect(3, "denied", "excuse", "closed")
+assert logs() == {"notices.log": "kept\n"}
+
+# Otherwise it's set aside, and the notice that's owed goes to a new one.
+os.chown("state", os.geteuid(), -1)
+os.chmod("state", 0o755)
+result = check()
+found = logs()
+assert result.returncode in (0, 1) and result.stdout.startswith("Checked"), result
+assert "MISSING -> excused" in found.pop("notices.log")
+[(name, contents)] = found.items()
+assert contents == "kept\n" and name in result.stderr and os.stat(f"state/{name}").st_uid == OTHER
