@@ -2499,3 +2499,31 @@ test "a log that the watcher may not read is set aside, and a new one is started
     expect logs_set_aside() == ["kept\n", "kept too\n"]
   }))
 }
+
+test "whatever fails, and whatever then becomes of the log, no notice is lost" with scenarios {
+  set_time_limit(120s)
+  with_calendar(calendar_with(), () => {
+    wait(2h)
+    _ = check()
+    main_host().run_function(() => file_details.chmod("state/notices.log", 0o040))
+    wait(48h)
+
+    // A jump of the date looks just like time passing, and rightly changes the verdicts.
+    _ = simulate(except: [:clock_jump], () => check())
+    mode = each(0o644, 0o040)
+    main_host().run_function(() => if io.exists("state/notices.log") { rotate_log("", mode) })
+    expect check().exit_code == 1
+    power_loss()
+
+    names = state_files().filter(name => name.starts_with("notices.log"))
+    logs = names.map(name => (read_file_bytes("state/{name}") else panic("no file")).utf8_lossy())
+    saved = store.decode_ledger(read_file_bytes("state/ledger") else panic("no ledger"))
+    count = (saved else panic("damaged")).notice_count
+    expect count >= 3
+    for number in 1..=count {
+      expect logs.any(log => log.lines().any(line => {
+        line.contains(" #{number} orders ") and log.contains("{line}\n")
+      }))
+    }
+  })
+}

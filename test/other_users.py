@@ -126,3 +126,15 @@ assert result.returncode in (0, 1) and result.stdout.startswith("Checked"), resu
 assert "MISSING -> excused" in found.pop("notices.log")
 [(name, contents)] = found.items()
 assert contents == "kept\n" and name in result.stderr and os.stat(f"state/{name}").st_uid == OTHER
+
+# Whatever others may do with the log or the board, a change reaches both, and no line is lost.
+for name in ["notices.log", "board.txt"]:
+    for others in [0o0, 0o2, 0o4, 0o6]:
+        plant(name, 0o640 | others)
+        kept = "".join(logs().values()).count("kept\n")
+        expect(0, "excused -> MISSING", "undo")
+        expect(0, "MISSING -> excused", "excuse", f"{name} {others}")
+        for written in ["notices.log", "board.txt"]:
+            with open(f"state/{written}") as file:
+                assert f"{name} {others}\n" in file.read()
+        assert "".join(logs().values()).count("kept\n") == kept
