@@ -10,7 +10,8 @@ None.
 3. Every deadline gets judged, including those that passed while the watcher was stopped.
 4. Nothing is called missing until its folder, and any `moved_to`, has been listed after the deadline.
 5. A file that's known or heard to be open, or is too small, never passes as a good delivery.
-6. Every change of state gives one notice. A crash neither loses nor repeats it.
+6. Every change of state gives one notice. A crash never loses it, and only repeats it, with the same
+   number, if the log is rotated or set aside just afterwards.
 7. An unsure file never counts, as good or as too small, until its wait is over.
 8. A good file that came in time, and is left alone, is on time.
 9. Calendars and state folders from earlier builds still open, and what's good in them stays good.
@@ -73,8 +74,9 @@ None.
   missing if its folder can no longer be read.
 - If a running watcher can't save, it says so and tries again at its next check. A damaged ledger stops
   it from starting, and is never replaced.
-- After a crash, notices.log has each notice once, but standard output may miss or repeat some. The
-  log's last lines may be cut off and written again, which a program that follows it can notice.
+- After a crash, standard output may miss or repeat some notices. The log's last lines may be cut off
+  and written again, which a program that follows it can notice.
+- A log that's set aside is never replaced or removed. Its N is the lowest that's free.
 
 ## Other rules, for `moved_to`
 - If one of the two folders can't be read or doesn't exist, the board says so, and the files in the
@@ -103,3 +105,4 @@ None.
 - `--once`, or a watcher that's starting, exits with 3 if a command is using the state folder.
 - Every run opens the file lock to whoever may write to the state folder. If it can't write the ledger,
   the log or the board because that's another user's, it puts a copy of its own in that file's place.
+  It needn't be able to read the board for that.

@@ -30,9 +30,9 @@ deliveries in a calendar:
     nevercame calendar.json state           # keeps watching, and prints each notice
 
 In the folder state, **board.txt** has each feed's last seven deliveries and any older ones that need
-attention. **notices.log** gets a line for each change of state, and is safe to rotate. The file
-ledger is the watcher's memory. A build from before sign-offs takes this one's ledger to be damaged, so
-keep a copy if you may go back.
+attention. **notices.log** gets a line for each change of state. The file ledger is the watcher's
+memory. A build from before sign-offs takes this one's ledger to be damaged, so keep a copy if you may
+go back.
 
     2027-01-06T06:30:00+00:00 #5 orders 2027-01-06 waiting -> MISSING: expected by Wed 6 Jan 06:30:00
 
@@ -44,6 +44,11 @@ keep a copy if you may go back.
 | MISSING | The feed's folders were listed after the deadline, and had no finished file for this delivery |
 | UNCHECKED | The deadline has passed, but a folder or the file can't be read |
 | excused, accepted | An operator has signed it off, as below. It needs no attention, and isn't good |
+
+You can rotate the log. A run that has a notice to write and may not read the log keeps it as
+notices.log.unreadable-N, says so on standard error, and starts a new one. If the folder doesn't allow
+that, it can't save. **If the log is rotated or set aside just after a crash, a notice may be
+repeated,** with the same number, but it's never lost.
 
 The watcher wakes for inotify's events and for each deadline. While a file is open, it asks Linux twice
 a second whether it still is. It also checks every 30 seconds (`--poll`), since other machines' writes
@@ -207,8 +212,8 @@ Where Linux won't say, these limits remain:
   was last saved. The file's name, its checksum, and reading it back after a restart, are only
   tested.
 - **One notice for each change.** Each change of state queues exactly one notice, with the old state
-  and the new. That it reaches the log exactly once is tested with simulated kills, power cuts and
-  disk failures.
+  and the new. That it reaches the log exactly once, or at least once if the log is rotated or set aside
+  just after a crash, is tested with simulated kills, power cuts and disk failures.
 
 The proofs are about calls that return, and take the system's answers as true. Reading the calendar,
 the board, the wording of notices and the event loop are only tested. One test compares a running

@@ -62,15 +62,16 @@ fn share_lock(folder: Path, lock: io.Lock) {
 }
 
 // The last to write one of the folder's files may have been another user. If that keeps this one
-// out, the file is replaced by a copy, which only takes the right to write to the folder.
-fn with_write_access(folder: Path, path: Path, write: fn() fails io.Error) {
+// out, the file is replaced by a copy, which only takes the right to write to the folder. With
+// `contents`, the new file has those, and the old one needn't be readable.
+fn with_write_access(folder: Path, path: Path, write: fn() fails io.Error, contents: [u8]? = none) {
   write() catch e {
     if e.reason != :denied { fail e }
     owner = file_details.metadata(path, follow: false)?.user else fail e
     if owner == Process.user() { fail e }
     spare: Path = "{folder}/.copy"
     io.remove(spare, durable: false)
-    io.stage(path, io.read(path), at: spare)
+    io.stage(path, contents else io.read(path), at: spare)
     io.rename(spare, path)
     write()
   }
@@ -109,16 +110,44 @@ pub fn Store.commit(edit self, edit book: Ledger, local_zone: Zone, edit written
   if book.outbox.is_empty() { return }
   lines = book.outbox.map(notice => reports.notice_line(notice, local_zone))
   log: Path = "{@folder}/notices.log"
-  with_write_access(@folder, log, () => write_notices(log, lines))
+  with_write_access(@folder, log, () => write_notices(log, lines)) catch e {
+    if e.reason != :denied or not is_unreadable(log) { fail e }
+    set_log_aside(@folder, log)
+    write_notices(log, lines)
+  }
+
   written.append(lines)
   book.clear_outbox()
   @save(book)
 }
 
+fn is_unreadable(path: Path) -> Bool {
+  // This fails for a link that leads out of the folder, which is denied whatever its file allows.
+  if io.stat(path)?.kind != :file { return false }
+  _ = io.open(path) catch io.Error { reason: :denied, .. } { return true }
+  false
+}
+
+// The new name isn't one that a log rotator would use.
+fn set_log_aside(folder: Path, log: Path) {
+  var number = 1
+  loop {
+    aside: Path = "{folder}/notices.log.unreadable-{number}"
+
+    // Syncing the file would take the right to read it. The new log's sync makes the name last.
+    io.rename_new(log, aside, durable: false) catch io.Error { reason: :exists, .. } {
+      number += 1
+      continue
+    }
+
+    return Log.line("can't read {log}, so it's kept as {aside}, and a new log is started")
+  }
+}
+
 // The board is made again by every check, so it needn't outlast a power cut.
 pub fn Store.show(self, board: Str) {
   path: Path = "{@folder}/board.txt"
-  with_write_access(@folder, path, () => io.save(path, board, durable: false))
+  with_write_access(@folder, path, () => io.save(path, board, durable: false), board.bytes)
 }
 
 pub fn Store.save(edit self, book: Ledger) {
