@@ -6,6 +6,7 @@ import io
 import sim
 import system
 import tasks
+import tzdata
 import unix { FakeWatch }
 import server/scenarios {
   CommandResult, HostProcess, move_clock, set_disk_fault, start_command, main_host, power_loss,
@@ -2525,5 +2526,61 @@ test "whatever fails, and whatever then becomes of the log, no notice is lost" w
         line.contains(" #{number} orders ") and log.contains("{line}\n")
       }))
     }
+  })
+}
+
+const new_york = "TZ=America/New_York"
+
+// Runs the scene on a machine whose zone is UTC, with two feeds and no zone in the calendar.
+fn with_no_zone(scene: fn()) {
+  with_calendar(zoneless_calendar(), () => {
+    for name in ["America/New_York", "Asia/Tokyo"] {
+      write_file("/usr/share/zoneinfo/{name}", tzdata.tzif(name) else panic("no such zone"))
+    }
+
+    scene()
+  })
+}
+
+fn zoneless_calendar() -> Text {
+  feeds = [feed_entry("orders", "in", every_day), feed_entry("stock", "in", every_day)]
+  calendar_of(feeds).replace(`"zone": "UTC", `, "")
+}
+
+// `setting` is empty, or sets TZ.
+fn check_with(setting: Str) -> CommandResult { run_command("{setting} --once calendar.json state") }
+
+fn excuse_stock(setting: Str) -> CommandResult {
+  run_command("{setting} excuse calendar.json state stock 2027-03-01 closed")
+}
+
+test "a later run's own TZ doesn't make a late file on time" with scenarios {
+  with_no_zone(() => {
+    live_through([1], none)
+    wait_for(1, "11:30")
+    put("in", 1, 1000)
+    wait_for(1, "11:35")
+    late = "MISSING -> LATE: 1,000 bytes, came Mon 1 Mar 11:30:00, expected by Mon 1 Mar 10:00:00"
+    if each(true, false) {
+      expect excuse_stock(new_york).stdout.lines() is [first, second]
+        and first.ends_with("stock 2027-03-01 MISSING -> excused: closed")
+        and second.contains("orders 2027-03-01 MISSING -> LATE")
+    } else {
+      expect check_with(new_york).exit_code == 1 and board_has("stock   2027-03-01  MISSING")
+    }
+
+    expect notices_for(1)[1..] == [late]
+  })
+}
+
+test "a state folder keeps the TZ of its first run" with scenarios {
+  with_no_zone(() => {
+    wait_for(1, "11:00")
+    expect check_with(new_york).exit_code == 0 and notices() == []
+    wait_for(1, "11:30")
+    put("in", 1, 1000)
+    wait_for(1, "11:35")
+    expect check().exit_code == 0 and board_has("stock   2027-03-01  waiting")
+    expect notices_for(1) == ["waiting -> on time: 1,000 bytes, came Mon 1 Mar 06:30:00"]
   })
 }
