@@ -2584,3 +2584,52 @@ test "a state folder keeps the TZ of its first run" with scenarios {
     expect notices_for(1) == ["waiting -> on time: 1,000 bytes, came Mon 1 Mar 06:30:00"]
   })
 }
+
+table Shell | setting: Str {
+  unset     | ""
+  empty     | "TZ="
+  west      | "TZ=America/New_York"
+  east      | "TZ=:Asia/Tokyo"
+  rule      | "TZ=CET-1"
+  unknown   | "TZ=Mars/Olympus"
+}
+
+// Three hours pass, a file may come, and then there's a run.
+type RunKind = once | watcher | command
+data Run { shell: Shell, kind: RunKind, delivers: Bool }
+type Runs = List<Run> where 1 <= it.size <= 3
+
+// Gives the run in one state folder, and returns its exit code, its notices and its board's rows.
+fn outcome_in(state: Str, kind: RunKind, shell: Shell) -> (Int?, List<Text>, List<Text>) {
+  operands = "calendar.json {state}"
+  exit_code: Int? = match kind {
+    :once => run_command("{shell.setting} --once {operands}").exit_code
+    :command => run_command("{shell.setting} excuse {operands} stock 2027-03-01 closed").exit_code
+    :watcher => {
+      watcher = start_command("{shell.setting} {operands}")
+      wait(1s)
+      watcher.signal(:term)
+      watcher.wait_for_exit(1s)
+    }
+  }
+
+  log = (read_file("{state}/notices.log") else "").lines().map(line => copy line[19..])
+  rows = (read_file("{state}/board.txt") else "").lines()[1..].map(line => copy line)
+  (exit_code, log, rows)
+}
+
+test "whatever TZ later runs have, they all do as if they had the first one's" (runs: Runs)
+    with scenarios {
+  set_time_limit(120s)
+  (first, kind) = each((Shell.unset, RunKind.once), (:west, :watcher), (:east, :once))
+  with_no_zone(() => {
+    wait(1m)
+    expect outcome_in("mixed", kind, first) == outcome_in("steady", kind, first)
+    for run in runs {
+      wait(3h)
+      if run.delivers { put("in", 1, 1000) }
+      wait(1m)
+      expect outcome_in("mixed", run.kind, run.shell) == outcome_in("steady", run.kind, first)
+    }
+  })
+}
