@@ -22,6 +22,7 @@ None.
     can give one.
 14. A good file counts, whichever of its feed's two folders it's in.
 15. Once a feed has a good file, every later check compares its new files with a usual size.
+16. Once a state folder keeps a `TZ`, or the lack of one, a later run's own never changes a verdict.
 
 ## Other rules
 - Only regular files directly in a feed's folders count. Symbolic links and subfolders don't.
@@ -65,6 +66,10 @@ None.
 - A file whose date isn't expected is ignored. One that's dated after the next working day is left
   alone until the working day before its date.
 - A due time that the clocks skip or repeat is taken at its later reading.
+- What's kept is the value of `TZ`, and not a zone's rules. So a state folder that keeps the lack of
+  one follows the machine's zone if that's changed. A `zone` that's taken out brings the kept `TZ` back.
+- A `TZ` that names no zone is refused with exit code 2, and isn't kept. A kept one that no longer names
+  a zone is refused too, until the calendar has a `zone`.
 - New working days count from the day of the last check. A new holiday takes any date off the board,
   with no notice.
 - A `skip` date is the feed's own holiday, so it moves a `next_working_day` deadline.

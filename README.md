@@ -31,7 +31,7 @@ deliveries in a calendar:
 
 In the folder state, **board.txt** has each feed's last seven deliveries and any older ones that need
 attention. **notices.log** gets a line for each change of state. The file ledger is the watcher's
-memory. A build from before sign-offs takes this one's ledger to be damaged, so keep a copy if you may
+memory. A build that doesn't keep `TZ` takes this one's ledger to be damaged, so keep a copy if you may
 go back.
 
     2027-01-06T06:30:00+00:00 #5 orders 2027-01-06 waiting -> MISSING: expected by Wed 6 Jan 06:30:00
@@ -93,7 +93,12 @@ calendar, the feeds' folders and the state folder's files, and becomes the owner
 replace. So everyone's umask has to let the group read.
 
 ## The calendar
-`zone` is the machine's own unless you give one. A feed needs the first five of these fields.
+With no `zone`, the time zone is the one that `TZ` names, or else the machine's own. A state folder
+keeps the `TZ`, or the lack of one, of the first watcher or `--once` that runs on it with no `zone`.
+Every later run goes by that, whatever its own `TZ` is. Until then, a command goes by its own. A `zone`
+always wins, so **to change zones, put a `zone` in the calendar.**
+
+A feed needs the first five of these fields.
 
 | Field | Meaning | Default |
 |-|-|-|

@@ -1,13 +1,13 @@
 // The calendar file, which lists the feeds. A feed is a series of deliveries, one for each date.
 import json { Json }
 import settings
-import system
 import time { Date, TimeOfDay }
 import tzdata
 import zone { Zone }
 import ./pattern { Pattern }
 import ./schedule { DueOn, Schedule, Weekdays }
 import ./sizes { Percent, SizeRule }
+import ./tz { Tz }
 
 pub data Calendar { feeds: List<Feed>, zone: Frozen<Zone> }
 
@@ -70,18 +70,26 @@ pub Length is FromText {
   }
 }
 
-pub fn Calendar.of(file: CalendarFile) -> Calendar {
-  local_zone = Frozen.of(find_zone(file.zone))
+// `kept` is the TZ that the state folder keeps, if any.
+pub fn Calendar.of(file: CalendarFile, kept: Tz?) -> Calendar {
+  // This run's own TZ is the last resort.
+  claim if file.zone is not none or kept is not none { Env.get never called }
+
+  local_zone = Frozen.of(find_zone(file.zone, kept))
   feeds = file.feeds.map(entry => entry.feed(file.holidays, local_zone))
   Calendar { feeds, zone: local_zone }
 }
 
-fn find_zone(name: Text?) -> Zone {
+fn find_zone(name: Text?, kept: Tz?) -> Zone {
   if name is some(given) {
     return tzdata.load(given) else fail settings.invalid("zone", "there's no time zone {given}")
   }
 
-  zone.local(system.time_zone()) catch e { fail settings.invalid("TZ", "{e}") }
+  if kept is some(first) {
+    return first.zone() catch e { fail settings.invalid("the state folder's TZ", "{e}") }
+  }
+
+  Tz.of_this_run().zone() catch e { fail settings.invalid("TZ", "{e}") }
 }
 
 fn FeedEntry.feed(self, holidays: [Date], local_zone: Frozen<Zone>) -> Feed {

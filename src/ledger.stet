@@ -3,6 +3,7 @@
 import bytes { Bytes }
 import time { Date }
 import ./sign_offs { Action, SignOff }
+import ./tz { Tz }
 import ./verdicts { Case, Delivery, Evidence, FileId, Sighting, State, Verdict }
 
 pub data Entry { deadline: Moment, verdict: Verdict, sign_off: SignOff? = none }
@@ -34,6 +35,7 @@ pub type Ledger {
   pub readonly outbox: List<Notice> = [],  // the notices that may not have been written yet
   pub readonly notice_count: Int = 0,
   pub readonly revision: Int = 0,  // goes up with every change, to tell when a save is needed
+  pub readonly tz: Tz? = none,     // that of the first watcher or --once whose calendar had no zone
 }
   // A delivery's file is named for its date, and belongs to it alone.
   claim every delivery, entry in @entries {
@@ -46,6 +48,9 @@ pub type Ledger {
 
   // What's given is never taken back, whatever methods are added.
   claim every method { @builds_on(old self) }
+
+  // A TZ that's kept is kept for good.
+  claim every method { old @tz is none or @tz == old @tz }
 
   // Every change calls for a save.
   claim every method { @counts_changes_since(old self) }
@@ -168,6 +173,13 @@ pub fn Ledger.set_entered(edit self, feed: Str, span: Span) {
 
   if @entered.get(feed) == span { return }
   @entered[feed] = span
+  @revision += 1
+}
+
+// Does nothing if it has one already.
+pub fn Ledger.keep_tz(edit self, take first: Tz) {
+  if @tz is not none { return }
+  @tz = first
   @revision += 1
 }
 

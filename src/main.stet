@@ -61,10 +61,8 @@ fn Options.state_path(self) -> Path {
   }
 }
 
-fn load_calendar() -> Calendar {
-  Calendar.of(settings.load(() => {
-    settings.read_json<CalendarFile>(cli.given<Options>().calendar_path())
-  }))
+fn load_calendar() -> CalendarFile {
+  settings.load(() => settings.read_json<CalendarFile>(cli.given<Options>().calendar_path()))
 }
 
 fn check_once(edit watcher: Watcher) -> u8 {
@@ -82,7 +80,7 @@ fn sign_off(request: Request, folder: Path) -> u8 {
     :over(answer) => answer
     :own(opened) => {
       // The calendar is only read here, since a running watcher goes by the one that it has.
-      var watcher = Watcher.open(load_calendar(), opened)
+      var watcher = Watcher.open(load_calendar(), opened, may_keep_tz: false)
       watcher.carry_out(request)
     }
   }
@@ -111,7 +109,11 @@ fn complain(code: u8, message: Str) -> u8 {
 fn run(options: Options) -> u8 {
   folder = options.state_path()
   if options.command is some(command) { return sign_off(command.request(), folder) }
-  var watcher = Watcher.open(load_calendar(), Store.open(folder))
+  file = load_calendar()
+
+  // A wrong zone is refused before the state folder is touched, unless that may keep another.
+  if file.zone is not none or not store.has_ledger(folder) { _ = Calendar.of(file, none) }
+  var watcher = Watcher.open(file, Store.open(folder), may_keep_tz: true)
   if options.once { return check_once(edit watcher) }
   (_, received) =
     sockets.until_signal([:int, :term, :hup], stop_grace, () => watcher.watch(options.poll))

@@ -2532,15 +2532,7 @@ test "whatever fails, and whatever then becomes of the log, no notice is lost" w
 const new_york = "TZ=America/New_York"
 
 // Runs the scene on a machine whose zone is UTC, with two feeds and no zone in the calendar.
-fn with_no_zone(scene: fn()) {
-  with_calendar(zoneless_calendar(), () => {
-    for name in ["America/New_York", "Asia/Tokyo"] {
-      write_file("/usr/share/zoneinfo/{name}", tzdata.tzif(name) else panic("no such zone"))
-    }
-
-    scene()
-  })
-}
+fn with_no_zone(scene: fn()) { with_calendar(zoneless_calendar(), scene) }
 
 fn zoneless_calendar() -> Text {
   feeds = [feed_entry("orders", "in", every_day), feed_entry("stock", "in", every_day)]
@@ -2631,5 +2623,44 @@ test "whatever TZ later runs have, they all do as if they had the first one's" (
       wait(1m)
       expect outcome_in("mixed", run.kind, run.shell) == outcome_in("steady", run.kind, first)
     }
+  })
+}
+
+fn is_checked_in(abbreviation: Str) -> Bool { board_has(" {abbreviation}\n") }
+
+test "a zone in the calendar wins, and no TZ is kept by a run that has one, or by a command"
+    with scenarios {
+  with_no_zone(() => {
+    in_paris = zoneless_calendar().replace(`{"feeds"`, `{"zone": "Europe/Paris", "feeds"`)
+    write_file("calendar.json", in_paris)
+    expect check_with(new_york).exit_code <= 1 and is_checked_in("CET")
+    write_file("calendar.json", zoneless_calendar())
+    expect excuse_stock(new_york).exit_code == 0 and is_checked_in("EST")
+    expect check_with("TZ=Asia/Tokyo").exit_code == 1 and is_checked_in("JST")
+    write_file("calendar.json", in_paris)
+    expect check().exit_code == 1 and is_checked_in("CET")
+    write_file("calendar.json", zoneless_calendar())
+    expect check().exit_code == 1 and is_checked_in("JST")
+  })
+}
+
+test "a TZ that's no zone is refused, and isn't kept" with scenarios {
+  with_no_zone(() => {
+    refused = check_with("TZ=Mars/Olympus")
+    expect refused.exit_code == 2 and refused.stderr.starts_with("nevercame: TZ: ")
+    expect not main_host().run_function(() => io.exists("state"))
+    expect check_with(new_york).exit_code == 0 and is_checked_in("EST")
+
+    write_file("/usr/share/zoneinfo/America/New_York", "damaged")
+    expect check() is CommandResult { exit_code: 2, stderr, .. }
+      and stderr.contains("the state folder's TZ")
+  })
+}
+
+test "with no TZ kept but the lack of one, the machine's zone applies" with scenarios {
+  with_no_zone(() => {
+    expect check().exit_code == 0 and is_checked_in("UTC")
+    write_file("/etc/localtime", tzdata.tzif("Asia/Tokyo") else panic("no such zone"))
+    expect check_with(new_york).exit_code == 1 and is_checked_in("JST")
   })
 }

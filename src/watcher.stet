@@ -3,7 +3,7 @@
 import io
 import tasks
 import time { Date }
-import ./calendar { Calendar, Feed }
+import ./calendar { Calendar, CalendarFile, Feed }
 import ./folders { Listing, Scanner }
 import ./hints { Hints }
 import ./history { History }
@@ -13,6 +13,7 @@ import ./ledger { Ledger }
 import ./reports { Board, FolderProblem }
 import ./requests { Ending, Reply, Request }
 import ./store { Store }
+import ./tz { Tz }
 import ./verdicts { Arrival, Delivery, FileId }
 
 // Feeds that share a folder share its listing. Each listing keeps its folder open, so a round holds
@@ -32,10 +33,13 @@ pub type Watcher {
 
 pub data Round { board: Board, next_change: Moment? }
 
-pub fn Watcher.open(take calendar: Calendar, take store: Store) -> Watcher {
+// A TZ that it keeps is saved with the first verdicts that go by it.
+pub fn Watcher.open(file: CalendarFile, take store: Store, may_keep_tz: Bool) -> Watcher {
   proved require store.saved is none
 
-  book = store.load()
+  var book = store.load()
+  calendar = Calendar.of(file, book.tz)
+  if may_keep_tz and file.zone is none { book.keep_tz(Tz.of_this_run()) }
   Watcher { calendar, store, book, hints: Hints.open() }
 }
 
