@@ -163,7 +163,33 @@ pub fn Watcher.run_round(edit self) -> Round {
 
     list_folders(feed, @book, edit listings)
     edit past = histories.get_or_insert(feed.name, History.new())
+    spec earlier = @book
     check = @check_feed(feed, listings, edit awaited, edit past)
+
+    // What earlier feeds' listings showed still stands.
+    prove @book.builds_on(earlier)
+    prove every delivery: Delivery {
+      if earlier.declares_missing(old @book, delivery) { was_found_absent(@book, delivery) }
+    }
+
+    prove every delivery: Delivery {
+      if @book.declares_missing(earlier, delivery) { was_found_absent(@book, delivery) }
+    }
+
+    prove every delivery: Delivery {
+      if earlier.verdict(delivery).is_satisfied()
+          and not (old @book).verdict(delivery).is_satisfied() {
+        was_found_good(@book, delivery)
+      }
+    }
+
+    prove every delivery: Delivery {
+      if @book.verdict(delivery).is_satisfied() and not earlier.verdict(delivery).is_satisfied() {
+        was_found_good(@book, delivery)
+      }
+    }
+
+    prove follows_listings(@book, old @book)
     if judging.next_change(@book, feed, check) is some(moment) { changes.push(moment) }
     if check.outcome is :failed(reason) | :partly_listed(_, reason) {
       problems.push(FolderProblem { feed: feed.name, reason })
@@ -323,15 +349,22 @@ spec fn was_checked(feed: Feed) -> Bool {
 // Whether each delivery that has become missing or good since then did so by a listing.
 spec fn follows_listings(book: Ledger, earlier: Ledger) -> Bool {
   book.builds_on(earlier) and every delivery: Delivery {
-    (not book.declares_missing(earlier, delivery)
-        or any Watcher.check_feed(_, feed, listings, _, _) returned check {
-          is_absent(book, delivery, feed, listings, check)
-        })
+    (not book.declares_missing(earlier, delivery) or was_found_absent(book, delivery))
       and (not book.verdict(delivery).is_satisfied()
         or earlier.verdict(delivery).is_satisfied()
-        or any Watcher.check_feed(_, feed, listings, _, _) returned check {
-          has_come(book, delivery, feed, listings, check)
-        })
+        or was_found_good(book, delivery))
+  }
+}
+
+spec fn was_found_absent(book: Ledger, delivery: Delivery) -> Bool {
+  any Watcher.check_feed(_, feed, listings, _, _) returned check {
+    is_absent(book, delivery, feed, listings, check)
+  }
+}
+
+spec fn was_found_good(book: Ledger, delivery: Delivery) -> Bool {
+  any Watcher.check_feed(_, feed, listings, _, _) returned check {
+    has_come(book, delivery, feed, listings, check)
   }
 }
 
