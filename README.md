@@ -199,7 +199,12 @@ Where Linux won't say, these limits remain:
   the right minimum is only tested. So it isn't proved that every good file in a folder counts, or that
   a file below `min_percent` never does.
 - **The minimum size** is `min_percent` of the median of the last seven sizes, rounded up, or
-  `min_bytes` if that's more. Gathering those sizes from the ledger is only tested.
+  `min_bytes` if that's more. A feed's history has the date of every good file in the ledger,
+  whatever the calendar expects, and with one of those it gives sizes for every other date. Which
+  sizes those are, and that each file is judged by its own feed's, are only tested.
+- **A kept `TZ` stays.** No change to the ledger replaces it. Choosing the zone doesn't read this run's
+  `TZ` if one is kept, or if the calendar has a `zone`. Which run's is kept, handing it from the ledger
+  to that choice, and the zone that it stands for, are only tested.
 - **A sign-off hides nothing good.** Giving or undoing one changes no deadline, and nothing that the
   checks have found. A signed-off delivery becomes good by the same rule as any other, given the
   minimum size, and then it isn't signed off. Nothing else that a check finds ends an excuse. What
