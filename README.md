@@ -229,6 +229,7 @@ The proofs are about calls that return, and take the system's answers as true. R
 the board, the wording of notices and the event loop are only tested. One test compares a running
 watcher with a simple model, through uploads, renames, moves, commands and power cuts, with its own
 files and with another user's. test/run.sh tries the built program on the real kernel,
-test/many_folders.sh on more folders than it may have files open, test/other_users.py (as root) in a
-state folder that's another user's, and test/large.py on a long history. With ten years of 100 feeds
+test/many_folders.sh on more folders than it may have files open, test/other_users.py (as root) with
+a state folder, a log or a board that's another user's, test/large_replacement.py with 200 MB written
+over a small file, and test/large.py on a long history. With ten years of 100 feeds
 still in one `folder` or `moved_to` (365,000 files), a check takes 1 to 2 seconds and about 250 MB.

@@ -1,6 +1,7 @@
 // These tests run the real main on a simulated machine. Its clock starts at 09:00 UTC on Monday,
 // March 1, 2027.
 import bytes
+import codec
 import file_details
 import io
 import sim
@@ -2662,5 +2663,28 @@ test "with no TZ kept but the lack of one, the machine's zone applies" with scen
     expect check().exit_code == 0 and is_checked_in("UTC")
     write_file("/etc/localtime", tzdata.tzif("Asia/Tokyo") else panic("no such zone"))
     expect check_with(new_york).exit_code == 1 and is_checked_in("JST")
+  })
+}
+
+// The last build that kept no TZ saved this. Its one file came for Wednesday 2027-01-06, with
+// 10,000 bytes.
+const earlier_ledger =
+  "bmV2ZXJjYW1lCo2vc0SGeFIJXVRoGJ2OuavtYsJ5BhqaY5wfxfRZrF1u+BiCKwgQzRlYUUZvcmRlcnNiRm9yZGVy"
+    + "c4K4FfqbGVhRGVlRAWAEZIIrCBDNGVhRRm9yZGVyc4NZMYlL1ovgHgBoLcljZAbB+s+FKwjfMK1C2F38+hlYUVVv"
+    + "cmRlcnNfMjAyNy0wMS0wNi5jc3Yelt6cXXZkBsJ5BhqaY5wfxfRZrF1u+BgZECeCKwgQzRlfUUZvcmRlcnODWTGJ"
+    + "S9aL4B4ACBGa8GQGwHLo"
+
+test "an earlier build's good file stays good, sets the usual size, and leaves the TZ to be kept"
+    with scenarios {
+  with_no_zone(() => {
+    write_file("state/ledger", codec.from_base64(earlier_ledger) else panic("not Base64"))
+    put("in", 1, 10)
+    wait(1m)
+    _ = check_with(new_york)
+    expect notices_for(1) == ["waiting -> {ten_bytes_too_small}"]
+
+    write_file("calendar.json", zoneless_calendar().replace("2027-03-01", "2027-01-06"))
+    expect check().exit_code == 1 and is_checked_in("EST")
+    expect run_command(command_line("excuse", "2027-01-06 closed")).stderr.contains("is LATE")
   })
 }
