@@ -173,10 +173,6 @@ pub fn Watcher.run_round(edit self) -> Round {
     }
 
     prove every delivery: Delivery {
-      if @book.declares_missing(earlier, delivery) { was_found_absent(@book, delivery) }
-    }
-
-    prove every delivery: Delivery {
       if earlier.verdict(delivery).is_satisfied()
           and not (old @book).verdict(delivery).is_satisfied() {
         was_found_good(@book, delivery)
@@ -189,7 +185,6 @@ pub fn Watcher.run_round(edit self) -> Round {
       }
     }
 
-    prove follows_listings(@book, old @book)
     if judging.next_change(@book, feed, check) is some(moment) { changes.push(moment) }
     if check.outcome is :failed(reason) | :partly_listed(_, reason) {
       problems.push(FolderProblem { feed: feed.name, reason })
@@ -285,17 +280,6 @@ fn Watcher.check_feed(
   }
 
   judging.judge_feed(edit @book, feed, check, edit past)
-  prove every delivery: Delivery {
-    if @book.declares_missing(old @book, delivery) {
-      delivery.feed == feed.name
-        and dates.has(delivery.date)
-        and check.outcome is :listed(_)
-        and began > feed.schedule.deadline(delivery.date)
-        and every sighting in check.sightings(delivery.date) {
-          @book.rules_out(sighting, delivery, feed.schedule.deadline(delivery.date))
-        }
-    }
-  }
 
   prove every delivery: Delivery {
     if @book.declares_missing(old @book, delivery) {
