@@ -199,9 +199,9 @@ Where Linux won't say, these limits remain:
   the right minimum is only tested. So it isn't proved that every good file in a folder counts, or that
   a file below `min_percent` never does.
 - **The minimum size** is `min_percent` of the median of the last seven sizes, rounded up, or
-  `min_bytes` if that's more. A feed's history has the date of every good file in the ledger,
-  whatever the calendar expects, and with one of those it gives sizes for every other date. Which
-  sizes those are, and that each file is judged by its own feed's, are only tested.
+  `min_bytes` if that's more. No good file is left out of its feed's history, whatever the calendar
+  expects, and a history that has one gives a usual size for every other date. Which sizes it picks,
+  and that each file is judged by its own feed's history, are only tested.
 - **A kept `TZ` stays.** No change to the ledger replaces it. Choosing the zone doesn't read this run's
   `TZ` if one is kept, or if the calendar has a `zone`. Which run's is kept, handing it from the ledger
   to that choice, and the zone that it stands for, are only tested.

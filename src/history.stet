@@ -69,8 +69,8 @@ pub fn History.update(edit self, date: Date, entry: Entry) {
 }
 
 // Returns the sizes that a file for this date is compared with, oldest first. They're those of the
-// nearest earlier dates, back to any that's accepted as the usual size. With none, they're
-// those of the nearest later dates that are good.
+// nearest earlier dates, back to any that's accepted as the usual size. With none, they're those of
+// the nearest later dates that are good.
 pub fn History.sizes_for(self, date: Date) -> List<Size> {
   // Once a feed has a good file, no other date is without a usual size.
   claim if any file in @files { file.is_good and file.date != date } { not result.is_empty() }
