@@ -15,15 +15,8 @@ import server/scenarios {
 }
 import ./helpers { at, march }
 import ./inbox
+import ./scenes/calendars { any_suffix, calendar, dates, every_day, feed, to_done }
 import ./store
-
-// A calendar with one feed, whose optional fields are added to the required ones.
-fn calendar_with(fields: Str = "") -> Text {
-  `{"zone": "UTC", "holidays": ["2027-03-04"], "feeds": [{"name": "orders", "folder": "in",`
-    + `"pattern": "orders_{YYYYMMDD}*.csv", "from": "2027-03-01", "due": "10:00"`
-    + (if fields.is_empty() { "" } else { ", {fields}" })
-    + "}]}"
-}
 
 fn with_calendar(text: Str, scene: fn()) {
   scenarios.run(main, autostart: false, files: [("calendar.json", text), ("in/README", "")], scene)
@@ -32,7 +25,7 @@ fn with_calendar(text: Str, scene: fn()) {
 fn check() -> CommandResult { run_command("--once calendar.json state") }
 
 fn deliver(day: Int, size: Size = 100) {
-  write_file("in/orders_202703{day.zero_pad(2)}.csv", "x".repeat(size))
+  write_file("in/orders_{march(day)}.csv", "x".repeat(size))
 }
 
 // Returns each notice's number, day and change, as in "#1 03-01 waiting -> on time".
@@ -44,7 +37,7 @@ fn notices() -> List<Text> {
 }
 
 test "a check prints the board, and exits with 1 if anything needs attention" with scenarios {
-  with_calendar(calendar_with(`"grace": "1h30m", "due_on": "next_day"`), () => {
+  with_calendar(calendar([feed(`"grace": "1h30m", "due_on": "next_day"`)]), () => {
     board = """
       Checked 2027-03-01 09:00:00 UTC
       Nothing needs attention
@@ -62,7 +55,7 @@ test "a check prints the board, and exits with 1 if anything needs attention" wi
 }
 
 test "the deadlines that pass between two runs are all judged, once" with scenarios {
-  with_calendar(calendar_with(), () => {
+  with_calendar(calendar([feed()], holidays: [4]), () => {
     _ = check()
     deliver(1)
     wait(72h)
@@ -83,14 +76,12 @@ test "the deadlines that pass between two runs are all judged, once" with scenar
 }
 
 test "a feed can work on holidays, and skip dates of its own" with scenarios {
-  with_calendar(
-    calendar_with(`"works_holidays": true, "skip": ["2027-03-01"], "days": ["mon", "thu"]`),
-    () => {
-      wait(120h)
-      _ = check()
-      expect notices() == ["#1 03-04 waiting -> MISSING"]
-    },
-  )
+  fields = `"works_holidays": true, "skip": ["2027-03-01"], "days": ["mon", "thu"]`
+  with_calendar(calendar([feed(fields)], holidays: [4]), () => {
+    wait(120h)
+    _ = check()
+    expect notices() == ["#1 03-04 waiting -> MISSING"]
+  })
 }
 
 test "the calendar sets how small a file may be" with scenarios {
@@ -104,7 +95,7 @@ test "the calendar sets how small a file may be" with scenarios {
     (`"min_bytes": 30, "min_percent": 1`, 30),
   )
 
-  with_calendar(calendar_with(fields), () => {
+  with_calendar(calendar([feed(fields)]), () => {
     deliver(1, size: 1000)
     deliver(2, size: minimum - 1)
     wait(1m)
@@ -121,7 +112,7 @@ test "the calendar sets how small a file may be" with scenarios {
 }
 
 test "the calendar sets how long a file takes to settle" with scenarios {
-  with_calendar(calendar_with(`"settle": "10m"`), () => {
+  with_calendar(calendar([feed(`"settle": "10m"`)]), () => {
     deliver(1)
     wait(9m + 59s)
     _ = check()
@@ -133,21 +124,21 @@ test "the calendar sets how long a file takes to settle" with scenarios {
 }
 
 test "deadlines and the board are in the calendar's zone" with scenarios {
-  with_calendar(calendar_with().replace("UTC", "Asia/Tokyo"), () => {
+  with_calendar(calendar([feed()], zone: "Asia/Tokyo"), () => {
     expect check().stdout.starts_with("Checked 2027-03-01 18:00:00 JST\n1 MISSING\n")
   })
 }
 
 test "yesterday's file doesn't satisfy today's, if it's touched, renamed or linked" with scenarios {
-  with_calendar(calendar_with(), () => {
+  with_calendar(calendar([feed()]), () => {
     deliver(1)
     wait(1m)
     _ = check()
     wait(24h)
     main_host().run_function(() => match each("touch", "rename", "link") {
       "touch" => deliver(1)
-      "rename" => io.rename("in/orders_20270301.csv", "in/orders_20270302.csv")
-      else => file_details.make_hard_link("in/orders_20270301.csv", "in/orders_20270302.csv")
+      "rename" => io.rename("in/orders_2027-03-01.csv", "in/orders_2027-03-02.csv")
+      else => file_details.make_hard_link("in/orders_2027-03-01.csv", "in/orders_2027-03-02.csv")
     })
 
     wait(2h)
@@ -157,7 +148,7 @@ test "yesterday's file doesn't satisfy today's, if it's touched, renamed or link
 }
 
 test "a delivery is unchecked, and not missing, until its folder can be read" with scenarios {
-  with_calendar(calendar_with().replace(`"in"`, `"mount"`), () => {
+  with_calendar(calendar([feed(folder: "mount")]), () => {
     wait(2h)
     expect check().stdout.contains("Can't check orders: mount: no such file or folder")
     write_file("mount/README", "")
@@ -167,8 +158,8 @@ test "a delivery is unchecked, and not missing, until its folder can be read" wi
 }
 
 test "a missing delivery doesn't turn on time when its small file is let through" with scenarios {
-  with_calendar(calendar_with(`"min_bytes": 50`), () => {
-    write_file("staging/orders_20270301.csv", "small")
+  with_calendar(calendar([feed(`"min_bytes": 50`)]), () => {
+    write_file("staging/orders_2027-03-01.csv", "small")
     wait(2h)
     _ = check()
     main_host().run_function(() => {
@@ -177,7 +168,7 @@ test "a missing delivery doesn't turn on time when its small file is let through
     })
 
     _ = check()
-    write_file("calendar.json", calendar_with())
+    write_file("calendar.json", calendar([feed()]))
     _ = check()
     expect notices() == [
       "#1 03-01 waiting -> MISSING",
@@ -189,7 +180,7 @@ test "a missing delivery doesn't turn on time when its small file is let through
 
 // Two deadlines pass, and then `troubled_check` runs.
 fn expect_one_notice_each(troubled_check: fn() -> CommandResult) {
-  with_calendar(calendar_with(), () => {
+  with_calendar(calendar([feed()]), () => {
     deliver(1)
     wait(1m)
     _ = check()
@@ -246,7 +237,7 @@ test "a notice whose sync failed is written again, though it reads back" with sc
 }
 
 test "two runs at once don't repeat a notice" with scenarios {
-  with_calendar(calendar_with(), () => {
+  with_calendar(calendar([feed()]), () => {
     wait(2h)
     outcomes = simulate(only: [], () => tasks.map_index(2, _ => check()))
     expect outcomes.any(outcome => outcome.exit_code == 1)
@@ -256,7 +247,7 @@ test "two runs at once don't repeat a notice" with scenarios {
 }
 
 test "the log can be rotated, and nothing is said again" with scenarios {
-  with_calendar(calendar_with(), () => {
+  with_calendar(calendar([feed()]), () => {
     wait(2h)
     _ = check()
     remove_file("state/notices.log")
@@ -279,7 +270,7 @@ fn stop_before_notices() -> Text {
 }
 
 test "whatever part of the notices a crash left, the log has each one once" with scenarios {
-  with_calendar(calendar_with(), () => {
+  with_calendar(calendar([feed()]), () => {
     owed = stop_before_notices()
     older = each("", "A line from before\n")
     kept = each(0, 9, owed.size / 2, owed.size - 9, owed.size)
@@ -290,7 +281,7 @@ test "whatever part of the notices a crash left, the log has each one once" with
 }
 
 test "a line that someone added to the log after a crash is kept" with scenarios {
-  with_calendar(calendar_with(), () => {
+  with_calendar(calendar([feed()]), () => {
     log = "{stop_before_notices()}I've phoned them\n"
     write_file("state/notices.log", log)
     _ = check()
@@ -304,7 +295,7 @@ const damaged_ledger = CommandResult {
 }
 
 test "a ledger that was cut short is refused, and left as it is" (kept: u16) with scenarios {
-  with_calendar(calendar_with(), () => {
+  with_calendar(calendar([feed()]), () => {
     wait(2h)
     _ = check()
     saved = read_file_bytes("state/ledger") else panic("no ledger")
@@ -316,7 +307,7 @@ test "a ledger that was cut short is refused, and left as it is" (kept: u16) wit
 }
 
 test "a changed letter in the ledger doesn't make a missing delivery go away" with scenarios {
-  with_calendar(calendar_with(`"days": ["mon"]`), () => {
+  with_calendar(calendar([feed(`"days": ["mon"]`)]), () => {
     wait(26h)
     expect check().exit_code == 1
     var saved = read_file_bytes("state/ledger") else panic("no ledger")
@@ -332,7 +323,7 @@ test "a changed letter in the ledger doesn't make a missing delivery go away" wi
 test "a ledger with any byte changed is refused, and left as it is" with scenarios {
   set_time_limit(120s)
   flipped: u8 = each(1, 128, 255)
-  with_calendar(calendar_with(), () => {
+  with_calendar(calendar([feed()]), () => {
     deliver(1)
     wait(26h)
     _ = check()
@@ -348,40 +339,35 @@ test "a ledger with any byte changed is refused, and left as it is" with scenari
 }
 
 test "a ledger that an earlier build saved, with no checksum, is still read" with scenarios {
-  with_calendar(calendar_with(), () => {
+  with_calendar(calendar([feed()]), () => {
     deliver(1)
     wait(2h)
     _ = check()
     book = store.decode_ledger(read_file_bytes("state/ledger") else panic("no ledger"))
     write_file("state/ledger", bytes.encode(book else panic("damaged")))
-    remove_file("in/orders_20270301.csv")
+    remove_file("in/orders_2027-03-01.csv")
     expect check().exit_code == 0
     expect notices() == ["#1 03-01 waiting -> on time"]
   })
 }
 
 test "a mistake in the calendar is refused, and named" with scenarios {
-  (right, wrong, message) = each(
-    (`"due"`, `"grace": "-1s", "due"`, "must be a length of time"),
-    (`"due"`, `"settle_unsure": "soon", "due"`, "settle_unsure"),
-    (`"due"`, `"moved_to": 5, "due"`, "moved_to must be a string"),
-    (`"due"`, `"moved_to": "", "due"`, "moved_to isn't valid"),
-    (`"due"`, `"moved_to": null, "due"`, "moved_to is null"),
-    (`"due"`, `"days": [], "due"`, "needs at least one day"),
-    (`"due"`, `"min_percent": 101, "due"`, "must be 0 to 100"),
-    (`"due"`, `"grase": "1h", "due"`, "grase"),
-    (`{YYYYMMDD}`, "", "must be a file name with one date in it"),
-    (`"UTC"`, `"Mars"`, "there's no time zone Mars"),
-    (`"orders"`, `" "`, "can't be blank"),
-    (
-      `[{`,
-      `[{"name": "orders", "folder": "b", "pattern": "{YYMMDD}", "from": "2027-03-01",`
-        + `"due": "10:00"}, {`,
-      "two feeds with the same name",
-    ),
+  (text, message) = each(
+    (calendar([feed(`"grace": "-1s"`)]), "must be a length of time"),
+    (calendar([feed(`"settle_unsure": "soon"`)]), "settle_unsure"),
+    (calendar([feed(`"moved_to": 5`)]), "moved_to must be a string"),
+    (calendar([feed(`"moved_to": ""`)]), "moved_to isn't valid"),
+    (calendar([feed(`"moved_to": null`)]), "moved_to is null"),
+    (calendar([feed(`"days": []`)]), "needs at least one day"),
+    (calendar([feed(`"min_percent": 101`)]), "must be 0 to 100"),
+    (calendar([feed(`"grase": "1h"`)]), "grase"),
+    (calendar([feed(pattern: "orders_*.csv")]), "must be a file name with one date in it"),
+    (calendar([feed()], zone: "Mars"), "there's no time zone Mars"),
+    (calendar([feed(name: " ")]), "can't be blank"),
+    (calendar([feed(folder: "b", pattern: `{YYMMDD}`), feed()]), "two feeds with the same name"),
   )
 
-  with_calendar(calendar_with().replace(right, wrong), () => {
+  with_calendar(text, () => {
     outcome = check()
     expect outcome.exit_code == 2
     expect outcome.stderr.contains(message)
@@ -396,7 +382,7 @@ fn watch(poll: Str = "24h") -> HostProcess {
 }
 
 test "a running watcher reports each change as it happens" with scenarios {
-  with_calendar(calendar_with(), () => {
+  with_calendar(calendar([feed()]), () => {
     watcher = watch()
     wait(59m + 58s)
     expect notices() == []
@@ -419,9 +405,9 @@ test "a running watcher reports each change as it happens" with scenarios {
 }
 
 test "a signal lets the check in progress finish, and raises no false alarm" with scenarios {
-  with_calendar(calendar_with(), () => {
+  with_calendar(calendar([feed()]), () => {
     watcher = watch()
-    main_host().edit_disk(disk => disk.files["in/orders_20270301.csv"] = copy "abc".bytes)
+    main_host().edit_disk(disk => disk.files["in/orders_2027-03-01.csv"] = copy "abc".bytes)
     set_disk_fault(:slow(100ms))
 
     // The deadline starts a check, which the slow disk draws out.
@@ -434,7 +420,7 @@ test "a signal lets the check in progress finish, and raises no false alarm" wit
 }
 
 test "a file that comes just before the deadline is on time, with no false alarm" with scenarios {
-  with_calendar(calendar_with(), () => {
+  with_calendar(calendar([feed()]), () => {
     _ = watch()
     wait(59m + 57s)
     deliver(1)
@@ -444,20 +430,20 @@ test "a file that comes just before the deadline is on time, with no false alarm
 }
 
 test "a file that's renamed into place wakes the watcher" with scenarios {
-  with_calendar(calendar_with(), () => {
+  with_calendar(calendar([feed()]), () => {
     _ = watch()
-    upload = each("in/orders_20270301.csv.part", "staging/orders_20270301.csv")
+    upload = each("in/orders_2027-03-01.csv.part", "staging/orders_2027-03-01.csv")
     write_file(upload, "abc")
     wait(1m)
     expect notices() == []
-    main_host().run_function(() => io.rename(system.any_path(upload), "in/orders_20270301.csv"))
+    main_host().run_function(() => io.rename(system.any_path(upload), "in/orders_2027-03-01.csv"))
     wait(6s)
     expect notices() == ["#1 03-01 waiting -> on time"]
   })
 }
 
 test "a folder that can't be watched is polled" with scenarios {
-  with_calendar(calendar_with(), () => {
+  with_calendar(calendar([feed()]), () => {
     main_host().edit_disk(disk => disk.max_watches = 0)
     _ = watch("1m")
     deliver(1)
@@ -469,9 +455,9 @@ test "a folder that can't be watched is polled" with scenarios {
 }
 
 test "a file that gave no event is found by the check at its deadline" with scenarios {
-  with_calendar(calendar_with(), () => {
+  with_calendar(calendar([feed()]), () => {
     _ = watch()
-    main_host().edit_disk(disk => disk.files["in/orders_20270301.csv"] = copy "abc".bytes)
+    main_host().edit_disk(disk => disk.files["in/orders_2027-03-01.csv"] = copy "abc".bytes)
     wait(59m)
     expect notices() == []
     wait(2m)
@@ -480,7 +466,7 @@ test "a file that gave no event is found by the check at its deadline" with scen
 }
 
 test "a folder that's replaced is watched again" with scenarios {
-  with_calendar(calendar_with(), () => {
+  with_calendar(calendar([feed()]), () => {
     _ = watch("1m")
     main_host().run_function(() => io.remove_tree("in"))
     wait(1s)
@@ -493,7 +479,7 @@ test "a folder that's replaced is watched again" with scenarios {
 }
 
 test "a watcher outlasts a full disk, and then writes what it owes" with scenarios {
-  with_calendar(calendar_with(), () => {
+  with_calendar(calendar([feed()]), () => {
     watcher = watch("5m")
     set_disk_fault(:full)
     wait(70m)
@@ -505,7 +491,7 @@ test "a watcher outlasts a full disk, and then writes what it owes" with scenari
 }
 
 test "a notice is printed even if the board can't be written" with scenarios {
-  with_calendar(calendar_with(), () => {
+  with_calendar(calendar([feed()]), () => {
     write_file("state/board.txt/obstacle", "")
     watcher = watch("5m")
     wait(70m)
@@ -518,28 +504,28 @@ test "a notice is printed even if the board can't be written" with scenarios {
 }
 
 test "a restart remembers a file that changed no state" with scenarios {
-  with_calendar(calendar_with(`"min_bytes": 50`), () => {
+  with_calendar(calendar([feed(`"min_bytes": 50`, pattern: any_suffix)]), () => {
     watcher = watch()
     deliver(1, size: 10)
     wait(1m)
-    write_file("in/orders_20270301_again.csv", "x".repeat(20))
+    write_file("in/orders_2027-03-01_again.csv", "x".repeat(20))
     wait(1m)
     watcher.signal(:kill)
     power_loss()
-    remove_file("in/orders_20270301.csv")
-    remove_file("in/orders_20270301_again.csv")
-    expect check().stdout.contains("TOO SMALL  orders_20270301_again.csv, 20 bytes")
+    remove_file("in/orders_2027-03-01.csv")
+    remove_file("in/orders_2027-03-01_again.csv")
+    expect check().stdout.contains("TOO SMALL  orders_2027-03-01_again.csv, 20 bytes")
     expect notices() == ["#1 03-01 waiting -> TOO SMALL"]
   })
 }
 
 test "a restart remembers a day off, on which nothing else changed" with scenarios {
-  with_calendar(calendar_with(`"days": ["fri"]`), () => {
+  with_calendar(calendar([feed(`"days": ["fri"]`)]), () => {
     watcher = watch("1h")
     wait(24h)
     watcher.signal(:kill)
     power_loss()
-    write_file("calendar.json", calendar_with(`"days": ["mon", "tue", "fri"]`))
+    write_file("calendar.json", calendar([feed(`"days": ["mon", "tue", "fri"]`)]))
     wait(2h)
     _ = check()
     expect notices() == ["#1 03-02 waiting -> MISSING"]
@@ -547,7 +533,7 @@ test "a restart remembers a day off, on which nothing else changed" with scenari
 }
 
 test "a check that finds nothing new doesn't rewrite the ledger" with scenarios {
-  with_calendar(calendar_with(), () => {
+  with_calendar(calendar([feed()]), () => {
     _ = watch("1m")
     remove_file("state/ledger")
     wait(10m)
@@ -556,7 +542,7 @@ test "a check that finds nothing new doesn't rewrite the ledger" with scenarios 
 }
 
 test "a second copy is refused while a watcher runs" with scenarios {
-  with_calendar(calendar_with(), () => {
+  with_calendar(calendar([feed()]), () => {
     _ = watch()
     expect check()
       == CommandResult { exit_code: 3, stderr: "nevercame: another nevercame is using state\n" }
@@ -564,7 +550,7 @@ test "a second copy is refused while a watcher runs" with scenarios {
 }
 
 test "a file settles even if the clock is set back meanwhile" with scenarios {
-  with_calendar(calendar_with(), () => {
+  with_calendar(calendar([feed()]), () => {
     _ = watch()
     deliver(1)
     wait(1s)
@@ -576,13 +562,12 @@ test "a file settles even if the clock is set back meanwhile" with scenarios {
 
 test "a file that matches two feeds goes to the first, and the next file to the other"
     with scenarios {
-  second = `}, {"name": "more", "folder": "in", "pattern": "*{YYYYMMDD}*", "from": "2027-03-01",`
-    + `"due": "10:00"}]}`
-  with_calendar(calendar_with().replace("}]}", second), () => {
+  feeds = [feed(pattern: any_suffix), feed(name: "more", pattern: `*{YYYY-MM-DD}*`)]
+  with_calendar(calendar(feeds), () => {
     _ = watch()
     deliver(1)
     wait(2h)
-    write_file("in/orders_20270301_b.csv", "abc")
+    write_file("in/orders_2027-03-01_b.csv", "abc")
     wait(6s)
     expect notices() == [
       "#1 03-01 waiting -> on time",
@@ -605,12 +590,11 @@ table Spelling | path: Str {
 fn expect_notices_among(rivals: [Rival], expected: [Text]) {
   feeds = List.filled_by(rivals.size, number => {
     rival = rivals[number]
-    pattern = if rival.matches { `orders_{YYYYMMDD}*` } else { `refunds_{YYYYMMDD}*` }
-    "\{\"name\": \"{number}\", \"folder\": \"{rival.folder.path}\", \"pattern\": \"{pattern}\", "
-      + "\"settle\": \"{rival.settle_seconds}s\", \"from\": \"2027-03-01\", \"due\": \"10:00\"}"
+    pattern = if rival.matches { `orders_{YYYY-MM-DD}*` } else { `refunds_{YYYY-MM-DD}*` }
+    feed("\"settle\": \"{rival.settle_seconds}s\"", "{number}", rival.folder.path, pattern)
   })
 
-  with_calendar(`{"zone": "UTC", "feeds": [` + feeds.join(", ") + "]}", () => {
+  with_calendar(calendar(feeds), () => {
     _ = watch()
     deliver(1)
     wait(21s)
@@ -651,11 +635,10 @@ test "among any feeds, a file goes to the first that it matches" (rivals: Rivals
 
 test "feeds may come back to more folders than a round keeps open" with scenarios {
   feeds = List.filled_by(140, number => {
-    "\{\"name\": \"{number}\", \"folder\": \"in{number % 70}\", "
-      + "\"pattern\": \"{number}_\{YYMMDD}\", \"from\": \"2027-03-01\", \"due\": \"10:00\"}"
+    feed(name: "{number}", folder: "in{number % 70}", pattern: "{number}_\{YYMMDD}")
   })
 
-  with_calendar(`{"zone": "UTC", "feeds": [` + feeds.join(", ") + "]}", () => {
+  with_calendar(calendar(feeds), () => {
     for number in 0..140 { write_file("in{number % 70}/{number}_270301", "abc") }
     wait(2h)
     expect check().exit_code == 0
@@ -664,24 +647,23 @@ test "feeds may come back to more folders than a round keeps open" with scenario
 }
 
 test "each feed is judged by its own folder, and follows its own files" with scenarios {
-  second = `}, {"name": "more", "folder": "other", "pattern": "*{YYYYMMDD}*",`
-    + `"from": "2027-03-01", "due": "10:00"}]}`
-  with_calendar(calendar_with().replace("}]}", second), () => {
+  feeds = [feed(), feed(name: "more", folder: "other", pattern: `*{YYYY-MM-DD}*`)]
+  with_calendar(calendar(feeds), () => {
     write_file("other/README", "")
     _ = watch()
 
     // With the disk's clock ahead, a file only settles if it's remembered from check to check.
     main_host().edit_disk(disk => disk.time += 86_400_000_000_000)
-    write_file("other/orders_20270301.csv", "abc")
+    write_file("other/orders_2027-03-01.csv", "abc")
     wait(2h)
     expect notices() == ["#1 more 2027-03-01 waiting -> on time", "#2 03-01 waiting -> MISSING"]
   })
 }
 
 test "another user's upload that stalls isn't taken for a finished file" with scenarios {
-  with_calendar(calendar_with(), () => {
+  with_calendar(calendar([feed()]), () => {
     _ = watch("1m")
-    path: Path = "in/orders_20270301.csv"
+    path: Path = "in/orders_2027-03-01.csv"
     main_host().run_function(() => {
       upload = io.open_to_write(path)
       file_details.chown(path, 2000, 2000)
@@ -714,10 +696,10 @@ fn open_as_another_user(path: Path) -> io.File {
 }
 
 test "another user's export isn't judged while it has yet to write anything" with scenarios {
-  with_calendar(calendar_with(each("", `"min_bytes": 0`)), () => {
+  with_calendar(calendar([feed(each("", `"min_bytes": 0`))]), () => {
     _ = watch("1m")
     main_host().run_function(() => {
-      upload = open_as_another_user("in/orders_20270301.csv")
+      upload = open_as_another_user("in/orders_2027-03-01.csv")
       wait(10m)
       expect notices() == []
       upload.add("abc")
@@ -730,14 +712,14 @@ test "another user's export isn't judged while it has yet to write anything" wit
 }
 
 test "another user's empty file is judged once it's closed, or linked into place" with scenarios {
-  with_calendar(calendar_with(), () => {
+  with_calendar(calendar([feed()]), () => {
     _ = watch()
     main_host().run_function(() => if each(true, false) {
-      open_as_another_user("in/orders_20270301.csv").close()
+      open_as_another_user("in/orders_2027-03-01.csv").close()
     } else {
       open_as_another_user("in/upload").close()
       wait(1s)
-      file_details.make_hard_link("in/upload", "in/orders_20270301.csv")
+      file_details.make_hard_link("in/upload", "in/orders_2027-03-01.csv")
     })
 
     wait(6s)
@@ -749,11 +731,11 @@ fn wait_until(moment: Moment) { wait(moment - Clock.now()) }
 
 test "a file that's closed in time is on time, though no check comes before the deadline"
     with scenarios {
-  with_calendar(calendar_with(), () => {
+  with_calendar(calendar([feed()]), () => {
     main_host().edit_disk(disk => disk.max_watches = 0)
     _ = watch("30s")
     main_host().run_function(() => {
-      upload = io.open_to_write("in/orders_20270301.csv")
+      upload = io.open_to_write("in/orders_2027-03-01.csv")
       upload.add("abc")
       wait_until(at(1, "09:59:40"))
     })
@@ -773,8 +755,8 @@ test "an upload is on time exactly if it's closed by the deadline, whenever the 
 
   // With another user's file and no events, nothing could tell that it's open.
   (is_own, has_events) = each((true, true), (true, false), (false, true))
-  path: Path = "in/orders_20270301.csv"
-  with_calendar(calendar_with(), () => {
+  path: Path = "in/orders_2027-03-01.csv"
+  with_calendar(calendar([feed()]), () => {
     if not has_events { main_host().edit_disk(disk => disk.max_watches = 0) }
     wait_until(at(1, "09:58:58.500"))
     _ = watch(poll)
@@ -798,10 +780,10 @@ test "an upload is on time exactly if it's closed by the deadline, whenever the 
 }
 
 test "a file settles from its close, though its last write was long before" with scenarios {
-  with_calendar(calendar_with(), () => {
+  with_calendar(calendar([feed()]), () => {
     _ = watch("30s")
     main_host().run_function(() => {
-      upload = io.open_to_write("in/orders_20270301.csv")
+      upload = io.open_to_write("in/orders_2027-03-01.csv")
       wait(1s)
       upload.add("first")
       wait(6s)
@@ -811,13 +793,15 @@ test "a file settles from its close, though its last write was long before" with
     wait(1s)
     expect notices() == []
     main_host().run_function(() => {
-      upload = io.open_to_write("in/orders_20270301.csv")
+      upload = io.open_to_write("in/orders_2027-03-01.csv")
       upload.add("later")
       upload.close()
     })
 
     wait(6s)
-    expect (read_file("state/board.txt") else "").contains("on time  orders_20270301.csv, 10 bytes")
+    expect (read_file("state/board.txt") else "").contains(
+      "on time  orders_2027-03-01.csv, 10 bytes"
+    )
   })
 }
 
@@ -832,8 +816,8 @@ data Visit {
 type Visits = List<Visit> where 1 <= it.size <= 4
 
 fn expect_to_settle_after(visits: [Visit]) {
-  path: Path = "in/orders_20270301.csv"
-  with_calendar(calendar_with(), () => {
+  path: Path = "in/orders_2027-03-01.csv"
+  with_calendar(calendar([feed()]), () => {
     _ = watch(each("7s", "24h"))
 
     // A file that's there already gives no event when it's opened.
@@ -858,7 +842,7 @@ fn expect_to_settle_after(visits: [Visit]) {
     expect notices() == earlier
     wait(200ms)
     board = read_file("state/board.txt") else panic("no board")
-    expect board.contains("on time  orders_20270301.csv, {visits.size} byte")
+    expect board.contains("on time  orders_2027-03-01.csv, {visits.size} byte")
   })
 }
 
@@ -881,7 +865,7 @@ const export: Path = "in/orders_2027-03-01.csv"
 
 // Runs the scene on the watcher's machine, where the watcher isn't root.
 fn with_own_account(fields: Str, scene: fn()) {
-  with_calendar(calendar_with(fields).replace("YYYYMMDD", "YYYY-MM-DD"), () => {
+  with_calendar(calendar([feed(fields)]), () => {
     main_host().edit_disk(disk => disk.user = 1000)
     main_host().run_function(scene)
   })
@@ -1083,16 +1067,15 @@ test "another user's export isn't judged for having its mode set before it write
 
 test "an unsure file that came in time is on time, though a late one is finished first"
     with scenarios {
-  with_calendar(calendar_with(), () => main_host().run_function(() => {
+  with_calendar(calendar([feed(pattern: any_suffix)]), () => main_host().run_function(() => {
     wait_past("09:55")
-    begin_upload(1000, "in/orders_20270301.csv").close()
+    begin_upload(1000, "in/orders_2027-03-01.csv").close()
     wait_past("09:56")
     _ = watch()
     wait_past("10:02")
-    begin_upload(1000, "in/orders_20270301_again.csv").close()
+    begin_upload(1000, "in/orders_2027-03-01_again.csv").close()
     wait(1h)
-    expect timed_notices()
-      == ["10:05:00 waiting -> on time: orders_20270301.csv, 1,000 bytes, came 09:55:00"]
+    expect timed_notices() == ["10:05:00 waiting -> on time: 1,000 bytes, came 09:55:00"]
   }))
 }
 
@@ -1317,9 +1300,9 @@ fn Model.check(edit self, now: Moment) {
   }
 }
 
-fn path_for(day: Day) -> Path { "in/orders_2027030{day}.csv" }
+fn path_for(day: Day) -> Path { "in/orders_{march(day)}.csv" }
 
-fn done_path_for(day: Day) -> Path { "done/orders_2027030{day}.csv" }
+fn done_path_for(day: Day) -> Path { "done/orders_{march(day)}.csv" }
 
 // Takes a step in the folders, and in the model's.
 fn Model.change_folder(edit self, step: Step, number: Size) {
@@ -1357,7 +1340,7 @@ fn Model.change_folder(edit self, step: Step, number: Size) {
 fn expect_to_match_model(steps: [Step], has_moved_to: Bool = false) {
   settle_unsure = "\"settle_unsure\": \"{model_settle_unsure}\""
   fields = if has_moved_to { "{settle_unsure}, {to_done}" } else { settle_unsure }
-  with_calendar(calendar_with(fields), () => {
+  with_calendar(calendar([feed(fields)]), () => {
     var model = Model { has_moved_to, owns_files: each(true, false), started: Clock.now() }
     var is_running = true
     write_file("done/README", "")
@@ -1462,9 +1445,9 @@ test "an unsure file that's moved on stays unsure while others follow it" with s
   expect_to_match_model(steps, has_moved_to: true)
 }
 
-// The calendar has no holidays. Monday's file comes on time, and a check finds it.
+// Monday's file comes on time, and a check finds it.
 fn with_monday(scene: fn(), fields: Str = "", size: Size = 1000) {
-  with_calendar(calendar_with(fields).replace(`"2027-03-04"`, ""), () => {
+  with_calendar(calendar([feed(fields, pattern: any_suffix)]), () => {
     deliver(1, size)
     wait(1m)
     expect check().exit_code == 0
@@ -1553,7 +1536,7 @@ test "a refused command says why, and doesn't even check the folders" with scena
 }
 
 test "a command creates nothing if there's no ledger" with scenarios {
-  with_calendar(calendar_with(), () => main_host().run_function(() => {
+  with_calendar(calendar([feed()]), () => main_host().run_function(() => {
     has_folder = each(false, true)
     if has_folder { io.make_folders("state") }
     expect run_command(excuse_tuesday)
@@ -1563,14 +1546,14 @@ test "a command creates nothing if there's no ledger" with scenarios {
 }
 
 test "a watcher still needs both operands" with scenarios {
-  with_calendar(calendar_with(), () => {
+  with_calendar(calendar([feed()]), () => {
     outcome = run_command(each("", "--once calendar.json"))
     expect outcome.exit_code == 2
       and outcome.stderr.contains("too few arguments for CALENDAR STATE")
   })
 }
 
-const tuesdays_file: Path = "in/orders_20270302.csv"
+const tuesdays_file: Path = "in/orders_2027-03-02.csv"
 
 // Runs the scene just after Tuesday's file of 300 bytes was found too small.
 fn with_small_tuesday(scene: fn()) {
@@ -1589,8 +1572,8 @@ test "an acceptance is for the size that the last check found" with scenarios {
     deliver(2, 0)
     wait_for(2, "09:10")
     expect give("accept", "2027-03-02 'half day'") == [
-      "03-02 TOO SMALL -> accepted: orders_20270302.csv, 300 bytes: half day",
-      "03-02 accepted -> TOO SMALL: orders_20270302.csv, 0 bytes, expected at least 500",
+      "03-02 TOO SMALL -> accepted: orders_2027-03-02.csv, 300 bytes: half day",
+      "03-02 accepted -> TOO SMALL: orders_2027-03-02.csv, 0 bytes, expected at least 500",
     ]
   })
 }
@@ -1612,14 +1595,14 @@ test "an acceptance lasts as long as the delivery has that file and size" with s
     wait_for(3, "09:00")
     deliver(3, 300)
     wait_for(3, "09:01")
-    expect board_has("TOO SMALL  orders_20270303.csv, 300 bytes, expected at least 500")
+    expect board_has("TOO SMALL  orders_2027-03-03.csv, 300 bytes, expected at least 500")
     wait_for(4, "09:00")
     deliver(5, 1000)
     wait(1m)
     main_host().run_function(() => match change {
       "touch" => deliver(2, 300)
       "remove" => io.remove(tuesdays_file)
-      "move on" => io.rename(tuesdays_file, "in/orders_20270304.csv")
+      "move on" => io.rename(tuesdays_file, "in/orders_2027-03-04.csv")
       "cut" => deliver(2, 100)
       "replace" => io.save(tuesdays_file, "x".repeat(300))
       else => deliver(2, 1000)
@@ -1633,7 +1616,7 @@ test "an acceptance lasts as long as the delivery has that file and size" with s
 test "touching an accepted file doesn't hand its delivery to a smaller one beside it"
     with scenarios {
   with_small_tuesday(() => {
-    write_file("in/orders_20270302_first_try.csv", "x".repeat(each(100, 300)))
+    write_file("in/orders_2027-03-02_first_try.csv", "x".repeat(each(100, 300)))
     _ = give("accept", "2027-03-02 'half day'")
     _ = watch("1m")
     wait(1m)
@@ -1645,10 +1628,10 @@ test "touching an accepted file doesn't hand its delivery to a smaller one besid
     })
 
     wait(1m)
-    expect notices().size == 3 and board_has("accepted  orders_20270302.csv, 300 bytes")
+    expect notices().size == 3 and board_has("accepted  orders_2027-03-02.csv, 300 bytes")
 
     // Once it has gone, the other one is all that the delivery has.
-    remove_file("in/orders_20270302.csv")
+    remove_file("in/orders_2027-03-02.csv")
     wait(2m)
     expect notices()[3..] == ["#4 03-02 accepted -> TOO SMALL"]
   })
@@ -1673,16 +1656,16 @@ fn live_through_a_shrunken_week() {
 fn expect_a_new_usual_size() {
   expect board_has("4 TOO SMALL")
   expect give("accept --usual", "2027-03-02 'old columns dropped'") == [
-    "03-02 TOO SMALL -> accepted: orders_20270302.csv, 1,000 bytes, now the usual size: "
+    "03-02 TOO SMALL -> accepted: orders_2027-03-02.csv, 1,000 bytes, now the usual size: "
       + "old columns dropped",
-    "03-03 TOO SMALL -> on time: orders_20270303.csv, 1,000 bytes, came Wed 3 Mar 09:00:00",
-    "03-04 TOO SMALL -> LATE: orders_20270304.csv, 1,000 bytes, came Thu 4 Mar 10:30:00, "
+    "03-03 TOO SMALL -> on time: orders_2027-03-03.csv, 1,000 bytes, came Wed 3 Mar 09:00:00",
+    "03-04 TOO SMALL -> LATE: orders_2027-03-04.csv, 1,000 bytes, came Thu 4 Mar 10:30:00, "
       + "expected by Thu 4 Mar 10:00:00",
   ]
 
   expect board_has("2027-03-05  TOO SMALL")
   expect give("undo", "2027-03-02")
-    == ["03-02 accepted -> TOO SMALL: orders_20270302.csv, 1,000 bytes, expected at least 5,000"]
+    == ["03-02 accepted -> TOO SMALL: orders_2027-03-02.csv, 1,000 bytes, expected at least 5,000"]
 }
 
 test "--usual lets later files through, and they stay good after an undo" with scenarios {
@@ -1733,7 +1716,7 @@ test "a running watcher refuses the same commands" with scenarios {
 
 test "a running watcher goes by the calendar that it has" with scenarios {
   with_watched_tuesday(_ => {
-    write_file("calendar.json", each("half an edit", calendar_with(`"skip": ["2027-03-02"]`)))
+    write_file("calendar.json", each("half an edit", calendar([feed(`"skip": ["2027-03-02"]`)])))
     expect run_command(excuse_tuesday) == CommandResult { stdout: tuesday_excused }
   })
 }
@@ -1741,7 +1724,7 @@ test "a running watcher goes by the calendar that it has" with scenarios {
 test "an excuse that's given in advance outlasts the deadline and a small file" with scenarios {
   (size, undone): (Size?, Text?) = each(
     (none, "MISSING: expected by Tue 2 Mar 10:00:00"),
-    (10, "TOO SMALL: orders_20270302.csv, 10 bytes, expected at least 500"),
+    (10, "TOO SMALL: orders_2027-03-02.csv, 10 bytes, expected at least 500"),
     (1000, none),
   )
 
@@ -1762,7 +1745,7 @@ test "an excuse that's given in advance outlasts the deadline and a small file" 
 }
 
 test "a range passes over what it doesn't apply to, and moves no deadline" with scenarios {
-  with_calendar(calendar_with(`"due_on": "next_working_day"`).replace(`"2027-03-04"`, ""), () => {
+  with_calendar(calendar([feed(`"due_on": "next_working_day"`)]), () => {
     _ = watch()
     wait_for(3, "12:00")
     deliver(3)
@@ -1930,31 +1913,18 @@ test "a request can be read by another user's watcher, whatever the umask" with 
   })
 }
 
-const to_done = `"moved_to": "done"`
-
-// A feed whose files are named as in NAME_2027-03-02.csv.
-fn feed_entry(name: Str, folder: Str, fields: Str) -> Text {
-  "\{\"name\": \"{name}\", \"folder\": \"{folder}\", \"pattern\": \"{name}_\{YYYY-MM-DD}.csv\", "
-    + `"from": "2027-03-01", "due": "10:00"`
-    + (if fields.is_empty() { "}" } else { ", {fields}}" })
+fn put(folder: Str, day: Int, size: Size, of: Str = "orders") {
+  write_file("{folder}/{of}_{march(day)}.csv", "x".repeat(size))
 }
 
-fn calendar_of(feeds: [Text]) -> Text { `{"zone": "UTC", "feeds": [` + feeds.join(", ") + "]}" }
-
-fn orders_calendar(fields: Str) -> Text { calendar_of([feed_entry("orders", "in", fields)]) }
-
-fn put(folder: Str, day: Int, size: Size, feed: Str = "orders") {
-  write_file("{folder}/{feed}_{march(day)}.csv", "x".repeat(size))
-}
-
-fn move_on(day: Int, from: Str = "in", feed: Str = "orders") {
-  name = "{feed}_2027-03-0{day}.csv"
+fn move_on(day: Int, from: Str = "in", of: Str = "orders") {
+  name = "{of}_2027-03-0{day}.csv"
   io.rename("./{from}/{name}", "done/{name}")
 }
 
 // Runs the scene on Tuesday at 09:00, on the watcher's machine. Monday's file was found on time.
 fn with_loader(fields: Str, scene: fn()) {
-  with_calendar(orders_calendar(fields), () => main_host().run_function(() => {
+  with_calendar(calendar([feed(fields)]), () => main_host().run_function(() => {
     io.make_folders("done")
     put("in", 1, 1000)
     wait(1m)
@@ -1997,7 +1967,7 @@ test "adding moved_to to a feed makes its missing deliveries late" with scenario
     move_on(2)
     wait_for(2, "11:00")
     expect check().exit_code == 1
-    write_file("calendar.json", orders_calendar(to_done))
+    write_file("calendar.json", calendar([feed(to_done)]))
     wait_for(2, "11:05")
     expect check().exit_code == 0
     expect notices()[1..] == ["#2 03-02 waiting -> MISSING", "#3 03-02 MISSING -> LATE"]
@@ -2011,8 +1981,8 @@ test "feeds may share moved_to, where only a matching file directly in it counts
     ("done/orders_2027-03-02.csv.gz", "MISSING"),
   )
 
-  feeds = [feed_entry("orders", "in", to_done), feed_entry("stock", "in2", to_done)]
-  with_calendar(calendar_of(feeds), () => main_host().run_function(() => {
+  feeds = [feed(to_done), feed(to_done, name: "stock", folder: "in2")]
+  with_calendar(calendar(feeds), () => main_host().run_function(() => {
     io.make_folders("done/old")
     for day in 1..=2 {
       wait_for(day, "09:01")
@@ -2058,10 +2028,10 @@ test "a moved file doesn't count again under another date" with scenarios {
 
 test "feeds may have more folders and moved_to folders than a round keeps open" with scenarios {
   feeds = List.filled_by(70, number => {
-    feed_entry("f{number}", "in{number}", "\"moved_to\": \"done{number % 40}\"")
+    feed("\"moved_to\": \"done{number % 40}\"", name: "f{number}", folder: "in{number}")
   })
 
-  with_calendar(calendar_of(feeds), () => {
+  with_calendar(calendar(feeds), () => {
     for number in 0..70 {
       write_file("in{number}/README", "")
       put("done{number % 40}", 1, 1000, "f{number}")
@@ -2139,7 +2109,7 @@ test "a good file replaces a small one of the same name in the other folder" wit
 }
 
 test "--usual lets through a later file that has been moved on" with scenarios {
-  with_calendar(orders_calendar(to_done), () => main_host().run_function(() => {
+  with_calendar(calendar([feed(to_done)]), () => main_host().run_function(() => {
     io.make_folders("done")
     _ = watch("1h")
     for day in 1..=5 {
@@ -2159,9 +2129,9 @@ test "--usual lets through a later file that has been moved on" with scenarios {
 }
 
 test "a moved file is kept for the first feed, though a later one settles sooner" with scenarios {
-  later = feed_entry("orders", "done", `"settle": "0s"`).replace(`"orders"`, `"more"`)
-  feeds = [feed_entry("orders", "in", to_done), later]
-  with_calendar(calendar_of(feeds), () => main_host().run_function(() => {
+  later = feed(`"settle": "0s"`, name: "more", folder: "done", pattern: `orders_{YYYY-MM-DD}.csv`)
+  feeds = [feed(to_done), later]
+  with_calendar(calendar(feeds), () => main_host().run_function(() => {
     io.make_folders("done")
     _ = watch("1h")
     put("in", 1, 1000)
@@ -2216,7 +2186,7 @@ test "another user's moved file only has the long wait if its writing wasn't see
 // Runs the scene just after Tuesday's file in "in" was accepted. `rival` is no larger.
 fn with_accepted_tuesday(rival: Str, size: Size, scene: fn()) {
   with_loader(to_done, () => {
-    write_file("calendar.json", orders_calendar(to_done).replace(".csv", "*.csv"))
+    write_file("calendar.json", calendar([feed(to_done, pattern: any_suffix)]))
     put("in", 2, 300)
     write_file("{rival}/orders_2027-03-02_first_try.csv", "x".repeat(size))
     wait(1m)
@@ -2284,8 +2254,6 @@ test "a move wakes the watcher, though moved_to has only just been made" with sc
   })
 }
 
-const every_day = `"days": ["mon", "tue", "wed", "thu", "fri", "sat", "sun"]`
-
 // Each day's file comes at 09:00, unless the size is none, and --once runs at 11:00.
 fn live_through(days: [Int], size: Size?) {
   for day in days {
@@ -2305,17 +2273,13 @@ fn notices_for(day: Int) -> List<Text> {
 
 const ten_bytes_too_small = "TOO SMALL: 10 bytes, expected at least 5,000"
 
-fn starting_on(day: Int) -> Text {
-  orders_calendar(every_day).replace("2027-03-01", "{march(day)}")
-}
-
 test "a feed keeps its usual size when its days are changed" with scenarios {
   (size, change, exit_code): (Size, Str, Int) =
     each((10, ten_bytes_too_small, 1), (5000, "on time: 5,000 bytes, came Wed 17 Mar 09:00:00", 0))
 
-  with_calendar(orders_calendar(`"days": ["tue"]`), () => {
+  with_calendar(calendar([feed(`"days": ["tue"]`)]), () => {
     live_through([2, 9, 16], 10_000)
-    write_file("calendar.json", orders_calendar(`"days": ["wed"]`))
+    write_file("calendar.json", calendar([feed(`"days": ["wed"]`)]))
     live_through([17], size)
     expect notices_for(17) == ["waiting -> {change}"]
     expect check().exit_code == exit_code and not board_has("Tue")
@@ -2324,11 +2288,10 @@ test "a feed keeps its usual size when its days are changed" with scenarios {
 
 test "a feed keeps its usual size when `from` is moved, or its dates are skipped" with scenarios {
   week = [1, 2, 3, 4, 5, 6, 7]
-  skipped = week.map(day => "\"{march(day)}\"").join(", ")
-  edited = each(starting_on(8), orders_calendar("{every_day}, \"skip\": [{skipped}]"))
-  with_calendar(starting_on(1), () => {
+  edited = each(feed(every_day, from: "2027-03-08"), feed("{every_day}, \"skip\": {dates(week)}"))
+  with_calendar(calendar([feed(every_day)]), () => {
     live_through(week, 10_000)
-    write_file("calendar.json", edited)
+    write_file("calendar.json", calendar([edited]))
     live_through([8], 10)
     expect notices_for(8) == ["waiting -> {ten_bytes_too_small}"] and not board_has("2027-03-07")
   })
@@ -2340,18 +2303,18 @@ test "a size that was accepted as usual outlasts its date's place in the calenda
     (500, "on time: 500 bytes, came Fri 5 Mar 09:00:00"),
   )
 
-  with_calendar(starting_on(1), () => {
+  with_calendar(calendar([feed(every_day)]), () => {
     live_through([1, 2, 3], 10_000)
     live_through([4], 1000)
     _ = give("accept --usual", "2027-03-04 'old columns dropped'")
-    write_file("calendar.json", starting_on(5))
+    write_file("calendar.json", calendar([feed(every_day, from: "2027-03-05")]))
     live_through([5], size)
     expect notices_for(5) == ["waiting -> {change}"]
   })
 }
 
 test "a late file for a feed's first date is compared with the nearest later ones" with scenarios {
-  with_calendar(starting_on(1), () => {
+  with_calendar(calendar([feed(every_day)]), () => {
     live_through([1], none)
     live_through([2, 3, 4, 5, 6, 7, 8], 10_000)
     live_through([9, 10, 11, 12, 13, 14, 15, 16], 30_000)
@@ -2375,7 +2338,7 @@ test "a young feed's tiny files only pass if it has no good one" with scenarios 
     (none, "LATE: 10 bytes", "on time: 10 bytes"),
   )
 
-  with_calendar(starting_on(1), () => {
+  with_calendar(calendar([feed(every_day)]), () => {
     live_through([1], none)
     live_through([2], second)
     wait_for(3, "09:00")
@@ -2482,7 +2445,7 @@ fn logs_set_aside() -> List<Text> {
 }
 
 test "a log that the watcher may not read is set aside, and a new one is started" with scenarios {
-  with_calendar(starting_on(1), () => main_host().run_function(() => {
+  with_calendar(calendar([feed(every_day)]), () => main_host().run_function(() => {
     watcher = watch("1h")
     wait_for(2, "09:00")
     first_log = read_file("state/notices.log")
@@ -2504,7 +2467,7 @@ test "a log that the watcher may not read is set aside, and a new one is started
 
 test "whatever fails, and whatever then becomes of the log, no notice is lost" with scenarios {
   set_time_limit(120s)
-  with_calendar(calendar_with(), () => {
+  with_calendar(calendar([feed()]), () => {
     wait(2h)
     _ = check()
     main_host().run_function(() => file_details.chmod("state/notices.log", 0o040))
@@ -2532,13 +2495,12 @@ test "whatever fails, and whatever then becomes of the log, no notice is lost" w
 
 const new_york = "TZ=America/New_York"
 
-// Runs the scene on a machine whose zone is UTC, with two feeds and no zone in the calendar.
-fn with_no_zone(scene: fn()) { with_calendar(zoneless_calendar(), scene) }
-
-fn zoneless_calendar() -> Text {
-  feeds = [feed_entry("orders", "in", every_day), feed_entry("stock", "in", every_day)]
-  calendar_of(feeds).replace(`"zone": "UTC", `, "")
+fn two_feeds(from: Str = "2027-03-01") -> List<Text> {
+  [feed(every_day, from: from), feed(every_day, name: "stock", from: from)]
 }
+
+// Runs the scene on a machine whose zone is UTC, with two feeds and no zone in the calendar.
+fn with_no_zone(scene: fn()) { with_calendar(calendar(two_feeds(), zone: none), scene) }
 
 // `setting` is empty, or sets TZ.
 fn check_with(setting: Str) -> CommandResult { run_command("{setting} --once calendar.json state") }
@@ -2632,15 +2594,15 @@ fn is_checked_in(abbreviation: Str) -> Bool { board_has(" {abbreviation}\n") }
 test "a zone in the calendar wins, and no TZ is kept by a run that has one, or by a command"
     with scenarios {
   with_no_zone(() => {
-    in_paris = zoneless_calendar().replace(`{"feeds"`, `{"zone": "Europe/Paris", "feeds"`)
+    in_paris = calendar(two_feeds(), zone: "Europe/Paris")
     write_file("calendar.json", in_paris)
     expect check_with(new_york).exit_code <= 1 and is_checked_in("CET")
-    write_file("calendar.json", zoneless_calendar())
+    write_file("calendar.json", calendar(two_feeds(), zone: none))
     expect excuse_stock(new_york).exit_code == 0 and is_checked_in("EST")
     expect check_with("TZ=Asia/Tokyo").exit_code == 1 and is_checked_in("JST")
     write_file("calendar.json", in_paris)
     expect check().exit_code == 1 and is_checked_in("CET")
-    write_file("calendar.json", zoneless_calendar())
+    write_file("calendar.json", calendar(two_feeds(), zone: none))
     expect check().exit_code == 1 and is_checked_in("JST")
   })
 }
@@ -2683,7 +2645,7 @@ test "an earlier build's good file stays good, sets the usual size, and leaves t
     _ = check_with(new_york)
     expect notices_for(1) == ["waiting -> {ten_bytes_too_small}"]
 
-    write_file("calendar.json", zoneless_calendar().replace("2027-03-01", "2027-01-06"))
+    write_file("calendar.json", calendar(two_feeds(from: "2027-01-06"), zone: none))
     expect check().exit_code == 1 and is_checked_in("EST")
     expect run_command(command_line("excuse", "2027-01-06 closed")).stderr.contains("is LATE")
   })
