@@ -16,6 +16,9 @@ import server/scenarios {
 import ./helpers { at, march }
 import ./inbox
 import ./scenes/calendars { any_suffix, calendar, dates, every_day, feed, to_done }
+import ./scenes/files {
+  as_another_user, begin_upload, deliver, end_upload, lose_events, move_on, path_for,
+}
 import ./store
 
 fn with_calendar(text: Str, scene: fn()) {
@@ -23,10 +26,6 @@ fn with_calendar(text: Str, scene: fn()) {
 }
 
 fn check() -> CommandResult { run_command("--once calendar.json state") }
-
-fn deliver(day: Int, size: Size = 100) {
-  write_file("in/orders_{march(day)}.csv", "x".repeat(size))
-}
 
 // Returns each notice's number, day and change, as in "#1 03-01 waiting -> on time".
 fn notices() -> List<Text> {
@@ -61,7 +60,7 @@ test "the deadlines that pass between two runs are all judged, once" with scenar
     wait(72h)
     deliver(2)
     deliver(4)  // This is a holiday.
-    deliver(5, size: 49)
+    deliver(5, 49)
     wait(48h)
     for _ in 0..2 {
       expect check().exit_code == 1
@@ -96,11 +95,11 @@ test "the calendar sets how small a file may be" with scenarios {
   )
 
   with_calendar(calendar([feed(fields)]), () => {
-    deliver(1, size: 1000)
-    deliver(2, size: minimum - 1)
+    deliver(1, 1000)
+    deliver(2, minimum - 1)
     wait(1m)
     _ = check()
-    deliver(2, size: minimum)
+    deliver(2, minimum)
     wait(1m)
     _ = check()
     expect notices() == [
@@ -137,8 +136,8 @@ test "yesterday's file doesn't satisfy today's, if it's touched, renamed or link
     wait(24h)
     main_host().run_function(() => match each("touch", "rename", "link") {
       "touch" => deliver(1)
-      "rename" => io.rename("in/orders_2027-03-01.csv", "in/orders_2027-03-02.csv")
-      else => file_details.make_hard_link("in/orders_2027-03-01.csv", "in/orders_2027-03-02.csv")
+      "rename" => io.rename(path_for(1), path_for(2))
+      else => file_details.make_hard_link(path_for(1), path_for(2))
     })
 
     wait(2h)
@@ -159,7 +158,7 @@ test "a delivery is unchecked, and not missing, until its folder can be read" wi
 
 test "a missing delivery doesn't turn on time when its small file is let through" with scenarios {
   with_calendar(calendar([feed(`"min_bytes": 50`)]), () => {
-    write_file("staging/orders_2027-03-01.csv", "small")
+    deliver(1, 5, "staging")
     wait(2h)
     _ = check()
     main_host().run_function(() => {
@@ -389,7 +388,7 @@ test "a running watcher reports each change as it happens" with scenarios {
     wait(2s)
     expect notices() == ["#1 03-01 waiting -> MISSING"]
 
-    deliver(1, size: 0)
+    deliver(1, 0)
     wait(4s)
     expect notices().size == 1
     wait(2s)
@@ -436,7 +435,7 @@ test "a file that's renamed into place wakes the watcher" with scenarios {
     write_file(upload, "abc")
     wait(1m)
     expect notices() == []
-    main_host().run_function(() => io.rename(system.any_path(upload), "in/orders_2027-03-01.csv"))
+    main_host().run_function(() => io.rename(system.any_path(upload), path_for(1)))
     wait(6s)
     expect notices() == ["#1 03-01 waiting -> on time"]
   })
@@ -506,9 +505,9 @@ test "a notice is printed even if the board can't be written" with scenarios {
 test "a restart remembers a file that changed no state" with scenarios {
   with_calendar(calendar([feed(`"min_bytes": 50`, pattern: any_suffix)]), () => {
     watcher = watch()
-    deliver(1, size: 10)
+    deliver(1, 10)
     wait(1m)
-    write_file("in/orders_2027-03-01_again.csv", "x".repeat(20))
+    deliver(1, 20, suffix: "_again")
     wait(1m)
     watcher.signal(:kill)
     power_loss()
@@ -567,7 +566,7 @@ test "a file that matches two feeds goes to the first, and the next file to the 
     _ = watch()
     deliver(1)
     wait(2h)
-    write_file("in/orders_2027-03-01_b.csv", "abc")
+    deliver(1, suffix: "_b")
     wait(6s)
     expect notices() == [
       "#1 03-01 waiting -> on time",
@@ -654,7 +653,7 @@ test "each feed is judged by its own folder, and follows its own files" with sce
 
     // With the disk's clock ahead, a file only settles if it's remembered from check to check.
     main_host().edit_disk(disk => disk.time += 86_400_000_000_000)
-    write_file("other/orders_2027-03-01.csv", "abc")
+    deliver(1, folder: "other")
     wait(2h)
     expect notices() == ["#1 more 2027-03-01 waiting -> on time", "#2 03-01 waiting -> MISSING"]
   })
@@ -663,12 +662,11 @@ test "each feed is judged by its own folder, and follows its own files" with sce
 test "another user's upload that stalls isn't taken for a finished file" with scenarios {
   with_calendar(calendar([feed()]), () => {
     _ = watch("1m")
-    path: Path = "in/orders_2027-03-01.csv"
     main_host().run_function(() => {
-      upload = io.open_to_write(path)
-      file_details.chown(path, 2000, 2000)
+      upload = io.open_to_write(path_for(1))
+      file_details.chown(path_for(1), 2000, 2000)
       main_host().edit_disk(disk => disk.user = 1000)
-      expect io.is_open_for_writing(path) is none
+      expect io.is_open_for_writing(path_for(1)) is none
       upload.add("first")
       wait(10m)
       expect notices() == []
@@ -681,25 +679,11 @@ test "another user's upload that stalls isn't taken for a finished file" with sc
   })
 }
 
-fn as_another_user<R, E>(act: fn() -> R fails E) -> R {
-  main_host().edit_disk(disk => disk.user = 2000)
-  outcome = act()
-  main_host().edit_disk(disk => disk.user = 1000)
-  outcome
-}
-
-// Opens a file for which the system won't tell the watcher whether it's open.
-fn open_as_another_user(path: Path) -> io.File {
-  file = as_another_user(() => io.open_to_write(path, durable: false))
-  expect io.is_open_for_writing(path) is none
-  file
-}
-
 test "another user's export isn't judged while it has yet to write anything" with scenarios {
   with_calendar(calendar([feed(each("", `"min_bytes": 0`))]), () => {
     _ = watch("1m")
     main_host().run_function(() => {
-      upload = open_as_another_user("in/orders_2027-03-01.csv")
+      upload = begin_upload(0)
       wait(10m)
       expect notices() == []
       upload.add("abc")
@@ -715,11 +699,11 @@ test "another user's empty file is judged once it's closed, or linked into place
   with_calendar(calendar([feed()]), () => {
     _ = watch()
     main_host().run_function(() => if each(true, false) {
-      open_as_another_user("in/orders_2027-03-01.csv").close()
+      begin_upload(0).close()
     } else {
-      open_as_another_user("in/upload").close()
+      begin_upload(0, "in/upload").close()
       wait(1s)
-      file_details.make_hard_link("in/upload", "in/orders_2027-03-01.csv")
+      file_details.make_hard_link("in/upload", path_for(1))
     })
 
     wait(6s)
@@ -735,7 +719,7 @@ test "a file that's closed in time is on time, though no check comes before the 
     main_host().edit_disk(disk => disk.max_watches = 0)
     _ = watch("30s")
     main_host().run_function(() => {
-      upload = io.open_to_write("in/orders_2027-03-01.csv")
+      upload = io.open_to_write(path_for(1))
       upload.add("abc")
       wait_until(at(1, "09:59:40"))
     })
@@ -755,13 +739,12 @@ test "an upload is on time exactly if it's closed by the deadline, whenever the 
 
   // With another user's file and no events, nothing could tell that it's open.
   (is_own, has_events) = each((true, true), (true, false), (false, true))
-  path: Path = "in/orders_2027-03-01.csv"
   with_calendar(calendar([feed()]), () => {
     if not has_events { main_host().edit_disk(disk => disk.max_watches = 0) }
     wait_until(at(1, "09:58:58.500"))
     _ = watch(poll)
     main_host().run_function(() => {
-      upload = if is_own { io.open_to_write(path) } else { open_as_another_user(path) }
+      upload = if is_own { io.open_to_write(path_for(1)) } else { begin_upload(0) }
       wait(until_write)
       upload.add("abc")
       wait(until_close)
@@ -783,7 +766,7 @@ test "a file settles from its close, though its last write was long before" with
   with_calendar(calendar([feed()]), () => {
     _ = watch("30s")
     main_host().run_function(() => {
-      upload = io.open_to_write("in/orders_2027-03-01.csv")
+      upload = io.open_to_write(path_for(1))
       wait(1s)
       upload.add("first")
       wait(6s)
@@ -793,7 +776,7 @@ test "a file settles from its close, though its last write was long before" with
     wait(1s)
     expect notices() == []
     main_host().run_function(() => {
-      upload = io.open_to_write("in/orders_2027-03-01.csv")
+      upload = io.open_to_write(path_for(1))
       upload.add("later")
       upload.close()
     })
@@ -816,13 +799,12 @@ data Visit {
 type Visits = List<Visit> where 1 <= it.size <= 4
 
 fn expect_to_settle_after(visits: [Visit]) {
-  path: Path = "in/orders_2027-03-01.csv"
   with_calendar(calendar([feed()]), () => {
     _ = watch(each("7s", "24h"))
 
     // A file that's there already gives no event when it's opened.
     if each(false, true) {
-      deliver(1, size: 0)
+      deliver(1, 0)
       wait(1m)
     }
 
@@ -830,7 +812,7 @@ fn expect_to_settle_after(visits: [Visit]) {
     for visit in visits {
       wait(1s * visit.until_open)
       main_host().run_function(() => {
-        upload = io.open_to_write(path)
+        upload = io.open_to_write(path_for(1))
         wait(1s * visit.until_write)
         upload.add("x")
         wait(1s * visit.until_close)
@@ -861,8 +843,6 @@ test "a file that's closed during a check settles from that close" with scenario
   ])
 }
 
-const export: Path = "in/orders_2027-03-01.csv"
-
 // Runs the scene on the watcher's machine, where the watcher isn't root.
 fn with_own_account(fields: Str, scene: fn()) {
   with_calendar(calendar([feed(fields)]), () => {
@@ -873,20 +853,6 @@ fn with_own_account(fields: Str, scene: fn()) {
 
 // Waits until just after this time on March 1, since the disk's clock is a little behind.
 fn wait_past(clock: Str) { wait_until(at(1, clock) + 100ms) }
-
-// Opens the file as another user, and writes this many bytes.
-fn begin_upload(size: Size, path: Path = export) -> io.File {
-  upload = open_as_another_user(path)
-  upload.add("x".repeat(size))
-  upload
-}
-
-fn end_upload(take upload: io.File, size: Size) {
-  upload.add("x".repeat(size))
-  upload.close()
-}
-
-fn lose_events() { FakeWatch.new().emit(-1, :events_lost, false, 0, []) }
 
 // Returns each notice's time and what it says, as in "09:00:05 waiting -> on time: 1 byte, …".
 fn timed_notices() -> List<Text> {
@@ -938,7 +904,7 @@ type Episodes = List<Episode> where it.size <= 5
 fn expect_to_count_whole(episodes: [Episode]) {
   with_own_account(each("", `"settle": "0s"`), () => {
     var watcher: HostProcess? = if each(false, true) { watch("1m") } else { none }
-    upload = open_as_another_user(export)
+    upload = begin_upload(0)
     var size = 400
     for episode in episodes {
       wait(1s * episode.pause_seconds)
@@ -947,7 +913,7 @@ fn expect_to_count_whole(episodes: [Episode]) {
           upload.add("x")
           size += 1
         }
-        :change_mode => as_another_user(() => file_details.chmod(export, 0o664))
+        :change_mode => as_another_user(() => file_details.chmod(path_for(1), 0o664))
         :start_or_stop => if watcher.take() is some(running) {
           running.signal(:kill)
         } else {
@@ -1018,7 +984,7 @@ test "an unsure file waits for the longer of the two times, and the watcher's ow
   )
 
   with_own_account(fields, () => {
-    if is_own { io.save(export, "abc") } else { begin_upload(3).close() }
+    if is_own { io.save(path_for(1), "abc") } else { begin_upload(3).close() }
     wait(settle - 1s)
     expect check().exit_code == 0 and notices() == [] and board_has(unsure_row) != is_own
     wait(2s)
@@ -1033,14 +999,14 @@ test "another user's file settles as soon as ever, if its writing was seen to en
     begin_upload(size, "in/upload").close()
     wait_past("09:01")
     as_another_user(() => match ending {
-      "rename" => io.rename("in/upload", export)
-      "link" => file_details.make_hard_link("in/upload", export)
+      "rename" => io.rename("in/upload", path_for(1))
+      "link" => file_details.make_hard_link("in/upload", path_for(1))
       else => begin_upload(size).close()
     })
 
     if sets_mode {
       wait(1s)
-      as_another_user(() => file_details.chmod(export, 0o664))
+      as_another_user(() => file_details.chmod(path_for(1), 0o664))
     }
 
     wait(1h)
@@ -1069,11 +1035,11 @@ test "an unsure file that came in time is on time, though a late one is finished
     with scenarios {
   with_calendar(calendar([feed(pattern: any_suffix)]), () => main_host().run_function(() => {
     wait_past("09:55")
-    begin_upload(1000, "in/orders_2027-03-01.csv").close()
+    begin_upload(1000).close()
     wait_past("09:56")
     _ = watch()
     wait_past("10:02")
-    begin_upload(1000, "in/orders_2027-03-01_again.csv").close()
+    begin_upload(1000, path_for(1, suffix: "_again")).close()
     wait(1h)
     expect timed_notices() == ["10:05:00 waiting -> on time: 1,000 bytes, came 09:55:00"]
   }))
@@ -1103,7 +1069,7 @@ test "a close doesn't vouch for what another machine writes after it" with scena
       .edit_disk(disk => disk.files["in/orders_2027-03-01.csv"] = copy "x".repeat(600).bytes)
     wait(8m)
     expect notices() == ["#1 03-01 waiting -> TOO SMALL"]
-    end_upload(open_as_another_user(export), 400)
+    end_upload(begin_upload(0), 400)
     wait(6s)
     expect timed_notices()[1..] == ["09:10:35 TOO SMALL -> on time: 1,000 bytes, came 09:10:30"]
   })
@@ -1112,11 +1078,11 @@ test "a close doesn't vouch for what another machine writes after it" with scena
 test "a new file isn't taken for a link if it's changed at any point of a check" with scenarios {
   with_own_account(`"settle": "0s"`, () => {
     _ = watch()
-    upload = open_as_another_user(export)
+    upload = begin_upload(0)
     wait(1ms * each(0..20))
     sets_mode = each(false, true)
     if sets_mode {
-      as_another_user(() => file_details.chmod(export, 0o664))
+      as_another_user(() => file_details.chmod(path_for(1), 0o664))
     } else {
       upload.add("x".repeat(600))
     }
@@ -1134,12 +1100,12 @@ test "the watcher's own file that's closed long after its write settles from tha
   with_own_account("", () => {
     _ = watch("30s")
     wait_past("09:01")
-    upload = io.open_to_write(export)
+    upload = io.open_to_write(path_for(1))
     upload.add("x".repeat(600))
     wait_past("09:01:50")
     upload.close()
     wait_past("09:01:52")
-    end_upload(io.open_to_write(export), 400)
+    end_upload(io.open_to_write(path_for(1)), 400)
     wait(1h)
     expect timed_notices() == ["09:01:57 waiting -> on time: 1,000 bytes, came 09:01:52"]
   })
@@ -1151,8 +1117,8 @@ test "another user's empty marker counts, though it's linked within a tick of th
     _ = watch()
     sim.set_max_delay(0ms)
     begin_upload(0, "in/upload").close()
-    as_another_user(() => file_details.make_hard_link("in/upload", export))
-    metadata = file_details.metadata_of(io.open(export))
+    as_another_user(() => file_details.make_hard_link("in/upload", path_for(1)))
+    metadata = file_details.metadata_of(io.open(path_for(1)))
     expect metadata.changed == metadata.modified
     wait(6s)
     expect notices() == ["#1 03-01 waiting -> on time"]
@@ -1300,10 +1266,6 @@ fn Model.check(edit self, now: Moment) {
   }
 }
 
-fn path_for(day: Day) -> Path { "in/orders_{march(day)}.csv" }
-
-fn done_path_for(day: Day) -> Path { "done/orders_{march(day)}.csv" }
-
 // Takes a step in the folders, and in the model's.
 fn Model.change_folder(edit self, step: Step, number: Size) {
   match step {
@@ -1323,15 +1285,15 @@ fn Model.change_folder(edit self, step: Step, number: Size) {
       main_host().run_function(() => io.remove(path_for(day)))
     }
     :move_on(day) => if @folder.swap_remove(day) is some(file) {
-      main_host().run_function(() => io.rename(path_for(day), done_path_for(day)))
+      main_host().run_function(() => move_on(day))
       @done[day] = ModelFile { ..file, came: Clock.now() }
     }
     :upload_to_done(day, bulk) => {
-      write_file(done_path_for(day).display(), "x".repeat(bulk.bytes + number))
+      deliver(day, bulk.bytes + number, "done")
       @done[day] = ModelFile.new(bulk.bytes + number)
     }
     :remove_from_done(day) => if @done.swap_remove(day) is not none {
-      main_host().run_function(() => io.remove(done_path_for(day)))
+      main_host().run_function(() => io.remove(path_for(day, "done")))
     }
     :sleep | :cut_or_restore_power | :command(_, _) => {}
   }
@@ -1553,8 +1515,6 @@ test "a watcher still needs both operands" with scenarios {
   })
 }
 
-const tuesdays_file: Path = "in/orders_2027-03-02.csv"
-
 // Runs the scene just after Tuesday's file of 300 bytes was found too small.
 fn with_small_tuesday(scene: fn()) {
   with_monday(() => {
@@ -1601,10 +1561,10 @@ test "an acceptance lasts as long as the delivery has that file and size" with s
     wait(1m)
     main_host().run_function(() => match change {
       "touch" => deliver(2, 300)
-      "remove" => io.remove(tuesdays_file)
-      "move on" => io.rename(tuesdays_file, "in/orders_2027-03-04.csv")
+      "remove" => io.remove(path_for(2))
+      "move on" => io.rename(path_for(2), path_for(4))
       "cut" => deliver(2, 100)
-      "replace" => io.save(tuesdays_file, "x".repeat(300))
+      "replace" => io.save(path_for(2), "x".repeat(300))
       else => deliver(2, 1000)
     })
 
@@ -1616,12 +1576,12 @@ test "an acceptance lasts as long as the delivery has that file and size" with s
 test "touching an accepted file doesn't hand its delivery to a smaller one beside it"
     with scenarios {
   with_small_tuesday(() => {
-    write_file("in/orders_2027-03-02_first_try.csv", "x".repeat(each(100, 300)))
+    deliver(2, each(100, 300), suffix: "_first_try")
     _ = give("accept", "2027-03-02 'half day'")
     _ = watch("1m")
     wait(1m)
     main_host().run_function(() => {
-      upload = io.open_to_write(tuesdays_file)
+      upload = io.open_to_write(path_for(2))
       upload.write_at(0, "x")
       wait(each(0s, 5m))
       upload.close()
@@ -1913,20 +1873,11 @@ test "a request can be read by another user's watcher, whatever the umask" with 
   })
 }
 
-fn put(folder: Str, day: Int, size: Size, of: Str = "orders") {
-  write_file("{folder}/{of}_{march(day)}.csv", "x".repeat(size))
-}
-
-fn move_on(day: Int, from: Str = "in", of: Str = "orders") {
-  name = "{of}_2027-03-0{day}.csv"
-  io.rename("./{from}/{name}", "done/{name}")
-}
-
 // Runs the scene on Tuesday at 09:00, on the watcher's machine. Monday's file was found on time.
 fn with_loader(fields: Str, scene: fn()) {
   with_calendar(calendar([feed(fields)]), () => main_host().run_function(() => {
     io.make_folders("done")
-    put("in", 1, 1000)
+    deliver(1, 1000)
     wait(1m)
     expect check().exit_code == 0
     wait_for(2, "09:00")
@@ -1951,7 +1902,7 @@ test "a file that was moved on with no watcher came when it was moved" with scen
   )
 
   with_loader(to_done, () => {
-    put("in", 2, 1000)
+    deliver(2, 1000)
     wait_for(2, clock)
     move_on(2)
     wait_for(2, "11:00")
@@ -1962,7 +1913,7 @@ test "a file that was moved on with no watcher came when it was moved" with scen
 
 test "adding moved_to to a feed makes its missing deliveries late" with scenarios {
   with_loader("", () => {
-    put("in", 2, 1000)
+    deliver(2, 1000)
     wait_for(2, "09:05")
     move_on(2)
     wait_for(2, "11:00")
@@ -1986,13 +1937,13 @@ test "feeds may share moved_to, where only a matching file directly in it counts
     io.make_folders("done/old")
     for day in 1..=2 {
       wait_for(day, "09:01")
-      put("in", day, 1000)
-      put("in2", day, 1000, "stock")
+      deliver(day, 1000)
+      deliver(day, 1000, "in2", "stock")
       if day == 1 { _ = check() }
     }
 
     wait_for(2, "09:05")
-    io.rename("in/orders_2027-03-02.csv", path)
+    io.rename(path_for(2), path)
     move_on(2, "in2", "stock")
     wait_for(2, "11:00")
     expect check().exit_code == if state == "MISSING" { 1 } else { 0 }
@@ -2005,7 +1956,7 @@ test "a good file counts though the other folder can't be read, which the board 
   (gone, left) = each(("in", "done"), ("done", "in"))
   with_loader(to_done, () => {
     io.remove_tree("./{gone}")
-    put(left, 2, 1000)
+    deliver(2, 1000, left)
     wait_for(3, "11:00")
     expect check().exit_code == 1 and board_has("Can't check orders: {gone}: no such file")
     io.make_folders("./{gone}")
@@ -2020,7 +1971,7 @@ test "a good file counts though the other folder can't be read, which the board 
 
 test "a moved file doesn't count again under another date" with scenarios {
   with_loader(to_done, () => {
-    io.rename("in/orders_2027-03-01.csv", "done/orders_2027-03-02.csv")
+    io.rename(path_for(1), path_for(2, "done"))
     wait_for(2, "11:00")
     expect check().exit_code == 1 and board_has("is the file that came for orders 2027-03-01")
   })
@@ -2034,7 +1985,7 @@ test "feeds may have more folders and moved_to folders than a round keeps open" 
   with_calendar(calendar(feeds), () => {
     for number in 0..70 {
       write_file("in{number}/README", "")
-      put("done{number % 40}", 1, 1000, "f{number}")
+      deliver(1, 1000, "done{number % 40}", "f{number}")
     }
 
     wait(2h)
@@ -2046,7 +1997,7 @@ test "feeds may have more folders and moved_to folders than a round keeps open" 
 test "a moved_to that's the feed's own folder changes nothing" with scenarios {
   with_loader("\"moved_to\": \"{each(Spelling.all).path}\"", () => {
     _ = watch("1h")
-    put("in", 2, 1000)
+    deliver(2, 1000)
     wait_for(3, "11:00")
     expect tuesdays_notices()
       == ["09:00:06 waiting -> on time: {whole_tuesday}, came Tue 2 Mar 09:00:01"]
@@ -2071,7 +2022,7 @@ test "a file that's moved on before it has settled counts, if the feed has moved
   )
 
   with_watched_loader(fields, () => {
-    put("in", 2, 1000)
+    deliver(2, 1000)
     wait_for(2, "09:00:01")
     move_on(2)
     wait_for(2, "11:00")
@@ -2082,7 +2033,7 @@ test "a file that's moved on before it has settled counts, if the feed has moved
 test "moving a good or an accepted file on gives no notice" with scenarios {
   (size, state): (Size, Str) = each((1000, "on time"), (300, "accepted"))
   with_watched_loader(to_done, () => {
-    put("in", 2, size)
+    deliver(2, size)
     wait_for(2, "09:30")
     if state == "accepted" { _ = give("accept", "2027-03-02 'half day'") }
     earlier = notices()
@@ -2096,10 +2047,10 @@ test "moving a good or an accepted file on gives no notice" with scenarios {
 test "a good file replaces a small one of the same name in the other folder" with scenarios {
   is_moved = each(true, false)
   with_watched_loader(to_done, () => {
-    put("in", 2, 300)
+    deliver(2, 300)
     if is_moved { move_on(2) }
     wait_for(2, "09:30")
-    put(if is_moved { "in" } else { "done" }, 2, 1000)
+    deliver(2, 1000, if is_moved { "in" } else { "done" })
     wait_for(2, "11:00")
     expect tuesdays_notices() == [
       "09:00:05 waiting -> TOO SMALL: orders_2027-03-02.csv, 300 bytes, expected at least 500",
@@ -2114,7 +2065,7 @@ test "--usual lets through a later file that has been moved on" with scenarios {
     _ = watch("1h")
     for day in 1..=5 {
       if day > 1 { wait_for(day, "09:00") }
-      put("in", day, if day <= 3 { 10_000 } else { 1000 })
+      deliver(day, if day <= 3 { 10_000 } else { 1000 })
       wait(1s)
       move_on(day)
     }
@@ -2134,20 +2085,17 @@ test "a moved file is kept for the first feed, though a later one settles sooner
   with_calendar(calendar(feeds), () => main_host().run_function(() => {
     io.make_folders("done")
     _ = watch("1h")
-    put("in", 1, 1000)
+    deliver(1, 1000)
     move_on(1)
     wait(1m)
     expect notices() == ["#1 03-01 waiting -> on time"]
   }))
 }
 
-const tuesdays_export: Path = "in/orders_2027-03-02.csv"
-
 test "another user's upload that's moved on while it's open only counts whole" with scenarios {
   (size, is_heard) = (each(0, 600), each(true, false))
   with_watched_loader(to_done, () => {
-    upload = open_as_another_user(tuesdays_export)
-    if size > 0 { upload.add("x".repeat(size)) }
+    upload = begin_upload(size, path_for(2))
     wait(1s)
     if not is_heard { lose_events() }
     wait(1s)
@@ -2163,8 +2111,8 @@ test "another user's upload that's moved on while it's open only counts whole" w
 test "another user's moved file only has the long wait if its writing wasn't seen to end"
     with scenarios {
   (origin, is_heard, clock): (Path, Bool, Str) = each(
-    (tuesdays_export, true, "09:01:05"),
-    (tuesdays_export, false, "09:11:00"),
+    (path_for(2), true, "09:01:05"),
+    (path_for(2), false, "09:11:00"),
     // These are renamed into place, and not moved on.
     ("in/orders_2027-03-02.csv.part", false, "09:01:05"),
     ("staging/orders_2027-03-02.csv", false, "09:01:05"),
@@ -2176,7 +2124,7 @@ test "another user's moved file only has the long wait if its writing wasn't see
     begin_upload(1000, origin).close()
     if not is_heard { lose_events() }
     wait_for(2, "09:01")
-    io.rename(origin, "done/orders_2027-03-02.csv")
+    io.rename(origin, path_for(2, "done"))
     wait(1h)
     expect tuesdays_notices()
       == ["{clock} waiting -> on time: {whole_tuesday}, came Tue 2 Mar 09:01:00"]
@@ -2187,8 +2135,8 @@ test "another user's moved file only has the long wait if its writing wasn't see
 fn with_accepted_tuesday(rival: Str, size: Size, scene: fn()) {
   with_loader(to_done, () => {
     write_file("calendar.json", calendar([feed(to_done, pattern: any_suffix)]))
-    put("in", 2, 300)
-    write_file("{rival}/orders_2027-03-02_first_try.csv", "x".repeat(size))
+    deliver(2, 300)
+    deliver(2, size, rival, suffix: "_first_try")
     wait(1m)
     _ = check()
     _ = give("accept", "2027-03-02 'half day'")
@@ -2230,7 +2178,7 @@ test "an accepted file keeps its delivery if it's moved at any point of a check"
 
 test "a good file that's moved at any point of a check is on time" with scenarios {
   with_loader(to_done, () => {
-    put("in", 2, 1000)
+    deliver(2, 1000)
     wait(1m)
     move_on_during_check()
     wait_for(2, "11:00")
@@ -2242,8 +2190,8 @@ test "a move wakes the watcher, though moved_to has only just been made" with sc
   with_loader(to_done, () => {
     io.remove("done")
     _ = watch()
-    put("in", 2, 1000)
-    upload = io.open_to_write(tuesdays_export)  // So no check is due for its settling.
+    deliver(2, 1000)
+    upload = io.open_to_write(path_for(2))  // So no check is due for its settling.
     wait_for(2, "09:01")
     io.make_folders("done")
     move_on(2)
@@ -2258,7 +2206,7 @@ test "a move wakes the watcher, though moved_to has only just been made" with sc
 fn live_through(days: [Int], size: Size?) {
   for day in days {
     wait_for(day, "09:00")
-    if size is some(delivered) { put("in", day, delivered) }
+    if size is some(delivered) { deliver(day, delivered) }
     wait_for(day, "11:00")
     _ = check()
   }
@@ -2320,7 +2268,7 @@ test "a late file for a feed's first date is compared with the nearest later one
     live_through([9, 10, 11, 12, 13, 14, 15, 16], 30_000)
     for (clock, size) in [("12:00", 10), ("12:10", 5000)] {
       wait_for(16, clock)
-      put("in", 1, Size(size))
+      deliver(1, Size(size))
       wait(5m)
       _ = check()
     }
@@ -2342,7 +2290,7 @@ test "a young feed's tiny files only pass if it has no good one" with scenarios 
     live_through([1], none)
     live_through([2], second)
     wait_for(3, "09:00")
-    put("in", 1, 10)
+    deliver(1, 10)
     live_through([3], 10)
     expect notices_for(1) is [_, late] and late.starts_with("MISSING -> {first}")
     expect notices_for(3) is [timely] and timely.starts_with("waiting -> {third}")
@@ -2354,7 +2302,7 @@ test "a young feed's tiny files only pass if it has no good one" with scenarios 
 fn link_silent_export() {
   io.make_folders("staging")
   io.save("staging/export", "")
-  file_details.make_hard_link("staging/export", export)
+  file_details.make_hard_link("staging/export", path_for(1))
 }
 
 // The folder "in" has the first watch.
@@ -2378,7 +2326,7 @@ test "a file counts soon after its close, though that was reported while it was 
     expect notices() == ["#1 03-01 waiting -> TOO SMALL"]
     wait(2s)
     expect notices()[1..] == ["#2 03-01 TOO SMALL -> on time"] and board_has("2,000 bytes")
-    io.remove(export)
+    io.remove(path_for(1))
     wait(2h)
     expect notices().size == 2
   })
@@ -2409,7 +2357,7 @@ test "whatever found a file open, the watcher idles until it's closed, and needs
           watcher.signal(:kill)
           watcher = watch()
         }
-        :move_to_done => if io.exists(export) { move_on(1) }
+        :move_to_done => if io.exists(path_for(1)) { move_on(1) }
         :command => _ = run_command(command_line("undo", "2027-03-01"))
       }
 
@@ -2450,7 +2398,7 @@ test "a log that the watcher may not read is set aside, and a new one is started
     wait_for(2, "09:00")
     first_log = read_file("state/notices.log")
     rotate_log("kept\n", 0o040)
-    put("in", 2, 1000)
+    deliver(2, 1000)
     wait_for(2, "09:00:07")
     expect board_has("2027-03-02  on time") and notices() == ["#2 03-02 waiting -> on time"]
     expect read_file("state/notices.log.1") == first_log and logs_set_aside() == ["kept\n"]
@@ -2458,7 +2406,7 @@ test "a log that the watcher may not read is set aside, and a new one is started
 
     wait_for(3, "09:00")
     rotate_log("kept too\n", 0o040)
-    put("in", 3, 1000)
+    deliver(3, 1000)
     wait_for(3, "09:00:07")
     expect notices() == ["#3 03-03 waiting -> on time"]
     expect logs_set_aside() == ["kept\n", "kept too\n"]
@@ -2513,7 +2461,7 @@ test "a later run's own TZ doesn't make a late file on time" with scenarios {
   with_no_zone(() => {
     live_through([1], none)
     wait_for(1, "11:30")
-    put("in", 1, 1000)
+    deliver(1, 1000)
     wait_for(1, "11:35")
     late = "MISSING -> LATE: 1,000 bytes, came Mon 1 Mar 11:30:00, expected by Mon 1 Mar 10:00:00"
     if each(true, false) {
@@ -2533,7 +2481,7 @@ test "a state folder keeps the TZ of its first run" with scenarios {
     wait_for(1, "11:00")
     expect check_with(new_york).exit_code == 0 and notices() == []
     wait_for(1, "11:30")
-    put("in", 1, 1000)
+    deliver(1, 1000)
     wait_for(1, "11:35")
     expect check().exit_code == 0 and board_has("stock   2027-03-01  waiting")
     expect notices_for(1) == ["waiting -> on time: 1,000 bytes, came Mon 1 Mar 06:30:00"]
@@ -2582,7 +2530,7 @@ test "whatever TZ later runs have, they all do as if they had the first one's" (
     expect outcome_in("mixed", kind, first) == outcome_in("steady", kind, first)
     for run in runs {
       wait(3h)
-      if run.delivers { put("in", 1, 1000) }
+      if run.delivers { deliver(1, 1000) }
       wait(1m)
       expect outcome_in("mixed", run.kind, run.shell) == outcome_in("steady", run.kind, first)
     }
@@ -2640,7 +2588,7 @@ test "an earlier build's good file stays good, sets the usual size, and leaves t
     with scenarios {
   with_no_zone(() => {
     write_file("state/ledger", codec.from_base64(earlier_ledger) else panic("not Base64"))
-    put("in", 1, 10)
+    deliver(1, 10)
     wait(1m)
     _ = check_with(new_york)
     expect notices_for(1) == ["waiting -> {ten_bytes_too_small}"]
