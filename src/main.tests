@@ -19,20 +19,13 @@ import ./scenes/calendars { any_suffix, calendar, dates, every_day, feed, to_don
 import ./scenes/files {
   as_another_user, begin_upload, deliver, end_upload, lose_events, move_on, path_for,
 }
-import ./store
+import ./scenes/runs { check, command_line, give, wait_past, watch }
+import ./scenes/state {
+  board_has, ledger_bytes, log_text, notices, notices_for, saved_ledger, state_files,
+}
 
 fn with_calendar(text: Str, scene: fn()) {
   scenarios.run(main, autostart: false, files: [("calendar.json", text), ("in/README", "")], scene)
-}
-
-fn check() -> CommandResult { run_command("--once calendar.json state") }
-
-// Returns each notice's number, day and change, as in "#1 03-01 waiting -> on time".
-fn notices() -> List<Text> {
-  (read_file("state/notices.log") else "").lines().map(line => {
-    (change, _) = line[26..].cut_text(": ")
-    change.replace("orders 2027-", "")
-  })
 }
 
 test "a check prints the board, and exits with 1 if anything needs attention" with scenarios {
@@ -187,9 +180,7 @@ fn expect_one_notice_each(troubled_check: fn() -> CommandResult) {
 
     // A run that couldn't list the folder may save that, and then fail before it prints a board.
     troubled = troubled_check()
-    saved = store.decode_ledger(read_file_bytes("state/ledger") else panic("no ledger"))
-    was_unchecked =
-      (saved else panic("damaged")).entries.any((_, entry) => entry.verdict is :unchecked(_))
+    was_unchecked = saved_ledger().entries.any((_, entry) => entry.verdict is :unchecked(_))
     expect troubled.stdout.is_empty()
       or troubled.stdout.contains("Can't check orders") == was_unchecked
 
@@ -297,7 +288,7 @@ test "a ledger that was cut short is refused, and left as it is" (kept: u16) wit
   with_calendar(calendar([feed()]), () => {
     wait(2h)
     _ = check()
-    saved = read_file_bytes("state/ledger") else panic("no ledger")
+    saved = ledger_bytes()
     damaged = saved[..each(0, Int(kept) % saved.size)]
     write_file("state/ledger", damaged)
     expect check() == damaged_ledger
@@ -309,7 +300,7 @@ test "a changed letter in the ledger doesn't make a missing delivery go away" wi
   with_calendar(calendar([feed(`"days": ["mon"]`)]), () => {
     wait(26h)
     expect check().exit_code == 1
-    var saved = read_file_bytes("state/ledger") else panic("no ledger")
+    var saved = ledger_bytes()
 
     // The feed's name is saved with the dates that have gone by, and then with the first delivery.
     rest = (saved.find_bytes("orders") else panic("no feed")) + 1
@@ -326,7 +317,7 @@ test "a ledger with any byte changed is refused, and left as it is" with scenari
     deliver(1)
     wait(26h)
     _ = check()
-    saved = read_file_bytes("state/ledger") else panic("no ledger")
+    saved = ledger_bytes()
     for position in 0..saved.size {
       var damaged = copy saved
       damaged[position] ^= flipped
@@ -342,8 +333,7 @@ test "a ledger that an earlier build saved, with no checksum, is still read" wit
     deliver(1)
     wait(2h)
     _ = check()
-    book = store.decode_ledger(read_file_bytes("state/ledger") else panic("no ledger"))
-    write_file("state/ledger", bytes.encode(book else panic("damaged")))
+    write_file("state/ledger", bytes.encode(saved_ledger()))
     remove_file("in/orders_2027-03-01.csv")
     expect check().exit_code == 0
     expect notices() == ["#1 03-01 waiting -> on time"]
@@ -373,13 +363,6 @@ test "a mistake in the calendar is refused, and named" with scenarios {
   })
 }
 
-// The long poll leaves it to events and timers to wake the watcher.
-fn watch(poll: Str = "24h") -> HostProcess {
-  watcher = start_command("--poll {poll} calendar.json state")
-  wait(1s)
-  watcher
-}
-
 test "a running watcher reports each change as it happens" with scenarios {
   with_calendar(calendar([feed()]), () => {
     watcher = watch()
@@ -396,7 +379,7 @@ test "a running watcher reports each change as it happens" with scenarios {
     wait(6s)
     expect notices()[1..] == ["#2 03-01 MISSING -> TOO SMALL", "#3 03-01 TOO SMALL -> LATE"]
     expect watcher.stdout() == read_file("state/notices.log")
-    expect (read_file("state/board.txt") else "").contains("2027-03-01  LATE")
+    expect board_has("2027-03-01  LATE")
 
     watcher.signal(:term)
     expect watcher.wait_for_exit(1s) == 143 and watcher.stderr() == ""
@@ -675,7 +658,7 @@ test "another user's upload that stalls isn't taken for a finished file" with sc
 
     wait(6s)
     expect notices() == ["#1 03-01 waiting -> on time"]
-    expect (read_file("state/board.txt") else "").contains("10 bytes")
+    expect board_has("10 bytes")
   })
 }
 
@@ -711,8 +694,6 @@ test "another user's empty file is judged once it's closed, or linked into place
   })
 }
 
-fn wait_until(moment: Moment) { wait(moment - Clock.now()) }
-
 test "a file that's closed in time is on time, though no check comes before the deadline"
     with scenarios {
   with_calendar(calendar([feed()]), () => {
@@ -721,7 +702,7 @@ test "a file that's closed in time is on time, though no check comes before the 
     main_host().run_function(() => {
       upload = io.open_to_write(path_for(1))
       upload.add("abc")
-      wait_until(at(1, "09:59:40"))
+      wait(at(1, "09:59:40") - Clock.now())
     })
 
     wait(1m)
@@ -741,7 +722,7 @@ test "an upload is on time exactly if it's closed by the deadline, whenever the 
   (is_own, has_events) = each((true, true), (true, false), (false, true))
   with_calendar(calendar([feed()]), () => {
     if not has_events { main_host().edit_disk(disk => disk.max_watches = 0) }
-    wait_until(at(1, "09:58:58.500"))
+    wait(at(1, "09:58:58.500") - Clock.now())
     _ = watch(poll)
     main_host().run_function(() => {
       upload = if is_own { io.open_to_write(path_for(1)) } else { begin_upload(0) }
@@ -782,9 +763,7 @@ test "a file settles from its close, though its last write was long before" with
     })
 
     wait(6s)
-    expect (read_file("state/board.txt") else "").contains(
-      "on time  orders_2027-03-01.csv, 10 bytes"
-    )
+    expect board_has("on time  orders_2027-03-01.csv, 10 bytes")
   })
 }
 
@@ -823,8 +802,7 @@ fn expect_to_settle_after(visits: [Visit]) {
     wait(4900ms)
     expect notices() == earlier
     wait(200ms)
-    board = read_file("state/board.txt") else panic("no board")
-    expect board.contains("on time  orders_2027-03-01.csv, {visits.size} byte")
+    expect board_has("on time  orders_2027-03-01.csv, {visits.size} byte")
   })
 }
 
@@ -843,42 +821,32 @@ test "a file that's closed during a check settles from that close" with scenario
   ])
 }
 
-// Runs the scene on the watcher's machine, where the watcher isn't root.
+// Runs the scene on the watcher's machine, where the watcher isn't root. Only March 1 may get
+// notices.
 fn with_own_account(fields: Str, scene: fn()) {
-  with_calendar(calendar([feed(fields)]), () => {
+  with_calendar(calendar([feed(fields, pattern: any_suffix)]), () => {
     main_host().edit_disk(disk => disk.user = 1000)
     main_host().run_function(scene)
-  })
-}
-
-// Waits until just after this time on March 1, since the disk's clock is a little behind.
-fn wait_past(clock: Str) { wait_until(at(1, clock) + 100ms) }
-
-// Returns each notice's time and what it says, as in "09:00:05 waiting -> on time: 1 byte, …".
-fn timed_notices() -> List<Text> {
-  (read_file("state/notices.log") else "").lines().map(line => {
-    change = line.cut_text(" orders 2027-03-01 ").1 else panic("another delivery's notice")
-    "{line[11..19]} {change.replace("orders_2027-03-01.csv, ", "").replace("Mon 1 Mar ", "")}"
+    expect notices_for(1).size == notices().size
   })
 }
 
 const unsure_row = "orders  2027-03-01  waiting  expected by Mon 1 Mar 10:00:00, "
   + "and orders_2027-03-01.csv is here but may still be open\n"
 
-fn board_has(text: Str) -> Bool { (read_file("state/board.txt") else "").contains(text) }
-
 test "another user's stalled upload doesn't pass under --once" with scenarios {
   with_own_account("", () => {
     upload = begin_upload(600)
-    wait_past("09:01")
+    wait_past(1, "09:01")
     expect check().exit_code == 0 and notices() == [] and board_has(unsure_row)
-    wait_past("09:03")
+    wait_past(1, "09:03")
     end_upload(upload, 400)
-    wait_past("09:12")
+    wait_past(1, "09:12")
     expect check().exit_code == 0 and notices() == [] and board_has(unsure_row)
-    wait_past("09:14")
+    wait_past(1, "09:14")
     expect check().exit_code == 0
-    expect timed_notices() == ["09:14:00 waiting -> on time: 1,000 bytes, came 09:03:00"]
+    expect notices_for(1)
+      == ["09:14:00 waiting -> on time: FILE, 1,000 bytes, came Mon 1 Mar 09:03:00"]
   })
 }
 
@@ -887,12 +855,13 @@ test "another user's stalled upload doesn't pass after a start or lost events" w
     was_running = each(false, true)
     if was_running { _ = watch("30s") }
     upload = begin_upload(600)
-    wait_past("09:01")
+    wait_past(1, "09:01")
     if was_running { lose_events() } else { _ = watch("30s") }
-    wait_past("09:03")
+    wait_past(1, "09:03")
     end_upload(upload, 400)
     wait(20m)
-    expect timed_notices() == ["09:03:05 waiting -> on time: 1,000 bytes, came 09:03:00"]
+    expect notices_for(1)
+      == ["09:03:05 waiting -> on time: FILE, 1,000 bytes, came Mon 1 Mar 09:03:00"]
   })
 }
 
@@ -929,7 +898,7 @@ fn expect_to_count_whole(episodes: [Episode]) {
     end_upload(upload, 400)
     wait(10m + 1s)
     if watcher is none { _ = check() }
-    expect timed_notices() is [notice] and notice.contains("waiting -> on time: {size} bytes")
+    expect notices_for(1) is [notice] and notice.contains("waiting -> on time: FILE, {size} bytes")
   })
 }
 
@@ -943,33 +912,35 @@ test "whatever the watcher misses of another user's upload, it only counts whole
 test "an unsure file that came in time keeps its delivery waiting past the deadline"
     with scenarios {
   with_own_account("", () => {
-    wait_past("09:55")
+    wait_past(1, "09:55")
     begin_upload(1000).close()
-    wait_past("09:56")
+    wait_past(1, "09:56")
     _ = watch("1h")
-    wait_past("10:01")
+    wait_past(1, "10:01")
     expect board_has(unsure_row) and board_has("Nothing needs attention")
     wait(1h)
-    expect timed_notices() == ["10:05:00 waiting -> on time: 1,000 bytes, came 09:55:00"]
+    expect notices_for(1)
+      == ["10:05:00 waiting -> on time: FILE, 1,000 bytes, came Mon 1 Mar 09:55:00"]
   })
 }
 
 test "an unsure file that changes after the deadline is missing, and then late" with scenarios {
   with_own_account("", () => {
-    wait_past("09:55")
+    wait_past(1, "09:55")
     upload = begin_upload(600)
-    wait_past("10:01")
+    wait_past(1, "10:01")
     expect check().exit_code == 0 and notices() == [] and board_has(unsure_row)
-    wait_past("10:03")
+    wait_past(1, "10:03")
     end_upload(upload, 400)
-    wait_past("10:04")
+    wait_past(1, "10:04")
     expect check().exit_code == 1
-    wait_past("10:14")
+    wait_past(1, "10:14")
     expect check().exit_code == 0
-    expect timed_notices() == [
-      "10:04:00 waiting -> MISSING: expected by 10:00:00, "
-        + "and orders_2027-03-01.csv is still being written",
-      "10:14:00 MISSING -> LATE: 1,000 bytes, came 10:03:00, expected by 10:00:00",
+    expect notices_for(1) == [
+      "10:04:00 waiting -> MISSING: expected by Mon 1 Mar 10:00:00, "
+        + "and FILE is still being written",
+      "10:14:00 MISSING -> LATE: FILE, 1,000 bytes, came Mon 1 Mar 10:03:00, "
+        + "expected by Mon 1 Mar 10:00:00",
     ]
   })
 }
@@ -997,7 +968,7 @@ test "another user's file settles as soon as ever, if its writing was seen to en
   with_own_account(`"min_bytes": 0`, () => {
     _ = watch()
     begin_upload(size, "in/upload").close()
-    wait_past("09:01")
+    wait_past(1, "09:01")
     as_another_user(() => match ending {
       "rename" => io.rename("in/upload", path_for(1))
       "link" => file_details.make_hard_link("in/upload", path_for(1))
@@ -1010,7 +981,7 @@ test "another user's file settles as soon as ever, if its writing was seen to en
     }
 
     wait(1h)
-    expect timed_notices() is [notice]
+    expect notices_for(1) is [notice]
       and notice.starts_with("09:01:0{if sets_mode { 6 } else { 5 }} waiting -> on time")
   })
 }
@@ -1018,12 +989,13 @@ test "another user's file settles as soon as ever, if its writing was seen to en
 test "a close that was seen before events were lost no longer counts" with scenarios {
   with_own_account("", () => {
     _ = watch()
-    wait_past("09:01")
+    wait_past(1, "09:01")
     begin_upload(1000).close()
     wait(2s)
     lose_events()
     wait(1h)
-    expect timed_notices() == ["09:11:00 waiting -> on time: 1,000 bytes, came 09:01:00"]
+    expect notices_for(1)
+      == ["09:11:00 waiting -> on time: FILE, 1,000 bytes, came Mon 1 Mar 09:01:00"]
   })
 }
 
@@ -1033,45 +1005,48 @@ test "another user's export isn't judged for having its mode set before it write
 
 test "an unsure file that came in time is on time, though a late one is finished first"
     with scenarios {
-  with_calendar(calendar([feed(pattern: any_suffix)]), () => main_host().run_function(() => {
-    wait_past("09:55")
+  with_own_account("", () => {
+    wait_past(1, "09:55")
     begin_upload(1000).close()
-    wait_past("09:56")
+    wait_past(1, "09:56")
     _ = watch()
-    wait_past("10:02")
+    wait_past(1, "10:02")
     begin_upload(1000, path_for(1, suffix: "_again")).close()
     wait(1h)
-    expect timed_notices() == ["10:05:00 waiting -> on time: 1,000 bytes, came 09:55:00"]
-  }))
+    expect notices_for(1)
+      == ["10:05:00 waiting -> on time: FILE, 1,000 bytes, came Mon 1 Mar 09:55:00"]
+  })
 }
 
 test "an unsure file settles from its close, though its last write was long before" with scenarios {
   with_own_account("", () => {
     upload = begin_upload(600)
-    wait_past("09:01")
+    wait_past(1, "09:01")
     _ = watch()
-    wait_past("09:03")
+    wait_past(1, "09:03")
     upload.close()
     wait(2s)
     begin_upload(400).close()
     wait(1h)
-    expect timed_notices() == ["09:03:07 waiting -> on time: 1,000 bytes, came 09:03:02"]
+    expect notices_for(1)
+      == ["09:03:07 waiting -> on time: FILE, 1,000 bytes, came Mon 1 Mar 09:03:02"]
   })
 }
 
 test "a close doesn't vouch for what another machine writes after it" with scenarios {
   with_own_account(`"min_bytes": 100`, () => {
     _ = watch("1m")
-    wait_past("09:01")
+    wait_past(1, "09:01")
     begin_upload(10).close()
-    wait_past("09:02:30")
+    wait_past(1, "09:02:30")
     main_host()
       .edit_disk(disk => disk.files["in/orders_2027-03-01.csv"] = copy "x".repeat(600).bytes)
     wait(8m)
     expect notices() == ["#1 03-01 waiting -> TOO SMALL"]
     end_upload(begin_upload(0), 400)
     wait(6s)
-    expect timed_notices()[1..] == ["09:10:35 TOO SMALL -> on time: 1,000 bytes, came 09:10:30"]
+    expect notices_for(1)[1..]
+      == ["09:10:35 TOO SMALL -> on time: FILE, 1,000 bytes, came Mon 1 Mar 09:10:30"]
   })
 }
 
@@ -1091,7 +1066,7 @@ test "a new file isn't taken for a link if it's changed at any point of a check"
     expect notices() == []
     end_upload(upload, if sets_mode { 1000 } else { 400 })
     wait(1s)
-    expect timed_notices() is [notice] and notice.contains("on time: 1,000 bytes")
+    expect notices_for(1) is [notice] and notice.contains("on time: FILE, 1,000 bytes")
   })
 }
 
@@ -1099,15 +1074,16 @@ test "the watcher's own file that's closed long after its write settles from tha
     with scenarios {
   with_own_account("", () => {
     _ = watch("30s")
-    wait_past("09:01")
+    wait_past(1, "09:01")
     upload = io.open_to_write(path_for(1))
     upload.add("x".repeat(600))
-    wait_past("09:01:50")
+    wait_past(1, "09:01:50")
     upload.close()
-    wait_past("09:01:52")
+    wait_past(1, "09:01:52")
     end_upload(io.open_to_write(path_for(1)), 400)
     wait(1h)
-    expect timed_notices() == ["09:01:57 waiting -> on time: 1,000 bytes, came 09:01:52"]
+    expect notices_for(1)
+      == ["09:01:57 waiting -> on time: FILE, 1,000 bytes, came Mon 1 Mar 09:01:52"]
   })
 }
 
@@ -1417,18 +1393,6 @@ fn with_monday(scene: fn(), fields: Str = "", size: Size = 1000) {
   })
 }
 
-fn wait_for(day: Int, clock: Str) { wait_until(at(day, clock) + 100ms) }
-
-fn command_line(verb: Str, rest: Str) -> Text { "{verb} calendar.json state orders {rest}" }
-
-// Gives a command that has to succeed, and returns its notices as in "03-02 MISSING -> excused: …".
-fn give(verb: Str, rest: Str) -> List<Text> {
-  outcome = run_command(command_line(verb, rest))
-  expect outcome.exit_code == 0 and outcome.stderr == ""
-  expect (read_file("state/notices.log") else "").ends_with(outcome.stdout)
-  outcome.stdout.lines().map(line => copy (line.cut_text(" orders 2027-").1 else line))
-}
-
 const excuse_tuesday = `excuse calendar.json state orders 2027-03-02 "supplier was closed"`
 
 const tuesday_excused =
@@ -1436,14 +1400,14 @@ const tuesday_excused =
 
 test "with no watcher, an excuse stops the alarm until a file comes" with scenarios {
   with_monday(() => {
-    wait_for(2, "10:30")
+    wait_past(2, "10:30")
     expect check().exit_code == 1
-    wait_for(2, "11:00")
+    wait_past(2, "11:00")
     expect run_command(excuse_tuesday) == CommandResult { stdout: tuesday_excused }
     expect board_has("Nothing needs attention") and board_has("excused  supplier was closed\n")
-    wait_for(2, "11:01")
+    wait_past(2, "11:01")
     expect check().exit_code == 0
-    wait_for(2, "15:00")
+    wait_past(2, "15:00")
     deliver(2, 1000)
     wait(1m)
     _ = check()
@@ -1453,7 +1417,7 @@ test "with no watcher, an excuse stops the alarm until a file comes" with scenar
 
 test "a command goes by the last check, and then checks the folders" with scenarios {
   with_monday(() => {
-    wait_for(3, "11:00")
+    wait_past(3, "11:00")
     expect give("excuse", "2027-03-03 closed") == [
       "03-03 waiting -> excused: closed",
       "03-02 waiting -> MISSING: expected by Tue 2 Mar 10:00:00",
@@ -1489,10 +1453,10 @@ fn expect_refusals() {
 
 test "a refused command says why, and doesn't even check the folders" with scenarios {
   with_monday(() => {
-    wait_for(2, "10:30")
+    wait_past(2, "10:30")
     _ = check()
     deliver(3, 1000)
-    wait_for(2, "11:00")
+    wait_past(2, "11:00")
     expect_refusals()
   })
 }
@@ -1518,9 +1482,9 @@ test "a watcher still needs both operands" with scenarios {
 // Runs the scene just after Tuesday's file of 300 bytes was found too small.
 fn with_small_tuesday(scene: fn()) {
   with_monday(() => {
-    wait_for(2, "09:00")
+    wait_past(2, "09:00")
     deliver(2, 300)
-    wait_for(2, "09:01")
+    wait_past(2, "09:01")
     expect check().exit_code == 1
     scene()
   })
@@ -1528,9 +1492,9 @@ fn with_small_tuesday(scene: fn()) {
 
 test "an acceptance is for the size that the last check found" with scenarios {
   with_small_tuesday(() => {
-    wait_for(2, "09:05")
+    wait_past(2, "09:05")
     deliver(2, 0)
-    wait_for(2, "09:10")
+    wait_past(2, "09:10")
     expect give("accept", "2027-03-02 'half day'") == [
       "03-02 TOO SMALL -> accepted: orders_2027-03-02.csv, 300 bytes: half day",
       "03-02 accepted -> TOO SMALL: orders_2027-03-02.csv, 0 bytes, expected at least 500",
@@ -1552,11 +1516,11 @@ test "an acceptance lasts as long as the delivery has that file and size" with s
     expect give("accept", "2027-03-02 'half day'").size == 1
     expect board_has("Nothing needs attention")
     _ = watch()
-    wait_for(3, "09:00")
+    wait_past(3, "09:00")
     deliver(3, 300)
-    wait_for(3, "09:01")
+    wait_past(3, "09:01")
     expect board_has("TOO SMALL  orders_2027-03-03.csv, 300 bytes, expected at least 500")
-    wait_for(4, "09:00")
+    wait_past(4, "09:00")
     deliver(5, 1000)
     wait(1m)
     main_host().run_function(() => match change {
@@ -1568,7 +1532,7 @@ test "an acceptance lasts as long as the delivery has that file and size" with s
       else => deliver(2, 1000)
     })
 
-    wait_for(4, "10:01")
+    wait_past(4, "10:01")
     expect notices()[5..] == later + ["#{6 + later.size} 03-04 waiting -> MISSING"]
   })
 }
@@ -1606,11 +1570,11 @@ fn live_through_a_shrunken_week() {
     (4, "10:30", 1000),
     (5, "09:00", 400),
   ] {
-    wait_for(day, clock)
+    wait_past(day, clock)
     deliver(day, Size(size))
   }
 
-  wait_for(5, "11:00")
+  wait_past(5, "11:00")
 }
 
 fn expect_a_new_usual_size() {
@@ -1638,15 +1602,13 @@ test "--usual lets later files through, and they stay good after an undo" with s
   })
 }
 
-fn state_files() -> List<Text> { main_host().run_function(() => io.list_names("state")) }
-
 const usual_files: List<Text> = ["board.txt", "ledger", "lock", "notices.log"]
 
 // Runs the scene on Tuesday at 11:00, with a running watcher that has found Tuesday missing.
 fn with_watched_tuesday(scene: fn(HostProcess)) {
   with_monday(() => {
     watcher = watch("1h")
-    wait_for(2, "11:00")
+    wait_past(2, "11:00")
     scene(watcher)
   })
 }
@@ -1660,7 +1622,7 @@ test "a running watcher acts on a command at once, and no crash after it undoes 
     if each(true, false) { watcher.signal(:kill) } else { power_loss() }
     _ = watch("1h")
     expect board_has("excused  supplier was closed\n") and state_files() == usual_files
-    wait_for(2, "15:00")
+    wait_past(2, "15:00")
     deliver(2, 1000)
     wait(6s)
     expect notices()[2..] == ["#3 03-02 MISSING -> excused", "#4 03-02 excused -> LATE"]
@@ -1690,11 +1652,11 @@ test "an excuse that's given in advance outlasts the deadline and a small file" 
 
   with_monday(() => {
     _ = watch()
-    wait_for(2, "09:00")
+    wait_past(2, "09:00")
     expect give("excuse", "2027-03-02 closed") == ["03-02 waiting -> excused: closed"]
-    wait_for(2, "09:30")
+    wait_past(2, "09:30")
     if size is some(delivered) { deliver(2, delivered) }
-    wait_for(2, "11:00")
+    wait_past(2, "11:00")
     if undone is some(found) {
       expect notices().size == 2
       expect give("undo", "2027-03-02") == ["03-02 excused -> {found}"]
@@ -1707,9 +1669,9 @@ test "an excuse that's given in advance outlasts the deadline and a small file" 
 test "a range passes over what it doesn't apply to, and moves no deadline" with scenarios {
   with_calendar(calendar([feed(`"due_on": "next_working_day"`)]), () => {
     _ = watch()
-    wait_for(3, "12:00")
+    wait_past(3, "12:00")
     deliver(3)
-    wait_for(5, "11:00")
+    wait_past(5, "11:00")
     expect give("excuse", "2027-03-02..2027-03-04 outage")
       == ["03-02 MISSING -> excused: outage", "03-04 MISSING -> excused: outage"]
     expect board_has("2027-03-01  MISSING  expected by Tue 2 Mar 10:00:00")
@@ -1726,7 +1688,7 @@ test "commands that are started together all succeed, whatever else is running" 
   with_monday(() => {
     beside = each("nothing", "watcher", "--once")
     if beside == "watcher" { _ = watch("1h") }
-    wait_for(4, "11:00")
+    wait_past(4, "11:00")
     if beside != "watcher" { _ = check() }
     sim.set_max_delay(200ms)
     outcomes = simulate(only: [], () => tasks.map_index(4, number => if number < 3 {
@@ -1830,7 +1792,7 @@ test "whatever fails, a command takes all or none, and what it says of that is t
     with scenarios {
   set_time_limit(120s)
   with_monday(() => {
-    wait_for(3, "11:00")
+    wait_past(3, "11:00")
     _ = check()
     if each(false, true) { _ = watch("1h") }
 
@@ -1854,7 +1816,7 @@ test "a watcher that gets no events still acts on a command at once" with scenar
   with_monday(() => {
     main_host().edit_disk(disk => disk.max_watches = each(0, 1))
     _ = watch()
-    wait_for(2, "11:00")
+    wait_past(2, "11:00")
     expect give("excuse", "2027-03-02 closed") == ["03-02 MISSING -> excused: closed"]
     expect Clock.now() < at(2, "11:00:01")
   })
@@ -1880,46 +1842,38 @@ fn with_loader(fields: Str, scene: fn()) {
     deliver(1, 1000)
     wait(1m)
     expect check().exit_code == 0
-    wait_for(2, "09:00")
+    wait_past(2, "09:00")
     scene()
   }))
 }
 
-// Returns the time of each of Tuesday's notices, and what it says.
-fn tuesdays_notices() -> List<Text> {
-  (read_file("state/notices.log") else "").lines().filter_map(line => {
-    "{line[11..19]} {try line.cut_text(" orders 2027-03-02 ").1}"
-  })
-}
-
-const whole_tuesday = "orders_2027-03-02.csv, 1,000 bytes"
 const tuesdays_deadline = "expected by Tue 2 Mar 10:00:00"
 
 test "a file that was moved on with no watcher came when it was moved" with scenarios {
   (clock, notice) = each(
-    ("09:05", "on time: {whole_tuesday}, came Tue 2 Mar 09:05:00"),
-    ("10:30", "LATE: {whole_tuesday}, came Tue 2 Mar 10:30:00, {tuesdays_deadline}"),
+    ("09:05", "on time: FILE, 1,000 bytes, came Tue 2 Mar 09:05:00"),
+    ("10:30", "LATE: FILE, 1,000 bytes, came Tue 2 Mar 10:30:00, {tuesdays_deadline}"),
   )
 
   with_loader(to_done, () => {
     deliver(2, 1000)
-    wait_for(2, clock)
+    wait_past(2, clock)
     move_on(2)
-    wait_for(2, "11:00")
+    wait_past(2, "11:00")
     expect check().exit_code == 0
-    expect tuesdays_notices() == ["11:00:00 waiting -> {notice}"]
+    expect notices_for(2) == ["11:00:00 waiting -> {notice}"]
   })
 }
 
 test "adding moved_to to a feed makes its missing deliveries late" with scenarios {
   with_loader("", () => {
     deliver(2, 1000)
-    wait_for(2, "09:05")
+    wait_past(2, "09:05")
     move_on(2)
-    wait_for(2, "11:00")
+    wait_past(2, "11:00")
     expect check().exit_code == 1
     write_file("calendar.json", calendar([feed(to_done)]))
-    wait_for(2, "11:05")
+    wait_past(2, "11:05")
     expect check().exit_code == 0
     expect notices()[1..] == ["#2 03-02 waiting -> MISSING", "#3 03-02 MISSING -> LATE"]
   })
@@ -1936,16 +1890,16 @@ test "feeds may share moved_to, where only a matching file directly in it counts
   with_calendar(calendar(feeds), () => main_host().run_function(() => {
     io.make_folders("done/old")
     for day in 1..=2 {
-      wait_for(day, "09:01")
+      wait_past(day, "09:01")
       deliver(day, 1000)
       deliver(day, 1000, "in2", "stock")
       if day == 1 { _ = check() }
     }
 
-    wait_for(2, "09:05")
+    wait_past(2, "09:05")
     io.rename(path_for(2), path)
     move_on(2, "in2", "stock")
-    wait_for(2, "11:00")
+    wait_past(2, "11:00")
     expect check().exit_code == if state == "MISSING" { 1 } else { 0 }
     expect board_has("orders  2027-03-02  {state}") and board_has("stock   2027-03-02  on time")
   }))
@@ -1957,7 +1911,7 @@ test "a good file counts though the other folder can't be read, which the board 
   with_loader(to_done, () => {
     io.remove_tree("./{gone}")
     deliver(2, 1000, left)
-    wait_for(3, "11:00")
+    wait_past(3, "11:00")
     expect check().exit_code == 1 and board_has("Can't check orders: {gone}: no such file")
     io.make_folders("./{gone}")
     _ = check()
@@ -1972,7 +1926,7 @@ test "a good file counts though the other folder can't be read, which the board 
 test "a moved file doesn't count again under another date" with scenarios {
   with_loader(to_done, () => {
     io.rename(path_for(1), path_for(2, "done"))
-    wait_for(2, "11:00")
+    wait_past(2, "11:00")
     expect check().exit_code == 1 and board_has("is the file that came for orders 2027-03-01")
   })
 }
@@ -1998,9 +1952,9 @@ test "a moved_to that's the feed's own folder changes nothing" with scenarios {
   with_loader("\"moved_to\": \"{each(Spelling.all).path}\"", () => {
     _ = watch("1h")
     deliver(2, 1000)
-    wait_for(3, "11:00")
-    expect tuesdays_notices()
-      == ["09:00:06 waiting -> on time: {whole_tuesday}, came Tue 2 Mar 09:00:01"]
+    wait_past(3, "11:00")
+    expect notices_for(2)
+      == ["09:00:06 waiting -> on time: FILE, 1,000 bytes, came Tue 2 Mar 09:00:01"]
     expect notices()[2..] == ["#3 03-03 waiting -> MISSING"]
   })
 }
@@ -2017,16 +1971,16 @@ fn with_watched_loader(fields: Str, scene: fn()) {
 test "a file that's moved on before it has settled counts, if the feed has moved_to"
     with scenarios {
   (fields, notice) = each(
-    (to_done, "09:00:06 waiting -> on time: {whole_tuesday}, came Tue 2 Mar 09:00:01"),
+    (to_done, "09:00:06 waiting -> on time: FILE, 1,000 bytes, came Tue 2 Mar 09:00:01"),
     ("", "10:00:00 waiting -> MISSING: {tuesdays_deadline}"),
   )
 
   with_watched_loader(fields, () => {
     deliver(2, 1000)
-    wait_for(2, "09:00:01")
+    wait_past(2, "09:00:01")
     move_on(2)
-    wait_for(2, "11:00")
-    expect tuesdays_notices() == [notice]
+    wait_past(2, "11:00")
+    expect notices_for(2) == [notice]
   })
 }
 
@@ -2034,12 +1988,12 @@ test "moving a good or an accepted file on gives no notice" with scenarios {
   (size, state): (Size, Str) = each((1000, "on time"), (300, "accepted"))
   with_watched_loader(to_done, () => {
     deliver(2, size)
-    wait_for(2, "09:30")
+    wait_past(2, "09:30")
     if state == "accepted" { _ = give("accept", "2027-03-02 'half day'") }
     earlier = notices()
-    wait_for(2, "10:30")
+    wait_past(2, "10:30")
     move_on(2)
-    wait_for(2, "12:00")
+    wait_past(2, "12:00")
     expect notices() == earlier and board_has("2027-03-02  {state}")
   })
 }
@@ -2049,12 +2003,12 @@ test "a good file replaces a small one of the same name in the other folder" wit
   with_watched_loader(to_done, () => {
     deliver(2, 300)
     if is_moved { move_on(2) }
-    wait_for(2, "09:30")
+    wait_past(2, "09:30")
     deliver(2, 1000, if is_moved { "in" } else { "done" })
-    wait_for(2, "11:00")
-    expect tuesdays_notices() == [
-      "09:00:05 waiting -> TOO SMALL: orders_2027-03-02.csv, 300 bytes, expected at least 500",
-      "09:30:05 TOO SMALL -> on time: {whole_tuesday}, came Tue 2 Mar 09:30:00",
+    wait_past(2, "11:00")
+    expect notices_for(2) == [
+      "09:00:05 waiting -> TOO SMALL: FILE, 300 bytes, expected at least 500",
+      "09:30:05 TOO SMALL -> on time: FILE, 1,000 bytes, came Tue 2 Mar 09:30:00",
     ]
   })
 }
@@ -2064,13 +2018,13 @@ test "--usual lets through a later file that has been moved on" with scenarios {
     io.make_folders("done")
     _ = watch("1h")
     for day in 1..=5 {
-      if day > 1 { wait_for(day, "09:00") }
+      if day > 1 { wait_past(day, "09:00") }
       deliver(day, if day <= 3 { 10_000 } else { 1000 })
       wait(1s)
       move_on(day)
     }
 
-    wait_for(5, "11:00")
+    wait_past(5, "11:00")
     expect give("accept --usual", "2027-03-04 'old columns dropped'") == [
       "03-04 TOO SMALL -> accepted: orders_2027-03-04.csv, 1,000 bytes, now the usual size: "
         + "old columns dropped",
@@ -2100,11 +2054,11 @@ test "another user's upload that's moved on while it's open only counts whole" w
     if not is_heard { lose_events() }
     wait(1s)
     move_on(2)
-    wait_for(2, "09:09")
+    wait_past(2, "09:09")
     end_upload(upload, 1000 - size)
     wait(1h)
-    expect tuesdays_notices()
-      == ["09:09:05 waiting -> on time: {whole_tuesday}, came Tue 2 Mar 09:09:00"]
+    expect notices_for(2)
+      == ["09:09:05 waiting -> on time: FILE, 1,000 bytes, came Tue 2 Mar 09:09:00"]
   })
 }
 
@@ -2120,14 +2074,14 @@ test "another user's moved file only has the long wait if its writing wasn't see
 
   with_watched_loader(to_done, () => {
     io.make_folders("staging")
-    wait_for(2, "09:00:58")
+    wait_past(2, "09:00:58")
     begin_upload(1000, origin).close()
     if not is_heard { lose_events() }
-    wait_for(2, "09:01")
+    wait_past(2, "09:01")
     io.rename(origin, path_for(2, "done"))
     wait(1h)
-    expect tuesdays_notices()
-      == ["{clock} waiting -> on time: {whole_tuesday}, came Tue 2 Mar 09:01:00"]
+    expect notices_for(2)
+      == ["{clock} waiting -> on time: FILE, 1,000 bytes, came Tue 2 Mar 09:01:00"]
   })
 }
 
@@ -2181,7 +2135,7 @@ test "a good file that's moved at any point of a check is on time" with scenario
     deliver(2, 1000)
     wait(1m)
     move_on_during_check()
-    wait_for(2, "11:00")
+    wait_past(2, "11:00")
     expect check().exit_code == 0 and notices()[1..] == ["#2 03-02 waiting -> on time"]
   })
 }
@@ -2192,7 +2146,7 @@ test "a move wakes the watcher, though moved_to has only just been made" with sc
     _ = watch()
     deliver(2, 1000)
     upload = io.open_to_write(path_for(2))  // So no check is due for its settling.
-    wait_for(2, "09:01")
+    wait_past(2, "09:01")
     io.make_folders("done")
     move_on(2)
     wait(1s)
@@ -2205,31 +2159,26 @@ test "a move wakes the watcher, though moved_to has only just been made" with sc
 // Each day's file comes at 09:00, unless the size is none, and --once runs at 11:00.
 fn live_through(days: [Int], size: Size?) {
   for day in days {
-    wait_for(day, "09:00")
+    wait_past(day, "09:00")
     if size is some(delivered) { deliver(day, delivered) }
-    wait_for(day, "11:00")
+    wait_past(day, "11:00")
     _ = check()
   }
 }
 
-// Returns what the day's notices say, as in "waiting -> TOO SMALL: 10 bytes, expected at least 50".
-fn notices_for(day: Int) -> List<Text> {
-  (read_file("state/notices.log") else "").lines().filter_map(line => {
-    (try line.cut_text(" orders {march(day)} ").1).replace("orders_{march(day)}.csv, ", "")
-  })
-}
-
-const ten_bytes_too_small = "TOO SMALL: 10 bytes, expected at least 5,000"
+const ten_bytes_too_small = "TOO SMALL: FILE, 10 bytes, expected at least 5,000"
 
 test "a feed keeps its usual size when its days are changed" with scenarios {
-  (size, change, exit_code): (Size, Str, Int) =
-    each((10, ten_bytes_too_small, 1), (5000, "on time: 5,000 bytes, came Wed 17 Mar 09:00:00", 0))
+  (size, change, exit_code): (Size, Str, Int) = each(
+    (10, ten_bytes_too_small, 1),
+    (5000, "on time: FILE, 5,000 bytes, came Wed 17 Mar 09:00:00", 0),
+  )
 
   with_calendar(calendar([feed(`"days": ["tue"]`)]), () => {
     live_through([2, 9, 16], 10_000)
     write_file("calendar.json", calendar([feed(`"days": ["wed"]`)]))
     live_through([17], size)
-    expect notices_for(17) == ["waiting -> {change}"]
+    expect notices_for(17) == ["11:00:00 waiting -> {change}"]
     expect check().exit_code == exit_code and not board_has("Tue")
   })
 }
@@ -2241,14 +2190,15 @@ test "a feed keeps its usual size when `from` is moved, or its dates are skipped
     live_through(week, 10_000)
     write_file("calendar.json", calendar([edited]))
     live_through([8], 10)
-    expect notices_for(8) == ["waiting -> {ten_bytes_too_small}"] and not board_has("2027-03-07")
+    expect notices_for(8) == ["11:00:00 waiting -> {ten_bytes_too_small}"]
+    expect not board_has("2027-03-07")
   })
 }
 
 test "a size that was accepted as usual outlasts its date's place in the calendar" with scenarios {
   (size, change): (Size, Str) = each(
-    (499, "TOO SMALL: 499 bytes, expected at least 500"),
-    (500, "on time: 500 bytes, came Fri 5 Mar 09:00:00"),
+    (499, "TOO SMALL: FILE, 499 bytes, expected at least 500"),
+    (500, "on time: FILE, 500 bytes, came Fri 5 Mar 09:00:00"),
   )
 
   with_calendar(calendar([feed(every_day)]), () => {
@@ -2257,7 +2207,7 @@ test "a size that was accepted as usual outlasts its date's place in the calenda
     _ = give("accept --usual", "2027-03-04 'old columns dropped'")
     write_file("calendar.json", calendar([feed(every_day, from: "2027-03-05")]))
     live_through([5], size)
-    expect notices_for(5) == ["waiting -> {change}"]
+    expect notices_for(5) == ["11:00:00 waiting -> {change}"]
   })
 }
 
@@ -2267,15 +2217,16 @@ test "a late file for a feed's first date is compared with the nearest later one
     live_through([2, 3, 4, 5, 6, 7, 8], 10_000)
     live_through([9, 10, 11, 12, 13, 14, 15, 16], 30_000)
     for (clock, size) in [("12:00", 10), ("12:10", 5000)] {
-      wait_for(16, clock)
+      wait_past(16, clock)
       deliver(1, Size(size))
       wait(5m)
       _ = check()
     }
 
     expect notices_for(1)[1..] == [
-      "MISSING -> {ten_bytes_too_small}",
-      "TOO SMALL -> LATE: 5,000 bytes, came Tue 16 Mar 12:10:00, expected by Mon 1 Mar 10:00:00",
+      "12:05:00 MISSING -> {ten_bytes_too_small}",
+      "12:15:00 TOO SMALL -> LATE: FILE, 5,000 bytes, came Tue 16 Mar 12:10:00, "
+        + "expected by Mon 1 Mar 10:00:00",
     ]
   })
 }
@@ -2283,17 +2234,17 @@ test "a late file for a feed's first date is compared with the nearest later one
 test "a young feed's tiny files only pass if it has no good one" with scenarios {
   (second, first, third): (Size?, Str, Str) = each(
     (10_000, ten_bytes_too_small, ten_bytes_too_small),
-    (none, "LATE: 10 bytes", "on time: 10 bytes"),
+    (none, "LATE: FILE, 10 bytes", "on time: FILE, 10 bytes"),
   )
 
   with_calendar(calendar([feed(every_day)]), () => {
     live_through([1], none)
     live_through([2], second)
-    wait_for(3, "09:00")
+    wait_past(3, "09:00")
     deliver(1, 10)
     live_through([3], 10)
-    expect notices_for(1) is [_, late] and late.starts_with("MISSING -> {first}")
-    expect notices_for(3) is [timely] and timely.starts_with("waiting -> {third}")
+    expect notices_for(1) is [_, late] and late.starts_with("11:00:00 MISSING -> {first}")
+    expect notices_for(3) is [timely] and timely.starts_with("11:00:00 waiting -> {third}")
   })
 }
 
@@ -2316,11 +2267,11 @@ test "a file counts soon after its close, though that was reported while it was 
   with_own_account("", () => {
     _ = watch("1h")
     link_silent_export()
-    wait_past("09:09:59.500")
+    wait_past(1, "09:09:59.500")
     writer = io.open_to_write("staging/export")
     writer.add("x".repeat(2000))
     report_close()
-    wait_past(closed)
+    wait_past(1, closed)
     writer.close()
     wait(4900ms)
     expect notices() == ["#1 03-01 waiting -> TOO SMALL"]
@@ -2395,19 +2346,19 @@ fn logs_set_aside() -> List<Text> {
 test "a log that the watcher may not read is set aside, and a new one is started" with scenarios {
   with_calendar(calendar([feed(every_day)]), () => main_host().run_function(() => {
     watcher = watch("1h")
-    wait_for(2, "09:00")
+    wait_past(2, "09:00")
     first_log = read_file("state/notices.log")
     rotate_log("kept\n", 0o040)
     deliver(2, 1000)
-    wait_for(2, "09:00:07")
+    wait_past(2, "09:00:07")
     expect board_has("2027-03-02  on time") and notices() == ["#2 03-02 waiting -> on time"]
     expect read_file("state/notices.log.1") == first_log and logs_set_aside() == ["kept\n"]
     expect watcher.stderr().lines() is [line] and line.contains("notices.log")
 
-    wait_for(3, "09:00")
+    wait_past(3, "09:00")
     rotate_log("kept too\n", 0o040)
     deliver(3, 1000)
-    wait_for(3, "09:00:07")
+    wait_past(3, "09:00:07")
     expect notices() == ["#3 03-03 waiting -> on time"]
     expect logs_set_aside() == ["kept\n", "kept too\n"]
   }))
@@ -2430,8 +2381,7 @@ test "whatever fails, and whatever then becomes of the log, no notice is lost" w
 
     names = state_files().filter(name => name.starts_with("notices.log"))
     logs = names.map(name => (read_file_bytes("state/{name}") else panic("no file")).utf8_lossy())
-    saved = store.decode_ledger(read_file_bytes("state/ledger") else panic("no ledger"))
-    count = (saved else panic("damaged")).notice_count
+    count = saved_ledger().notice_count
     expect count >= 3
     for number in 1..=count {
       expect logs.any(log => log.lines().any(line => {
@@ -2451,8 +2401,6 @@ fn two_feeds(from: Str = "2027-03-01") -> List<Text> {
 fn with_no_zone(scene: fn()) { with_calendar(calendar(two_feeds(), zone: none), scene) }
 
 // `setting` is empty, or sets TZ.
-fn check_with(setting: Str) -> CommandResult { run_command("{setting} --once calendar.json state") }
-
 fn excuse_stock(setting: Str) -> CommandResult {
   run_command("{setting} excuse calendar.json state stock 2027-03-01 closed")
 }
@@ -2460,16 +2408,17 @@ fn excuse_stock(setting: Str) -> CommandResult {
 test "a later run's own TZ doesn't make a late file on time" with scenarios {
   with_no_zone(() => {
     live_through([1], none)
-    wait_for(1, "11:30")
+    wait_past(1, "11:30")
     deliver(1, 1000)
-    wait_for(1, "11:35")
-    late = "MISSING -> LATE: 1,000 bytes, came Mon 1 Mar 11:30:00, expected by Mon 1 Mar 10:00:00"
+    wait_past(1, "11:35")
+    late = "11:35:00 MISSING -> LATE: FILE, 1,000 bytes, came Mon 1 Mar 11:30:00, "
+      + "expected by Mon 1 Mar 10:00:00"
     if each(true, false) {
       expect excuse_stock(new_york).stdout.lines() is [first, second]
         and first.ends_with("stock 2027-03-01 MISSING -> excused: closed")
         and second.contains("orders 2027-03-01 MISSING -> LATE")
     } else {
-      expect check_with(new_york).exit_code == 1 and board_has("stock   2027-03-01  MISSING")
+      expect check(new_york).exit_code == 1 and board_has("stock   2027-03-01  MISSING")
     }
 
     expect notices_for(1)[1..] == [late]
@@ -2478,13 +2427,14 @@ test "a later run's own TZ doesn't make a late file on time" with scenarios {
 
 test "a state folder keeps the TZ of its first run" with scenarios {
   with_no_zone(() => {
-    wait_for(1, "11:00")
-    expect check_with(new_york).exit_code == 0 and notices() == []
-    wait_for(1, "11:30")
+    wait_past(1, "11:00")
+    expect check(new_york).exit_code == 0 and notices() == []
+    wait_past(1, "11:30")
     deliver(1, 1000)
-    wait_for(1, "11:35")
+    wait_past(1, "11:35")
     expect check().exit_code == 0 and board_has("stock   2027-03-01  waiting")
-    expect notices_for(1) == ["waiting -> on time: 1,000 bytes, came Mon 1 Mar 06:30:00"]
+    expect notices_for(1)
+      == ["06:35:00 waiting -> on time: FILE, 1,000 bytes, came Mon 1 Mar 06:30:00"]
   })
 }
 
@@ -2544,10 +2494,10 @@ test "a zone in the calendar wins, and no TZ is kept by a run that has one, or b
   with_no_zone(() => {
     in_paris = calendar(two_feeds(), zone: "Europe/Paris")
     write_file("calendar.json", in_paris)
-    expect check_with(new_york).exit_code <= 1 and is_checked_in("CET")
+    expect check(new_york).exit_code <= 1 and is_checked_in("CET")
     write_file("calendar.json", calendar(two_feeds(), zone: none))
     expect excuse_stock(new_york).exit_code == 0 and is_checked_in("EST")
-    expect check_with("TZ=Asia/Tokyo").exit_code == 1 and is_checked_in("JST")
+    expect check("TZ=Asia/Tokyo").exit_code == 1 and is_checked_in("JST")
     write_file("calendar.json", in_paris)
     expect check().exit_code == 1 and is_checked_in("CET")
     write_file("calendar.json", calendar(two_feeds(), zone: none))
@@ -2557,10 +2507,10 @@ test "a zone in the calendar wins, and no TZ is kept by a run that has one, or b
 
 test "a TZ that's no zone is refused, and isn't kept" with scenarios {
   with_no_zone(() => {
-    refused = check_with("TZ=Mars/Olympus")
+    refused = check("TZ=Mars/Olympus")
     expect refused.exit_code == 2 and refused.stderr.starts_with("nevercame: TZ: ")
     expect not main_host().run_function(() => io.exists("state"))
-    expect check_with(new_york).exit_code == 0 and is_checked_in("EST")
+    expect check(new_york).exit_code == 0 and is_checked_in("EST")
 
     write_file("/usr/share/zoneinfo/America/New_York", "damaged")
     expect check() is CommandResult { exit_code: 2, stderr, .. }
@@ -2572,7 +2522,7 @@ test "with no TZ kept but the lack of one, the machine's zone applies" with scen
   with_no_zone(() => {
     expect check().exit_code == 0 and is_checked_in("UTC")
     write_file("/etc/localtime", tzdata.tzif("Asia/Tokyo") else panic("no such zone"))
-    expect check_with(new_york).exit_code == 1 and is_checked_in("JST")
+    expect check(new_york).exit_code == 1 and is_checked_in("JST")
   })
 }
 
@@ -2590,8 +2540,8 @@ test "an earlier build's good file stays good, sets the usual size, and leaves t
     write_file("state/ledger", codec.from_base64(earlier_ledger) else panic("not Base64"))
     deliver(1, 10)
     wait(1m)
-    _ = check_with(new_york)
-    expect notices_for(1) == ["waiting -> {ten_bytes_too_small}"]
+    _ = check(new_york)
+    expect notices_for(1) == ["04:01:00 waiting -> {ten_bytes_too_small}"]
 
     write_file("calendar.json", calendar(two_feeds(from: "2027-01-06"), zone: none))
     expect check().exit_code == 1 and is_checked_in("EST")
