@@ -10,21 +10,23 @@ import tasks
 import tzdata
 import unix { FakeWatch }
 import server/scenarios {
-  CommandResult, HostProcess, move_clock, set_disk_fault, start_command, main_host, power_loss,
-  read_file, read_file_bytes, remove_file, run_command, wait, write_file,
+  CommandResult, HostProcess, main_host, move_clock, power_loss, read_file, read_file_bytes,
+  remove_file, run_command, set_disk_fault, start_command, wait, write_file,
 }
-import ./helpers { at, march }
+import ./helpers { at }
 import ./inbox
-import ./scenes/calendars { any_suffix, calendar, dates, every_day, feed, to_done }
-import ./scenes/files {
+import ./scenes/helpers/calendars { any_suffix, calendar, dates, every_day, feed, to_done }
+import ./scenes/helpers/files {
   as_another_user, begin_upload, deliver, end_upload, lose_events, move_on, path_for,
 }
-import ./scenes/runs { check, command_line, give, wait_past, watch }
-import ./scenes/state {
-  board_has, ledger_bytes, log_text, notices, notices_for, saved_ledger, state_files,
+import ./scenes/helpers/openings { live_through, with_monday, with_own_account }
+import ./scenes/helpers/runs { check, command_line, give, wait_past, watch }
+import ./scenes/helpers/state {
+  board_has, ledger_bytes, notices, notices_for, saved_ledger, state_files,
 }
 
-fn with_calendar(text: Str, scene: fn()) {
+// Runs the scene on a machine that has this calendar.json, and a folder "in".
+pub fn with_calendar(text: Str, scene: fn()) {
   scenarios.run(main, autostart: false, files: [("calendar.json", text), ("in/README", "")], scene)
 }
 
@@ -821,16 +823,6 @@ test "a file that's closed during a check settles from that close" with scenario
   ])
 }
 
-// Runs the scene on the watcher's machine, where the watcher isn't root. Only March 1 may get
-// notices.
-fn with_own_account(fields: Str, scene: fn()) {
-  with_calendar(calendar([feed(fields, pattern: any_suffix)]), () => {
-    main_host().edit_disk(disk => disk.user = 1000)
-    main_host().run_function(scene)
-    expect notices_for(1).size == notices().size
-  })
-}
-
 const unsure_row = "orders  2027-03-01  waiting  expected by Mon 1 Mar 10:00:00, "
   + "and orders_2027-03-01.csv is here but may still be open\n"
 
@@ -1383,16 +1375,6 @@ test "an unsure file that's moved on stays unsure while others follow it" with s
   expect_to_match_model(steps, has_moved_to: true)
 }
 
-// Monday's file comes on time, and a check finds it.
-fn with_monday(scene: fn(), fields: Str = "", size: Size = 1000) {
-  with_calendar(calendar([feed(fields, pattern: any_suffix)]), () => {
-    deliver(1, size)
-    wait(1m)
-    expect check().exit_code == 0
-    scene()
-  })
-}
-
 const excuse_tuesday = `excuse calendar.json state orders 2027-03-02 "supplier was closed"`
 
 const tuesday_excused =
@@ -1837,14 +1819,10 @@ test "a request can be read by another user's watcher, whatever the umask" with 
 
 // Runs the scene on Tuesday at 09:00, on the watcher's machine. Monday's file was found on time.
 fn with_loader(fields: Str, scene: fn()) {
-  with_calendar(calendar([feed(fields)]), () => main_host().run_function(() => {
-    io.make_folders("done")
-    deliver(1, 1000)
-    wait(1m)
-    expect check().exit_code == 0
+  with_monday(fields: fields, scene: () => {
     wait_past(2, "09:00")
-    scene()
-  }))
+    main_host().run_function(scene)
+  })
 }
 
 const tuesdays_deadline = "expected by Tue 2 Mar 10:00:00"
@@ -1949,7 +1927,8 @@ test "feeds may have more folders and moved_to folders than a round keeps open" 
 }
 
 test "a moved_to that's the feed's own folder changes nothing" with scenarios {
-  with_loader("\"moved_to\": \"{each(Spelling.all).path}\"", () => {
+  spelling = each("in", "./in", "in/")
+  with_loader("\"moved_to\": \"{spelling}\"", () => {
     _ = watch("1h")
     deliver(2, 1000)
     wait_past(3, "11:00")
@@ -1959,7 +1938,7 @@ test "a moved_to that's the feed's own folder changes nothing" with scenarios {
   })
 }
 
-// The same, with a watcher that only events and timers wake.
+// Runs the scene as `with_loader` does, with a watcher that only events and timers wake.
 fn with_watched_loader(fields: Str, scene: fn()) {
   with_loader(fields, () => {
     _ = start_command("--poll 1h calendar.json state")
@@ -2088,7 +2067,6 @@ test "another user's moved file only has the long wait if its writing wasn't see
 // Runs the scene just after Tuesday's file in "in" was accepted. `rival` is no larger.
 fn with_accepted_tuesday(rival: Str, size: Size, scene: fn()) {
   with_loader(to_done, () => {
-    write_file("calendar.json", calendar([feed(to_done, pattern: any_suffix)]))
     deliver(2, 300)
     deliver(2, size, rival, suffix: "_first_try")
     wait(1m)
@@ -2154,16 +2132,6 @@ test "a move wakes the watcher, though moved_to has only just been made" with sc
     wait(6s)
     expect notices()[1..] == ["#2 03-02 waiting -> on time"]
   })
-}
-
-// Each day's file comes at 09:00, unless the size is none, and --once runs at 11:00.
-fn live_through(days: [Int], size: Size?) {
-  for day in days {
-    wait_past(day, "09:00")
-    if size is some(delivered) { deliver(day, delivered) }
-    wait_past(day, "11:00")
-    _ = check()
-  }
 }
 
 const ten_bytes_too_small = "TOO SMALL: FILE, 10 bytes, expected at least 5,000"

@@ -1,6 +1,6 @@
 // Runs the program, and lets time pass.
 import server/scenarios { CommandResult, HostProcess, run_command, start_command, wait }
-import ../helpers { at }
+import ../../helpers { at }
 import ./state { log_text }
 
 // Waits until just after this time on a day in March, since the disk's clock is a little behind.

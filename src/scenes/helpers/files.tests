@@ -4,7 +4,7 @@
 import io
 import unix { FakeWatch }
 import server/scenarios { main_host, write_file }
-import ../helpers { march }
+import ../../helpers { march }
 
 pub fn path_for(day: Int, folder: Str = "in", feed: Str = "orders", suffix: Str = "") -> Path {
   name = "{feed}_{march(day)}{suffix}.csv"

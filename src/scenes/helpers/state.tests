@@ -1,9 +1,9 @@
 // Reads what the program has left in its state folder.
 import io
 import server/scenarios { main_host, read_file, read_file_bytes }
-import ../helpers { march }
-import ../ledger { Ledger }
-import ../store
+import ../../helpers { march }
+import ../../ledger { Ledger }
+import ../../store
 
 pub fn log_text() -> Text { read_file("state/notices.log") else "" }
 

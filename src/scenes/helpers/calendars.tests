@@ -1,5 +1,5 @@
 // Writes the calendars that the scenes run with.
-import ../helpers { march }
+import ../../helpers { march }
 
 pub const every_day = `"days": ["mon", "tue", "wed", "thu", "fri", "sat", "sun"]`
 pub const to_done = `"moved_to": "done"`
