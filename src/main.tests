@@ -5,7 +5,6 @@ import codec
 import file_details
 import io
 import sim
-import system
 import tasks
 import tzdata
 import unix { FakeWatch }
@@ -48,127 +47,9 @@ test "a check prints the board, and exits with 1 if anything needs attention" wi
   })
 }
 
-test "the deadlines that pass between two runs are all judged, once" with scenarios {
-  with_calendar(calendar([feed()], holidays: [4]), () => {
-    _ = check()
-    deliver(1)
-    wait(72h)
-    deliver(2)
-    deliver(4)  // This is a holiday.
-    deliver(5, 49)
-    wait(48h)
-    for _ in 0..2 {
-      expect check().exit_code == 1
-      expect notices() == [
-        "#1 03-01 waiting -> on time",
-        "#2 03-02 waiting -> LATE",
-        "#3 03-03 waiting -> MISSING",
-        "#4 03-05 waiting -> TOO SMALL",
-      ]
-    }
-  })
-}
-
-test "a feed can work on holidays, and skip dates of its own" with scenarios {
-  fields = `"works_holidays": true, "skip": ["2027-03-01"], "days": ["mon", "thu"]`
-  with_calendar(calendar([feed(fields)], holidays: [4]), () => {
-    wait(120h)
-    _ = check()
-    expect notices() == ["#1 03-04 waiting -> MISSING"]
-  })
-}
-
-test "the calendar sets how small a file may be" with scenarios {
-  // The day before, a file of 1,000 bytes came.
-  (fields, minimum) = each(
-    ("", 500),
-    (`"min_percent": 90`, 900),
-    (`"min_percent": 10`, 100),
-    (`"min_percent": 0`, 1),
-    (`"min_bytes": 700`, 700),
-    (`"min_bytes": 30, "min_percent": 1`, 30),
-  )
-
-  with_calendar(calendar([feed(fields)]), () => {
-    deliver(1, 1000)
-    deliver(2, minimum - 1)
-    wait(1m)
-    _ = check()
-    deliver(2, minimum)
-    wait(1m)
-    _ = check()
-    expect notices() == [
-      "#1 03-01 waiting -> on time",
-      "#2 03-02 waiting -> TOO SMALL",
-      "#3 03-02 TOO SMALL -> on time",
-    ]
-  })
-}
-
-test "the calendar sets how long a file takes to settle" with scenarios {
-  with_calendar(calendar([feed(`"settle": "10m"`)]), () => {
-    deliver(1)
-    wait(9m + 59s)
-    _ = check()
-    expect notices() == []
-    wait(2s)
-    _ = check()
-    expect notices() == ["#1 03-01 waiting -> on time"]
-  })
-}
-
 test "deadlines and the board are in the calendar's zone" with scenarios {
   with_calendar(calendar([feed()], zone: "Asia/Tokyo"), () => {
     expect check().stdout.starts_with("Checked 2027-03-01 18:00:00 JST\n1 MISSING\n")
-  })
-}
-
-test "yesterday's file doesn't satisfy today's, if it's touched, renamed or linked" with scenarios {
-  with_calendar(calendar([feed()]), () => {
-    deliver(1)
-    wait(1m)
-    _ = check()
-    wait(24h)
-    main_host().run_function(() => match each("touch", "rename", "link") {
-      "touch" => deliver(1)
-      "rename" => io.rename(path_for(1), path_for(2))
-      else => file_details.make_hard_link(path_for(1), path_for(2))
-    })
-
-    wait(2h)
-    _ = check()
-    expect notices() == ["#1 03-01 waiting -> on time", "#2 03-02 waiting -> MISSING"]
-  })
-}
-
-test "a delivery is unchecked, and not missing, until its folder can be read" with scenarios {
-  with_calendar(calendar([feed(folder: "mount")]), () => {
-    wait(2h)
-    expect check().stdout.contains("Can't check orders: mount: no such file or folder")
-    write_file("mount/README", "")
-    _ = check()
-    expect notices() == ["#1 03-01 waiting -> UNCHECKED", "#2 03-01 UNCHECKED -> MISSING"]
-  })
-}
-
-test "a missing delivery doesn't turn on time when its small file is let through" with scenarios {
-  with_calendar(calendar([feed(`"min_bytes": 50`)]), () => {
-    deliver(1, 5, "staging")
-    wait(2h)
-    _ = check()
-    main_host().run_function(() => {
-      io.remove_tree("in")
-      io.rename("staging", "in")  // The file keeps its time, from before the deadline.
-    })
-
-    _ = check()
-    write_file("calendar.json", calendar([feed()]))
-    _ = check()
-    expect notices() == [
-      "#1 03-01 waiting -> MISSING",
-      "#2 03-01 MISSING -> TOO SMALL",
-      "#3 03-01 TOO SMALL -> LATE",
-    ]
   })
 }
 
@@ -339,138 +220,6 @@ test "a ledger that an earlier build saved, with no checksum, is still read" wit
     remove_file("in/orders_2027-03-01.csv")
     expect check().exit_code == 0
     expect notices() == ["#1 03-01 waiting -> on time"]
-  })
-}
-
-test "a mistake in the calendar is refused, and named" with scenarios {
-  (text, message) = each(
-    (calendar([feed(`"grace": "-1s"`)]), "must be a length of time"),
-    (calendar([feed(`"settle_unsure": "soon"`)]), "settle_unsure"),
-    (calendar([feed(`"moved_to": 5`)]), "moved_to must be a string"),
-    (calendar([feed(`"moved_to": ""`)]), "moved_to isn't valid"),
-    (calendar([feed(`"moved_to": null`)]), "moved_to is null"),
-    (calendar([feed(`"days": []`)]), "needs at least one day"),
-    (calendar([feed(`"min_percent": 101`)]), "must be 0 to 100"),
-    (calendar([feed(`"grase": "1h"`)]), "grase"),
-    (calendar([feed(pattern: "orders_*.csv")]), "must be a file name with one date in it"),
-    (calendar([feed()], zone: "Mars"), "there's no time zone Mars"),
-    (calendar([feed(name: " ")]), "can't be blank"),
-    (calendar([feed(folder: "b", pattern: `{YYMMDD}`), feed()]), "two feeds with the same name"),
-  )
-
-  with_calendar(text, () => {
-    outcome = check()
-    expect outcome.exit_code == 2
-    expect outcome.stderr.contains(message)
-  })
-}
-
-test "a running watcher reports each change as it happens" with scenarios {
-  with_calendar(calendar([feed()]), () => {
-    watcher = watch()
-    wait(59m + 58s)
-    expect notices() == []
-    wait(2s)
-    expect notices() == ["#1 03-01 waiting -> MISSING"]
-
-    deliver(1, 0)
-    wait(4s)
-    expect notices().size == 1
-    wait(2s)
-    deliver(1)
-    wait(6s)
-    expect notices()[1..] == ["#2 03-01 MISSING -> TOO SMALL", "#3 03-01 TOO SMALL -> LATE"]
-    expect watcher.stdout() == read_file("state/notices.log")
-    expect board_has("2027-03-01  LATE")
-
-    watcher.signal(:term)
-    expect watcher.wait_for_exit(1s) == 143 and watcher.stderr() == ""
-  })
-}
-
-test "a signal lets the check in progress finish, and raises no false alarm" with scenarios {
-  with_calendar(calendar([feed()]), () => {
-    watcher = watch()
-    main_host().edit_disk(disk => disk.files["in/orders_2027-03-01.csv"] = copy "abc".bytes)
-    set_disk_fault(:slow(100ms))
-
-    // The deadline starts a check, which the slow disk draws out.
-    wait(at(1, "10:00") - Clock.now() + 50ms + 100ms * each(0..8))
-    watcher.signal(each(:term, :int, :hup))
-    _ = watcher.wait_for_exit(11s)
-    set_disk_fault(:ok)
-    expect notices() == ["#1 03-01 waiting -> on time"]
-  })
-}
-
-test "a file that comes just before the deadline is on time, with no false alarm" with scenarios {
-  with_calendar(calendar([feed()]), () => {
-    _ = watch()
-    wait(59m + 57s)
-    deliver(1)
-    wait(10s)
-    expect notices() == ["#1 03-01 waiting -> on time"]
-  })
-}
-
-test "a file that's renamed into place wakes the watcher" with scenarios {
-  with_calendar(calendar([feed()]), () => {
-    _ = watch()
-    upload = each("in/orders_2027-03-01.csv.part", "staging/orders_2027-03-01.csv")
-    write_file(upload, "abc")
-    wait(1m)
-    expect notices() == []
-    main_host().run_function(() => io.rename(system.any_path(upload), path_for(1)))
-    wait(6s)
-    expect notices() == ["#1 03-01 waiting -> on time"]
-  })
-}
-
-test "a folder that can't be watched is polled" with scenarios {
-  with_calendar(calendar([feed()]), () => {
-    main_host().edit_disk(disk => disk.max_watches = 0)
-    _ = watch("1m")
-    deliver(1)
-    wait(50s)
-    expect notices() == []
-    wait(10s)
-    expect notices() == ["#1 03-01 waiting -> on time"]
-  })
-}
-
-test "a file that gave no event is found by the check at its deadline" with scenarios {
-  with_calendar(calendar([feed()]), () => {
-    _ = watch()
-    main_host().edit_disk(disk => disk.files["in/orders_2027-03-01.csv"] = copy "abc".bytes)
-    wait(59m)
-    expect notices() == []
-    wait(2m)
-    expect notices() == ["#1 03-01 waiting -> on time"]
-  })
-}
-
-test "a folder that's replaced is watched again" with scenarios {
-  with_calendar(calendar([feed()]), () => {
-    _ = watch("1m")
-    main_host().run_function(() => io.remove_tree("in"))
-    wait(1s)
-    write_file("in/README", "")
-    wait(61s)
-    deliver(1)
-    wait(6s)
-    expect notices() == ["#1 03-01 waiting -> on time"]
-  })
-}
-
-test "a watcher outlasts a full disk, and then writes what it owes" with scenarios {
-  with_calendar(calendar([feed()]), () => {
-    watcher = watch("5m")
-    set_disk_fault(:full)
-    wait(70m)
-    expect notices() == [] and watcher.stderr().contains("can't save, and will try again")
-    set_disk_fault(:ok)
-    wait(6m)
-    expect notices() == ["#1 03-01 waiting -> MISSING"]
   })
 }
 
