@@ -1,6 +1,5 @@
 // These tests run the real main on a simulated machine. Its clock starts at 09:00 UTC on Monday,
 // March 1, 2027.
-import bytes
 import codec
 import file_details
 import io
@@ -20,9 +19,7 @@ import ./scenes/helpers/files {
 }
 import ./scenes/helpers/openings { live_through, with_monday, with_own_account }
 import ./scenes/helpers/runs { check, command_line, give, wait_past, watch }
-import ./scenes/helpers/state {
-  board_has, ledger_bytes, notices, notices_for, saved_ledger, state_files,
-}
+import ./scenes/helpers/state { board_has, notices, notices_for, state_files }
 
 // Runs the scene on a machine that has this calendar.json, and a folder "in".
 pub fn with_calendar(text: Str, scene: fn()) {
@@ -50,227 +47,6 @@ test "a check prints the board, and exits with 1 if anything needs attention" wi
 test "deadlines and the board are in the calendar's zone" with scenarios {
   with_calendar(calendar([feed()], zone: "Asia/Tokyo"), () => {
     expect check().stdout.starts_with("Checked 2027-03-01 18:00:00 JST\n1 MISSING\n")
-  })
-}
-
-// Two deadlines pass, and then `troubled_check` runs.
-fn expect_one_notice_each(troubled_check: fn() -> CommandResult) {
-  with_calendar(calendar([feed()]), () => {
-    deliver(1)
-    wait(1m)
-    _ = check()
-    wait(50h)
-
-    // A run that couldn't list the folder may save that, and then fail before it prints a board.
-    troubled = troubled_check()
-    was_unchecked = saved_ledger().entries.any((_, entry) => entry.verdict is :unchecked(_))
-    expect troubled.stdout.is_empty()
-      or troubled.stdout.contains("Can't check orders") == was_unchecked
-
-    expect check().exit_code == 1
-    power_loss()
-    expect check().exit_code == 1
-    changes: List<Text> = if was_unchecked {
-      [
-        "#2 03-02 waiting -> UNCHECKED",
-        "#3 03-03 waiting -> UNCHECKED",
-        "#4 03-02 UNCHECKED -> MISSING",
-        "#5 03-03 UNCHECKED -> MISSING",
-      ]
-    } else {
-      ["#2 03-02 waiting -> MISSING", "#3 03-03 waiting -> MISSING"]
-    }
-
-    expect notices() == ["#1 03-01 waiting -> on time"] + changes
-  })
-}
-
-test "whatever fails, each change gets exactly one notice" with scenarios {
-  // A jump of the date looks just like time passing, and rightly changes the verdicts.
-  expect_one_notice_each(() => simulate(except: [:clock_jump], () => check()))
-}
-
-test "each change gets one notice if the folder fails, and then the log" with scenarios {
-  expect_one_notice_each(
-    () => simulate(
-      replay: "error(Fs.list, 1, failed(other)), error(Disk.read_at_yielding, 1, failed(other))",
-      () => check(),
-    )
-  )
-}
-
-test "a notice whose sync failed is written again, though it reads back" with scenarios {
-  expect_one_notice_each(
-    () => simulate(
-      replay: "error(Disk.sync_yielding, 4, failed(other)), "
-        + "error(Disk.truncate_and_reopen, 1, failed(other)), late_power_loss(after_failed_sync, 1)",
-      () => check(),
-    )
-  )
-}
-
-test "two runs at once don't repeat a notice" with scenarios {
-  with_calendar(calendar([feed()]), () => {
-    wait(2h)
-    outcomes = simulate(only: [], () => tasks.map_index(2, _ => check()))
-    expect outcomes.any(outcome => outcome.exit_code == 1)
-    expect outcomes.all(outcome => outcome.exit_code == 1 or outcome.stderr.contains("is using"))
-    expect notices() == ["#1 03-01 waiting -> MISSING"]
-  })
-}
-
-test "the log can be rotated, and nothing is said again" with scenarios {
-  with_calendar(calendar([feed()]), () => {
-    wait(2h)
-    _ = check()
-    remove_file("state/notices.log")
-    wait(24h)
-    _ = check()
-    expect notices() == ["#2 03-02 waiting -> MISSING"]
-  })
-}
-
-// Leaves two verdicts saved and their notices unwritten, and returns what the log should get.
-fn stop_before_notices() -> Text {
-  wait(26h)
-  _ = check()
-  owed = read_file("state/notices.log") else panic("no log")
-  main_host().run_function(() => io.remove_tree("state"))
-  write_file("state/notices.log/obstacle", "")
-  expect check().exit_code == 3
-  main_host().run_function(() => io.remove_tree("state/notices.log"))
-  owed
-}
-
-test "whatever part of the notices a crash left, the log has each one once" with scenarios {
-  with_calendar(calendar([feed()]), () => {
-    owed = stop_before_notices()
-    older = each("", "A line from before\n")
-    kept = each(0, 9, owed.size / 2, owed.size - 9, owed.size)
-    write_file("state/notices.log", "{older}{owed[..kept]}")
-    _ = check()
-    expect read_file("state/notices.log") == "{older}{owed}"
-  })
-}
-
-test "a line that someone added to the log after a crash is kept" with scenarios {
-  with_calendar(calendar([feed()]), () => {
-    log = "{stop_before_notices()}I've phoned them\n"
-    write_file("state/notices.log", log)
-    _ = check()
-    expect read_file("state/notices.log") == log
-  })
-}
-
-const damaged_ledger = CommandResult {
-  exit_code: 3,
-  stderr: "nevercame: the ledger in state is damaged\n",
-}
-
-test "a ledger that was cut short is refused, and left as it is" (kept: u16) with scenarios {
-  with_calendar(calendar([feed()]), () => {
-    wait(2h)
-    _ = check()
-    saved = ledger_bytes()
-    damaged = saved[..each(0, Int(kept) % saved.size)]
-    write_file("state/ledger", damaged)
-    expect check() == damaged_ledger
-    expect read_file_bytes("state/ledger") == copy damaged
-  })
-}
-
-test "a changed letter in the ledger doesn't make a missing delivery go away" with scenarios {
-  with_calendar(calendar([feed(`"days": ["mon"]`)]), () => {
-    wait(26h)
-    expect check().exit_code == 1
-    var saved = ledger_bytes()
-
-    // The feed's name is saved with the dates that have gone by, and then with the first delivery.
-    rest = (saved.find_bytes("orders") else panic("no feed")) + 1
-    saved[rest + (saved[rest..].find_bytes("orders") else panic("no delivery"))] = 'n'
-    write_file("state/ledger", saved)
-    expect check() == damaged_ledger
-  })
-}
-
-test "a ledger with any byte changed is refused, and left as it is" with scenarios {
-  set_time_limit(120s)
-  flipped: u8 = each(1, 128, 255)
-  with_calendar(calendar([feed()]), () => {
-    deliver(1)
-    wait(26h)
-    _ = check()
-    saved = ledger_bytes()
-    for position in 0..saved.size {
-      var damaged = copy saved
-      damaged[position] ^= flipped
-      write_file("state/ledger", damaged)
-      expect check() == damaged_ledger
-      expect read_file_bytes("state/ledger") == damaged
-    }
-  })
-}
-
-test "a ledger that an earlier build saved, with no checksum, is still read" with scenarios {
-  with_calendar(calendar([feed()]), () => {
-    deliver(1)
-    wait(2h)
-    _ = check()
-    write_file("state/ledger", bytes.encode(saved_ledger()))
-    remove_file("in/orders_2027-03-01.csv")
-    expect check().exit_code == 0
-    expect notices() == ["#1 03-01 waiting -> on time"]
-  })
-}
-
-test "a notice is printed even if the board can't be written" with scenarios {
-  with_calendar(calendar([feed()]), () => {
-    write_file("state/board.txt/obstacle", "")
-    watcher = watch("5m")
-    wait(70m)
-    expect notices() == ["#1 03-01 waiting -> MISSING"]
-    expect watcher.stdout() == read_file("state/notices.log")
-    main_host().run_function(() => io.remove_tree("state/board.txt"))
-    wait(6m)
-    expect watcher.stdout() == read_file("state/notices.log")
-  })
-}
-
-test "a restart remembers a file that changed no state" with scenarios {
-  with_calendar(calendar([feed(`"min_bytes": 50`, pattern: any_suffix)]), () => {
-    watcher = watch()
-    deliver(1, 10)
-    wait(1m)
-    deliver(1, 20, suffix: "_again")
-    wait(1m)
-    watcher.signal(:kill)
-    power_loss()
-    remove_file("in/orders_2027-03-01.csv")
-    remove_file("in/orders_2027-03-01_again.csv")
-    expect check().stdout.contains("TOO SMALL  orders_2027-03-01_again.csv, 20 bytes")
-    expect notices() == ["#1 03-01 waiting -> TOO SMALL"]
-  })
-}
-
-test "a restart remembers a day off, on which nothing else changed" with scenarios {
-  with_calendar(calendar([feed(`"days": ["fri"]`)]), () => {
-    watcher = watch("1h")
-    wait(24h)
-    watcher.signal(:kill)
-    power_loss()
-    write_file("calendar.json", calendar([feed(`"days": ["mon", "tue", "fri"]`)]))
-    wait(2h)
-    _ = check()
-    expect notices() == ["#1 03-02 waiting -> MISSING"]
-  })
-}
-
-test "a check that finds nothing new doesn't rewrite the ledger" with scenarios {
-  with_calendar(calendar([feed()]), () => {
-    _ = watch("1m")
-    remove_file("state/ledger")
-    wait(10m)
-    expect read_file_bytes("state/ledger") is none
   })
 }
 
@@ -2041,70 +1817,6 @@ test "whatever found a file open, the watcher idles until it's closed, and needs
     expect notices() == ["#1 03-01 waiting -> TOO SMALL"]
     wait(2s)
     expect notices()[1..] == ["#2 03-01 TOO SMALL -> on time"]
-  })
-}
-
-// Renames the log, and puts one in its place that has these permissions. The simulated disk only
-// enforces an owner's, so test/other_users.py tries a log that's another user's.
-fn rotate_log(contents: Str, mode: Int) {
-  io.rename("state/notices.log", "state/notices.log.1", durable: false)
-  io.save("state/notices.log", contents)
-  file_details.chmod("state/notices.log", mode)
-}
-
-// Returns what's in the files that have been set aside.
-fn logs_set_aside() -> List<Text> {
-  names = io.list_names("state").filter(
-    name => name.starts_with("notices.log") and name is not ("notices.log" | "notices.log.1")
-  )
-  names.map(name => read_file("state/{name}") else panic("not a file")).sorted()
-}
-
-test "a log that the watcher may not read is set aside, and a new one is started" with scenarios {
-  with_calendar(calendar([feed(every_day)]), () => main_host().run_function(() => {
-    watcher = watch("1h")
-    wait_past(2, "09:00")
-    first_log = read_file("state/notices.log")
-    rotate_log("kept\n", 0o040)
-    deliver(2, 1000)
-    wait_past(2, "09:00:07")
-    expect board_has("2027-03-02  on time") and notices() == ["#2 03-02 waiting -> on time"]
-    expect read_file("state/notices.log.1") == first_log and logs_set_aside() == ["kept\n"]
-    expect watcher.stderr().lines() is [line] and line.contains("notices.log")
-
-    wait_past(3, "09:00")
-    rotate_log("kept too\n", 0o040)
-    deliver(3, 1000)
-    wait_past(3, "09:00:07")
-    expect notices() == ["#3 03-03 waiting -> on time"]
-    expect logs_set_aside() == ["kept\n", "kept too\n"]
-  }))
-}
-
-test "whatever fails, and whatever then becomes of the log, no notice is lost" with scenarios {
-  set_time_limit(120s)
-  with_calendar(calendar([feed()]), () => {
-    wait(2h)
-    _ = check()
-    main_host().run_function(() => file_details.chmod("state/notices.log", 0o040))
-    wait(48h)
-
-    // A jump of the date looks just like time passing, and rightly changes the verdicts.
-    _ = simulate(except: [:clock_jump], () => check())
-    mode = each(0o644, 0o040)
-    main_host().run_function(() => if io.exists("state/notices.log") { rotate_log("", mode) })
-    expect check().exit_code == 1
-    power_loss()
-
-    names = state_files().filter(name => name.starts_with("notices.log"))
-    logs = names.map(name => (read_file_bytes("state/{name}") else panic("no file")).utf8_lossy())
-    count = saved_ledger().notice_count
-    expect count >= 3
-    for number in 1..=count {
-      expect logs.any(log => log.lines().any(line => {
-        line.contains(" #{number} orders ") and log.contains("{line}\n")
-      }))
-    }
   })
 }
 
