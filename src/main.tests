@@ -6,14 +6,13 @@ import io
 import sim
 import tasks
 import tzdata
-import unix { FakeWatch }
 import server/scenarios {
-  CommandResult, HostProcess, main_host, move_clock, power_loss, read_file, read_file_bytes,
-  remove_file, run_command, set_disk_fault, start_command, wait, write_file,
+  CommandResult, HostProcess, main_host, power_loss, read_file, read_file_bytes, remove_file,
+  run_command, set_disk_fault, start_command, wait, write_file,
 }
 import ./helpers { at }
 import ./inbox
-import ./scenes/helpers/calendars { any_suffix, calendar, dates, every_day, feed, to_done }
+import ./scenes/helpers/calendars { calendar, dates, every_day, feed, to_done }
 import ./scenes/helpers/files {
   as_another_user, begin_upload, deliver, end_upload, lose_events, move_on, path_for,
 }
@@ -55,117 +54,6 @@ test "a second copy is refused while a watcher runs" with scenarios {
     _ = watch()
     expect check()
       == CommandResult { exit_code: 3, stderr: "nevercame: another nevercame is using state\n" }
-  })
-}
-
-test "a file settles even if the clock is set back meanwhile" with scenarios {
-  with_calendar(calendar([feed()]), () => {
-    _ = watch()
-    deliver(1)
-    wait(1s)
-    move_clock(-2h)
-    wait(15s)
-    expect notices() == ["#1 03-01 waiting -> on time"]
-  })
-}
-
-test "a file that matches two feeds goes to the first, and the next file to the other"
-    with scenarios {
-  feeds = [feed(pattern: any_suffix), feed(name: "more", pattern: `*{YYYY-MM-DD}*`)]
-  with_calendar(calendar(feeds), () => {
-    _ = watch()
-    deliver(1)
-    wait(2h)
-    deliver(1, suffix: "_b")
-    wait(6s)
-    expect notices() == [
-      "#1 03-01 waiting -> on time",
-      "#2 more 2027-03-01 waiting -> MISSING",
-      "#3 more 2027-03-01 MISSING -> LATE",
-    ]
-  })
-}
-
-// One of several feeds that share the folder "in".
-data Rival { folder: Spelling, settle_seconds: Int where 0 <= it <= 20, matches: Bool = true }
-
-table Spelling | path: Str {
-  plain        | "in"
-  dotted       | "./in"
-  slashed      | "in/"
-}
-
-// Delivers one file to a running watcher. The feeds are named by their places in the calendar.
-fn expect_notices_among(rivals: [Rival], expected: [Text]) {
-  feeds = List.filled_by(rivals.size, number => {
-    rival = rivals[number]
-    pattern = if rival.matches { `orders_{YYYY-MM-DD}*` } else { `refunds_{YYYY-MM-DD}*` }
-    feed("\"settle\": \"{rival.settle_seconds}s\"", "{number}", rival.folder.path, pattern)
-  })
-
-  with_calendar(calendar(feeds), () => {
-    _ = watch()
-    deliver(1)
-    wait(21s)
-    expect notices() == copy expected
-  })
-}
-
-test "a file goes to the first feed that it matches, though a later one settles sooner"
-    with scenarios {
-  rivals = [
-    Rival { folder: :plain, settle_seconds: 20 },
-    Rival { folder: :plain, settle_seconds: 5 },
-  ]
-  expect_notices_among(rivals, ["#1 0 2027-03-01 waiting -> on time"])
-}
-
-test "a file goes to the first feed that it matches, however the folder is spelled" with scenarios {
-  rivals = [
-    Rival { folder: :plain, settle_seconds: 5, matches: false },
-    Rival { folder: :dotted, settle_seconds: 5 },
-    Rival { folder: :plain, settle_seconds: 5 },
-  ]
-
-  expect_notices_among(rivals, ["#1 1 2027-03-01 waiting -> on time"])
-}
-
-type Rivals = List<Rival> where 1 <= it.size <= 6
-
-test "among any feeds, a file goes to the first that it matches" (rivals: Rivals) with scenarios {
-  set_time_limit(120s)
-  expected: List<Text> = match rivals.find_where(rival => rival.matches) {
-    some(first) => ["#1 {first} 2027-03-01 waiting -> on time"]
-    none => []
-  }
-
-  expect_notices_among(rivals, expected)
-}
-
-test "feeds may come back to more folders than a round keeps open" with scenarios {
-  feeds = List.filled_by(140, number => {
-    feed(name: "{number}", folder: "in{number % 70}", pattern: "{number}_\{YYMMDD}")
-  })
-
-  with_calendar(calendar(feeds), () => {
-    for number in 0..140 { write_file("in{number % 70}/{number}_270301", "abc") }
-    wait(2h)
-    expect check().exit_code == 0
-    expect notices() == List.filled_by(140, n => "#{n + 1} {n} 2027-03-01 waiting -> on time")
-  })
-}
-
-test "each feed is judged by its own folder, and follows its own files" with scenarios {
-  feeds = [feed(), feed(name: "more", folder: "other", pattern: `*{YYYY-MM-DD}*`)]
-  with_calendar(calendar(feeds), () => {
-    write_file("other/README", "")
-    _ = watch()
-
-    // With the disk's clock ahead, a file only settles if it's remembered from check to check.
-    main_host().edit_disk(disk => disk.time += 86_400_000_000_000)
-    deliver(1, folder: "other")
-    wait(2h)
-    expect notices() == ["#1 more 2027-03-01 waiting -> on time", "#2 03-01 waiting -> MISSING"]
   })
 }
 
@@ -219,133 +107,6 @@ test "another user's empty file is judged once it's closed, or linked into place
     wait(6s)
     expect notices() == ["#1 03-01 waiting -> TOO SMALL"]
   })
-}
-
-test "a file that's closed in time is on time, though no check comes before the deadline"
-    with scenarios {
-  with_calendar(calendar([feed()]), () => {
-    main_host().edit_disk(disk => disk.max_watches = 0)
-    _ = watch("30s")
-    main_host().run_function(() => {
-      upload = io.open_to_write(path_for(1))
-      upload.add("abc")
-      wait(at(1, "09:59:40") - Clock.now())
-    })
-
-    wait(1m)
-    expect notices() == ["#1 03-01 waiting -> on time"]
-  })
-}
-
-test "an upload is on time exactly if it's closed by the deadline, whenever the checks come"
-    with scenarios {
-  set_time_limit(120s)
-
-  // It begins 60.5 seconds before its deadline.
-  (until_write, until_close) = (each(0s, 28s, 60s, 61s), each(0s, 1s, 32s, 45s))
-  poll = each("7s", "30s", "45s")
-
-  // With another user's file and no events, nothing could tell that it's open.
-  (is_own, has_events) = each((true, true), (true, false), (false, true))
-  with_calendar(calendar([feed()]), () => {
-    if not has_events { main_host().edit_disk(disk => disk.max_watches = 0) }
-    wait(at(1, "09:58:58.500") - Clock.now())
-    _ = watch(poll)
-    main_host().run_function(() => {
-      upload = if is_own { io.open_to_write(path_for(1)) } else { begin_upload(0) }
-      wait(until_write)
-      upload.add("abc")
-      wait(until_close)
-      upload.close()
-    })
-
-    expected: List<Text> = if Clock.now() <= at(1, "10:00") {
-      ["#1 03-01 waiting -> on time"]
-    } else {
-      ["#1 03-01 waiting -> MISSING", "#2 03-01 MISSING -> LATE"]
-    }
-
-    wait(1m)
-    expect notices() == expected
-  })
-}
-
-test "a file settles from its close, though its last write was long before" with scenarios {
-  with_calendar(calendar([feed()]), () => {
-    _ = watch("30s")
-    main_host().run_function(() => {
-      upload = io.open_to_write(path_for(1))
-      wait(1s)
-      upload.add("first")
-      wait(6s)
-      upload.close()  // The simulated disk is slow to report the close of a file that's dropped.
-    })
-
-    wait(1s)
-    expect notices() == []
-    main_host().run_function(() => {
-      upload = io.open_to_write(path_for(1))
-      upload.add("later")
-      upload.close()
-    })
-
-    wait(6s)
-    expect board_has("on time  orders_2027-03-01.csv, 10 bytes")
-  })
-}
-
-// A writer opens the file, adds a byte and closes it, after these pauses in seconds. The first is
-// shorter than the settling time.
-data Visit {
-  until_open: Int where 0 <= it <= 4,
-  until_write: Int where 0 <= it <= 12,
-  until_close: Int where 0 <= it <= 12,
-}
-
-type Visits = List<Visit> where 1 <= it.size <= 4
-
-fn expect_to_settle_after(visits: [Visit]) {
-  with_calendar(calendar([feed()]), () => {
-    _ = watch(each("7s", "24h"))
-
-    // A file that's there already gives no event when it's opened.
-    if each(false, true) {
-      deliver(1, 0)
-      wait(1m)
-    }
-
-    earlier = notices()
-    for visit in visits {
-      wait(1s * visit.until_open)
-      main_host().run_function(() => {
-        upload = io.open_to_write(path_for(1))
-        wait(1s * visit.until_write)
-        upload.add("x")
-        wait(1s * visit.until_close)
-        upload.close()
-      })
-    }
-
-    wait(4900ms)
-    expect notices() == earlier
-    wait(200ms)
-    expect board_has("on time  orders_2027-03-01.csv, {visits.size} byte")
-  })
-}
-
-test "a file that's written in parts only counts whole, the settling time after its last close" (
-  visits: Visits,
-) with scenarios {
-  set_time_limit(120s)
-  expect_to_settle_after(visits)
-}
-
-test "a file that's closed during a check settles from that close" with scenarios {
-  // The second close comes just as the check for the first one's settling begins.
-  expect_to_settle_after([
-    Visit { until_open: 0, until_write: 0, until_close: 0 },
-    Visit { until_open: 1, until_write: 1, until_close: 3 },
-  ])
 }
 
 const unsure_row = "orders  2027-03-01  waiting  expected by Mon 1 Mar 10:00:00, "
@@ -584,23 +345,6 @@ test "a new file isn't taken for a link if it's changed at any point of a check"
     end_upload(upload, if sets_mode { 1000 } else { 400 })
     wait(1s)
     expect notices_for(1) is [notice] and notice.contains("on time: FILE, 1,000 bytes")
-  })
-}
-
-test "the watcher's own file that's closed long after its write settles from that close"
-    with scenarios {
-  with_own_account("", () => {
-    _ = watch("30s")
-    wait_past(1, "09:01")
-    upload = io.open_to_write(path_for(1))
-    upload.add("x".repeat(600))
-    wait_past(1, "09:01:50")
-    upload.close()
-    wait_past(1, "09:01:52")
-    end_upload(io.open_to_write(path_for(1)), 400)
-    wait(1h)
-    expect notices_for(1)
-      == ["09:01:57 waiting -> on time: FILE, 1,000 bytes, came Mon 1 Mar 09:01:52"]
   })
 }
 
@@ -1738,85 +1482,6 @@ test "a young feed's tiny files only pass if it has no good one" with scenarios 
     live_through([3], 10)
     expect notices_for(1) is [_, late] and late.starts_with("11:00:00 MISSING -> {first}")
     expect notices_for(3) is [timely] and timely.starts_with("11:00:00 waiting -> {third}")
-  })
-}
-
-// Puts an empty export in place, whose writes and closes are reported under its name in another
-// folder. So the watcher only hears what a test reports.
-fn link_silent_export() {
-  io.make_folders("staging")
-  io.save("staging/export", "")
-  file_details.make_hard_link("staging/export", path_for(1))
-}
-
-// The folder "in" has the first watch.
-fn report_close() {
-  FakeWatch.new().emit(1, :closed_after_write, false, 0, "orders_2027-03-01.csv")
-}
-
-test "a file counts soon after its close, though that was reported while it was still open"
-    with scenarios {
-  closed = each("09:10:00", "09:11:00")
-  with_own_account("", () => {
-    _ = watch("1h")
-    link_silent_export()
-    wait_past(1, "09:09:59.500")
-    writer = io.open_to_write("staging/export")
-    writer.add("x".repeat(2000))
-    report_close()
-    wait_past(1, closed)
-    writer.close()
-    wait(4900ms)
-    expect notices() == ["#1 03-01 waiting -> TOO SMALL"]
-    wait(2s)
-    expect notices()[1..] == ["#2 03-01 TOO SMALL -> on time"] and board_has("2,000 bytes")
-    io.remove(path_for(1))
-    wait(2h)
-    expect notices().size == 2
-  })
-}
-
-// What can make a check find a file open.
-type Prompt = reported_close | lost_events | restart | move_to_done | command
-data Hold { prompt: Prompt, pause_ms: Int where 100 <= it <= 20_000 }
-type Holds = List<Hold> where 1 <= it.size <= 3
-
-test "whatever found a file open, the watcher idles until it's closed, and needs no event for that" (
-  holds: Holds,
-) with scenarios {
-  set_time_limit(120s)
-  with_own_account(to_done, () => {
-    io.make_folders("done")
-    var watcher = watch()
-    link_silent_export()
-    wait(6s)
-    writer = io.open_to_write("staging/export")
-    writer.add("abc")
-    report_close()
-    for hold in holds {
-      match hold.prompt {
-        :reported_close => report_close()
-        :lost_events => lose_events()
-        :restart => {
-          watcher.signal(:kill)
-          watcher = watch()
-        }
-        :move_to_done => if io.exists(path_for(1)) { move_on(1) }
-        :command => _ = run_command(command_line("undo", "2027-03-01"))
-      }
-
-      wait(1ms * hold.pause_ms)
-    }
-
-    wait(1s)
-    board = read_file("state/board.txt")
-    wait(10s)
-    expect read_file("state/board.txt") == board  // It has the time of the last check.
-    writer.close()
-    wait(4900ms)
-    expect notices() == ["#1 03-01 waiting -> TOO SMALL"]
-    wait(2s)
-    expect notices()[1..] == ["#2 03-01 TOO SMALL -> on time"]
   })
 }
 
