@@ -1,10 +1,11 @@
 // What the calendar's fields do, and the mistakes in them that are refused.
-import server/scenarios { wait }
+import server/scenarios { wait, write_file }
 import ../main { with_calendar }
-import ./helpers/calendars { calendar, feed }
+import ./helpers/calendars { calendar, dates, every_day, feed }
 import ./helpers/files { deliver }
-import ./helpers/runs { check }
-import ./helpers/state { notices }
+import ./helpers/openings { live_through }
+import ./helpers/runs { check, wait_past }
+import ./helpers/state { board_has, notices, notices_for }
 
 test "a feed can work on holidays, and skip dates of its own" with scenarios {
   fields = `"works_holidays": true, "skip": ["2027-03-01"], "days": ["mon", "thu"]`
@@ -74,5 +75,38 @@ test "a mistake in the calendar is refused, and named" with scenarios {
     outcome = check()
     expect outcome.exit_code == 2
     expect outcome.stderr.contains(message)
+  })
+}
+
+test "a renamed feed gets neither the old name's files nor its usual size" with scenarios {
+  with_calendar(calendar([feed(every_day)]), () => {
+    live_through([1], 10_000)
+    wait_past(2, "08:00")
+    renamed = feed(every_day, name: "sales", pattern: `orders_{YYYY-MM-DD}.csv`)
+    write_file("calendar.json", calendar([renamed]))
+    live_through([2], 10)
+    expect notices()[1..]
+      == ["#2 sales 2027-03-01 waiting -> MISSING", "#3 sales 2027-03-02 waiting -> on time"]
+    expect board_has("is the file that came for orders 2027-03-01") and not board_has("\norders")
+    expect check().exit_code == 1
+  })
+}
+
+test "skipping the day on which a missing delivery was due makes it wait again" with scenarios {
+  fields = "{every_day}, \"due_on\": \"next_working_day\""
+  with_calendar(calendar([feed(fields)]), () => {
+    live_through([1, 2], none)
+    write_file("calendar.json", calendar([feed("{fields}, \"skip\": {dates([2])}")]))
+    wait_past(2, "11:05")
+    expect check().exit_code == 0
+    wait_past(2, "12:00")
+    deliver(1, 1000)
+    wait_past(2, "12:05")
+    _ = check()
+    expect notices_for(1) == [
+      "11:00:00 waiting -> MISSING: expected by Tue 2 Mar 10:00:00",
+      "11:05:00 MISSING -> waiting: expected by Wed 3 Mar 10:00:00",
+      "12:05:00 waiting -> on time: FILE, 1,000 bytes, came Tue 2 Mar 12:00:00",
+    ]
   })
 }

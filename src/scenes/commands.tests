@@ -10,7 +10,7 @@ import server/scenarios {
 import ../helpers { at }
 import ../inbox
 import ../main { with_calendar }
-import ./helpers/calendars { calendar, feed }
+import ./helpers/calendars { calendar, every_day, feed }
 import ./helpers/files { deliver }
 import ./helpers/openings { with_monday }
 import ./helpers/runs { check, command_line, give, wait_past, watch }
@@ -284,5 +284,21 @@ test "whatever fails, a command takes all or none, and what it says of that is t
       or (code, excused) == (0, ["#4 03-02 MISSING -> excused", "#5 03-03 MISSING -> excused"])
     if outcome.exit_code == 0 or outcome.stderr.contains("the change is saved") { expect code == 0 }
     if outcome.stderr.contains("nothing was changed") { expect code == 1 }
+  })
+}
+
+test "a command first prints the notices that are owed, and its reason may start with a dash"
+    with scenarios {
+  with_calendar(calendar([feed(every_day)]), () => {
+    write_file("state/notices.log/obstacle", "")
+    wait_past(1, "11:00")
+    expect check().exit_code == 3
+    main_host().run_function(() => io.remove_tree("state/notices.log"))
+    expect give("excuse", "2027-03-01 -- -closed") == [
+      "03-01 waiting -> MISSING: expected by Mon 1 Mar 10:00:00",
+      "03-01 MISSING -> excused: -closed",
+    ]
+
+    expect notices() == ["#1 03-01 waiting -> MISSING", "#2 03-01 MISSING -> excused"]
   })
 }

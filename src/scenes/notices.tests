@@ -3,13 +3,15 @@ import file_details
 import io
 import tasks
 import server/scenarios {
-  CommandResult, main_host, power_loss, read_file, read_file_bytes, remove_file, wait, write_file,
+  CommandResult, main_host, power_loss, read_file, read_file_bytes, remove_file, run_command, wait,
+  write_file,
 }
 import ../main { with_calendar }
 import ./helpers/calendars { calendar, every_day, feed }
 import ./helpers/files { deliver }
-import ./helpers/runs { check, wait_past, watch }
-import ./helpers/state { board_has, notices, saved_ledger, state_files }
+import ./helpers/openings { live_through }
+import ./helpers/runs { check, command_line, wait_past, watch }
+import ./helpers/state { board_has, log_text, notices, saved_ledger, state_files }
 
 // Two deadlines pass, and then `troubled_check` runs.
 fn expect_one_notice_each(troubled_check: fn() -> CommandResult) {
@@ -195,4 +197,20 @@ test "whatever fails, and whatever then becomes of the log, no notice is lost" w
       }))
     }
   })
+}
+
+test "a log is only set aside for a notice, and gets the lowest number that's free" with scenarios {
+  with_calendar(calendar([feed(every_day)]), () => main_host().run_function(() => {
+    live_through([1], none)
+    rotate_log("second\n", 0o040)
+    write_file("state/notices.log.unreadable-1", "first\n")
+    write_file("state/notices.log.unreadable-3", "third\n")
+    expect check().stderr == "" and log_text() == "second\n"
+    expect logs_set_aside() == ["first\n", "third\n"]
+
+    expect run_command(command_line("excuse", "2027-03-01 closed")).exit_code == 0
+    expect notices() == ["#2 03-01 MISSING -> excused"]
+    expect [1, 2, 3].filter_map(number => read_file("state/notices.log.unreadable-{number}"))
+      == ["first\n", "second\n", "third\n"]
+  }))
 }

@@ -2,9 +2,9 @@
 import io
 import server/scenarios { main_host, remove_file, run_command, wait }
 import ../main { with_calendar }
-import ./helpers/calendars { calendar, feed }
+import ./helpers/calendars { calendar, every_day, feed }
 import ./helpers/files { deliver, path_for }
-import ./helpers/openings { with_monday }
+import ./helpers/openings { live_through, with_monday }
 import ./helpers/runs { check, command_line, give, wait_past, watch }
 import ./helpers/state { board_has, notices }
 
@@ -128,4 +128,21 @@ test "touching an accepted file doesn't hand its delivery to a smaller one besid
     wait(2m)
     expect notices()[3..] == ["#4 03-02 accepted -> TOO SMALL"]
   })
+}
+
+test "an excuse for an unchecked delivery doesn't hide that its folder can't be read"
+    with scenarios {
+  with_calendar(calendar([feed(every_day)]), () => main_host().run_function(() => {
+    io.remove_tree("in")
+    live_through([1], none)
+    expect notices() == ["#1 03-01 waiting -> UNCHECKED"]
+    expect give("excuse", "2027-03-01 closed") == ["03-01 UNCHECKED -> excused: closed"]
+    unread = check()
+    expect unread.exit_code == 1 and unread.stdout.contains("Can't check orders")
+
+    io.make_folders("in")
+    expect check().exit_code == 0 and notices().size == 2
+    expect give("undo", "2027-03-01")
+      == ["03-01 excused -> MISSING: expected by Mon 1 Mar 10:00:00"]
+  }))
 }

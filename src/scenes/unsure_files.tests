@@ -2,9 +2,9 @@
 import file_details
 import io
 import sim
-import server/scenarios { HostProcess, main_host, wait }
+import server/scenarios { HostProcess, main_host, read_file, wait }
 import ../main { with_calendar }
-import ./helpers/calendars { calendar, feed }
+import ./helpers/calendars { calendar, every_day, feed }
 import ./helpers/files { as_another_user, begin_upload, end_upload, lose_events, path_for }
 import ./helpers/openings { with_own_account }
 import ./helpers/runs { check, wait_past, watch }
@@ -312,5 +312,21 @@ test "another user's empty marker counts, though it's linked within a tick of th
     expect metadata.changed == metadata.modified
     wait(6s)
     expect notices() == ["#1 03-01 waiting -> on time"]
+  })
+}
+
+test "the watcher runs no check while another user's file is heard to be open" with scenarios {
+  with_own_account(every_day, () => {
+    _ = watch("1h")
+    wait_past(1, "09:01")
+    upload = begin_upload(600)
+    wait_past(1, "09:01:10")
+    board = read_file("state/board.txt") else panic("no board")
+    wait_past(1, "09:09")
+    expect board_has(board)  // It has the time of the last check.
+    end_upload(upload, 400)
+    wait_past(1, "09:09:07")
+    expect notices_for(1)
+      == ["09:09:05 waiting -> on time: FILE, 1,000 bytes, came Mon 1 Mar 09:09:00"]
   })
 }

@@ -1,11 +1,11 @@
 // The size that a file is compared with.
-import server/scenarios { wait, write_file }
+import server/scenarios { run_command, wait, write_file }
 import ../main { with_calendar }
 import ./helpers/calendars { calendar, dates, every_day, feed }
 import ./helpers/files { deliver }
 import ./helpers/openings { live_through, with_monday }
-import ./helpers/runs { check, give, wait_past, watch }
-import ./helpers/state { board_has, notices_for }
+import ./helpers/runs { check, command_line, give, wait_past, watch }
+import ./helpers/state { board_has, notices, notices_for }
 
 const ten_bytes_too_small = "TOO SMALL: FILE, 10 bytes, expected at least 5,000"
 
@@ -127,5 +127,41 @@ test "--usual lets later files through, and they stay good after an undo" with s
     live_through_a_shrunken_week()
     if not is_watched { _ = check() }
     expect_a_new_usual_size()
+  })
+}
+
+test "dates that an earlier `from` adds are compared with later ones, until one is accepted"
+    with scenarios {
+  with_calendar(calendar([feed(every_day, from: "2027-03-03")]), () => {
+    live_through([1], 1000)
+    live_through([2], 4000)
+    live_through([3, 4], 10_000)
+    write_file("calendar.json", calendar([feed(every_day)]))
+    _ = check()
+    expect notices_for(1) + notices_for(2) == [
+      "11:00:00 waiting -> TOO SMALL: FILE, 1,000 bytes, expected at least 5,000",
+      "11:00:00 waiting -> TOO SMALL: FILE, 4,000 bytes, expected at least 5,000",
+    ]
+
+    expect give("accept --usual", "2027-03-01 'a small start'").size == 2
+    expect notices()[4..] == ["#5 03-01 TOO SMALL -> accepted", "#6 03-02 TOO SMALL -> on time"]
+  })
+}
+
+test "an acceptance can only be undone while the calendar expects its date" with scenarios {
+  with_calendar(calendar([feed(every_day)]), () => {
+    live_through([1], 10_000)
+    live_through([2], 1000)
+    _ = give("accept --usual", "2027-03-02 'old columns dropped'")
+    wait_past(2, "12:00")
+    write_file("calendar.json", calendar([feed(every_day, from: "2027-03-03")]))
+    _ = check()
+    refused = run_command(command_line("undo", "2027-03-02"))
+    expect refused.exit_code == 2 and refused.stderr.contains("expects no delivery")
+
+    write_file("calendar.json", calendar([feed(every_day)]))
+    expect give("undo", "2027-03-02") == [
+      "03-02 accepted -> TOO SMALL: orders_2027-03-02.csv, 1,000 bytes, expected at least 5,000",
+    ]
   })
 }

@@ -7,7 +7,8 @@ import ./files { deliver }
 import ./runs { check, wait_past }
 import ./state { notices, notices_for }
 
-// Runs the scene just after a check has found Monday's file on time. The folder "done" is empty.
+// Runs the scene just after a check has found Monday's file on time. Names may have a suffix, and
+// there's an empty folder "done".
 pub fn with_monday(scene: fn(), fields: Str = "", size: Size = 1000) {
   with_calendar(calendar([feed(fields, pattern: any_suffix)]), () => {
     main_host().run_function(() => io.make_folders("done"))
