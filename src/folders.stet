@@ -105,8 +105,8 @@ pub fn Scanner.check(
   edit awaited: Set<FileId>,
 ) -> Check {
   proved require began <= listing.began
-  claim result.began == began and result.outcome is not :partly_listed(_, _)
-  claim (result.outcome is :listed(_)) == listing.is_readable()
+  claim result.began == began
+  claim (result.folder_error is none) == listing.is_readable()
 
   // No file that's named for one of the dates is passed over.
   claim covers(result, listing, feed, dates)
@@ -133,7 +133,7 @@ pub fn Scanner.check(
 
   @open_files.clear()
   match listing.contents {
-    :failed(reason) => Check { began, outcome: :failed(reason) }
+    :failed(reason) => Check { began, folder_error: reason }
     :listed(folder, names) => {
       earlier = replace(edit @seen, Map())
       var by_date = Map<Date, List<Sighting>>(), settle_times = List<Moment>()
@@ -181,7 +181,7 @@ pub fn Scanner.check(
       }
 
       next_settled = settle_times.min()
-      Check { began, outcome: :listed(by_date), next_settled, unsure }
+      Check { began, by_date, next_settled, unsure }
     }
   }
 }

@@ -15,9 +15,8 @@ fn Scanner.check_alone(edit self, listing: Listing) -> Check {
 // Returns what a check finds for March 1.
 fn Scanner.look(edit self) -> List<Sighting> {
   check = @check_alone(list("in"))
-  :listed(by_date) = check.outcome else panic("the folder can't be listed")
-  expect by_date.all((date, _) => date == march(1))
-  by_date.get(march(1)) else []
+  expect check.folder_error is none and check.by_date.all((date, _) => date == march(1))
+  check.by_date.get(march(1)) else []
 }
 
 fn write(to: Path, text: Str) {
@@ -92,7 +91,8 @@ test "other names, other dates, folders, links and pipes are passed over" {
 
 test "a folder or a file that can't be read is reported, and not taken as absent" {
   var scanner = Scanner.new()
-  expect scanner.check_alone(list("in")).outcome == :failed("in: no such file or folder")
+  failed = scanner.check_alone(list("in"))
+  expect failed.folder_error == "in: no such file or folder" and failed.by_date.is_empty()
   write(path, "abc")
   file_details.chmod(path, 0)
   expect scanner.look() is [:unreadable(_)]
@@ -104,7 +104,7 @@ test "a file settles by the time of the listing, however long the check takes" {
   listing = list("in")
   _ = tasks.sleep(1m)
   check = scanner.check_alone(listing)
-  expect check.outcome is :listed(by_date) and by_date[march(1)] is [:settling(_)]
+  expect check.folder_error is none and check.by_date[march(1)] is [:settling(_)]
 }
 
 test "a file that's closed between two feeds' looks is kept for the first" {
@@ -116,7 +116,7 @@ test "a file that's closed between two feeds' looks is kept for the first" {
   _ = first.check(listing, listing.began, orders_feed(), dates, Map(), edit awaited)
   writer.close()
   check = second.check(listing, listing.began, orders_feed(), dates, Map(), edit awaited)
-  expect check.outcome is :listed(by_date) and by_date[march(1)] is [:settling(_)]
+  expect check.folder_error is none and check.by_date[march(1)] is [:settling(_)]
 
   // A time in the past would have the watcher check again and again.
   expect check.next_settled is none

@@ -5,37 +5,24 @@ import ./history { History }
 import ./ledger { Ledger, Span }
 import ./verdicts { Arrival, Case, Delivery, Evidence, Sighting }
 
-// A direct check of a feed's folders. `began` is read before they are, and `next_settled` is
-// when the first of its settling files will be finished. `unsure` has those that may still be open.
+// A direct check of a feed's folders.
 pub data Check {
-  began: Moment,
-  outcome: Outcome,
-  next_settled: Moment? = none,
-  unsure: List<Arrival> = [],
+  began: Moment,                               // read before the folders are
+  by_date: Map<Date, List<Sighting>> = Map(),  // what's in the folders that could be listed
+  folder_error: Text? = none,                  // what went wrong, if one couldn't
+  next_settled: Moment? = none,                // when the next settling file will be finished
+  unsure: List<Arrival> = [],                  // the settling files that may still be open
 }
 
-pub type Outcome =
-  | listed(Map<Date, List<Sighting>>)
-  | partly_listed(Map<Date, List<Sighting>>, reason: Text)  // One of two folders can't be read.
-  | failed(reason: Text)
-
 pub spec fn Check.sightings(self, date: Date) -> [Sighting] {
-  match @outcome {
-    :listed(by_date) | :partly_listed(by_date, _) => if by_date.get(date) is some(found) {
-      found
-    } else {
-      []
-    }
-    :failed(_) => []
-  }
+  if @by_date.get(date) is some(found) { found } else { [] }
 }
 
 // Adds the check of the feed's second folder, which began at the same time. The files are left in
 // the order of their names, as in one folder, so that a move can't change which of them wins a tie.
-pub fn Check.join(take self, take other: Check) -> Check {
-  proved require @outcome is not :partly_listed(_, _) and other.outcome is not :partly_listed(_, _)
+pub fn Check.join(take self, other: Check) -> Check {
   claim result.began == @began
-  claim (result.outcome is :listed(_)) == (@outcome is :listed(_) and other.outcome is :listed(_))
+  claim (result.folder_error is none) == (@folder_error is none and other.folder_error is none)
 
   // No file is lost or made up, even if one of the folders can't be read.
   claim every date: Date {
@@ -45,16 +32,10 @@ pub fn Check.join(take self, take other: Check) -> Check {
     }
   }
 
-  outcome: Outcome = match (take @outcome, take other.outcome) {
-    (:listed(first), :listed(second)) => :listed(join_sightings(first, second))
-    (:listed(by_date), :failed(reason)) | (:failed(reason), :listed(by_date)) =>
-      :partly_listed(by_date, reason)
-    (first, _) => first
-  }
-
   Check {
     began: @began,
-    outcome,
+    by_date: join_sightings(take @by_date, other.by_date),
+    folder_error: @folder_error else other.folder_error,
     next_settled: [@next_settled, other.next_settled].filter_map(moment => moment).min(),
     unsure: (@unsure + other.unsure).sorted_by(file => file.name[..]),
   }
@@ -249,7 +230,7 @@ pub spec fn is_borne_out(book: Ledger, feed: Feed, check: Check, delivery: Deliv
   match entry.verdict {
     :missing(_, _) => entry.deadline == feed.schedule.deadline(delivery.date)
       and check.began > entry.deadline
-      and check.outcome is :listed(_)
+      and check.folder_error is none
       and every sighting in sightings { book.rules_out(sighting, delivery, entry.deadline) }
     :on_time(file) | :late(file) => file.size >= feed.sizes.min_bytes
       and any sighting in sightings { sighting.is_finished(file) }
@@ -271,17 +252,10 @@ pub fn next_change(book: Ledger, feed: Feed, check: Check) -> Moment? {
 }
 
 fn Check.evidence_for(self, date: Date) -> Evidence {
-  match @outcome {
-    :listed(by_date) => :listed(by_date.get(date) else [])
-    :partly_listed(by_date, reason) =>
-      :listed((by_date.get(date) else []) + [Sighting.unlisted(reason)])
-    :failed(reason) => :failed(reason)
-  }
+  Evidence { sightings: @by_date.get(date) else [], folder_error: @folder_error }
 }
 
 // A delivery is judged on all that was found for it, even if one of two folders can't be read.
 pub proof fn no_sighting_is_withheld(check: Check, date: Date) {
-  claim every sighting in check.sightings(date) {
-    check.evidence_for(date) is :listed(found) and found.has(sighting)
-  }
+  claim every sighting in check.sightings(date) { check.evidence_for(date).sightings.has(sighting) }
 }

@@ -14,7 +14,7 @@ fn check_with(files: [Arrival], now: Moment) -> Check {
     by_date.get_or_insert(each_file.date, []).push(:finished(each_file))
   }
 
-  Check { began: now, outcome: :listed(by_date) }
+  Check { began: now, by_date }
 }
 
 // Judges the feed, and returns each delivery's day and state.
@@ -255,9 +255,7 @@ test "however the calendar is edited, each file is held to the feed's usual size
   expect_usual_sizes(start + events)
 }
 
-fn failed_check(reason: Str, now: Moment) -> Check {
-  Check { began: now, outcome: :failed(reason) }
-}
+fn failed_check(reason: Str, now: Moment) -> Check { Check { began: now, folder_error: reason } }
 
 fn join_either_way(first: Check, second: Check) -> Check {
   if each(true, false) { first.join(second) } else { second.join(first) }

@@ -197,14 +197,12 @@ pub fn Ledger.judge(edit self, feed: Str, case: Case) {
 
   // A good file that no delivery has had is never turned away, though it may have to wait for one
   // that came in time.
-  claim if case.evidence is :listed(sightings) {
-    every sighting in sightings {
-      if sighting is :finished(file)
-          and file.date == case.date
-          and file.size >= case.min_size
-          and not (old @owners).has(file.id) {
-        @verdict(judged).is_satisfied() or verdicts.awaits_timely_file(case)
-      }
+  claim every sighting in case.evidence.sightings {
+    if sighting is :finished(file)
+        and file.date == case.date
+        and file.size >= case.min_size
+        and not (old @owners).has(file.id) {
+      @verdict(judged).is_satisfied() or verdicts.awaits_timely_file(case)
     }
   }
 
@@ -223,8 +221,8 @@ pub fn Ledger.judge(edit self, feed: Str, case: Case) {
   // It's only declared missing after its deadline, by a listing that rules out every file.
   claim if @declares_missing(old self, judged) {
     case.now > case.deadline
-      and case.evidence is :listed(sightings)
-      and every sighting in sightings { @rules_out(sighting, judged, case.deadline) }
+      and case.evidence.folder_error is none
+      and every sighting in case.evidence.sightings { @rules_out(sighting, judged, case.deadline) }
   }
 
   claim @reports_change(old self, judged, case.now)
@@ -304,8 +302,8 @@ pub fn Ledger.clear_outbox(edit self) {
 
 // Marks the files that have gone to other deliveries, so that they don't count for this one.
 fn Ledger.mark_used(self, evidence: Evidence, delivery: Delivery) -> Evidence {
-  :listed(sightings) = evidence else return evidence
-  :listed(sightings.map(sighting => @mark_if_used(sighting, delivery)))
+  sightings = evidence.sightings.map(sighting => @mark_if_used(sighting, delivery))
+  Evidence { sightings, folder_error: evidence.folder_error }
 }
 
 fn Ledger.mark_if_used(self, sighting: Sighting, delivery: Delivery) -> Sighting {

@@ -20,7 +20,7 @@ fn Ledger.see(edit self, feed: Str, day: Int, id: FileId?, size: Size = 90) -> V
     deadline: at(day, "06:30"),
     min_size: 50,
     now: at(day, "07:00"),
-    evidence: :listed(sightings),
+    evidence: Evidence { sightings },
   })
 
   @verdict(Delivery { feed, date: march(day) })
@@ -108,7 +108,7 @@ test "while an accepted file is open, a larger one still takes its place" {
     deadline: at(1, "06:30"),
     min_size: 50,
     now: at(1, "08:00"),
-    evidence: :listed([:open("f"), :finished(other)]),
+    evidence: Evidence { sightings: [:open("f"), :finished(other)] },
   })
 
   expect ledger.state(monday) == state

@@ -8,7 +8,7 @@ fn fridays_book() -> Ledger {
   var book = Ledger.new()
   file = Arrival { name: "f", date: march(3), id: :born(1, 0), size: 9, at: at(3, "05:00") }
   found = Map.of_pairs([(march(3), List.filled(1, Sighting.finished(file)))])
-  apply_check(edit book, orders_feed(), Check { began: at(5, "05:00"), outcome: :listed(found) })
+  apply_check(edit book, orders_feed(), Check { began: at(5, "05:00"), by_date: found })
 
   book.clear_outbox()
   book

@@ -33,13 +33,11 @@ pub fn SignOff.awaits_its_file(self, was: Verdict, verdict: Verdict, evidence: E
     and verdict.file() is some(rival)
     and rival.id != accepted.id
     and rival.size <= accepted.size
-    and evidence is :listed(sightings)
-    and sightings.any(sighting => match sighting {
+    and (evidence.folder_error is not none or evidence.sightings.any(sighting => match sighting {
       :settling(file) => file.id == accepted.id
       :open(name) => name == accepted.name
-      :unlisted(_) => true
       :finished(_) | :used(_, _) | :unreadable(_) => false
-    })
+    }))
 }
 
 pub fn Action.verb(self) -> Str {

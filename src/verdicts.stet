@@ -10,17 +10,17 @@ pub type FileId = born(inode: Int, nanos: Int) | sized(inode: Int, size: Int)
 // `date` is the one in the file's name, and `at` is when the file was complete.
 pub data Arrival { name: Text, date: Date, id: FileId, size: Size, at: Moment }
 
-// A file in the folder whose name matches.
+// What a check found under one name that matches the feed's pattern.
 pub type Sighting =
   | finished(Arrival)
   | settling(Arrival)  // not found open, but so new that its writer may come back
   | open(name: Text)   // some program has it open for writing
   | used(name: Text, by: Delivery)
-  | unreadable(reason: Text)
-  | unlisted(reason: Text)  // whatever is in a second folder, which can't be read
+  | unreadable(reason: Text)  // It can't be looked at, so it may or may not be a file.
 
-// What a direct check of the feed's folders found for one delivery.
-pub type Evidence = listed(List<Sighting>) | failed(reason: Text)
+// What a direct check of the feed's folders found for one delivery. If either folder can't be
+// listed, `folder_error` says why, and the delivery may have files that aren't among the sightings.
+pub data Evidence { sightings: List<Sighting>, folder_error: Text? = none }
 
 // `now` is read before the check begins, so the evidence is at least that fresh.
 pub data Case { date: Date, deadline: Moment, min_size: Size, now: Moment, evidence: Evidence }
@@ -72,7 +72,7 @@ pub fn Sighting.name(self) -> Str? {
   match self {
     :finished(file) | :settling(file) => file.name
     :open(name) | :used(name, _) => name
-    :unreadable(_) | :unlisted(_) => none
+    :unreadable(_) => none
   }
 }
 
@@ -143,8 +143,8 @@ pub fn decide(was: Verdict, case: Case) -> Verdict {
   claim if result is :missing(since, _) and was is not :missing(_, _) { since == case.now }
 
   // It's only unchecked if something couldn't be read.
-  claim if result != was and result is :unchecked(_) and case.evidence is :listed(sightings) {
-    any sighting in sightings { sighting is :unreadable(_) | :unlisted(_) }
+  claim if result != was and result is :unchecked(_) and case.evidence.folder_error is none {
+    any sighting in case.evidence.sightings { sighting is :unreadable(_) }
   }
 
   // After the deadline, it only goes on waiting for a file that came in time to settle.
@@ -153,28 +153,22 @@ pub fn decide(was: Verdict, case: Case) -> Verdict {
   }
 
   if was.is_satisfied() { return was }
-  if case.evidence is :listed(sightings) and best_file(sightings, case) is some(file) {
+  if best_file(case.evidence.sightings, case) is some(file) {
     verdict = judge_file(was, file, case)
-    return if verdict is :late(_) and may_yet_be_on_time(was, sightings, case) {
-      was
-    } else {
-      verdict
-    }
+    return if verdict is :late(_) and may_yet_be_on_time(was, case) { was } else { verdict }
   }
 
   // Taking a bad file away doesn't undo its delivery.
   if was.state() == :too_small { return was }
-  if case.now <= case.deadline { return :waiting }
-  match case.evidence {
-    :listed(sightings) => judge_absence(was, sightings, case)
-    :failed(reason) => unchecked(was, reason)
-  }
+  if case.now <= case.deadline { :waiting } else { judge_absence(was, case) }
 }
 
 spec fn shows_missing(case: Case) -> Bool {
   case.now > case.deadline
-    and case.evidence is :listed(sightings)
-    and every sighting in sightings { sighting.is_ruled_out(case.date, case.deadline) }
+    and case.evidence.folder_error is none
+    and every sighting in case.evidence.sightings {
+      sighting.is_ruled_out(case.date, case.deadline)
+    }
 }
 
 // Whether it's certain that this isn't a file that the delivery has got.
@@ -183,17 +177,16 @@ pub spec fn Sighting.is_ruled_out(self, date: Date, deadline: Moment) -> Bool {
     :finished(file) => file.date != date
     :settling(file) => file.at > deadline
     :open(_) | :used(_, _) => true
-    :unreadable(_) | :unlisted(_) => false
+    :unreadable(_) => false
   }
 }
 
 pub spec fn Evidence.has_settling_file(self, deadline: Moment) -> Bool {
-  self is :listed(sightings)
-    and any sighting in sightings { sighting is :settling(file) and file.at <= deadline }
+  any sighting in @sightings { sighting is :settling(file) and file.at <= deadline }
 }
 
 pub spec fn has_finished(case: Case, file: Arrival) -> Bool {
-  case.evidence is :listed(sightings) and any sighting in sightings { sighting.is_finished(file) }
+  any sighting in case.evidence.sightings { sighting.is_finished(file) }
 }
 
 // What can't be read may be any file.
@@ -201,7 +194,7 @@ pub spec fn Sighting.may_be_of(self, name: Text) -> Bool {
   match self {
     :finished(file) | :settling(file) => file.name == name
     :open(seen) => seen == name
-    :unreadable(_) | :unlisted(_) => true
+    :unreadable(_) => true
     :used(_, _) => false  // Only the ledger can tell that.
   }
 }
@@ -212,13 +205,13 @@ pub spec fn Sighting.is_finished(self, file: Arrival) -> Bool {
 }
 
 spec fn has_good_file(case: Case) -> Bool {
-  case.evidence is :listed(sightings) and any sighting in sightings {
+  any sighting in case.evidence.sightings {
     sighting is :finished(file) and file.date == case.date and file.size >= case.min_size
   }
 }
 
 spec fn has_timely_file(case: Case) -> Bool {
-  case.evidence is :listed(sightings) and any sighting in sightings {
+  any sighting in case.evidence.sightings {
     sighting is :finished(file)
       and file.date == case.date
       and file.size >= case.min_size
@@ -227,7 +220,7 @@ spec fn has_timely_file(case: Case) -> Bool {
 }
 
 pub spec fn awaits_timely_file(case: Case) -> Bool {
-  case.evidence is :listed(sightings) and any sighting in sightings {
+  any sighting in case.evidence.sightings {
     sighting is :settling(file)
       and file.date == case.date
       and file.size >= case.min_size
@@ -289,15 +282,17 @@ fn judge_file(was: Verdict, file: Arrival, case: Case) -> Verdict {
 }
 
 // A file that came in time can take longer to settle than one that came late.
-fn may_yet_be_on_time(was: Verdict, sightings: [Sighting], case: Case) -> Bool {
-  sightings.any(sighting => {
+fn may_yet_be_on_time(was: Verdict, case: Case) -> Bool {
+  case.evidence.sightings.any(sighting => {
     sighting is :settling(file)
       and file.date == case.date
       and judge_file(was, file, case) is :on_time(_)
   })
 }
 
-fn judge_absence(was: Verdict, sightings: [Sighting], case: Case) -> Verdict {
+fn judge_absence(was: Verdict, case: Case) -> Verdict {
+  sightings = case.evidence.sightings
+
   // A file that came just in time gets the time that it needs to settle.
   if sightings.any(sighting => sighting is :settling(file) and file.at <= case.deadline) {
     return was
@@ -306,7 +301,7 @@ fn judge_absence(was: Verdict, sightings: [Sighting], case: Case) -> Verdict {
   var absence = Absence.no_file
   for sighting in sightings {
     match sighting {
-      :unreadable(reason) | :unlisted(reason) => return unchecked(was, reason)
+      :unreadable(reason) => return unchecked(was, reason)
       :open(name) => absence = :unfinished(name)
       :settling(file) => absence = :unfinished(file.name)
       :used(name, owner) => absence = :used(name, owner)
@@ -314,6 +309,7 @@ fn judge_absence(was: Verdict, sightings: [Sighting], case: Case) -> Verdict {
     }
   }
 
+  if case.evidence.folder_error is some(reason) { return unchecked(was, reason) }
   :missing(if was is :missing(since, _) { since } else { case.now }, absence)
 }
 

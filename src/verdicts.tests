@@ -10,7 +10,7 @@ fn case_at(clock: Str, take evidence: Evidence) -> Case {
 }
 
 fn after(was: Verdict, clock: Str, sightings: [Sighting]) -> Verdict {
-  decide(was, case_at(clock, :listed(copy sightings)))
+  decide(was, case_at(clock, Evidence { sightings }))
 }
 
 fn missing_since(clock: Str) -> Verdict { :missing(at(2, clock), :no_file) }
@@ -31,10 +31,15 @@ test "a delivery waits again if its deadline is moved or the clock is set back" 
 }
 
 test "a folder or a file that can't be read is never taken for a missing delivery" {
-  expect decide(:waiting, case_at("06:00", :failed("gone"))) == :waiting
-  expect decide(:waiting, case_at("07:00", :failed("gone"))) == :unchecked("gone")
+  gone = Evidence { sightings: [], folder_error: "gone" }
+  expect decide(:waiting, case_at("06:00", gone)) == :waiting
+  expect decide(:waiting, case_at("07:00", gone)) == :unchecked("gone")
   expect after(:waiting, "07:00", [:unreadable("denied")]) == :unchecked("denied")
-  expect decide(missing_since("06:31"), case_at("07:00", :failed("gone"))) == missing_since("06:31")
+  expect decide(missing_since("06:31"), case_at("07:00", gone)) == missing_since("06:31")
+
+  // A file's own reason says more than the other folder's.
+  both = Evidence { ..gone, sightings: [:unreadable("denied")] }
+  expect decide(:waiting, case_at("07:00", both)) == :unchecked("denied")
 }
 
 test "yesterday's file doesn't count, however fresh its time is" {

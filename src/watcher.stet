@@ -186,7 +186,7 @@ pub fn Watcher.run_round(edit self) -> Round {
     }
 
     if judging.next_change(@book, feed, check) is some(moment) { changes.push(moment) }
-    if check.outcome is :failed(reason) | :partly_listed(_, reason) {
+    if check.folder_error is some(reason) {
       problems.push(FolderProblem { feed: feed.name, reason })
     }
 
@@ -300,8 +300,8 @@ fn Watcher.scan(
 ) -> Check {
   proved require began <= listing.began
   claim identical(@book, old @book)
-  claim result.began == began and result.outcome is not :partly_listed(_, _)
-  claim (result.outcome is :listed(_)) == listing.is_readable()
+  claim result.began == began
+  claim (result.folder_error is none) == listing.is_readable()
   claim folders.covers(result, listing, feed, dates)
   claim every date: Date {
     every sighting in result.sightings(date) {
