@@ -1,4 +1,4 @@
-import system { FakeDisk }
+import system { FakeDisk, FileTime }
 import tasks
 import ./helpers { at, march, orders_feed }
 

@@ -1,6 +1,7 @@
-// Wakes the watcher when the system (inotify) reports a command, or a file that may be a delivery.
-// It's only a hint: events get lost, and other machines' writes give none. Verdicts come from
-// direct checks.
+// Wakes the watcher when the system (inotify) reports a command or a file that may be a delivery,
+// or says that a file is no longer open. It's only a hint: events get lost, and other machines'
+// writes give none. Verdicts come from direct checks.
+import io
 import system
 import tasks
 import unix
@@ -12,6 +13,8 @@ const batch_pause = 50ms
 
 // A wait of no time reads no events, which would leave the next check with stale news.
 const shortest_wait = 5ms
+
+const open_file_pause = 500ms
 
 // What the events say of a file's writer.
 pub type Activity =
@@ -94,6 +97,19 @@ pub fn Hints.wait(edit self, feeds: [Feed], timeout: Duration) {
 
     _ = tasks.sleep(timeout)
   })
+}
+
+// Returns once the system says that one of these files isn't open, or the task is canceled. No
+// event may tell of that, since Linux reports a close before it lets go of the file, which can take
+// long.
+pub fn await_close(files: [Path]) {
+  pause = if files.is_empty() { forever } else { open_file_pause }
+  while tasks.sleep(pause) == :woke {
+    for file in files {
+      is_open = io.is_open_for_writing(file) catch _ { continue }  // The next round reports that.
+      if is_open == false { return }
+    }
+  }
 }
 
 fn Hints.read(self) -> List<unix.Change>? {

@@ -54,7 +54,7 @@ pub fn Watcher.watch(edit self, poll: Duration) {
     pause = if next_change is some(moment) { min(poll, moment - Clock.now()) } else { poll }
     var open_files = List<Path>()
     for _, scanner in @scanners { open_files.extend(scanner.open_files) }
-    _ = tasks.race(() => @await_news(pause), () => folders.await_close(open_files))
+    _ = tasks.race(() => @await_news(pause), () => hints.await_close(open_files))
   }
 }
 
