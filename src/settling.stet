@@ -38,8 +38,8 @@ pub spec fn Seen.has_settled(self, feed: Feed, now: Moment) -> Bool {
 
 const just_closed = News { activity: :closed, is_fresh: true }
 
-// A file is complete at its last change of status (ctime). Unlike its time of modification, that
-// can't be set back by `cp -p` or rsync, and a move into the folder updates it.
+// Brings a file's record up to date with this look at it. `earlier` is the record from the last
+// check, `heard` is the latest news of the file, and `began` is when this check began.
 pub fn FileFacts.seen_after(self, earlier: Seen?, heard: News?, began: Moment) -> Seen {
   claim result.changed == @changed and (result.quiet_since is none) == (@writer == :open)
   claim if @writer == :unknown { result.is_unsure }
@@ -57,48 +57,71 @@ pub fn FileFacts.seen_after(self, earlier: Seen?, heard: News?, began: Moment) -
     }
   }
 
-  changed_at = min(@changed.moment(), @read_at)  // A file server's clock may be ahead of ours.
-  seen = Seen {
+  quiet_since = @quiet_since(earlier, heard, began)
+  Seen {
     id: @id,
     size: @size,
     changed: @changed,
-    came: changed_at,
-    quiet_since: none,
+    came: @came(earlier, quiet_since, began),
+    quiet_since,
     is_unsure: @is_unsure(earlier, heard),
   }
+}
 
-  if @writer == :open { return Seen { ..seen, came: max(changed_at, began) } }
+// Returns the time that decides whether the file is late.
+fn FileFacts.came(self, earlier: Seen?, quiet_since: Moment?, began: Moment) -> Moment {
+  since = quiet_since else return max(@changed_at(), began)  // It hasn't come while it's open.
+  if @if_unchanged(earlier) is some(last) { min(last.came, since) } else { @changed_at() }
+}
 
-  // Its writer may have held it open for long after the last write. If the latest news was that
-  // it's open, it may have been closed during this very check.
-  is_just_closed = heard == just_closed
-  was_open = heard?.activity == :writing or (earlier is some(last) and last.quiet_since is none)
+// Returns the time that the file settles from, or none while it's open.
+fn FileFacts.quiet_since(self, earlier: Seen?, heard: News?, began: Moment) -> Moment? {
+  if @writer == :open { return none }
+  closed_by = @closed_by(earlier, heard, began)
+  last = @if_unchanged(earlier) else return max(@changed_at(), closed_by)
 
-  // What looks like a link may be a new file whose first write has yet to be heard. So it can't
-  // settle until a later check, after more events have been read.
-  is_just_linked = @writer == :heard_to_end
-    and heard is some(News { activity: :created | :adjusted, is_fresh: true })
-  closed_by = if is_just_closed {
+  // A wait that has begun goes on, but not from the future, as it would if our clock was set back.
+  min(last.wait_so_far(heard) else closed_by, @read_at)
+}
+
+// Returns when the wait began, unless the file was open, or a close shows that it was.
+fn Seen.wait_so_far(self, heard: News?) -> Moment? {
+  if @is_unsure and heard == just_closed { none } else { @quiet_since }
+}
+
+// Returns a time by which the writer had gone. It may have held the file open for long after its
+// last write.
+fn FileFacts.closed_by(self, earlier: Seen?, heard: News?, began: Moment) -> Moment {
+  if heard == just_closed {
     began
-  } else if was_open or is_just_linked {
+  } else if was_last_known_open(earlier, heard) or @looks_just_linked(heard) {
     @read_at
   } else {
-    changed_at
+    @changed_at()
   }
+}
 
-  if earlier is some(last) and last.changed == @changed {
-    // A close shows that an unsure file was open until now.
-    since = if last.is_unsure and is_just_closed {
-      closed_by
-    } else {
-      last.quiet_since else closed_by
-    }
+// Such a file may have been closed during this very check.
+fn was_last_known_open(earlier: Seen?, heard: News?) -> Bool {
+  heard?.activity == :writing or (earlier is some(last) and last.quiet_since is none)
+}
 
-    quiet_since = min(since, @read_at)  // Our clock may have been set back.
-    return Seen { ..seen, came: min(last.came, quiet_since), quiet_since }
-  }
+// What looks like a link may be a new file whose first write has yet to be heard. So it can't
+// settle until a later check, after more events have been read.
+fn FileFacts.looks_just_linked(self, heard: News?) -> Bool {
+  @writer == :heard_to_end
+    and heard is some(News { activity: :created | :adjusted, is_fresh: true })
+}
 
-  Seen { ..seen, quiet_since: max(changed_at, closed_by) }
+// Returns the file's last change of status (ctime). Unlike its time of modification, that can't be
+// set back by `cp -p` or rsync, and a move into the folder updates it.
+fn FileFacts.changed_at(self) -> Moment {
+  min(@changed.moment(), @read_at)  // A file server's clock may be ahead of ours.
+}
+
+// Returns the earlier record, unless the file has changed since.
+fn FileFacts.if_unchanged(self, earlier: Seen?) -> Seen? {
+  if earlier?.changed == @changed { earlier } else { none }
 }
 
 fn FileFacts.is_unsure(self, earlier: Seen?, heard: News?) -> Bool {
