@@ -106,8 +106,7 @@ pub fn Scanner.check(
     :failed(reason) => Check { began, folder_error: reason }
     :listed(folder, names) => {
       earlier = replace(edit @seen, Map())
-      var by_date = Map<Date, List<Sighting>>(), settle_times = List<Moment>()
-      var unsure = List<Arrival>()
+      var by_date = Map<Date, List<Sighting>>()
       for at, name in names {
         invariant every done in names[..at] {
           if feed.pattern.date_in(done) is some(date) and dates.has(date) {
@@ -136,24 +135,33 @@ pub fn Scanner.check(
         if file is some(found) {
           seen = found.seen_after(earlier.get(name), heard, began)
           @seen[name] = seen
-          settle = if seen.is_unsure { max(feed.settle, feed.settle_unsure) } else { feed.settle }
-          cutoff = began - settle
-          sighting = found.sighting(name, date, seen, cutoff, awaited.has(found.id))
-          if sighting is :open(_) { @open_files.push("{listing.path}/{name}") }
+          sighting = seen.sighting(name, date, feed, began, awaited.has(found.id))
           if sighting is not :finished(_) { awaited.add(found.id) }
-          if seen.is_unsure and sighting is :settling(arrival) { unsure.push(arrival) }
-          if seen.quiet_since is some(since) and since > cutoff {
-            settle_times.push(since + settle)
-          }
-
           by_date.get_or_insert(date, []).push(sighting)
         }
       }
 
-      next_settled = settle_times.min()
-      Check { began, by_date, next_settled, unsure }
+      @open_files = @open_names().map(name => "{listing.path}/{name}")
+      next_settled = @seen.filter_map((_, seen) => seen.settles_at(feed, began)).min()
+      Check { began, by_date, next_settled, unsure: @unsure_files(by_date) }
     }
   }
+}
+
+fn Scanner.open_names(self) -> List<Text> {
+  @seen.filter_map((name, seen) => if seen.is_open() { copy name } else { none })
+}
+
+// Returns the settling files that may still be open.
+fn Scanner.unsure_files(self, by_date: Map<Date, List<Sighting>>) -> List<Arrival> {
+  var files = List<Arrival>()
+  for _, sightings in by_date {
+    for sighting in sightings {
+      if sighting is :settling(file) and @seen[file.name].is_unsure { files.push(file) }
+    }
+  }
+
+  files
 }
 
 // Whether the check has looked at each name in the listing that has one of the dates.

@@ -24,7 +24,7 @@ pub type Seen {
   size: Size,
   changed: FileTime,
   came: Moment,
-  pub readonly quiet_since: Moment?,
+  quiet_since: Moment?,
   pub readonly is_unsure: Bool,
 }
   claim if @quiet_since is some(since) { @came <= since }
@@ -41,6 +41,7 @@ const just_closed = News { activity: :closed, is_fresh: true }
 // Brings a file's record up to date with this look at it. `earlier` is the record from the last
 // check, `heard` is the latest news of the file, and `began` is when this check began.
 pub fn FileFacts.seen_after(self, earlier: Seen?, heard: News?, began: Moment) -> Seen {
+  claim result.id == @id and result.size == @size
   claim result.changed == @changed and (result.quiet_since is none) == (@writer == :open)
   claim if @writer == :unknown { result.is_unsure }
 
@@ -103,7 +104,7 @@ fn FileFacts.closed_by(self, earlier: Seen?, heard: News?, began: Moment) -> Mom
 
 // Such a file may have been closed during this very check.
 fn was_last_known_open(earlier: Seen?, heard: News?) -> Bool {
-  heard?.activity == :writing or (earlier is some(last) and last.quiet_since is none)
+  heard?.activity == :writing or (earlier is some(last) and last.is_open())
 }
 
 // What looks like a link may be a new file whose first write has yet to be heard. So it can't
@@ -136,16 +137,26 @@ fn FileFacts.is_unsure(self, earlier: Seen?, heard: News?) -> Bool {
   }
 }
 
-// The file has settled if it has been quiet since `cutoff`.
-pub fn FileFacts.sighting(
+pub fn Seen.is_open(self) -> Bool { @quiet_since is none }
+
+// Returns when the file will have settled, or none if it has already or is open.
+pub fn Seen.settles_at(self, feed: Feed, now: Moment) -> Moment? {
+  since = try @quiet_since
+  wait = if @is_unsure { max(feed.settle, feed.settle_unsure) } else { feed.settle }
+  if since > now - wait { since + wait } else { none }
+}
+
+// A file that an earlier feed still awaits isn't finished for this one.
+pub fn Seen.sighting(
   self,
   name: Str,
   date: Date,
-  seen: Seen,
-  cutoff: Moment,
+  feed: Feed,
+  now: Moment,
   is_awaited: Bool,
 ) -> Sighting {
-  quiet_since = seen.quiet_since else return :open(name)
-  arrival = Arrival { name, date, id: @id, size: @size, at: seen.came }
-  if quiet_since <= cutoff and not is_awaited { :finished(arrival) } else { :settling(arrival) }
+  if @is_open() { return :open(name) }
+  arrival = Arrival { name, date, id: @id, size: @size, at: @came }
+  is_finished = @settles_at(feed, now) is none and not is_awaited
+  if is_finished { :finished(arrival) } else { :settling(arrival) }
 }
