@@ -2,9 +2,6 @@
 import time { Date, TimeOfDay }
 import zone { Zone }
 import ./calendar { Feed }
-import ./history { History }
-import ./judging { Check }
-import ./ledger { Ledger }
 import ./pattern { Pattern }
 import ./schedule { Schedule }
 import ./sizes { SizeRule }
@@ -42,10 +39,4 @@ pub fn orders_feed() -> Feed {
     settle: 5s,
     settle_unsure: 10m,
   }
-}
-
-// Judges the feed as a round would.
-pub fn apply_check(edit book: Ledger, feed: Feed, check: Check) {
-  var histories = history.by_feed(book)
-  judging.judge_feed(edit book, feed, check, edit histories.get_or_insert(feed.name, History.new()))
 }

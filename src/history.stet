@@ -24,7 +24,7 @@ spec fn History.has_good_file(self, date: Date) -> Bool {
 
 pub fn History.new() -> History { History {} }
 
-// Returns the histories by their feeds' names. A long ledger is too slow to search for each feed.
+// Returns the histories by their feeds' names.
 pub fn by_feed(book: Ledger) -> Map<Text, History> {
   // No good file is left out.
   claim every delivery, entry in book.entries {

@@ -121,10 +121,18 @@ pub fn accepted_names(book: Ledger, feed: Feed, now: Moment) -> List<Text> {
     .filter_map(delivery => copy (try book.verdict(delivery).file()).name)
 }
 
+// A long ledger is too slow to search for each feed's history, so a judge finds them all at once,
+// and keeps them up to date as it judges. It searches again if anything else changes the ledger.
+pub type Judge {
+  histories: Map<Text, History> = Map(),  // by the feeds' names
+  revision: Int? = none,                  // the ledger's, when the histories last matched it
+}
+
+pub fn Judge.new() -> Judge { Judge {} }
+
 // Dates are taken in order, so that each file is compared with those before it, even when they're
-// all found at once, and of those after it only with what previous checks found. `past` is the
-// feed's history in the ledger, and is kept up to date with it.
-pub fn judge_feed(edit book: Ledger, feed: Feed, check: Check, edit past: History) {
+// all found at once, and of those after it only with what previous checks found.
+pub fn Judge.judge_feed(edit self, edit book: Ledger, feed: Feed, check: Check) {
   spec today = feed.schedule.date_at(check.began)
   claim book.builds_on(old book) and book.counts_changes_since(old book)
 
@@ -154,6 +162,8 @@ pub fn judge_feed(edit book: Ledger, feed: Feed, check: Check, edit past: Histor
     }
   }
 
+  if @revision != book.revision { @histories = history.by_feed(book) }
+  edit past = @histories.get_or_insert(feed.name, History.new())
   expected = deliveries(book, feed, check.began)
   for at, delivery in expected {
     invariant book.builds_on(old book) and book.counts_changes_since(old book)
@@ -208,6 +218,7 @@ pub fn judge_feed(edit book: Ledger, feed: Feed, check: Check, edit past: Histor
 
   until = feed.schedule.date_at(check.began)
   book.set_entered(feed.name, Span { from: feed.schedule.from, until })
+  @revision = book.revision
 }
 
 // Whether the delivery is good, or else is entered with the calendar's deadline, and isn't waiting

@@ -1,4 +1,4 @@
-import ./helpers { apply_check, at, march, orders_feed }
+import ./helpers { at, march, orders_feed }
 import ./schedule { Weekday }
 import ./sign_offs { Action }
 import ./sizes { SizeRule }
@@ -19,7 +19,7 @@ fn check_with(files: [Arrival], now: Moment) -> Check {
 
 // Judges the feed, and returns each delivery's day and state.
 fn judge(edit book: Ledger, feed: Feed, files: [Arrival], now: Moment) -> Text {
-  apply_check(edit book, feed, check_with(files, now))
+  Judge.new().judge_feed(edit book, feed, check_with(files, now))
   deliveries(book, feed, now)
     .map(delivery => "{delivery.date.day} {book.verdict(delivery).state().name}")
     .join(", ")
@@ -119,7 +119,7 @@ test "however seldom it checks, the verdicts match a simple model" (
       files.push(Arrival { ..file(upload.day, size, upload.moment()), id: :born(number, 0) })
     }
 
-    apply_check(edit book, orders_feed(), check_with(files, now))
+    Judge.new().judge_feed(edit book, orders_feed(), check_with(files, now))
     for day in [1, 2, 3, 4, 5, 8, 9, 10, 11, 12] {
       if at(day, "00:00") > now { break }
       delivery = Delivery { feed: "orders", date: march(day) }
@@ -220,6 +220,8 @@ fn Ledger.try_to_sign(edit self, day: Int, action: Action) {
 fn expect_usual_sizes(events: [Event]) {
   now = at(12, "12:00")
   var book = Ledger.new(), feed = daily_feed(), files = Map<Int, Arrival>()
+  var kept_judge = Judge.new()
+  keeps_judge = each(false, true)
   _ = judge(edit book, feed, [], now)
   for number, event in events {
     match event {
@@ -236,7 +238,8 @@ fn expect_usual_sizes(events: [Event]) {
     }
 
     previous = copy book
-    _ = judge(edit book, feed, files.values(), now)
+    if not keeps_judge { kept_judge = Judge.new() }
+    kept_judge.judge_feed(edit book, feed, check_with(files.values(), now))
     for day, delivered in files {
       (was, verdict) = (previous.verdict(order_for(day)), book.verdict(order_for(day)))
       if was.is_satisfied() or not open_dates(previous, feed, now).has(march(day)) { continue }
@@ -276,8 +279,9 @@ test "two folders are judged as one, however the files are split between them" (
   }
 
   var as_one = Ledger.new(), as_two = Ledger.new()
-  apply_check(edit as_one, orders_feed(), check_with(files, now))
-  apply_check(edit as_two, orders_feed(), check_with(stayed, now).join(check_with(moved, now)))
+  Judge.new().judge_feed(edit as_one, orders_feed(), check_with(files, now))
+  Judge.new()
+    .judge_feed(edit as_two, orders_feed(), check_with(stayed, now).join(check_with(moved, now)))
   expect as_two.entries == as_one.entries
 }
 
@@ -285,7 +289,8 @@ test "if one of two folders can't be read, the other's files count, and nothing 
   var book = Ledger.new()
   now = at(3, "07:00")
   listed = check_with([file(1, 100, at(1, "06:00")), file(2, 9, at(2, "06:00"))], now)
-  apply_check(edit book, orders_feed(), join_either_way(listed, failed_check("gone", now)))
+  Judge.new()
+    .judge_feed(edit book, orders_feed(), join_either_way(listed, failed_check("gone", now)))
   expect [1, 2, 3, 4].map(day => book.state(Delivery { feed: "orders", date: march(day) }))
     == [State.on_time, State.too_small, State.unchecked, State.waiting]
 }

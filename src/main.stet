@@ -10,7 +10,7 @@ import system
 import ./calendar { Calendar, CalendarFile }
 import ./commands { Command }
 import ./inbox
-import ./judging
+import ./judging { Judge }
 import ./ledger { Ledger }
 import ./requests { Reply, Request }
 import ./store { DamagedLedger, InUse, Store }
@@ -18,9 +18,9 @@ import ./watcher { Watcher }
 
 // What's proved of a feed's check holds for the whole program, since nothing else gives a verdict
 // or a day off.
-claim never uses Ledger.judge except [judging.judge_feed]
-claim never uses Ledger.set_entered except [judging.judge_feed]
-claim never uses judging.judge_feed except [Watcher.check_feed]
+claim never uses Ledger.judge except [Judge.judge_feed]
+claim never uses Ledger.set_entered except [Judge.judge_feed]
+claim never uses Judge.judge_feed except [Watcher.check_feed]
 claim never uses Ledger.sign except [Request.apply]
 
 // Reports which expected files are on time, late, too small or missing.

@@ -1,6 +1,6 @@
 import tzdata
-import ./helpers { apply_check, at, march, orders_feed }
-import ./judging { Check }
+import ./helpers { at, march, orders_feed }
+import ./judging { Check, Judge }
 import ./verdicts { Sighting }
 
 fn file(day: Int, size: Size, clock: Str) -> Arrival {
@@ -14,7 +14,7 @@ fn orders_calendar() -> Calendar {
 fn board_after(sightings: [(Int, Sighting)], problems: [FolderProblem], now: Moment) -> Board {
   var book = Ledger.new()
   by_date = Map.of(sightings, ((day, sighting)) => (march(day), List.filled(1, sighting)))
-  apply_check(edit book, orders_feed(), Check { began: now, by_date })
+  Judge.new().judge_feed(edit book, orders_feed(), Check { began: now, by_date })
   board(orders_calendar(), book, problems, Map(), now)
 }
 
@@ -53,7 +53,7 @@ test "the board has the latest deliveries, and older ones that need attention" {
 test "only a waiting row names an unsure file, which is the first of its own feed and date" {
   var book = Ledger.new()
   now = at(2, "06:00")
-  apply_check(edit book, orders_feed(), Check { began: now })
+  Judge.new().judge_feed(edit book, orders_feed(), Check { began: now })
   first = Arrival { ..file(2, 9, "05:55"), name: "a\nb" }
   unsure: Map<Text, List<Arrival>> = Map.of_pairs([
     ("orders", [file(1, 9, "23:59"), file(2, 9, "05:56"), first]),
@@ -99,7 +99,7 @@ test "a notice is in local time, and a file's name can't add a line to it" {
 test "an excused row gives its reason, needs no attention and leaves the board with age" {
   var book = Ledger.new()
   now = at(10, "12:00")
-  apply_check(edit book, orders_feed(), Check { began: now })
+  Judge.new().judge_feed(edit book, orders_feed(), Check { began: now })
   for delivery in judging.deliveries(book, orders_feed(), now) {
     book.sign(delivery, now, :excuse("on strike"), now)
   }

@@ -1,6 +1,6 @@
 import zone { Zone }
-import ./helpers { apply_check, at, march, orders_feed }
-import ./judging { Check }
+import ./helpers { at, march, orders_feed }
+import ./judging { Check, Judge }
 import ./verdicts { Arrival, Sighting }
 
 // What a check on Friday the 5th leaves, if only Wednesday's file has come.
@@ -8,7 +8,7 @@ fn fridays_book() -> Ledger {
   var book = Ledger.new()
   file = Arrival { name: "f", date: march(3), id: :born(1, 0), size: 9, at: at(3, "05:00") }
   found = Map.of_pairs([(march(3), List.filled(1, Sighting.finished(file)))])
-  apply_check(edit book, orders_feed(), Check { began: at(5, "05:00"), by_date: found })
+  Judge.new().judge_feed(edit book, orders_feed(), Check { began: at(5, "05:00"), by_date: found })
 
   book.clear_outbox()
   book

@@ -6,9 +6,8 @@ import time { Date }
 import ./calendar { Calendar, CalendarFile, Feed }
 import ./folders { Listing, Scanner }
 import ./hints { Hints }
-import ./history { History }
 import ./inbox
-import ./judging { Check }
+import ./judging { Check, Judge }
 import ./ledger { Ledger }
 import ./reports { Board, FolderProblem }
 import ./requests { Ending, Reply, Request }
@@ -154,7 +153,7 @@ pub fn Watcher.run_round(edit self) -> Round {
   began = Clock.now()
   var problems = List<FolderProblem>(), changes = List<Moment>()
   var listings = Map<Text, Listing>(), awaited = Set<FileId>()
-  var unsure = Map<Text, List<Arrival>>(), histories = history.by_feed(@book)
+  var unsure = Map<Text, List<Arrival>>(), judge = Judge.new()
 
   // A file that matches several feeds goes to the first, so they're taken in the calendar's order.
   feeds = copy @calendar.feeds
@@ -162,9 +161,8 @@ pub fn Watcher.run_round(edit self) -> Round {
     invariant follows_listings(@book, old @book)
 
     list_folders(feed, @book, edit listings)
-    edit past = histories.get_or_insert(feed.name, History.new())
     spec earlier = @book
-    check = @check_feed(feed, listings, edit awaited, edit past)
+    check = @check_feed(feed, listings, edit awaited, edit judge)
 
     // What earlier feeds' listings showed still stands.
     prove @book.builds_on(earlier)
@@ -231,7 +229,7 @@ fn Watcher.check_feed(
   feed: Feed,
   listings: Map<Text, Listing>,
   edit awaited: Set<FileId>,
-  edit past: History,
+  edit judge: Judge,
 ) -> Check {
   proved require are_by_path(listings)
   claim any folder in feed.folders() { listings.get(folder.display())?.began == result.began }
@@ -279,7 +277,7 @@ fn Watcher.check_feed(
     }
   }
 
-  judging.judge_feed(edit @book, feed, check, edit past)
+  judge.judge_feed(edit @book, feed, check)
 
   prove every delivery: Delivery {
     if @book.declares_missing(old @book, delivery) {
