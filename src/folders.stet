@@ -54,13 +54,28 @@ pub fn Listing.include(edit self, name: Str) {
   }
 }
 
+// There's a scanner for each folder of each feed, by the feed's name and the folder's path.
+pub type Scanners { by_place: Map<(Text, Text), Scanner> = Map() }
+
+pub fn Scanners.new() -> Scanners { Scanners {} }
+
+pub fn Scanners.of(edit self, feed: Feed, folder: Path) -> edit Scanner {
+  @by_place.get_or_insert((feed.name, folder.display()), Scanner.new())
+}
+
+pub fn Scanners.open_files(self) -> List<Path> {
+  var files = List<Path>()
+  for _, scanner in @by_place { files.extend(scanner.open_files) }
+  files
+}
+
 // Follows one feed's files in one folder, from check to check.
 pub type Scanner {
   seen: Map<Text, Seen> = Map(),
-  pub readonly open_files: List<Path> = [],  // those that the last check found open
+  open_files: List<Path> = [],  // those that the last check found open
 }
 
-pub fn Scanner.new() -> Scanner { Scanner {} }
+fn Scanner.new() -> Scanner { Scanner {} }
 
 // Looks at the files in the listing that are named for one of these dates, for a check that began
 // at `began`. `news` has what the system reported before that, by name. `awaited` has the files

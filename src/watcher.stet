@@ -6,7 +6,7 @@ import io
 import tasks
 import time { Date }
 import ./calendar { Calendar, CalendarFile, Feed }
-import ./folders { Listing, Scanner }
+import ./folders { Listing, Scanners }
 import ./hints { Hints }
 import ./inbox
 import ./judging { Check, Judge }
@@ -22,8 +22,8 @@ pub type Watcher {
   store: Store,
   book: Ledger,
   hints: Hints,
-  scanners: Map<(Text, Text), Scanner> = Map(),  // by the feed's name and the folder's path
-  unprinted: List<Text> = [],                    // notices that are in the log
+  scanners: Scanners = Scanners.new(),
+  unprinted: List<Text> = [],  // notices that are in the log
 }
   claim @store.can_track(@book)
   claim every method { @book.builds_on(old @book) }
@@ -47,8 +47,7 @@ pub fn Watcher.watch(edit self, poll: Duration) {
     // A listing that was cut short by a signal would look like a folder that can't be read.
     next_change = tasks.uncanceled(forever, () => @take_turn())
     pause = if next_change is some(moment) { min(poll, moment - Clock.now()) } else { poll }
-    var open_files = List<Path>()
-    for _, scanner in @scanners { open_files.extend(scanner.open_files) }
+    open_files = @scanners.open_files()
     _ = tasks.race(() => @await_news(pause), () => hints.await_close(open_files))
   }
 }

@@ -24,11 +24,23 @@ spec fn was_checked(feed: Feed) -> Bool {
 
 // Whether each delivery that has become missing or good since then did so by a listing.
 spec fn follows_listings(book: Ledger, earlier: Ledger) -> Bool {
-  book.builds_on(earlier) and every delivery: Delivery {
-    (not book.declares_missing(earlier, delivery) or was_found_absent(book, delivery))
-      and (not book.verdict(delivery).is_satisfied()
-        or earlier.verdict(delivery).is_satisfied()
-        or was_found_good(book, delivery))
+  book.builds_on(earlier)
+    and absences_were_found(book, earlier, book)
+    and good_files_were_found(book, earlier, book)
+}
+
+// These two are about the deliveries that changed from one ledger to a later one, `until`.
+spec fn absences_were_found(book: Ledger, from: Ledger, until: Ledger) -> Bool {
+  every delivery: Delivery {
+    if until.declares_missing(from, delivery) { was_found_absent(book, delivery) }
+  }
+}
+
+spec fn good_files_were_found(book: Ledger, from: Ledger, until: Ledger) -> Bool {
+  every delivery: Delivery {
+    if until.verdict(delivery).is_satisfied() and not from.verdict(delivery).is_satisfied() {
+      was_found_good(book, delivery)
+    }
   }
 }
 

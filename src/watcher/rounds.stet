@@ -13,11 +13,20 @@ pub fn Watcher.run_round(edit self) -> Round {
   claim if succeeds { @store.has_saved(@book) and @book.outbox.is_empty() }
 
   began = Clock.now()
-  var problems = List<FolderProblem>(), changes = List<Moment>()
-  var listings = Map<Text, Listing>(), awaited = Set<FileId>()
-  var unsure = Map<Text, List<Arrival>>(), judge = Judge.new()
+  findings = @check_feeds()
+  @store.commit(edit @book, @calendar.zone, edit @unprinted)
+  board = reports.board(@calendar, @book, findings.problems, findings.unsure, began)
+  @store.show(board.text)
+  Round { board, next_change: findings.changes.min() }
+}
 
-  // A file that matches several feeds goes to the first, so they're taken in the calendar's order.
+// A file that matches several feeds goes to the first, so they're taken in the calendar's order.
+fn Watcher.check_feeds(edit self) -> Findings {
+  claim every feed in (old @calendar).feeds { was_checked(feed) }
+  claim follows_listings(@book, old @book)
+
+  var listings = Map<Text, Listing>(), awaited = Set<FileId>(), judge = Judge.new()
+  var findings = Findings {}
   feeds = copy @calendar.feeds
   for feed in feeds {
     invariant follows_listings(@book, old @book)
@@ -25,38 +34,32 @@ pub fn Watcher.run_round(edit self) -> Round {
     list_folders(feed, @book, edit listings)
     spec earlier = @book
     check = @check_feed(feed, listings, edit awaited, edit judge)
+    findings.add(feed, check, @book)
 
-    // What earlier feeds' listings showed still stands.
+    // What earlier feeds' listings showed still stands, and this feed's are added.
     prove @book.builds_on(earlier)
-    prove every delivery: Delivery {
-      if earlier.declares_missing(old @book, delivery) { was_found_absent(@book, delivery) }
-    }
-
-    prove every delivery: Delivery {
-      if earlier.verdict(delivery).is_satisfied()
-          and not (old @book).verdict(delivery).is_satisfied() {
-        was_found_good(@book, delivery)
-      }
-    }
-
-    prove every delivery: Delivery {
-      if @book.verdict(delivery).is_satisfied() and not earlier.verdict(delivery).is_satisfied() {
-        was_found_good(@book, delivery)
-      }
-    }
-
-    if judging.next_change(@book, feed, check) is some(moment) { changes.push(moment) }
-    if check.folder_error is some(reason) {
-      problems.push(FolderProblem { feed: feed.name, reason })
-    }
-
-    unsure[feed.name] = check.unsure
+    prove absences_were_found(@book, old @book, earlier)
+    prove good_files_were_found(@book, old @book, earlier)
+    prove good_files_were_found(@book, earlier, @book)
   }
 
-  @store.commit(edit @book, @calendar.zone, edit @unprinted)
-  board = reports.board(@calendar, @book, problems, unsure, began)
-  @store.show(board.text)
-  Round { board, next_change: changes.min() }
+  findings
+}
+
+// What a round's checks found that isn't in the ledger.
+type Findings {
+  problems: List<FolderProblem> = [],
+  unsure: Map<Text, List<Arrival>> = Map(),  // by the feeds' names
+  changes: List<Moment> = [],                // when a verdict could change by itself
+}
+
+fn Findings.add(edit self, feed: Feed, check: Check, book: Ledger) {
+  if check.folder_error is some(reason) {
+    @problems.push(FolderProblem { feed: feed.name, reason })
+  }
+
+  @unsure[feed.name] = check.unsure
+  if judging.next_change(book, feed, check) is some(moment) { @changes.push(moment) }
 }
 
 // Lists those of the feed's folders that the round has no listing of.
@@ -119,9 +122,12 @@ fn Watcher.check_feed(
   last = listings[(feed.moved_to else feed.folder).display()]
   began = min(first.began, last.began)
   dates = judging.open_dates(@book, feed, began)
-  var check = @scan(first, began, feed, dates, edit awaited)
+  var check = @scanners.of(feed, first.path)
+    .check(first, began, feed, dates, @hints.news_in(first.path), edit awaited)
   if feed.moved_to is not none {
-    check = check.join(@scan(last, began, feed, dates, edit awaited))
+    moved = @scanners.of(feed, last.path)
+      .check(last, began, feed, dates, @hints.news_in(last.path), edit awaited)
+    check = check.join(moved)
   }
 
   prove folders.covers(check, first, feed, dates)
@@ -144,27 +150,4 @@ fn Watcher.check_feed(
   }
 
   check
-}
-
-fn Watcher.scan(
-  edit self,
-  listing: Listing,
-  began: Moment,
-  feed: Feed,
-  dates: Set<Date>,
-  edit awaited: Set<FileId>,
-) -> Check {
-  proved require began <= listing.began
-  claim identical(@book, old @book)
-  claim result.began == began
-  claim (result.folder_error is none) == listing.is_readable()
-  claim folders.covers(result, listing, feed, dates)
-  claim every date: Date {
-    every sighting in result.sightings(date) {
-      if sighting is :finished(file) { folders.is_complete(file, date, listing, began, feed) }
-    }
-  }
-
-  edit scanner = @scanners.get_or_insert((feed.name, listing.path.display()), Scanner.new())
-  scanner.check(listing, began, feed, dates, @hints.news_in(listing.path), edit awaited)
 }
