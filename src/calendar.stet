@@ -1,13 +1,10 @@
 // The calendar file, which lists the feeds. A feed is a series of deliveries, one for each date.
 import json { Json }
-import settings
 import time { Date, TimeOfDay }
-import tzdata
 import zone { Zone }
 import ./pattern { Pattern }
 import ./schedule { DueOn, Schedule, Weekdays }
 import ./sizes { Percent, SizeRule }
-import ./tz { Tz }
 
 pub data Calendar { feeds: List<Feed>, zone: Frozen<Zone> }
 
@@ -70,26 +67,10 @@ pub Length is FromText {
   }
 }
 
-// `kept` is the TZ that the state folder keeps, if any.
-pub fn Calendar.of(file: CalendarFile, kept: Tz?) -> Calendar {
-  // This run's own TZ is the last resort.
-  claim if file.zone is not none or kept is not none { Env.get never called }
-
-  local_zone = Frozen.of(find_zone(file.zone, kept))
+pub fn Calendar.of(file: CalendarFile, take chosen_zone: Zone) -> Calendar uses nothing {
+  local_zone = Frozen.of(chosen_zone)
   feeds = file.feeds.map(entry => entry.feed(file.holidays, local_zone))
   Calendar { feeds, zone: local_zone }
-}
-
-fn find_zone(name: Text?, kept: Tz?) -> Zone {
-  if name is some(given) {
-    return tzdata.load(given) else fail settings.invalid("zone", "there's no time zone {given}")
-  }
-
-  if kept is some(first) {
-    return first.zone() catch e { fail settings.invalid("the state folder's TZ", "{e}") }
-  }
-
-  Tz.of_this_run().zone() catch e { fail settings.invalid("TZ", "{e}") }
 }
 
 fn FeedEntry.feed(self, holidays: [Date], local_zone: Frozen<Zone>) -> Feed {

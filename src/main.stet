@@ -7,7 +7,7 @@ import io
 import settings
 import sockets
 import system
-import ./calendar { Calendar, CalendarFile }
+import ./calendar { CalendarFile }
 import ./commands { Command }
 import ./inbox
 import ./judging { Judge }
@@ -15,6 +15,7 @@ import ./ledger { Ledger }
 import ./requests { Reply, Request }
 import ./store { DamagedLedger, InUse, Store }
 import ./watcher { Watcher }
+import ./zones
 
 // What's proved of a feed's check holds for the whole program, since nothing else gives a verdict
 // or a day off.
@@ -80,7 +81,7 @@ fn sign_off(request: Request, folder: Path) -> u8 {
     :over(answer) => answer
     :own(opened) => {
       // The calendar is only read here, since a running watcher goes by the one that it has.
-      var watcher = Watcher.open(load_calendar(), opened, may_keep_tz: false)
+      var watcher = Watcher.open(load_calendar(), opened)
       watcher.carry_out(request)
     }
   }
@@ -110,10 +111,9 @@ fn run(options: Options) -> u8 {
   folder = options.state_path()
   if options.command is some(command) { return sign_off(command.request(), folder) }
   file = load_calendar()
-
-  // A wrong zone is refused before the state folder is touched, unless that may keep another.
-  if file.zone is not none or not store.has_ledger(folder) { _ = Calendar.of(file, none) }
-  var watcher = Watcher.open(file, Store.open(folder), may_keep_tz: true)
+  zones.check_early(file.zone, folder)
+  var watcher = Watcher.open(file, Store.open(folder))
+  watcher.keep_tz()  // A command doesn't, since it may be given from anyone's shell.
   if options.once { return check_once(edit watcher) }
   (_, received) =
     sockets.until_signal([:int, :term, :hup], stop_grace, () => watcher.watch(options.poll))

@@ -16,9 +16,11 @@ import ./requests { Ending, Reply, Request }
 import ./store { Store }
 import ./tz { Tz }
 import ./verdicts { Arrival, Delivery, FileId }
+import ./zones
 
 pub type Watcher {
   calendar: Calendar,
+  own_tz: Tz?,  // this run's TZ, if the calendar's zone came from that
   store: Store,
   book: Ledger,
   hints: Hints,
@@ -28,14 +30,18 @@ pub type Watcher {
   claim @store.can_track(@book)
   claim every method { @book.builds_on(old @book) }
 
-// A TZ that it keeps is saved with the first verdicts that go by it.
-pub fn Watcher.open(file: CalendarFile, take store: Store, may_keep_tz: Bool) -> Watcher {
+pub fn Watcher.open(file: CalendarFile, take store: Store) -> Watcher {
   proved require store.saved is none
 
-  var book = store.load()
-  calendar = Calendar.of(file, book.tz)
-  if may_keep_tz and file.zone is none { book.keep_tz(Tz.of_this_run()) }
-  Watcher { calendar, store, book, hints: Hints.open() }
+  book = store.load()
+  choice = zones.choose(file.zone, book.tz)
+  calendar = Calendar.of(file, choice.zone)
+  Watcher { calendar, own_tz: choice.own_tz, store, book, hints: Hints.open() }
+}
+
+// Has later runs go by this one's TZ, if its zone came from that. The next round saves it.
+pub fn Watcher.keep_tz(edit self) {
+  if @own_tz is some(first) { @book.keep_tz(first) }
 }
 
 // Runs rounds until the task is canceled, with at most `poll` between one and the next.
