@@ -43,6 +43,17 @@ pub Dates is FromText {
   }
 }
 
+// The calendar's file, and the state folder.
+pub data Places { calendar: Path, state: Path }
+
+pub fn Command.places(self) -> Places {
+  match self {
+    :excuse(calendar, state, _, _, _)
+      | :accept(calendar, state, _, _, _, _)
+      | :undo(calendar, state, _, _) => Places { calendar: calendar.path(), state: state.path() }
+  }
+}
+
 pub fn Command.request(self) -> Request {
   match self {
     :excuse(_, _, feed, dates, reason) => dates.request(feed, :excuse(reason))

@@ -8,7 +8,7 @@ import settings
 import sockets
 import system
 import ./calendar { CalendarFile }
-import ./commands { Command }
+import ./commands { Command, Places }
 import ./inbox
 import ./judging { Judge }
 import ./ledger { Ledger }
@@ -32,10 +32,7 @@ data Options {
   once: Bool,           // check once, print the board and exit
   poll: Poll = 30s,     // the longest time between two checks of the folders
   command: Command?,
-}
-  where command is not none or state is not none,
-    "too few arguments for CALENDAR STATE: expected 2",
-    command is none or not once, "--once doesn't go with a command"
+} where command is none or not once, "--once doesn't go with a command"
 
 type Poll = Duration where it > 0s, "must be more than 0s"
 
@@ -46,24 +43,16 @@ Options is cli.Cli {
   calendar as "CALENDAR", state as "STATE", poll as "--poll DURATION", command as "COMMAND"
 }
 
-fn Options.calendar_path(self) -> Path {
-  match @command {
-    some(:excuse(file, _, _, _, _) | :accept(file, _, _, _, _, _) | :undo(file, _, _, _)) =>
-      file.path()
-    none => @calendar?.path() else panic("CALENDAR comes before STATE")
-  }
-}
-
-fn Options.state_path(self) -> Path {
-  match @command {
-    some(:excuse(_, folder, _, _, _) | :accept(_, folder, _, _, _, _) | :undo(_, folder, _, _)) =>
-      folder.path()
-    none => @state?.path() else panic("STATE is required")
-  }
+// A command has its own CALENDAR and STATE.
+fn Options.places(self) -> Places {
+  if @command is some(command) { return command.places() }
+  (some(calendar_file), some(state_folder)) = (@calendar, @state)
+    else fail cli.invalid("nevercame", "too few arguments for CALENDAR STATE: expected 2")
+  Places { calendar: calendar_file.path(), state: state_folder.path() }
 }
 
 fn load_calendar() -> CalendarFile {
-  settings.load(() => settings.read_json<CalendarFile>(cli.given<Options>().calendar_path()))
+  settings.load(() => settings.read_json<CalendarFile>(cli.given<Options>().places().calendar))
 }
 
 fn check_once(edit watcher: Watcher) -> u8 {
@@ -107,8 +96,7 @@ fn complain(code: u8, message: Str) -> u8 {
   io.report(code, "nevercame: {system.unquoted_line(message)}")
 }
 
-fn run(options: Options) -> u8 {
-  folder = options.state_path()
+fn run(options: Options, folder: Path) -> u8 {
   if options.command is some(command) { return sign_off(command.request(), folder) }
   file = load_calendar()
   zones.check_early(file.zone, folder)
@@ -123,8 +111,9 @@ fn run(options: Options) -> u8 {
 
 fn main() -> u8 {
   options = cli.read<Options>("nevercame") catch e { return cli.report(e) }
-  state = options.state_path().display()
-  run(options) catch e {
+  folder = options.places().state catch e { return cli.report(e) }
+  state = folder.display()
+  run(options, folder) catch e {
     match e {
       cli.Error(mistake) => cli.report(mistake)
       settings.Invalid(mistake) => io.report(2, "nevercame: {mistake}")
