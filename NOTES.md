@@ -90,5 +90,6 @@ None.
 - If a running watcher can't save, it says so and tries again at its next check. A damaged ledger is
   never replaced.
 - A log that's set aside is never replaced or removed. Its N is the lowest that's free.
-- Every run opens the file lock to whoever may write to the state folder. It can replace another
-  user's board without being able to read it.
+- Every run opens the file lock to whoever may write to the state folder. If it can't write the ledger,
+  the log or the board because that's another user's, it puts a copy of its own in that file's place.
+  It needn't be able to read the board for that.
