@@ -22,6 +22,7 @@ None.
 11. A command takes all of its deliveries or none, and only someone who may write to the state folder
     can give one. Once it has exited with 0, no crash loses its change or repeats its notices.
 12. Once a state folder keeps a `TZ`, or the lack of one, a later run's own never changes a verdict.
+13. One feed's files and sign-offs never change another feed's usual size.
 
 ## Other rules
 **Which file counts**

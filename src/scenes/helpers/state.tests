@@ -15,13 +15,13 @@ pub fn notices() -> List<Text> {
   })
 }
 
-// Returns the time and all the words of each notice for this day's orders, as in
+// Returns the time and all the words of each notice for the feed's delivery on this day, as in
 // "10:00:00 waiting -> MISSING: expected by Mon 1 Mar 10:00:00". The day's usual name for a file is
 // shortened to FILE.
-pub fn notices_for(day: Int) -> List<Text> {
+pub fn notices_for(day: Int, feed: Str = "orders") -> List<Text> {
   log_text().lines().filter_map(line => {
-    words = try line.cut_text(" orders {march(day)} ").1
-    "{line[11..19]} {words.replace("orders_{march(day)}.csv", "FILE")}"
+    words = try line.cut_text(" {feed} {march(day)} ").1
+    "{line[11..19]} {words.replace("{feed}_{march(day)}.csv", "FILE")}"
   })
 }
 
