@@ -4,7 +4,7 @@ import server/scenarios { wait }
 import ../main { with_calendar }
 import ./helpers/calendars { any_suffix, calendar, every_day, feed }
 import ./helpers/files { deliver }
-import ./helpers/runs { check, give, wait_past }
+import ./helpers/runs { check, give, wait_past, watch }
 import ./helpers/state { board_has, notices, notices_for }
 
 // Runs the scene with the two feeds in each order.
@@ -75,6 +75,24 @@ test "accepting one feed's file as its usual size leaves the other's as it was" 
     expect check().exit_code == 1 and board_has("2 TOO SMALL")
     expect is_on_time(3, "orders")
     expect is_too_small(2, "stock", "5,000") and is_too_small(3, "stock", "5,000")
+  })
+}
+
+test "a running watcher keeps the feeds' sizes apart, and so does a command that it carries out"
+    with scenarios {
+  with_orders_and_stock(() => {
+    _ = watch()
+    deliver_both(1, orders: 10_000, stock: 400_000)
+    deliver_both(2, orders: 1000, stock: 400_000)
+    expect board_has("1,000 bytes, expected at least 5,000")
+    _ = give("accept --usual", "2027-03-02 'old columns dropped'")
+
+    // Each file is one byte short of its own feed's minimum.
+    deliver_both(3, orders: 499, stock: 199_999)
+    expect notices_for(3, "orders") + notices_for(3, "stock") == [
+      "09:00:05 waiting -> TOO SMALL: FILE, 499 bytes, expected at least 500",
+      "09:00:05 waiting -> TOO SMALL: FILE, 199,999 bytes, expected at least 200,000",
+    ]
   })
 }
 
