@@ -286,8 +286,8 @@ headings.
 **The minimum size**
 - It's `min_percent` of the median of the last seven sizes that it's given, rounded up, or `min_bytes`
   if that's more.
-- No good file is left out of its feed's history, whatever the calendar expects. A history that has
-  one gives a usual size for every other date.
+- When the histories are read from the ledger, no good file is left out of its feed's, whatever the
+  calendar expects. A history that has one gives a usual size for every other date.
 
 **Sign-offs**
 - Giving or undoing one changes no deadline, and nothing that the checks have found.
@@ -321,7 +321,7 @@ these parts of the rules above.
 | Neither folder is passed over | Which file wins a tie, what a move does, even during a check, and waking up for a move |
 | Good means a finished file | Reading the events, remembering files between checks, the same wait for a TOO SMALL file, and that a wait ever ends |
 | The rule for a verdict | Giving it the right files and the right minimum. So it isn't proved that every good file in a folder counts, or that a file below `min_percent` never does |
-| The minimum size | Which sizes are picked from a history, and that each file is judged by its own feed's history as it then stands |
+| The minimum size | Which sizes are picked from a history, and that each file is judged by its own feed's history as it then stands. That one feed's files and sign-offs never change another's usual size |
 | Sign-offs | What `--usual` does to the minimum. That the ledger takes up another small file or size, which ends an acceptance, and that touching, moving or removing the file doesn't end it |
 | Commands | Which states each applies to, that it takes every such delivery, when it's refused, passing it to a watcher and back, its exit code, and who may give one |
 | The ledger and the notices | The ledger's file name and checksum, and reading it back after a restart. That a notice reaches the log exactly once, or at least once if the log is rotated or set aside just after a crash |
@@ -330,7 +330,9 @@ these parts of the rules above.
 `stet test` runs the tests beside each module, and the scenes in src/scenes/, which have a file for
 each subject. A scene runs the whole program on a simulated machine, and some add kills, power cuts
 and disk failures. Those in model.tests compare a running watcher with a simple model, through
-uploads, renames, moves, commands and power cuts, with its own files and with another user's.
+uploads, renames, moves, commands and power cuts, with its own files and with another user's. The one
+in feeds_alone.tests draws a week of two feeds' files and sign-offs, and expects each feed to get the
+notices that it would get alone.
 
 `stet test --scripts` also tries the built program on the real kernel.
 
